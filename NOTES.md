@@ -1,0 +1,41 @@
+# Notes
+
+## Open questions
+- **May an editor veto a story?** The brief says that a story is skipped only when the page is full or a limit would be broken, so here they can't. They can reword a story, which every curator is shown, or ask its voters to take their votes back and then remove it.
+- **May an editor change a topic or a source after a vote?** The brief only forbids curators. Here nobody may, since that would be a way round the locked limits.
+- **Does a story with no votes run?** By the brief's rule it does, if there's room. So it does here, after every story that has a vote.
+- **May an editor vote?** Here an editor is a curator too, with the same one vote for each story.
+- **May a published page be corrected?** Here it can't be changed or taken down.
+
+## Rules that always hold
+Who may do what:
+- A visitor needs no account, and reads published front pages. They never see a story that didn't run, an unpublished edition, a vote or a curator's name.
+- A curator is invited by an editor. They see every edition, story and vote, enter stories, edit or remove their own, and vote.
+- An editor also starts editions, sets their limits, opens voting, publishes, edits or removes anyone's story, and invites or disables curators.
+- An admin is an editor who also gives out roles.
+
+Filling the page:
+- Stories are taken by votes, and the one that was entered first wins a tie.
+- A story is skipped only when the page is full, or its topic or its source has all the slots that it may take.
+- The page never has more stories than slots, or more of one topic or one source than the limit.
+- Every skipped story is explained by the selected stories that crowded it out.
+- What's published is the page that the votes gave, and the one that the editor was looking at.
+
+Keeping the vote fair:
+- An edition goes from gathering stories, to voting, to published, and never back.
+- The limits lock when voting opens.
+- A story's topic and source lock at its first vote, and stay locked if that vote is taken back.
+- A curator has one vote for each story. Only they can cast it or take it back, and only while voting is open.
+- Nobody can remove a story while it has a vote.
+- Nothing about an edition changes once it's published.
+
+## Other rules
+- There's one edition for each day. It can be started up to a week ahead, but not for a day that has ended everywhere on Earth. One that's running late can still be voted on and published.
+- An edition can be deleted only while it has no stories and voting hasn't opened.
+- A page has 1 to 30 slots, and an edition up to 200 stories. Stories can still be entered while voting is open.
+- Topics and sources that differ only in capitals or spacing are the same one, and take the spelling that the edition already has. Two stories in an edition can't have the same headline.
+- Editing a story keeps its votes and its place in a tie. If it's edited after its first vote, curators are shown what it said then.
+- A vote is refused if the story has changed since the curator saw it.
+- A curator who is disabled keeps their stories and their votes.
+- A page with empty slots can be published, but not one with no stories.
+- Visitors see an edition as soon as it's published. The home page is the published one with the latest date.
