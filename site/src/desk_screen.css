@@ -1,0 +1,10 @@
+.edition-cards {
+  display: grid;
+  grid-template-columns: repeat(auto-fill, minmax(min(21rem, 100%), 1fr));
+  gap: 1rem;
+  padding: 0;
+  list-style: none;
+}
+
+.edition-card { position: relative; display: grid; gap: .5rem; justify-items: start; margin: 0 }
+.edition-card h3 { font-size: 1.375rem }

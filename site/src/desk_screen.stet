@@ -1,0 +1,47 @@
+// The newsroom's first screen, which lists the editions.
+import icons { Icon }
+import locale
+import ../../src/account
+import ../../src/editions { ListedEdition }
+import ./edition_forms { StartEditionDialog }
+import ./layout { Newsroom }
+import ./wording { limits_phrase, stage_name }
+
+view DeskScreen() at "/desk" in Newsroom {
+  live editions = await Server.editions.list()
+  live is_editor = await Server.account.is_editor()
+  live under_way = @editions.filter(edition => edition.stage is not :published)
+  var is_starting = false
+
+  <title>"Desk"</title>
+  <header>
+    <hgroup>
+      <h1>"Desk"</h1>
+      <p>"Enter the day's stories, vote for those you'd run, and watch the page fill."</p>
+    </hgroup>
+    if @is_editor {
+      <button class="primary" on.click={@is_starting = true}>
+        <Icon name={icons.plus}/>
+        "Start an edition"
+      </button>
+    }
+  </header>
+  <section>
+    <h2>"Under way"</h2>
+    if @under_way.is_empty() { <p class="empty">"No edition is under way."</p> }
+    <ul class="edition-cards">
+      for edition in @under_way { <EditionCard edition={edition}/> }
+    </ul>
+  </section>
+  if @is_starting {
+    <StartEditionDialog editions={@editions} on.close={@is_starting = false}/>
+  }
+}
+
+view EditionCard(edition: ListedEdition) {
+  <li class="card edition-card">
+    <span class="badge" class.success={edition.stage is :voting}>{stage_name(edition.stage)}</span>
+    <h3>{locale.date(edition.day, :full)}</h3>
+    <p class="muted">{limits_phrase(edition.limits)}</p>
+  </li>
+}

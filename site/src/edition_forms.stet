@@ -1,0 +1,51 @@
+// The editor's forms.
+import editing { Draft }
+import locale
+import time { Date }
+import widgets/dialog
+import ../../src/editions { ListedEdition }
+import ../../src/records { Limits }
+import ./layout { Field }
+
+const first_limits = Limits { slots: 6, per_topic: 2, per_source: 2 }
+
+// It suggests the first day that has no edition, and the limits of the latest one.
+pub view StartEditionDialog(editions: List<ListedEdition>, on.close) {
+  var suggested_day = first_free_day(editions, locale.local_date(Clock.now()))
+  var suggested_limits = editions.first()?.limits else first_limits
+  var draft = Draft.of(@suggested_limits)
+
+  <dialog.Dialog aria-label="New edition" on.close={on.close()}>
+    <form
+      edits={edit @draft}
+      key="new edition"
+      on.submit={
+        await Server.editions.start(form)
+        await on.close()
+      }
+    >
+      <h2>"New edition"</h2>
+      <Field label="Day" name="day" type="date" value={@suggested_day} required/>
+      <LimitFields limits={edit @draft}/>
+      <footer>
+        <button type="button" on.click={on.close()}>"Cancel"</button>
+        <button class="primary">"Start"</button>
+      </footer>
+    </form>
+  </dialog.Dialog>
+}
+
+fn first_free_day(editions: [ListedEdition], today: Date?) -> Date? {
+  var day = try today
+  while editions.any(edition => edition.day == day) { day = try day.plus_days(1) }
+  day
+}
+
+view LimitFields(edit limits: Draft<Limits>) {
+  <div class="field-row">
+    <Field label="Slots on the page" type="number" value={edit @limits.slots} required/>
+    <Field label="Most for one topic" type="number" value={edit @limits.per_topic} required/>
+    <Field label="Most for one source" type="number" value={edit @limits.per_source} required/>
+  </div>
+  <p class="muted">"You can change these until you open voting. Then they lock."</p>
+}

@@ -1,0 +1,20 @@
+// What the scenes share. A scene starts on Monday, March 1, 2027.
+import time { Date }
+import server/scenarios { TestClient }
+import ./editions
+import ./people { invited }
+import ./records { Limits }
+
+pub fn march(day: Int) -> Date { Date.of(2027, 3, day) else panic("March has no such day") }
+
+pub const today = march(1)
+pub const usual_limits = Limits { slots: 4, per_topic: 2, per_source: 2 }
+
+pub fn curator(name: Str) -> TestClient { invited(name).0 }
+
+// Returns the editor who started today's edition.
+pub fn start_today(limits: Limits = usual_limits) -> TestClient {
+  editor = invited("Edie", :editor).0
+  editor.send(Server.editions.start(today, limits))
+  editor
+}
