@@ -13,6 +13,7 @@ test "each route keeps users apart" with scenarios {
     :shared("/_calls/account/join"),
     :shared("/_calls/reset/*"),
     :shared("/_calls/editions/list"),
+    :shared("/_calls/board/show"),
   ])
 }
 
@@ -47,7 +48,10 @@ fn set_up_users(name: Str) -> Customer {
   Customer {
     people: [user],
     staff: [copy admin, copy clerk],  // They may see every user's data.
-    staff_only: ["/_calls/people/*", "/_calls/editions/start"],
+    staff_only: [
+      "/_calls/people/*", "/_calls/editions/start", "/_calls/editions/set_limits",
+      "/_calls/editions/open_voting", "/_calls/editions/delete",
+    ],
     refused: [(signed_out, "/_calls/account/my_name"), (clerk, only_for_admins)],
     leavers: [(leaver, admin.new_call(Server.people.set_disabled(leaver_id, true)))],
   }

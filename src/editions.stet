@@ -1,5 +1,5 @@
 // Each day's edition, and what an editor does to it.
-import calls
+import calls { Edit, Seen }
 import time { Date }
 import server/backend { Now, Tx, User }
 import ./records { Edition, Limits, Stage }
@@ -7,6 +7,9 @@ import ./schedule
 import ./state { State }
 
 pub data ListedEdition { key day: Date, stage: Stage, limits: Limits }
+
+// The limits as an editor saw them when they chose to lock them.
+pub data Plan { day: Date, limits: Limits }
 
 // The latest day comes first.
 export query list(user: User, db: State) -> List<ListedEdition> {
@@ -30,4 +33,39 @@ export mutation start(user: User, edit db: State, edit tx: Tx, day: Date, limits
   }
 
   db.put_edition(day, Edition { limits })
+}
+
+export mutation set_limits(
+  user: User,
+  edit db: State,
+  edit tx: Tx,
+  day: Date,
+  change: Edit<Limits>,
+) -> Limits {
+  edition = db.edition_to_manage(user, tx, day)
+  if edition.stage is not :gathering {
+    fail calls.forbidden("Voting has opened, so the limits are locked.")
+  }
+
+  limits = change.over(edition.limits)
+  db.put_edition(day, Edition { ..edition, limits })
+  limits
+}
+
+export mutation open_voting(user: User, edit db: State, edit tx: Tx, seen: Seen<Plan>) {
+  day = seen.value.day
+  edition = db.edition_to_manage(user, tx, day)
+  if edition.stage is not :gathering { fail calls.invalid("Voting is already open.") }
+  seen.check_unchanged(Plan { day, limits: edition.limits })
+  db.put_edition(day, Edition { ..edition, stage: :voting })
+}
+
+// This is for one that was started by mistake. Later on, it would be a way round the locked limits.
+export mutation delete(user: User, edit db: State, edit tx: Tx, day: Date) {
+  edition = db.edition_to_manage(user, tx, day)
+  if edition.stage is not :gathering {
+    fail calls.forbidden("Voting has opened, so this edition can't be deleted.")
+  }
+
+  db.remove_edition(day)
 }

@@ -1,7 +1,9 @@
 // What the scenes share. A scene starts on Monday, March 1, 2027.
+import calls { Seen }
 import time { Date }
 import server/scenarios { TestClient }
-import ./editions
+import ./board { Board }
+import ./editions { Plan }
 import ./people { invited }
 import ./records { Limits }
 
@@ -18,3 +20,13 @@ pub fn start_today(limits: Limits = usual_limits) -> TestClient {
   editor.send(Server.editions.start(today, limits))
   editor
 }
+
+pub fn board_for(person: TestClient) -> Board { person.send(Server.board.show(today)) }
+
+pub fn open_voting(editor: TestClient) {
+  plan = Plan { day: today, limits: board_for(editor).limits }
+  editor.send(Server.editions.open_voting(Seen.of(plan)))
+}
+
+// The address of today's edition in the newsroom.
+pub const todays_board = "/desk/2027-03-01"

@@ -18,5 +18,29 @@ pub State is saved_state.Stored {
     only_editors = editions.all_changes(before.editions, (_, _, _) => is_editor)
     kept_editors = tx.keeps_rule("only an editor can change an edition", only_editors)
     proved require kept_editors
+
+    in_order = editions.all_changes(before.editions, (_, old_edition, new_edition) => {
+      may_follow(old_edition?.stage, new_edition?.stage)
+    })
+
+    kept_order = tx.keeps_rule("an edition goes through its stages in order", in_order)
+    proved require kept_order
+
+    limits_are_locked = editions.all_changes(before.editions, (_, old_edition, new_edition) => {
+      previous = old_edition else return true
+      previous.stage is :gathering or new_edition?.limits == previous.limits
+    })
+
+    kept_limits = tx.keeps_rule("the limits lock when voting opens", limits_are_locked)
+    proved require kept_limits
+  }
+}
+
+// A stage is none before an edition is started, and after it's deleted.
+fn may_follow(old_stage: Stage?, new_stage: Stage?) -> Bool {
+  match (old_stage, new_stage) {
+    (none, some(:gathering)) | (some(:gathering), none) => true
+    (some(:gathering), some(:voting)) | (some(:voting), some(:published)) => true
+    else => old_stage == new_stage
   }
 }

@@ -10,7 +10,7 @@ import server/backend { User }
 import server/members
 import server/saved_state { Tx }
 import server/store
-import ./records { Edition, UserName }
+import ./records { Edition, Stage, UserName }
 import ./roles { Role }
 
 // The newsroom's tables are private to this module, so a query can only get at them through
@@ -36,3 +36,4 @@ pub const store_options: saved_state.Options = saved_state.Options {
 // These check nothing. The mutations give the refusals, and the rules stop one that forgets to.
 
 pub fn State.put_edition(edit self, day: Date, edition: Edition) { @editions.put(day, edition) }
+pub fn State.remove_edition(edit self, day: Date) { @editions.remove(day) }

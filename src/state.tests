@@ -1,7 +1,6 @@
 // These tests break each rule on purpose. The mutations never do, so nothing else would notice if a
 // rule were weakened or removed.
 import ./newsroom { march, today, usual_limits }
-import ./records { Stage }
 
 // Today's edition, at a given stage.
 fn newsroom_at(stage: Stage) -> State {
@@ -32,4 +31,29 @@ test "only an editor can change an edition" {
   expect broken_rule(before, "edie", db => db.editions.put(march(2), edition)) == ""
   expect broken_rule(before, "ann", db => db.editions.put(march(2), edition)) == rule
   expect broken_rule(before, "ann", db => db.editions.remove(today)) == rule
+}
+
+fn set_stage(edit db: State, stage: Stage) {
+  _ = db.editions.update(today, edition => { edition.stage = stage })
+}
+
+test "an edition goes through its stages in order" {
+  rule = "an edition goes through its stages in order"
+  (gathering, voting) = (newsroom_at(:gathering), newsroom_at(:voting))
+  expect broken_rule(gathering, "edie", db => set_stage(edit db, :voting)) == ""
+  expect broken_rule(gathering, "edie", db => db.editions.remove(today)) == ""
+  expect broken_rule(gathering, "edie", db => set_stage(edit db, :published)) == rule
+  expect broken_rule(voting, "edie", db => set_stage(edit db, :gathering)) == rule
+  expect broken_rule(voting, "edie", db => db.editions.remove(today)) == rule
+  expect broken_rule(newsroom_at(:published), "edie", db => set_stage(edit db, :voting)) == rule
+}
+
+fn raise_topic_limit(edit db: State) {
+  _ = db.editions.update(today, edition => { edition.limits.per_topic = 3 })
+}
+
+test "the limits lock when voting opens" {
+  expect broken_rule(newsroom_at(:gathering), "edie", db => raise_topic_limit(edit db)) == ""
+  expect broken_rule(newsroom_at(:voting), "edie", db => raise_topic_limit(edit db))
+    == "the limits lock when voting opens"
 }

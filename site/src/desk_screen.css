@@ -8,3 +8,8 @@
 
 .edition-card { position: relative; display: grid; gap: .5rem; justify-items: start; margin: 0 }
 .edition-card h3 { font-size: 1.375rem }
+.edition-card:hover { border-color: var(--primary) }
+
+/* The title's link covers the whole card. */
+.edition-card a { color: inherit; text-decoration: none }
+.edition-card a::after { content: ""; position: absolute; inset: 0 }

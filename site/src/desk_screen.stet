@@ -41,7 +41,7 @@ view DeskScreen() at "/desk" in Newsroom {
 view EditionCard(edition: ListedEdition) {
   <li class="card edition-card">
     <span class="badge" class.success={edition.stage is :voting}>{stage_name(edition.stage)}</span>
-    <h3>{locale.date(edition.day, :full)}</h3>
+    <h3><a href="/desk/{edition.day}">{locale.date(edition.day, :full)}</a></h3>
     <p class="muted">{limits_phrase(edition.limits)}</p>
   </li>
 }

@@ -1,6 +1,7 @@
 // The editor's forms.
 import editing { Draft }
 import locale
+import router
 import time { Date }
 import widgets/dialog
 import ../../src/editions { ListedEdition }
@@ -15,15 +16,15 @@ pub view StartEditionDialog(editions: List<ListedEdition>, on.close) {
   var suggested_limits = editions.first()?.limits else first_limits
   var draft = Draft.of(@suggested_limits)
 
+  action start(day: Date, limits: Limits) {
+    skip if running
+
+    await Server.editions.start(day, limits)
+    router.push("/desk/{day}")
+  }
+
   <dialog.Dialog aria-label="New edition" on.close={on.close()}>
-    <form
-      edits={edit @draft}
-      key="new edition"
-      on.submit={
-        await Server.editions.start(form)
-        await on.close()
-      }
-    >
+    <form edits={edit @draft} key="new edition" on.submit={start(form)}>
       <h2>"New edition"</h2>
       <Field label="Day" name="day" type="date" value={@suggested_day} required/>
       <LimitFields limits={edit @draft}/>
@@ -39,6 +40,28 @@ fn first_free_day(editions: [ListedEdition], today: Date?) -> Date? {
   var day = try today
   while editions.any(edition => edition.day == day) { day = try day.plus_days(1) }
   day
+}
+
+pub view LimitsDialog(day: Date, limits: Limits, on.close) {
+  var draft = Draft.of(limits)
+
+  <dialog.Dialog aria-label="Limits" on.close={on.close()}>
+    <form
+      edits={edit @draft}
+      key={day}
+      on.submit={
+        await Server.editions.set_limits(day, form)
+        await on.close()
+      }
+    >
+      <h2>"Limits"</h2>
+      <LimitFields limits={edit @draft}/>
+      <footer>
+        <button type="button" on.click={on.close()}>"Cancel"</button>
+        <button class="primary">"Save"</button>
+      </footer>
+    </form>
+  </dialog.Dialog>
 }
 
 view LimitFields(edit limits: Draft<Limits>) {
