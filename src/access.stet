@@ -36,3 +36,31 @@ pub fn State.edition_to_manage(self, user: User, tx: Tx, day: Date) -> Edition {
 pub fn check_is_editor(tx: Tx) {
   if not roles.is_editor(tx.role) { fail calls.forbidden("Only an editor can do that.") }
 }
+
+// ## Stories
+
+// Each comes with its id, in the order that they were entered.
+pub fn State.stories_of(self, _curator: User, day: Date) -> List<(Text, Story)> {
+  @stories.all().under(day).map(row => (row.key().1, row.value()))
+}
+
+pub fn State.story_count(self, _curator: User, day: Date) -> Int { @stories.count_under(day) }
+
+pub fn State.story(self, _curator: User, day: Date, id: Str) -> Story {
+  @stories.get((day, id)) else fail calls.not_found("That story has been removed.")
+}
+
+// The board asks this too, so the page offers only what the server would allow.
+pub fn may_change_story(user_id: Str, rank: Int, story: Story) -> Bool {
+  story.author_id == user_id or roles.is_editor(rank)
+}
+
+pub fn State.story_to_change(self, user: User, tx: Tx, day: Date, id: Str) -> Story {
+  _ = @open_edition(user, day)
+  story = @story(user, day, id)
+  if not may_change_story(tx.user_id, tx.role, story) {
+    fail calls.forbidden("Only the curator who entered a story, or an editor, can change it.")
+  }
+
+  story
+}

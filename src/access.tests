@@ -3,17 +3,21 @@ import server/scenarios { anonymous }
 import server/two_worlds
 import ./account { joined, signed_in }
 import ./main { play }
+import ./newsroom { enter, reword, seen_story, today, usual_limits }
 import ./people { invited }
+import ./editions
+import ./stories
 
 // This fails if a curator can change what's another's, or use what's only for editors. It finds
 // each export by itself, and those that are listed here are meant to be shared.
 test "each route keeps users apart" with scenarios {
   set_time_limit(5m)
-  access_test.run(play, set_up_users, [
+  access_test.run(play_with_edition, set_up_users, [
     :shared("/_calls/account/join"),
     :shared("/_calls/reset/*"),
     :shared("/_calls/editions/list"),
     :shared("/_calls/board/show"),
+    :shared("/_calls/stories/add"),
   ])
 }
 
@@ -21,7 +25,7 @@ test "each route keeps users apart" with scenarios {
 // a secret, and fails if any route then sends an outsider something different.
 test "only an editor can tell what a curator's email address is" with scenarios {
   set_time_limit(5m)
-  two_worlds.run(play, worlds => {
+  two_worlds.run(play_with_edition, worlds => {
     (admin, (bo, _)) = (signed_in("admin"), invited("bo"))
     _ = worlds.secretly_either(
       owner: admin,
@@ -29,6 +33,9 @@ test "only an editor can tell what a curator's email address is" with scenarios 
       () => admin.post_call(Server.people.invite("Ann", "ann@example.com", :curator)),
       () => admin.post_call(Server.people.invite("Ann", "amy@example.com", :curator)),
     )
+
+    // The test can't make up a valid edit by itself.
+    reword(bo, enter(bo, "Rates rise", "Economy", "Post"), details => { details.source = "Wire" })
   })
 }
 
@@ -38,6 +45,13 @@ const only_for_admins = """
   /_calls/people/set_disabled
   """
 
+fn play_with_edition(scene: fn()) {
+  play(() => {
+    signed_in("admin").send(Server.editions.start(today, usual_limits))
+    scene()
+  })
+}
+
 // This is called for each of two users, on one server. If the test can't make an export work, it
 // prints a line to add here, and a release waits for that.
 fn set_up_users(name: Str) -> Customer {
@@ -45,6 +59,9 @@ fn set_up_users(name: Str) -> Customer {
   expect signed_out.post("/_calls/sign_out", "").status() == 204
   ((clerk, _), (leaver, leaver_id)) =
     (invited("clerk-{name}", :editor), invited("left-{name}", :editor))
+  id = enter(user, "News from {name}", "World", "Wire")
+  reword(user, id, details => { details.summary = "Written by {name}" })
+  user.send(Server.stories.remove(seen_story(user, enter(user, "Slip by {name}", "World", "Wire"))))
   Customer {
     people: [user],
     staff: [copy admin, copy clerk],  // They may see every user's data.

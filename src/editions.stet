@@ -67,5 +67,9 @@ export mutation delete(user: User, edit db: State, edit tx: Tx, day: Date) {
     fail calls.forbidden("Voting has opened, so this edition can't be deleted.")
   }
 
+  if db.story_count(user, day) > 0 {
+    fail calls.forbidden("This edition has stories, so it can't be deleted.")
+  }
+
   db.remove_edition(day)
 }

@@ -1,11 +1,12 @@
 // What the scenes share. A scene starts on Monday, March 1, 2027.
-import calls { Seen }
+import calls { Edit, Seen }
 import time { Date }
 import server/scenarios { TestClient }
 import ./board { Board }
 import ./editions { Plan }
 import ./people { invited }
-import ./records { Limits }
+import ./records { Details, Limits }
+import ./stories { SeenStory }
 
 pub fn march(day: Int) -> Date { Date.of(2027, 3, day) else panic("March has no such day") }
 
@@ -30,3 +31,25 @@ pub fn open_voting(editor: TestClient) {
 
 // The address of today's edition in the newsroom.
 pub const todays_board = "/desk/2027-03-01"
+
+pub fn story(headline: Str, topic: Str, source: Str) -> Details {
+  Details { headline, topic, source }
+}
+
+// Adds a story to today's edition, and returns its id.
+pub fn enter(author: TestClient, headline: Str, topic: Str, source: Str) -> Text {
+  author.send(Server.stories.add(today, story(headline, topic, source)))
+}
+
+pub fn seen_story(person: TestClient, id: Str) -> Seen<SeenStory> {
+  board = board_for(person)
+  shown = board.stories.first_where(it => it.id == id) else panic("that story isn't shown")
+  Seen.of(SeenStory { day: today, id, details: shown.details })
+}
+
+pub fn reword(person: TestClient, id: Str, change: fn(edit Details)) {
+  saved = seen_story(person, id).value.details
+  var typed = copy saved
+  change(edit typed)
+  _ = person.send(Server.stories.update(today, id, Edit.of(saved, typed)))
+}

@@ -1,4 +1,5 @@
 // The rows that the server saves. A form shows the message that follows each `where`.
+import ../share/links
 
 pub type UserName = Text
   where not it.is_blank() and it.char_count() <= 100, "Enter a name of up to 100 characters."
@@ -11,3 +12,27 @@ pub data Limits { slots: SlotCount, per_topic: SlotCount, per_source: SlotCount 
 pub type Stage = gathering | voting | published
 
 pub data Edition { limits: Limits, stage: Stage = :gathering }
+
+pub type Headline = Text
+  where not it.is_blank() and it.char_count() <= 160, "Enter a headline of up to 160 characters."
+
+// A topic or a source.
+pub type Label = Text
+  where not it.is_blank() and it.char_count() <= 40, "Enter up to 40 characters."
+
+pub type Summary = Text where it.char_count() <= 400, "Keep the summary to 400 characters."
+
+pub type Link = Text
+  where it.size <= 1_000 and links.web_address(it) is not none,
+    "Enter a web address that begins with https://."
+
+// All that a curator types about a story, and all that a visitor is shown of it.
+pub data Details {
+  headline: Headline,
+  topic: Label,
+  source: Label,
+  summary: Summary = "",
+  link: Link? = none,
+}
+
+pub data Story { details: Details, author_id: Text, entered_at: Moment }

@@ -9,7 +9,7 @@ pub State is saved_state.Stored {
   staff_role = Role.editor.rank()  // The lowest rank for an export that takes `Staff`.
 
   fn rules(before: State, after: State, edit tx: Tx) {
-    State { names, editions } = after
+    State { names, editions, stories } = after
     is_editor = roles.is_editor(tx.role)
 
     only_own_name = names.all_changes(before.names, (member_id, _, _) => member_id == tx.user_id)
@@ -33,6 +33,40 @@ pub State is saved_state.Stored {
 
     kept_limits = tx.keeps_rule("the limits lock when voting opens", limits_are_locked)
     proved require kept_limits
+
+    is_unpublished = stories.all_changes(before.stories, ((day, _), _, _) => {
+      before.editions.get(day)?.stage is some(:gathering | :voting)
+    })
+
+    kept_unpublished =
+      tx.keeps_rule("stories change only in an unpublished edition", is_unpublished)
+    proved require kept_unpublished
+
+    only_authors = stories.all_changes(before.stories, (_, old_story, new_story) => {
+      previous = old_story else return new_story?.author_id == tx.user_id
+      may_change = previous.author_id == tx.user_id or is_editor
+      current = new_story else return may_change
+      current.author_id == previous.author_id
+        and (may_change or current.details == previous.details)
+    })
+
+    kept_authors = tx.keeps_rule("a story is its author's, or an editor's, to change", only_authors)
+    proved require kept_authors
+  }
+
+  // These are about how the rows agree, so a new release also tests them on the rows it finds.
+  fn invariants(before: State, after: State, edit checks: saved_state.Checks) {
+    State { editions, stories, .. } = after
+
+    has_edition = stories.all_changes(before.stories, ((day, _), _, story) => {
+      story is none or editions.has(day)
+    })
+      and editions.all_changes(before.editions, (day, _, edition) => {
+        edition is not none or stories.count_under(day) == 0
+      })
+
+    kept_editions = checks.keeps_rule("every story is in an edition", has_edition)
+    proved require kept_editions
   }
 }
 

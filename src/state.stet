@@ -10,7 +10,7 @@ import server/backend { User }
 import server/members
 import server/saved_state { Tx }
 import server/store
-import ./records { Edition, Stage, UserName }
+import ./records { Edition, Stage, Story, UserName }
 import ./roles { Role }
 
 // The newsroom's tables are private to this module, so a query can only get at them through
@@ -18,6 +18,7 @@ import ./roles { Role }
 pub type State {
   pub names: store.Table<Text, UserName> = store.Table(),  // by user id
   editions: store.Table<Date, Edition> = store.Table(),
+  stories: store.Table<(Date, Text), Story> = store.Table(),  // by day and id
 }
 
 pub State is store.Tables
@@ -37,3 +38,13 @@ pub const store_options: saved_state.Options = saved_state.Options {
 
 pub fn State.put_edition(edit self, day: Date, edition: Edition) { @editions.put(day, edition) }
 pub fn State.remove_edition(edit self, day: Date) { @editions.remove(day) }
+
+pub fn State.add_story(edit self, day: Date, id: Str, take story: Story) {
+  @stories.insert((day, id), story)
+}
+
+pub fn State.put_story(edit self, day: Date, id: Str, take story: Story) {
+  @stories.put((day, id), story)
+}
+
+pub fn State.remove_story(edit self, day: Date, id: Str) { @stories.remove((day, id)) }

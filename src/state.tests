@@ -1,11 +1,18 @@
 // These tests break each rule on purpose. The mutations never do, so nothing else would notice if a
 // rule were weakened or removed.
-import ./newsroom { march, today, usual_limits }
+import ./newsroom { march, story, today, usual_limits }
 
-// Today's edition, at a given stage.
+const rates = Story {
+  details: story("Rates rise", "Economy", "Post"),
+  author_id: "ann",
+  entered_at: Moment.epoch(),
+}
+
+// Today's edition at a given stage, with one story, which is Ann's.
 fn newsroom_at(stage: Stage) -> State {
   var sample = State {}
   sample.editions.put(today, Edition { limits: usual_limits, stage })
+  sample.stories.put((today, "rates"), rates)
   sample
 }
 
@@ -30,7 +37,12 @@ test "only an editor can change an edition" {
   rule = "only an editor can change an edition"
   expect broken_rule(before, "edie", db => db.editions.put(march(2), edition)) == ""
   expect broken_rule(before, "ann", db => db.editions.put(march(2), edition)) == rule
-  expect broken_rule(before, "ann", db => db.editions.remove(today)) == rule
+  expect broken_rule(before, "ann", db => delete_today(edit db)) == rule
+}
+
+fn delete_today(edit db: State) {
+  db.stories.remove((today, "rates"))
+  db.editions.remove(today)
 }
 
 fn set_stage(edit db: State, stage: Stage) {
@@ -41,10 +53,10 @@ test "an edition goes through its stages in order" {
   rule = "an edition goes through its stages in order"
   (gathering, voting) = (newsroom_at(:gathering), newsroom_at(:voting))
   expect broken_rule(gathering, "edie", db => set_stage(edit db, :voting)) == ""
-  expect broken_rule(gathering, "edie", db => db.editions.remove(today)) == ""
+  expect broken_rule(gathering, "edie", db => delete_today(edit db)) == ""
   expect broken_rule(gathering, "edie", db => set_stage(edit db, :published)) == rule
   expect broken_rule(voting, "edie", db => set_stage(edit db, :gathering)) == rule
-  expect broken_rule(voting, "edie", db => db.editions.remove(today)) == rule
+  expect broken_rule(voting, "edie", db => delete_today(edit db)) == rule
   expect broken_rule(newsroom_at(:published), "edie", db => set_stage(edit db, :voting)) == rule
 }
 
@@ -56,4 +68,35 @@ test "the limits lock when voting opens" {
   expect broken_rule(newsroom_at(:gathering), "edie", db => raise_topic_limit(edit db)) == ""
   expect broken_rule(newsroom_at(:voting), "edie", db => raise_topic_limit(edit db))
     == "the limits lock when voting opens"
+}
+
+fn edit_rates(edit db: State, change: fn(edit Story)) {
+  _ = db.stories.update((today, "rates"), saved => change(edit saved))
+}
+
+fn reword_rates(edit db: State) {
+  edit_rates(edit db, saved => { saved.details.headline = "Rates soar" })
+}
+
+test "stories change only in an unpublished edition" {
+  (published, rule) = (newsroom_at(:published), "stories change only in an unpublished edition")
+  expect broken_rule(newsroom_at(:voting), "ann", db => reword_rates(edit db)) == ""
+  expect broken_rule(published, "ann", db => reword_rates(edit db)) == rule
+  expect broken_rule(published, "ann", db => db.stories.put((today, "more"), rates)) == rule
+  expect broken_rule(published, "edie", db => db.stories.remove((today, "rates"))) == rule
+}
+
+test "a story is its author's, or an editor's, to change" {
+  (before, rule) = (newsroom_at(:gathering), "a story is its author's, or an editor's, to change")
+  expect broken_rule(before, each("ann", "edie"), db => reword_rates(edit db)) == ""
+  expect broken_rule(before, "bo", db => reword_rates(edit db)) == rule
+  expect broken_rule(before, "bo", db => db.stories.remove((today, "rates"))) == rule
+  expect broken_rule(before, "bo", db => db.stories.put((today, "more"), rates)) == rule
+  expect broken_rule(before, "edie", db => edit_rates(edit db, saved => { saved.author_id = "bo" }))
+    == rule
+}
+
+test "every story is in an edition" {
+  expect broken_rule(newsroom_at(:gathering), "edie", db => db.editions.remove(today))
+    == "every story is in an edition"
 }

@@ -14,7 +14,7 @@ const first_limits = Limits { slots: 6, per_topic: 2, per_source: 2 }
 pub view StartEditionDialog(editions: List<ListedEdition>, on.close) {
   var suggested_day = first_free_day(editions, locale.local_date(Clock.now()))
   var suggested_limits = editions.first()?.limits else first_limits
-  var draft = Draft.of(@suggested_limits)
+  var draft = Draft<Limits>.blank().preset((edit new) => new.set(@suggested_limits))
 
   action start(day: Date, limits: Limits) {
     skip if running

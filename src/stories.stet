@@ -1,0 +1,70 @@
+// The candidates for an edition, which curators enter, edit and remove.
+import calls { Edit, Seen }
+import time { Date }
+import server/backend { Tx, User }
+import ./records { Details, Label, Story }
+import ./spelling
+import ./state { State }
+
+// The whole edition is sent to every curator's screen, so it has to stay small.
+const max_stories = 200
+
+// A story as someone saw it when they chose to act on it. Their screen may be out of date, so the
+// page passes this back in place of an id.
+pub data SeenStory { day: Date, id: Text, details: Details }
+
+// Returns the new story's id.
+export mutation add(user: User, edit db: State, edit tx: Tx, day: Date, details: Details) -> Text {
+  _ = db.open_edition(user, day)
+  others = db.stories_of(user, day).map(((_, story)) => story.details)
+  if others.size >= max_stories {
+    fail calls.invalid("This edition already has {max_stories} stories, which is all it can take.")
+  }
+
+  // Each id sorts after the earlier ones, which keeps the stories in the order they were entered.
+  id = tx.new_id()
+  story = Story { details: fit_among(others, details), author_id: tx.user_id, entered_at: tx.now }
+  db.add_story(day, id, story)
+  id
+}
+
+export mutation update(
+  user: User,
+  edit db: State,
+  edit tx: Tx,
+  day: Date,
+  id: Text,
+  change: Edit<Details>,
+) -> Details {
+  story = db.story_to_change(user, tx, day, id)
+  others = db.stories_of(user, day).filter(row => row.0 != id).map(((_, other)) => other.details)
+  details = fit_among(others, change.over(story.details))
+  db.put_story(day, id, Story { ..story, details })
+  details
+}
+
+export mutation remove(user: User, edit db: State, edit tx: Tx, seen: Seen<SeenStory>) {
+  SeenStory { day, id, .. } = seen.value
+  story = db.story_to_change(user, tx, day, id)
+  seen.check_unchanged(SeenStory { day, id, details: story.details })
+  db.remove_story(day, id)
+}
+
+// Gives the topic and the source the spellings that the edition's other stories have. It refuses a
+// headline that's already there, since the two would split their votes, or both run.
+fn fit_among(others: [Details], typed: Details) -> Details {
+  headline = spelling.key(typed.headline)
+  if others.any(other => spelling.key(other.headline) == headline) {
+    fail calls.invalid("That headline has already been entered.", field: "headline")
+  }
+
+  Details {
+    ..typed,
+    topic: known_label(typed.topic, others.map(other => other.topic)),
+    source: known_label(typed.source, others.map(other => other.source)),
+  }
+}
+
+fn known_label(typed: Label, known: [Text]) -> Label {
+  Label.of(spelling.as_known(typed, known)) else typed
+}

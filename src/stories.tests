@@ -1,0 +1,95 @@
+import server/scenarios { anonymous }
+import ./main { play }
+import ./newsroom {
+  board_for, curator, enter, march, reword, seen_story, start_today, story, today,
+}
+import ./editions
+
+test "stories are listed in the order they were entered, with their authors" with scenarios {
+  play(() => {
+    (editor, ann) = (start_today(), curator("Ann"))
+    _ = enter(ann, "Zoo reopens", "Local", "Herald")
+    _ = enter(editor, "Airport closes", "Local", "Post")
+    editor.send(Server.editions.start(march(2), newsroom.usual_limits))
+    _ = ann.send(Server.stories.add(march(2), story("Zoo reopens", "Local", "Herald")))
+    expect board_for(ann).stories.map(it => (it.details.headline, it.author))
+      == [("Zoo reopens", "Ann"), ("Airport closes", "Edie")]
+  })
+}
+
+test "a topic or a source takes the spelling that the edition already has" with scenarios {
+  play(() => {
+    editor = start_today()
+    first = enter(editor, "Rates rise", "economy", "Sky News")
+
+    // Nothing else has this topic yet, so its spelling can still be corrected.
+    reword(editor, first, details => { details.topic = "Economy" })
+    second = enter(editor, "Rents fall", " ECONOMY", "sky  news")
+    details = seen_story(editor, second).value.details
+    expect details.topic == "Economy" and details.source == "Sky News"
+  })
+}
+
+test "a headline can't be entered twice, or be edited into another" with scenarios {
+  play(() => {
+    editor = start_today()
+    _ = enter(editor, "Rates rise", "Economy", "Post")
+    other = enter(editor, "Rents fall", "Economy", "Post")
+    refusal = "That headline has already been entered."
+    expect enter(editor, "rates  RISE", "World", "Wire") fails e and e.message == refusal
+    expect reword(editor, other, details => { details.headline = "Rates rise" }) fails e
+      and e.message == refusal
+  })
+}
+
+test "only its author or an editor can edit or remove a story" with scenarios {
+  play(() => {
+    (editor, ann, bo) = (start_today(), curator("Ann"), curator("Bo"))
+    id = enter(ann, "Rates rise", "Economy", "Post")
+    refusal = "Only the curator who entered a story, or an editor, can change it."
+    expect reword(bo, id, details => { details.headline = "Rates soar" }) fails e
+      and e.message == refusal
+    expect bo.send(Server.stories.remove(seen_story(bo, id))) fails e and e.message == refusal
+    expect not board_for(bo).stories[0].may_edit
+    expect board_for(ann).stories[0].may_edit and board_for(editor).stories[0].may_edit
+
+    reword(ann, id, details => { details.source = "Wire" })
+    reword(editor, id, details => { details.headline = "Rates go up" })
+    expect board_for(bo).stories[0].details == story("Rates go up", "Economy", "Wire")
+    editor.send(Server.stories.remove(seen_story(editor, id)))
+    expect board_for(bo).stories.is_empty()
+  })
+}
+
+test "a story isn't removed from a screen that's out of date" with scenarios {
+  play(() => {
+    editor = start_today()
+    id = enter(editor, "Rates rise", "Economy", "Post")
+    as_it_was = seen_story(editor, id)
+    reword(editor, id, details => { details.headline = "Rates fall" })
+    expect editor.send(Server.stories.remove(as_it_was)) fails e and e.code == "changed_elsewhere"
+    editor.send(Server.stories.remove(seen_story(editor, id)))
+    expect editor.send(Server.stories.remove(as_it_was)) fails e
+      and e.message == "That story has been removed."
+  })
+}
+
+test "a story needs an account and an edition, and keeps that from being deleted" with scenarios {
+  play(() => {
+    (editor, details) = (start_today(), story("Rates rise", "Economy", "Post"))
+    expect anonymous().send(Server.stories.add(today, details)) fails e and e.kind is :signed_out
+    expect editor.send(Server.stories.add(march(2), details)) fails e and e.kind is :not_found
+    _ = editor.send(Server.stories.add(today, details))
+    expect editor.send(Server.editions.delete(today)) fails e
+      and e.message == "This edition has stories, so it can't be deleted."
+  })
+}
+
+test "an edition takes 200 stories, and no more" with scenarios {
+  set_time_limit(2m)
+  play(() => {
+    editor = start_today()
+    for number in 1..=200 { _ = enter(editor, "Story {number}", "World", "Wire") }
+    expect enter(editor, "One more", "World", "Wire") fails e and e.message.contains("200 stories")
+  })
+}
