@@ -10,6 +10,7 @@
 
 .brand { font-family: var(--font-heading); font-size: 1.25rem }
 .account-link { display: flex; align-items: center; gap: .5rem; color: inherit; text-decoration: none }
+.wide-dialog { width: 36rem }
 .short-form { max-width: 28rem }
 
 .field-row {

@@ -44,6 +44,10 @@ pub fn State.stories_of(self, _curator: User, day: Date) -> List<(Text, Story)> 
   @stories.all().under(day).map(row => (row.key().1, row.value()))
 }
 
+pub fn State.latest_stories(self, _curator: User, count: Int) -> List<Story> {
+  @stories.all().reversed().limit(count).values()
+}
+
 pub fn State.story_count(self, _curator: User, day: Date) -> Int { @stories.count_under(day) }
 
 pub fn State.story(self, _curator: User, day: Date, id: Str) -> Story {

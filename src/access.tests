@@ -18,6 +18,7 @@ test "each route keeps users apart" with scenarios {
     :shared("/_calls/editions/list"),
     :shared("/_calls/board/show"),
     :shared("/_calls/stories/add"),
+    :shared("/_calls/stories/suggestions"),
   ])
 }
 

@@ -13,6 +13,21 @@ const max_stories = 200
 // page passes this back in place of an id.
 pub data SeenStory { day: Date, id: Text, details: Details }
 
+pub data Suggestions { topics: List<Text>, sources: List<Text> }
+
+const usual_topics: List<Text> = [
+  "World", "Politics", "Business", "Science", "Health", "Climate", "Culture", "Sport", "Local",
+]
+
+// The topics and sources of the latest stories, for the form to offer.
+export query suggestions(user: User, db: State) -> Suggestions {
+  latest = db.latest_stories(user, max_stories).map(story => story.details)
+  Suggestions {
+    topics: spelling.distinct(latest.map(details => Text(details.topic)) + usual_topics),
+    sources: spelling.distinct(latest.map(details => Text(details.source))),
+  }
+}
+
 // Returns the new story's id.
 export mutation add(user: User, edit db: State, edit tx: Tx, day: Date, details: Details) -> Text {
   _ = db.open_edition(user, day)

@@ -1,7 +1,8 @@
-import server/scenarios { anonymous }
+import test_tabs { BrowserTab, css, role }
+import server/scenarios { anonymous, becomes_true, wait }
 import ./main { play }
 import ./newsroom {
-  board_for, curator, enter, march, reword, seen_story, start_today, story, today,
+  board_for, curator, enter, march, reword, seen_story, start_today, story, today, todays_board,
 }
 import ./editions
 
@@ -91,5 +92,84 @@ test "an edition takes 200 stories, and no more" with scenarios {
     editor = start_today()
     for number in 1..=200 { _ = enter(editor, "Story {number}", "World", "Wire") }
     expect enter(editor, "One more", "World", "Wire") fails e and e.message.contains("200 stories")
+  })
+}
+
+// ## Through the page
+
+fn fill_in(tab: BrowserTab, headline: Str, topic: Str, source: Str) {
+  tab.click("Add a story")
+  tab.type("Headline", headline)
+  tab.type("Topic", topic)
+  tab.type("Source", source)
+  tab.press("tab")
+}
+
+test "a curator enters a story, edits it and removes it, as another watches"
+    with scenarios, test_tabs {
+  play(() => {
+    _ = start_today()
+    (ann, bo) = (curator("Ann").open_tab(todays_board), curator("Bo").open_tab(todays_board))
+    fill_in(ann, "Rates rise", "Economy", "Post")
+    ann.type("Summary (optional)", "By half a point.")
+    ann.type("Link (optional)", "https://example.com/rates")
+    ann.click("Enter story")
+    expect becomes_true(2s, () => bo.texts(css(".story h3")) == ["Rates rise"])
+    expect bo.is_visible("1 story") and bo.is_visible("By half a point.")
+    expect bo.texts(css(".story .topic")) == ["Economy"]
+    expect bo.attribute("Post", "href") == "https://example.com/rates"
+    expect not bo.is_visible("Edit Rates rise") and not bo.is_visible("Remove Rates rise")
+
+    ann.click("Edit Rates rise")
+    ann.type("Headline", "Rates go up")
+    ann.click("Save")
+    ann.click("Remove Rates go up")
+    ann.click("Remove story")
+    expect becomes_true(2s, () => bo.is_visible("0 stories"))
+  })
+}
+
+test "a mistake in a story is explained, and what was typed stays" with scenarios, test_tabs {
+  play(() => {
+    editor = start_today()
+    _ = enter(editor, "Rates rise", "Economy", "Post")
+    tab = editor.open_tab(todays_board)
+    fill_in(tab, "Rates rise", "x".repeat(41), "Wire")
+    tab.type("Link (optional)", "javascript:alert(1)")
+    tab.click("Enter story")
+    expect tab.is_visible("Enter up to 40 characters.")
+    expect tab.is_visible("Enter a web address that begins with https://.")
+
+    tab.type("Topic", "World")
+    tab.type("Link (optional)", "")
+    tab.click("Enter story")
+    expect tab.is_visible("That headline has already been entered.")
+    expect tab.value("Source") == "Wire"
+  })
+}
+
+test "the form offers the sources that are in use" with scenarios, test_tabs {
+  play(() => {
+    editor = start_today()
+    _ = enter(editor, "Rates rise", "Economy", "Harbor Post")
+    _ = enter(editor, "Rents fall", "Economy", "Wire")
+    tab = editor.open_tab(todays_board)
+    tab.click("Add a story")
+    tab.type("Source", "har")
+    expect tab.texts(role(:option)) == ["Harbor Post"]
+    tab.click(role(:option, "Harbor Post"))
+    expect tab.value("Source") == "Harbor Post"
+  })
+}
+
+test "a story is entered once, whatever the network does" with scenarios, test_tabs {
+  play(() => {
+    editor = start_today()
+    tab = editor.open_tab(todays_board)
+    fill_in(tab, "Rates rise", "Economy", "Post")
+    tab.set_network(each(:lost_request(1), :lost_reply(1), :repeat(5s)))
+    tab.click("Enter story")
+    wait(45s)
+    expect board_for(editor).stories.size == 1 and not tab.is_visible("New story")
   })
 }

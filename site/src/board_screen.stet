@@ -2,11 +2,13 @@
 import icons { Icon }
 import locale
 import time { Date }
-import ../../src/board
+import ../../src/board { Board }
 import ../../src/records { Stage }
 import ./board_panels { LimitsPanel }
 import ./editor_actions { EditorActions }
 import ./layout { Newsroom }
+import ./story_forms { NewStoryDialog }
+import ./story_row { StoryRow }
 import ./wording { stage_name }
 
 view BoardScreen(day: Date) at "/desk/{day}" in Newsroom {
@@ -21,8 +23,34 @@ view BoardScreen(day: Date) at "/desk/{day}" in Newsroom {
     if @board.may_manage { <EditorActions board={@board}/> }
   </header>
   <div class="board">
+    <Stories board={@board}/>
     <aside><LimitsPanel board={@board}/></aside>
   </div>
+}
+
+view Stories(board: Board) {
+  var is_adding = false
+
+  <section class="candidates">
+    <header>
+      <h2>{board.stories.size.with_noun("story", "stories")}</h2>
+      if board.stage is not :published {
+        <button class.primary={not board.may_manage} on.click={@is_adding = true}>
+          <Icon name={icons.plus}/>
+          "Add a story"
+        </button>
+      }
+    </header>
+    if board.stories.is_empty() {
+      <p class="empty">"No stories yet. Add one that you'd like to see on the front page."</p>
+    }
+    <ol class="stories">
+      for story in board.stories { <StoryRow board={board} story={story}/> }
+    </ol>
+    if @is_adding {
+      <NewStoryDialog day={board.day} on.close={@is_adding = false}/>
+    }
+  </section>
 }
 
 view Stages(current: Stage) {

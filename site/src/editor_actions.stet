@@ -11,7 +11,7 @@ import ./wording { limits_phrase }
 pub view EditorActions(board: Board) {
   <div class="row">
     if board.stage is :gathering {
-      <DeleteButton day={board.day}/>
+      if board.stories.is_empty() { <DeleteButton day={board.day}/> }
       <OpenVotingButton plan={Plan { day: board.day, limits: board.limits }}/>
     }
   </div>

@@ -1,0 +1,93 @@
+// The forms that enter a story and edit one.
+import editing { Draft }
+import text_search
+import time { Date }
+import widgets/combobox
+import widgets/dialog
+import widgets/toasts
+import ../../src/board { BoardStory }
+import ../../src/records { Details, Label }
+import ../../src/stories
+import ./layout { Field }
+
+pub view NewStoryDialog(day: Date, on.close) {
+  var draft = Draft<Details>.blank()
+
+  <dialog.Dialog class="wide-dialog" aria-label="New story" on.close={on.close()}>
+    <form
+      edits={edit @draft}
+      key={day}
+      on.submit={
+        _ = await Server.stories.add(day, form)
+        form.reset()
+        toasts.show("Your story has been entered.", kind: :success)
+        await on.close()
+      }
+    >
+      <h2>"New story"</h2>
+      <StoryFields details={edit @draft}/>
+      <footer>
+        <button type="button" on.click={on.close()}>"Cancel"</button>
+        <button class="primary">"Enter story"</button>
+      </footer>
+    </form>
+  </dialog.Dialog>
+}
+
+pub view EditStoryDialog(day: Date, story: BoardStory, on.close) {
+  var draft = Draft.of(story.details)
+
+  <dialog.Dialog class="wide-dialog" aria-label="Edit story" on.close={on.close()}>
+    <form
+      edits={edit @draft}
+      key={story.id}
+      on.submit={
+        await Server.stories.update(day, story.id, form)
+        await on.close()
+      }
+    >
+      <h2>"Edit story"</h2>
+      <StoryFields details={edit @draft}/>
+      <footer>
+        <button type="button" on.click={on.close()}>"Cancel"</button>
+        <button class="primary">"Save"</button>
+      </footer>
+    </form>
+  </dialog.Dialog>
+}
+
+view StoryFields(edit details: Draft<Details>) {
+  live known = Server.stories.suggestions()
+
+  <Field label="Headline" value={edit @details.headline} required autofocus autocomplete="off"/>
+  <div class="field-row">
+    <LabelField label="Topic" value={edit @details.topic} known={@known?.topics else []}/>
+    <LabelField label="Source" value={edit @details.source} known={@known?.sources else []}/>
+  </div>
+  <div>
+    <label>"Summary (optional)" <textarea rows="3" value={edit @details.summary}></textarea></label>
+  </div>
+  <Field label="Link (optional)" inputmode="url" placeholder="https://" value={edit @details.link}/>
+}
+
+// It offers the names that are in use, since a limit only counts stories that share one.
+view LabelField(label: Str, edit value: Draft<Label>, known: List<Text>) {
+  live matches = known.filter(name => text_search.contains(name, @value.text()))
+
+  <div>
+    <label>
+      {label}
+      <combobox.Combobox
+        text={@value.text()}
+        options={@matches}
+        no_options=""
+        required
+        form-part={edit @value}
+        on.input={editing.enter(edit @value, value)}
+        on.pick={editing.enter(edit @value, value)}
+      >
+        view row(name) { {name} }
+      </combobox.Combobox>
+    </label>
+  </div>
+}
