@@ -68,3 +68,21 @@ pub fn State.story_to_change(self, user: User, tx: Tx, day: Date, id: Str) -> St
 
   story
 }
+
+// ## Votes
+
+pub fn State.voter_ids(self, _curator: User, day: Date, story_id: Str) -> List<Text> {
+  @votes.all().under((day, story_id)).map(row => row.key().2)
+}
+
+pub fn State.vote_count(self, _curator: User, day: Date, story_id: Str) -> Size {
+  @votes.count_under((day, story_id))
+}
+
+pub fn State.story_to_vote_on(self, curator: User, day: Date, id: Str) -> Story {
+  match @edition(curator, day).stage {
+    :gathering => fail calls.forbidden("Voting hasn't opened yet.")
+    :voting => @story(curator, day, id)
+    :published => fail calls.forbidden("This edition has been published, so voting is over.")
+  }
+}

@@ -1,12 +1,15 @@
+import calls { Edit }
+import time { Date }
 import server/access_test { Customer }
-import server/scenarios { anonymous }
+import server/scenarios { TestClient, anonymous }
 import server/two_worlds
 import ./account { joined, signed_in }
 import ./main { play }
-import ./newsroom { enter, reword, seen_story, today, usual_limits }
+import ./newsroom { enter, march, open_voting, reword, seen_story, today, usual_limits, vote }
 import ./people { invited }
 import ./editions
 import ./stories
+import ./votes
 
 // This fails if a curator can change what's another's, or use what's only for editors. It finds
 // each export by itself, and those that are listed here are meant to be shared.
@@ -17,6 +20,7 @@ test "each route keeps users apart" with scenarios {
     :shared("/_calls/reset/*"),
     :shared("/_calls/editions/list"),
     :shared("/_calls/board/show"),
+    :shared("/_calls/votes/*"),
     :shared("/_calls/stories/add"),
     :shared("/_calls/stories/suggestions"),
   ])
@@ -48,7 +52,9 @@ const only_for_admins = """
 
 fn play_with_edition(scene: fn()) {
   play(() => {
-    signed_in("admin").send(Server.editions.start(today, usual_limits))
+    admin = signed_in("admin")
+    admin.send(Server.editions.start(today, usual_limits))
+    open_voting(admin)
     scene()
   })
 }
@@ -63,6 +69,9 @@ fn set_up_users(name: Str) -> Customer {
   id = enter(user, "News from {name}", "World", "Wire")
   reword(user, id, details => { details.summary = "Written by {name}" })
   user.send(Server.stories.remove(seen_story(user, enter(user, "Slip by {name}", "World", "Wire"))))
+  vote(user, id)
+  user.send(Server.votes.take_back(today, id))
+  run_an_edition(admin, march(if name == access_test.names[0] { 4 } else { 5 }))
   Customer {
     people: [user],
     staff: [copy admin, copy clerk],  // They may see every user's data.
@@ -73,4 +82,12 @@ fn set_up_users(name: Str) -> Customer {
     refused: [(signed_out, "/_calls/account/my_name"), (clerk, only_for_admins)],
     leavers: [(leaver, admin.new_call(Server.people.set_disabled(leaver_id, true)))],
   }
+}
+
+// This shows the test how each of an editor's calls works.
+fn run_an_edition(editor: TestClient, day: Date) {
+  editor.send(Server.editions.start(day, usual_limits))
+  editor.send(Server.editions.delete(day))
+  editor.send(Server.editions.start(day, usual_limits))
+  _ = editor.send(Server.editions.set_limits(day, Edit.of(usual_limits, usual_limits)))
 }

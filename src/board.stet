@@ -11,7 +11,11 @@ pub data BoardStory {
   details: Details,
   author: Text,
   entered_at: Moment,
+  as_first_voted: Details?,
+  voters: List<Text>,  // by name, in alphabetical order
+  has_my_vote: Bool,
   may_edit: Bool,
+  may_remove: Bool,
 }
 
 // The stories are in the order that they were entered.
@@ -26,12 +30,20 @@ pub data Board {
 export query show(user: User, db: State, day: Date) -> Board {
   edition = db.edition(user, day)
   is_open = edition.stage is not :published
-  stories = db.stories_of(user, day).map(((id, story)) => BoardStory {
-    id,
-    details: story.details,
-    author: account.name_of(db, story.author_id),
-    entered_at: story.entered_at,
-    may_edit: is_open and state.may_change_story(user.id, user.role, story),
+  stories = db.stories_of(user, day).map(((id, story)) => {
+    voter_ids = db.voter_ids(user, day, id)
+    may_edit = is_open and state.may_change_story(user.id, user.role, story)
+    BoardStory {
+      id,
+      details: story.details,
+      author: account.name_of(db, story.author_id),
+      entered_at: story.entered_at,
+      as_first_voted: story.as_first_voted,
+      voters: voter_ids.map(voter_id => account.name_of(db, voter_id)).sorted(),
+      has_my_vote: voter_ids.has(user.id),
+      may_edit,
+      may_remove: may_edit and voter_ids.is_empty(),
+    }
   })
 
   Board {

@@ -7,6 +7,7 @@ import ./editions { Plan }
 import ./people { invited }
 import ./records { Details, Limits }
 import ./stories { SeenStory }
+import ./votes
 
 pub fn march(day: Int) -> Date { Date.of(2027, 3, day) else panic("March has no such day") }
 
@@ -53,3 +54,5 @@ pub fn reword(person: TestClient, id: Str, change: fn(edit Details)) {
   change(edit typed)
   _ = person.send(Server.stories.update(today, id, Edit.of(saved, typed)))
 }
+
+pub fn vote(voter: TestClient, id: Str) { voter.send(Server.votes.cast(seen_story(voter, id))) }

@@ -35,4 +35,15 @@ pub data Details {
   link: Link? = none,
 }
 
-pub data Story { details: Details, author_id: Text, entered_at: Moment }
+pub data Story {
+  details: Details,
+  author_id: Text,
+  entered_at: Moment,
+
+  // What it said when it got its first vote. This stays even if every vote is taken back, and while
+  // it's there the topic and the source are locked.
+  as_first_voted: Details? = none,
+}
+
+// A vote's key says all that there is to know about it.
+pub data Vote {}

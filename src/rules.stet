@@ -9,7 +9,7 @@ pub State is saved_state.Stored {
   staff_role = Role.editor.rank()  // The lowest rank for an export that takes `Staff`.
 
   fn rules(before: State, after: State, edit tx: Tx) {
-    State { names, editions, stories } = after
+    State { names, editions, stories, votes } = after
     is_editor = roles.is_editor(tx.role)
 
     only_own_name = names.all_changes(before.names, (member_id, _, _) => member_id == tx.user_id)
@@ -52,11 +52,30 @@ pub State is saved_state.Stored {
 
     kept_authors = tx.keeps_rule("a story is its author's, or an editor's, to change", only_authors)
     proved require kept_authors
+
+    labels_are_locked = stories.all_changes(before.stories, (_, old_story, new_story) => {
+      (some(previous), some(current)) = (old_story, new_story) else return true
+      previous.as_first_voted is none
+        or (current.as_first_voted == previous.as_first_voted
+          and current.details.topic == previous.details.topic
+          and current.details.source == previous.details.source)
+    })
+
+    kept_labels = tx.keeps_rule("a topic and a source lock at the first vote", labels_are_locked)
+    proved require kept_labels
+
+    only_own_votes = votes.all_changes(before.votes, ((day, _, voter_id), _, _) => {
+      voter_id == tx.user_id and before.editions.get(day)?.stage == :voting
+    })
+
+    kept_votes =
+      tx.keeps_rule("only its voter changes a vote, while voting is open", only_own_votes)
+    proved require kept_votes
   }
 
   // These are about how the rows agree, so a new release also tests them on the rows it finds.
   fn invariants(before: State, after: State, edit checks: saved_state.Checks) {
-    State { editions, stories, .. } = after
+    State { editions, stories, votes, .. } = after
 
     has_edition = stories.all_changes(before.stories, ((day, _), _, story) => {
       story is none or editions.has(day)
@@ -67,6 +86,16 @@ pub State is saved_state.Stored {
 
     kept_editions = checks.keeps_rule("every story is in an edition", has_edition)
     proved require kept_editions
+
+    has_locked_story = votes.all_changes(before.votes, ((day, id, _), _, vote) => {
+      vote is none or stories.get((day, id))?.as_first_voted is not none
+    })
+      and stories.all_changes(before.stories, (key, _, story) => {
+        story is not none or votes.count_under(key) == 0
+      })
+
+    kept_stories = checks.keeps_rule("every vote is for a story, and locks it", has_locked_story)
+    proved require kept_stories
   }
 }
 

@@ -10,7 +10,7 @@ import server/backend { User }
 import server/members
 import server/saved_state { Tx }
 import server/store
-import ./records { Edition, Stage, Story, UserName }
+import ./records { Edition, Stage, Story, UserName, Vote }
 import ./roles { Role }
 
 // The newsroom's tables are private to this module, so a query can only get at them through
@@ -18,7 +18,8 @@ import ./roles { Role }
 pub type State {
   pub names: store.Table<Text, UserName> = store.Table(),  // by user id
   editions: store.Table<Date, Edition> = store.Table(),
-  stories: store.Table<(Date, Text), Story> = store.Table(),  // by day and id
+  stories: store.Table<(Date, Text), Story> = store.Table(),     // by day and id
+  votes: store.Table<(Date, Text, Text), Vote> = store.Table(),  // by day, story and voter
 }
 
 pub State is store.Tables
@@ -48,3 +49,11 @@ pub fn State.put_story(edit self, day: Date, id: Str, take story: Story) {
 }
 
 pub fn State.remove_story(edit self, day: Date, id: Str) { @stories.remove((day, id)) }
+
+pub fn State.add_vote(edit self, tx: Tx, day: Date, story_id: Str) {
+  @votes.put((day, story_id, tx.user_id), Vote {})
+}
+
+pub fn State.remove_vote(edit self, tx: Tx, day: Date, story_id: Str) {
+  @votes.remove((day, story_id, tx.user_id))
+}

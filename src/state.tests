@@ -100,3 +100,41 @@ test "every story is in an edition" {
   expect broken_rule(newsroom_at(:gathering), "edie", db => db.editions.remove(today))
     == "every story is in an edition"
 }
+
+fn voted_for_by_bo(stage: Stage) -> State {
+  var sample = newsroom_at(stage)
+  edit_rates(edit sample, saved => { saved.as_first_voted = saved.details })
+  force_vote(edit sample, "bo")
+  sample
+}
+
+fn force_vote(edit db: State, voter_id: Str) { db.votes.put((today, "rates", voter_id), Vote {}) }
+
+test "a topic and a source lock at the first vote" {
+  (before, rule) = (voted_for_by_bo(:voting), "a topic and a source lock at the first vote")
+  user_id = each("ann", "edie")
+  expect broken_rule(before, user_id, db => reword_rates(edit db)) == ""
+  expect broken_rule(before, user_id, db => edit_rates(edit db, it => { it.details.topic = "Art" }))
+    == rule
+  expect broken_rule(before, user_id, db => edit_rates(edit db, it => { it.details.source = "AP" }))
+    == rule
+  expect broken_rule(before, user_id, db => edit_rates(edit db, it => { it.as_first_voted = none }))
+    == rule
+}
+
+test "only its voter changes a vote, while voting is open" {
+  (before, rule) = (voted_for_by_bo(:voting), "only its voter changes a vote, while voting is open")
+  expect broken_rule(before, "cy", db => force_vote(edit db, "cy")) == ""
+  expect broken_rule(before, "edie", db => force_vote(edit db, "cy")) == rule
+  expect broken_rule(before, "edie", db => db.votes.remove((today, "rates", "bo"))) == rule
+  closed = voted_for_by_bo(each(:gathering, :published))
+  expect broken_rule(closed, "cy", db => force_vote(edit db, "cy")) == rule
+  expect broken_rule(closed, "bo", db => db.votes.remove((today, "rates", "bo"))) == rule
+}
+
+test "every vote is for a story, and locks it" {
+  rule = "every vote is for a story, and locks it"
+  expect broken_rule(newsroom_at(:voting), "cy", db => force_vote(edit db, "cy")) == rule
+  expect broken_rule(voted_for_by_bo(:voting), "edie", db => db.stories.remove((today, "rates")))
+    == rule
+}

@@ -54,6 +54,11 @@ export mutation update(
   story = db.story_to_change(user, tx, day, id)
   others = db.stories_of(user, day).filter(row => row.0 != id).map(((_, other)) => other.details)
   details = fit_among(others, change.over(story.details))
+  is_relabeled = details.topic != story.details.topic or details.source != story.details.source
+  if is_relabeled and story.as_first_voted is not none {
+    fail calls.forbidden("Someone has voted for this story, so its topic and source are locked.")
+  }
+
   db.put_story(day, id, Story { ..story, details })
   details
 }
@@ -62,6 +67,10 @@ export mutation remove(user: User, edit db: State, edit tx: Tx, seen: Seen<SeenS
   SeenStory { day, id, .. } = seen.value
   story = db.story_to_change(user, tx, day, id)
   seen.check_unchanged(SeenStory { day, id, details: story.details })
+  if db.vote_count(user, day, id) > 0 {
+    fail calls.forbidden("Someone has voted for this story, so it can't be removed.")
+  }
+
   db.remove_story(day, id)
 }
 

@@ -36,6 +36,17 @@ pub view NewStoryDialog(day: Date, on.close) {
 
 pub view EditStoryDialog(day: Date, story: BoardStory, on.close) {
   var draft = Draft.of(story.details)
+  live is_locked = story.as_first_voted is not none
+
+  // A vote may come in while the form is open, and then what was typed in these can't be saved.
+  task undo_relabeling {
+    restart on @is_locked
+
+    if @is_locked {
+      @draft.topic.set(story.details.topic)
+      @draft.source.set(story.details.source)
+    }
+  }
 
   <dialog.Dialog class="wide-dialog" aria-label="Edit story" on.close={on.close()}>
     <form
@@ -47,7 +58,7 @@ pub view EditStoryDialog(day: Date, story: BoardStory, on.close) {
       }
     >
       <h2>"Edit story"</h2>
-      <StoryFields details={edit @draft}/>
+      <StoryFields details={edit @draft} is_locked={@is_locked}/>
       <footer>
         <button type="button" on.click={on.close()}>"Cancel"</button>
         <button class="primary">"Save"</button>
@@ -56,14 +67,21 @@ pub view EditStoryDialog(day: Date, story: BoardStory, on.close) {
   </dialog.Dialog>
 }
 
-view StoryFields(edit details: Draft<Details>) {
+view StoryFields(edit details: Draft<Details>, is_locked: Bool = false) {
   live known = Server.stories.suggestions()
 
   <Field label="Headline" value={edit @details.headline} required autofocus autocomplete="off"/>
-  <div class="field-row">
+  <fieldset class="field-row" disabled={is_locked}>
     <LabelField label="Topic" value={edit @details.topic} known={@known?.topics else []}/>
     <LabelField label="Source" value={edit @details.source} known={@known?.sources else []}/>
-  </div>
+  </fieldset>
+  <p class="muted" role="status">
+    if is_locked {
+      "Someone has voted for this story, so its topic and source are locked."
+    } else {
+      "The topic and the source lock when the story gets its first vote."
+    }
+  </p>
   <div>
     <label>"Summary (optional)" <textarea rows="3" value={edit @details.summary}></textarea></label>
   </div>

@@ -22,3 +22,7 @@
 
 .byline button { color: inherit; font-size: inherit }
 .source { display: inline-flex; align-items: center; gap: .25rem; color: var(--foreground); font-weight: 600 }
+
+.earlier { padding: 0; border: 0; font-size: .8125rem }
+.earlier summary { width: fit-content; min-height: 0; padding: 0; color: var(--primary-text) }
+.earlier p { margin: .25rem 0 0 }

@@ -1,6 +1,7 @@
 // One story on an edition's board.
 import calls
 import icons { Icon }
+import locale
 import widgets/dialog
 import widgets/relative_time { RelativeTime }
 import ../../share/links
@@ -9,6 +10,7 @@ import ../../src/records { Details }
 import ../../src/stories { SeenStory }
 import ./story_forms { EditStoryDialog }
 import ./topics { TopicBadge }
+import ./vote_button { FinalTally, VoteButton }
 
 pub view StoryRow(board: Board, story: BoardStory) {
   live details = story.details
@@ -27,10 +29,21 @@ pub view StoryRow(board: Board, story: BoardStory) {
           <button class="link" aria-label="Edit {@details.headline}" on.click={@is_editing = true}>
             "Edit"
           </button>
-          <RemoveButton story={@seen}/>
         }
+        if story.may_remove { <RemoveButton story={@seen}/> }
       </div>
+      if not story.voters.is_empty() {
+        <p class="byline">"Backed by {locale.list(story.voters)}"</p>
+      }
+      if story.as_first_voted is some(earlier) and earlier != @details {
+        <Earlier details={earlier}/>
+      }
     </div>
+    match board.stage {
+      :gathering => {}
+      :voting => <VoteButton story={story} seen={@seen}/>
+      :published => <FinalTally votes={story.voters.size}/>
+    }
     if @is_editing {
       <EditStoryDialog day={board.day} story={story} on.close={@is_editing = false}/>
     }
@@ -46,6 +59,16 @@ view Source(details: Details) {
   } else {
     <span class="source">{details.source}</span>
   }
+}
+
+// This lets those who voted check that it's still the story that they voted for.
+view Earlier(details: Details) {
+  <details class="earlier">
+    <summary>"Edited since its first vote"</summary>
+    <p><strong>{details.headline}</strong></p>
+    if not details.summary.is_blank() { <p>{details.summary}</p> }
+    if details.link is some(link) { <p>{link}</p> }
+  </details>
 }
 
 view RemoveButton(story: SeenStory) {

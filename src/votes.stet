@@ -1,0 +1,25 @@
+// A curator votes for every story that they'd run. Each call says what they want, and isn't a
+// toggle, so one that's repeated or comes from a second device changes nothing.
+import calls { Seen }
+import time { Date }
+import server/backend { Tx, User }
+import ./records { Story }
+import ./state { State }
+import ./stories { SeenStory }
+
+// The vote is for the story that they saw. Otherwise it could lock a topic that had just changed.
+export mutation cast(user: User, edit db: State, edit tx: Tx, seen: Seen<SeenStory>) {
+  SeenStory { day, id, .. } = seen.value
+  story = db.story_to_vote_on(user, day, id)
+  seen.check_unchanged(SeenStory { day, id, details: story.details })
+  if story.as_first_voted is none {
+    db.put_story(day, id, Story { ..story, as_first_voted: story.details })
+  }
+
+  db.add_vote(tx, day, id)
+}
+
+export mutation take_back(user: User, edit db: State, edit tx: Tx, day: Date, id: Text) {
+  _ = db.story_to_vote_on(user, day, id)
+  db.remove_vote(tx, day, id)
+}

@@ -1,0 +1,158 @@
+import calls { Edit }
+import tasks
+import test_tabs { css }
+import server/scenarios { anonymous, becomes_true, kill, start, wait }
+import ./main { play }
+import ./newsroom {
+  board_for, curator, enter, open_voting, reword, seen_story, start_today, story, today,
+  todays_board, vote,
+}
+
+const locked = "Someone has voted for this story, so its topic and source are locked."
+
+test "a curator has one vote for each story, and can take back only their own" with scenarios {
+  play(() => {
+    (editor, ann, bo) = (start_today(), curator("Ann"), curator("Bo"))
+    id = enter(ann, "Rates rise", "Economy", "Post")
+    expect vote(ann, id) fails e and e.message == "Voting hasn't opened yet."
+    open_voting(editor)
+    expect anonymous().send(Server.votes.cast(seen_story(ann, id))) fails e
+      and e.kind is :signed_out
+
+    for voter in [copy bo, copy ann, copy ann] { vote(voter, id) }
+    editor.send(Server.votes.take_back(today, id))
+    expect board_for(editor).stories[0].voters == ["Ann", "Bo"]
+    ann.send(Server.votes.take_back(today, id))
+    expect board_for(editor).stories[0].voters == ["Bo"]
+    expect board_for(bo).stories[0].has_my_vote and not board_for(ann).stories[0].has_my_vote
+  })
+}
+
+test "the first vote locks the topic and the source, even if it's taken back" with scenarios {
+  play(() => {
+    (editor, ann, bo) = (start_today(), curator("Ann"), curator("Bo"))
+    id = enter(ann, "Rates rise", "Economy", "Post")
+    open_voting(editor)
+    reword(ann, id, details => { details.topic = "Business" })
+    vote(bo, id)
+    if each(true, false) { bo.send(Server.votes.take_back(today, id)) }
+    for person in [copy ann, editor] {
+      expect reword(person, id, details => { details.topic = "World" }) fails e
+        and e.message == locked
+      expect reword(person, id, details => { details.source = "Wire" }) fails e
+        and e.message == locked
+    }
+
+    expect board_for(ann).stories[0].details == story("Rates rise", "Business", "Post")
+  })
+}
+
+test "nobody can remove a story while it has a vote" with scenarios {
+  play(() => {
+    (editor, ann, bo) = (start_today(), curator("Ann"), curator("Bo"))
+    id = enter(ann, "Rates rise", "Economy", "Post")
+    open_voting(editor)
+    vote(bo, id)
+    for person in [copy ann, editor] {
+      expect not board_for(person).stories[0].may_remove
+      expect person.send(Server.stories.remove(seen_story(person, id))) fails e
+        and e.message == "Someone has voted for this story, so it can't be removed."
+    }
+
+    bo.send(Server.votes.take_back(today, id))
+    expect board_for(ann).stories[0].may_remove
+    ann.send(Server.stories.remove(seen_story(ann, id)))
+  })
+}
+
+test "if a vote races a change of topic, exactly one of them is saved" with scenarios {
+  play(() => {
+    (editor, ann, bo) = (start_today(), curator("Ann"), curator("Bo"))
+    id = enter(ann, "Rates rise", "Economy", "Post")
+    open_voting(editor)
+    seen = seen_story(bo, id)
+    change = Edit.of(seen.value.details, story("Rates rise", "World", "Post"))
+    simulate(only: [], () => {
+      _ = tasks.map_index(2, i => {
+        if i == 0 { return bo.post_call(Server.votes.cast(seen)) }
+        ann.post_call(Server.stories.update(today, id, change))
+      })
+
+      saved = copy board_for(ann).stories[0]
+      expect (saved.details.topic == "Economy" and saved.voters == ["Bo"])
+        or (saved.details.topic == "World" and saved.voters.is_empty())
+    })
+  })
+}
+
+test "votes that are cast at once all count, and last through a crash" with scenarios {
+  play(() => {
+    editor = start_today()
+    id = enter(editor, "Rates rise", "Economy", "Post")
+    open_voting(editor)
+    (voters, seen) = (["Ann", "Bo", "Cy"].map(name => curator(name)), seen_story(editor, id))
+    _ = tasks.map_index(6, i => voters[i % 3].send(Server.votes.cast(seen)))
+    kill()
+    start([])
+    expect board_for(editor).stories[0].voters == ["Ann", "Bo", "Cy"]
+  })
+}
+
+// ## Through the page
+
+test "a curator votes and takes it back, as another watches" with scenarios, test_tabs {
+  play(() => {
+    editor = start_today()
+    id = enter(editor, "Rates rise", "Economy", "Post")
+    (ann, bo) = (curator("Ann").open_tab(todays_board), curator("Bo").open_tab(todays_board))
+    expect not ann.is_visible("Vote for Rates rise")
+    open_voting(editor)
+    vote(editor, id)
+    wait(2s)
+
+    ann.click("Vote for Rates rise")
+    expect ann.attribute("Vote for Rates rise", "aria-pressed") == "true"
+    expect becomes_true(2s, () => bo.texts(css(".tally")) == ["2"])
+    expect bo.is_visible("Backed by Ann and Edie")
+    expect bo.attribute("Vote for Rates rise", "aria-pressed") == "false"
+    ann.click("Vote for Rates rise")
+    expect becomes_true(2s, () => bo.texts(css(".tally")) == ["1"])
+  })
+}
+
+test "a vote counts once, whatever the network does" with scenarios, test_tabs {
+  play(() => {
+    editor = start_today()
+    _ = enter(editor, "Rates rise", "Economy", "Post")
+    open_voting(editor)
+    tab = editor.open_tab(todays_board)
+    tab.set_network(each(:lost_request(1), :lost_reply(1), :repeat(5s)))
+    tab.click("Vote for Rates rise")
+    wait(45s)
+    expect tab.texts(css(".tally")) == ["1"]
+  })
+}
+
+test "a vote that arrives during an edit locks the form's topic and source"
+    with scenarios, test_tabs {
+  play(() => {
+    (editor, ann) = (start_today(), curator("Ann"))
+    id = enter(ann, "Rates rise", "Economy", "Post")
+    open_voting(editor)
+    tab = ann.open_tab(todays_board)
+    tab.click("Edit Rates rise")
+    tab.type("Topic", "World")
+    tab.type("Headline", "Rates soar")
+    vote(editor, id)
+    expect becomes_true(2s, () => tab.is_visible(locked))
+    expect tab.is_disabled("Topic")
+      and tab.is_disabled("Source")
+      and tab.value("Topic") == "Economy"
+
+    wait(1s)
+    tab.click("Save")
+    expect board_for(ann).stories[0].details == story("Rates soar", "Economy", "Post")
+    tab.click("Edited since its first vote")
+    expect tab.texts(css(".earlier p")) == ["Rates rise"]
+  })
+}
