@@ -44,6 +44,8 @@ pub fn State.stories_of(self, _curator: User, day: Date) -> List<(Text, Story)> 
   @stories.all().under(day).map(row => (row.key().1, row.value()))
 }
 
+pub fn State.candidates_of(self, _curator: User, day: Date) -> List<Candidate> { @candidates(day) }
+
 pub fn State.latest_stories(self, _curator: User, count: Int) -> List<Story> {
   @stories.all().reversed().limit(count).values()
 }
@@ -77,6 +79,11 @@ pub fn State.voter_ids(self, _curator: User, day: Date, story_id: Str) -> List<T
 
 pub fn State.vote_count(self, _curator: User, day: Date, story_id: Str) -> Size {
   @votes.count_under((day, story_id))
+}
+
+// How many people have a vote on any of the day's stories.
+pub fn State.voter_count(self, _curator: User, day: Date) -> Size {
+  Set.of(@votes.all().under(day).map(row => row.key().2)).size
 }
 
 pub fn State.story_to_vote_on(self, curator: User, day: Date, id: Str) -> Story {

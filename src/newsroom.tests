@@ -56,3 +56,32 @@ pub fn reword(person: TestClient, id: Str, change: fn(edit Details)) {
 }
 
 pub fn vote(voter: TestClient, id: Str) { voter.send(Server.votes.cast(seen_story(voter, id))) }
+
+pub type Newsroom { pub editor: TestClient, pub curators: List<TestClient> }
+
+// Eight stories, in the order that they're entered, with how many of the four people vote for each.
+// With the usual limits the page is Budget, Mayor, Comet and Museum, and each kind of limit keeps
+// another story off.
+const busy_stories: [(Str, Str, Str, Int)] = [
+  ("Ferry fares rise", "Local", "Herald", 0),
+  ("Museum reopens", "Culture", "Herald", 1),
+  ("Poll tightens", "Politics", "Wire", 1),
+  ("Mayor resigns", "Politics", "Post", 3),
+  ("Comet sighted", "Science", "Wire", 2),
+  ("Recount ordered", "Politics", "Herald", 3),
+  ("Budget passes", "Politics", "Wire", 4),
+  ("Cup final tonight", "Sport", "Wire", 2),
+]
+
+// Ann enters the stories, and the voters are Ann, Bo, Cy and then the editor.
+pub fn busy_day() -> Newsroom {
+  (editor, curators) = (start_today(), ["Ann", "Bo", "Cy"].map(name => curator(name)))
+  open_voting(editor)
+  voters = curators + [copy editor]
+  for (headline, topic, source, votes) in busy_stories {
+    id = enter(curators[0], headline, topic, source)
+    for voter in voters[..votes] { vote(voter, id) }
+  }
+
+  Newsroom { editor, curators }
+}

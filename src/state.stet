@@ -10,6 +10,8 @@ import server/backend { User }
 import server/members
 import server/saved_state { Tx }
 import server/store
+import ./lineup { Candidate }
+import ./spelling
 import ./records { Edition, Stage, Story, UserName, Vote }
 import ./roles { Role }
 
@@ -33,6 +35,20 @@ pub const store_options: saved_state.Options = saved_state.Options {
     names: :confirmed_emails,
     top_role: Role.admin.rank(),  // so that an admin who leaves can be removed by another
   },
+}
+
+// A day's stories as the page is filled from them, in the order that they were entered.
+fn State.candidates(self, day: Date) -> List<Candidate> {
+  rows = @stories.all().under(day).to_list()
+  List.filled_by(rows.size, entry => {
+    (key, story) = rows[entry]
+    Candidate {
+      entry,
+      votes: @votes.count_under(key),
+      topic: spelling.key(story.details.topic),
+      source: spelling.key(story.details.source),
+    }
+  })
 }
 
 // These check nothing. The mutations give the refusals, and the rules stop one that forgets to.
