@@ -20,6 +20,24 @@
   align-items: start;
 }
 
+.hint { margin: -.5rem 0 0; color: var(--muted-foreground); font-size: .8125rem }
+
+/* The number of a story's slot on the page. */
+.slot {
+  display: inline-grid;
+  flex: none;
+  place-items: center;
+  width: 2rem;
+  height: 2rem;
+  border-radius: 50%;
+  background: var(--foreground);
+  color: var(--background);
+  font: 700 1rem/1 var(--font-sans);
+}
+
+.slot.small { width: 1.25rem; height: 1.25rem; font-size: .6875rem }
+.slot.none { border: 1px dashed var(--input); background: none; color: var(--muted-foreground) }
+
 /* Signing in */
 
 .sign-in { width: 100%; max-width: 24rem; margin-inline: auto }

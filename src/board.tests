@@ -1,6 +1,9 @@
-import server/scenarios { kill, start }
+import test_tabs { BrowserTab, css }
+import server/scenarios { becomes_true, kill, start }
 import ./main { play }
-import ./newsroom { board_for, busy_day, enter, open_voting, reword, start_today, vote }
+import ./newsroom {
+  board_for, busy_day, enter, open_voting, reword, start_today, todays_board, vote,
+}
 
 fn skipped_for(reasons: [(Limit, List<Int>)], votes_short: Int) -> Standing {
   :skipped(Explanation {
@@ -51,5 +54,81 @@ test "a source can't get round its limit by another spelling" with scenarios {
     _ = enter(editor, "Rates rise", "Economy", "Sky News")
     _ = enter(editor, "Rents fall", "Housing", "SKY\u{200b}news ")
     expect board_for(editor).stories[1].standing == skipped_for([(:source, [1])], 1)
+  })
+}
+
+// ## Through the page
+
+// `position` counts from 1, down the list as it's shown.
+fn texts_in_row(tab: BrowserTab, position: Int, selector: Str) -> List<Text> {
+  tab.texts(css(".story:nth-child({position}) {selector}"))
+}
+
+test "the board shows the page, and explains each story that isn't on it"
+    with scenarios, test_tabs {
+  play(() => {
+    tab = busy_day().curators[1].open_tab(todays_board)
+    expect tab.is_visible("4 people have voted so far. You've backed 5 stories.")
+    expect tab.texts(css(".tally")) == ["4", "3", "3", "2", "2", "1", "1", "0"]
+    expect tab.texts(css(".story > .slot")) == ["1", "2", "", "3", "", "4", "", ""]
+    expect tab.texts(css(".miniature a"))
+      == ["Budget passes", "Mayor resigns", "Comet sighted", "Museum reopens"]
+    expect tab.is_visible("4 of 4 slots") and tab.count(css(".vacancy")) == 0
+
+    expect texts_in_row(tab, 3, ".reason p")
+      == ["The topic Politics is at its limit. Its 2 slots went to:"]
+    expect texts_in_row(tab, 3, ".rivals li > :last-child")
+      == ["Budget passes 4 votes", "Mayor resigns 3 votes, and entered earlier"]
+    expect texts_in_row(tab, 5, ".reason p")
+      == ["The source Wire is at its limit. Its 2 slots went to:"]
+    expect texts_in_row(tab, 5, ".rivals a") == ["Budget passes", "Comet sighted"]
+    expect texts_in_row(tab, 5, ".rivals .slot") == ["1", "3"]
+    expect texts_in_row(tab, 7, ".reason").size == 3
+    expect texts_in_row(tab, 7, ".shortfall") == ["As things stand, it needs 2 more votes to run."]
+
+    expect texts_in_row(tab, 8, ".reason p") == ["The page is full. Its 4 slots went to:"]
+    tab.click(css(".story:nth-child(8) summary", text: "The stories in slots 1, 2, and 3"))
+    expect texts_in_row(tab, 8, ".rivals a") == tab.texts(css(".miniature a"))
+
+    tab.hover(css(".story:nth-child(5)"))
+    expect tab.texts(css(".marked a")) == ["Budget passes", "Comet sighted"]
+  })
+}
+
+test "the balance counts only the selected stories, each against its own limit"
+    with scenarios, test_tabs {
+  play(() => {
+    editor = start_today(Limits { slots: 5, per_topic: 2, per_source: 3 })
+    for (headline, topic) in [("A", "World"), ("B", "Sport"), ("C", "World"), ("D", "World")] {
+      _ = enter(editor, headline, topic, if headline == "B" { "Post" } else { "Wire" })
+    }
+
+    tab = editor.open_tab(todays_board)
+    expect tab.is_visible("Taken in the order entered, the stories so far would fill 3 of 5 slots.")
+    expect tab.count(css(".explanation")) == 0
+    open_voting(editor)
+    expect becomes_true(2s, () => tab.is_visible("3 of 5 slots"))
+    expect tab.is_visible("2 slots are empty, since no other story fits the limits.")
+    expect tab.texts(css(".shares .name")) == ["World", "Sport", "Wire", "Post"]
+    expect tab.texts(css(".shares .number")) == ["2 of 2", "1 of 2", "2 of 3", "1 of 3"]
+    expect tab.count(css(".pips span")) == 10 and tab.count(css(".pips .taken")) == 6
+    expect tab.texts(css(".full .name")) == ["World"]
+  })
+}
+
+test "one vote changes the page on everyone's screen, but not the order of entry"
+    with scenarios, test_tabs {
+  play(() => {
+    team = busy_day()
+    (editor, ann) = (team.editor.open_tab(todays_board), team.curators[0].open_tab(todays_board))
+    editor.click("As entered")
+    editor.click("Vote for Recount ordered")
+    expect editor.texts(css(".tally")) == ["0", "1", "1", "3", "2", "4", "4", "2"]
+
+    // Recount now ties with Budget, and was entered before it.
+    page: List<Text> = ["Recount ordered", "Budget passes", "Comet sighted", "Museum reopens"]
+    expect becomes_true(2s, () => ann.texts(css(".miniature a")) == page)
+    expect texts_in_row(ann, 3, "h3") == ["Mayor resigns"]
+    expect texts_in_row(ann, 3, ".rivals a") == ["Recount ordered", "Budget passes"]
   })
 }

@@ -12,11 +12,7 @@
 .stages [aria-current] { color: var(--primary-text); font-weight: 600 }
 
 .board { display: grid; gap: 2rem; align-items: start }
-.board aside { display: grid; gap: 1rem }
-
-.candidates { display: grid; gap: .75rem }
-.candidates > header { display: flex; flex-wrap: wrap; align-items: center; justify-content: space-between; gap: .75rem }
-.stories { margin: 0; padding: 0; list-style: none }
+.board aside { display: grid; gap: 1rem; align-content: start; align-self: stretch }
 
 @media (min-width: 60rem) {
   .board { grid-template-columns: minmax(0, 1fr) 21rem }

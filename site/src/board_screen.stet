@@ -4,15 +4,17 @@ import locale
 import time { Date }
 import ../../src/board { Board }
 import ../../src/records { Stage }
-import ./board_panels { LimitsPanel }
+import ./board_panels { BalancePanel, LimitsPanel, PagePanel }
 import ./editor_actions { EditorActions }
 import ./layout { Newsroom }
-import ./story_forms { NewStoryDialog }
-import ./story_row { StoryRow }
+import ./standings { rival_slots }
+import ./story_list { Order, StoryList }
 import ./wording { stage_name }
 
-view BoardScreen(day: Date) at "/desk/{day}" in Newsroom {
+view BoardScreen(day: Date, edit order: Order = :support) at "/desk/{day}" in Newsroom {
   live board = await Server.board.show(day)
+  var pointed_id: Text? = none
+  live pointed = @board.stories.first_where(story => story.id == @pointed_id)
 
   <title>"{locale.date(day)} edition"</title>
   <header>
@@ -23,34 +25,15 @@ view BoardScreen(day: Date) at "/desk/{day}" in Newsroom {
     if @board.may_manage { <EditorActions board={@board}/> }
   </header>
   <div class="board">
-    <Stories board={@board}/>
-    <aside><LimitsPanel board={@board}/></aside>
-  </div>
-}
-
-view Stories(board: Board) {
-  var is_adding = false
-
-  <section class="candidates">
-    <header>
-      <h2>{board.stories.size.with_noun("story", "stories")}</h2>
-      if board.stage is not :published {
-        <button class.primary={not board.may_manage} on.click={@is_adding = true}>
-          <Icon name={icons.plus}/>
-          "Add a story"
-        </button>
+    <StoryList board={@board} order={edit @order} on.point={@pointed_id = value}/>
+    <aside>
+      <LimitsPanel board={@board}/>
+      if @board.stage is not :gathering and not @board.stories.is_empty() {
+        <BalancePanel board={@board}/>
+        <PagePanel board={@board} marked={@pointed.map(story => rival_slots(story)) else []}/>
       }
-    </header>
-    if board.stories.is_empty() {
-      <p class="empty">"No stories yet. Add one that you'd like to see on the front page."</p>
-    }
-    <ol class="stories">
-      for story in board.stories { <StoryRow board={board} story={story}/> }
-    </ol>
-    if @is_adding {
-      <NewStoryDialog day={board.day} on.close={@is_adding = false}/>
-    }
-  </section>
+    </aside>
+  </div>
 }
 
 view Stages(current: Stage) {

@@ -70,5 +70,5 @@ view LimitFields(edit limits: Draft<Limits>) {
     <Field label="Most for one topic" type="number" value={edit @limits.per_topic} required/>
     <Field label="Most for one source" type="number" value={edit @limits.per_source} required/>
   </div>
-  <p class="muted">"You can change these until you open voting. Then they lock."</p>
+  <p class="hint">"You can change these until you open voting. Then they lock."</p>
 }

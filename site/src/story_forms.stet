@@ -75,7 +75,7 @@ view StoryFields(edit details: Draft<Details>, is_locked: Bool = false) {
     <LabelField label="Topic" value={edit @details.topic} known={@known?.topics else []}/>
     <LabelField label="Source" value={edit @details.source} known={@known?.sources else []}/>
   </fieldset>
-  <p class="muted" role="status">
+  <p class="hint" role="status">
     if is_locked {
       "Someone has voted for this story, so its topic and source are locked."
     } else {

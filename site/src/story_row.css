@@ -1,14 +1,22 @@
 .story {
-  display: flex;
-  gap: 1rem;
-  align-items: start;
+  display: grid;
+  grid-template: "slot headline votes" auto "slot body votes" 1fr / auto minmax(0, 1fr) auto;
+  gap: .25rem 0;
   margin: 0;
   padding: 1rem .25rem;
   border-top: 1px solid var(--border);
+  overflow-wrap: anywhere;
+  scroll-margin-top: 5rem;
 }
 
-.story-body { display: grid; flex: 1; gap: .5rem; min-width: 0; overflow-wrap: anywhere }
-.story h3 { font: 700 1.1875rem/1.25 var(--font-heading) }
+.story:target { background: color-mix(in oklab, var(--primary-text) 6%, transparent) }
+.story > .slot { grid-area: slot; margin-inline-end: .875rem }
+
+h3 { grid-area: headline; margin: .2rem 0 0; font: 700 1.25rem/1.25 var(--font-heading); text-wrap: pretty }
+.skipped h3 { color: var(--muted-foreground) }
+
+.story-body { display: grid; grid-area: body; gap: .5rem; align-content: start }
+.story-body > * { margin: 0 }
 .summary { color: var(--muted-foreground) }
 
 .byline {
@@ -26,3 +34,8 @@
 .earlier { padding: 0; border: 0; font-size: .8125rem }
 .earlier summary { width: fit-content; min-height: 0; padding: 0; color: var(--primary-text) }
 .earlier p { margin: .25rem 0 0 }
+
+@media (max-width: 40rem) {
+  .story { grid-template-areas: "slot headline votes" "body body body"; row-gap: .5rem }
+  h3 { font-size: 1.125rem }
+}

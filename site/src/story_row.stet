@@ -5,21 +5,29 @@ import locale
 import widgets/dialog
 import widgets/relative_time { RelativeTime }
 import ../../share/links
-import ../../src/board { Board, BoardStory }
+import ../../src/board { Board, BoardStory, Standing }
 import ../../src/records { Details }
 import ../../src/stories { SeenStory }
+import ./explanation { CrowdedOut }
 import ./story_forms { EditStoryDialog }
 import ./topics { TopicBadge }
 import ./vote_button { FinalTally, VoteButton }
 
-pub view StoryRow(board: Board, story: BoardStory) {
+pub view StoryRow(board: Board, story: BoardStory, ...li) {
   live details = story.details
   live seen = SeenStory { day: board.day, id: story.id, details: story.details }
+  live is_ranked = board.stage is not :gathering
   var is_editing = false
 
-  <li class="story">
+  <li
+    id="story-{story.id}"
+    class="story"
+    class.skipped={@is_ranked and story.standing is :skipped(_)}
+    ...
+  >
+    if @is_ranked { <Place standing={story.standing}/> }
+    <h3>{@details.headline}</h3>
     <div class="story-body">
-      <h3>{@details.headline}</h3>
       if not @details.summary.is_blank() { <p class="summary">{@details.summary}</p> }
       <div class="byline">
         <TopicBadge board={board} topic={@details.topic}/>
@@ -38,6 +46,9 @@ pub view StoryRow(board: Board, story: BoardStory) {
       if story.as_first_voted is some(earlier) and earlier != @details {
         <Earlier details={earlier}/>
       }
+      if @is_ranked and story.standing is :skipped(explanation) {
+        <CrowdedOut board={board} story={story} explanation={explanation}/>
+      }
     </div>
     match board.stage {
       :gathering => {}
@@ -48,6 +59,15 @@ pub view StoryRow(board: Board, story: BoardStory) {
       <EditStoryDialog day={board.day} story={story} on.close={@is_editing = false}/>
     }
   </li>
+}
+
+view Place(standing: Standing) {
+  match standing {
+    :selected(slot) => <span class="slot" role="img" aria-label="Slot {slot}">"{slot}"</span>
+    :skipped(_) => <span class="slot none" role="img" aria-label="Crowded out">
+      <Icon name={icons.minus}/>
+    </span>
+  }
 }
 
 view Source(details: Details) {

@@ -1,11 +1,12 @@
 .votes {
   display: grid;
-  flex: none;
+  grid-area: votes;
   place-content: center;
   justify-items: center;
   gap: 0;
   width: 4.5rem;
   height: 4rem;
+  margin: 0 0 0 1rem;
   padding: 0;
 }
 

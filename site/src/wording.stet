@@ -7,7 +7,10 @@ pub table stage_name(stage: Stage) -> Str {
   :published => "Published"
 }
 
+pub fn slots_phrase(count: Int) -> Text { count.with_noun("slot", "slots") }
+pub fn votes_phrase(count: Int) -> Text { count.with_noun("vote", "votes") }
+
 pub fn limits_phrase(limits: Limits) -> Text {
-  slots = limits.slots.with_noun("slot", "slots")
+  slots = slots_phrase(limits.slots)
   "{slots}, with at most {limits.per_topic} for a topic and {limits.per_source} for a source"
 }
