@@ -33,6 +33,10 @@ pub fn State.edition_to_manage(self, user: User, tx: Tx, day: Date) -> Edition {
   @open_edition(user, day)
 }
 
+pub fn State.page_so_far(self, curator: User, day: Date) -> FrontPage {
+  @filled_page(day, @edition(curator, day).limits)
+}
+
 pub fn check_is_editor(tx: Tx) {
   if not roles.is_editor(tx.role) { fail calls.forbidden("Only an editor can do that.") }
 }

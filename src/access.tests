@@ -5,7 +5,11 @@ import server/scenarios { TestClient, anonymous }
 import server/two_worlds
 import ./account { joined, signed_in }
 import ./main { play }
-import ./newsroom { enter, march, open_voting, reword, seen_story, today, usual_limits, vote }
+import ./newsroom {
+  enter, march, open_voting, publish, reword, seen_story, start_today, story, today, usual_limits,
+  vote,
+}
+import ./records { Limits }
 import ./people { invited }
 import ./editions
 import ./stories
@@ -20,6 +24,8 @@ test "each route keeps users apart" with scenarios {
     :shared("/_calls/reset/*"),
     :shared("/_calls/editions/list"),
     :shared("/_calls/board/show"),
+    :shared("/_calls/paper/*"),
+    :shared("/_calls/publishing/preview"),
     :shared("/_calls/votes/*"),
     :shared("/_calls/stories/add"),
     :shared("/_calls/stories/suggestions"),
@@ -41,6 +47,22 @@ test "only an editor can tell what a curator's email address is" with scenarios 
 
     // The test can't make up a valid edit by itself.
     reword(bo, enter(bo, "Rates rise", "Economy", "Post"), details => { details.source = "Wire" })
+  })
+}
+
+test "a visitor learns nothing of the votes, or of a story that didn't run" with scenarios {
+  set_time_limit(5m)
+  is_published = each(true, false)
+  two_worlds.run(play, worlds => {
+    editor = start_today(Limits { slots: 1, per_topic: 1, per_source: 1 })
+    lead = enter(editor, "Rates rise", "Economy", "Post")
+    open_voting(editor)
+    _ = worlds.secretly(owner: editor, outsiders: [anonymous()], () => {
+      vote(editor, lead)
+      editor.post_call(Server.stories.add(today, story("Rents fall", "Housing", "Wire")))
+    })
+
+    if is_published { publish(editor) }
   })
 }
 
@@ -77,7 +99,7 @@ fn set_up_users(name: Str) -> Customer {
     staff: [copy admin, copy clerk],  // They may see every user's data.
     staff_only: [
       "/_calls/people/*", "/_calls/editions/start", "/_calls/editions/set_limits",
-      "/_calls/editions/open_voting", "/_calls/editions/delete",
+      "/_calls/editions/open_voting", "/_calls/editions/delete", "/_calls/publishing/publish",
     ],
     refused: [(signed_out, "/_calls/account/my_name"), (clerk, only_for_admins)],
     leavers: [(leaver, admin.new_call(Server.people.set_disabled(leaver_id, true)))],
@@ -90,4 +112,7 @@ fn run_an_edition(editor: TestClient, day: Date) {
   editor.send(Server.editions.delete(day))
   editor.send(Server.editions.start(day, usual_limits))
   _ = editor.send(Server.editions.set_limits(day, Edit.of(usual_limits, usual_limits)))
+  _ = editor.send(Server.stories.add(day, story("Rates rise", "Economy", "Post")))
+  open_voting(editor, day: day)
+  publish(editor, day: day)
 }

@@ -5,6 +5,7 @@ import server/scenarios { TestClient }
 import ./board { Board }
 import ./editions { Plan }
 import ./people { invited }
+import ./publishing
 import ./records { Details, Limits }
 import ./stories { SeenStory }
 import ./votes
@@ -25,8 +26,8 @@ pub fn start_today(limits: Limits = usual_limits) -> TestClient {
 
 pub fn board_for(person: TestClient) -> Board { person.send(Server.board.show(today)) }
 
-pub fn open_voting(editor: TestClient) {
-  plan = Plan { day: today, limits: board_for(editor).limits }
+pub fn open_voting(editor: TestClient, day: Date = today) {
+  plan = Plan { day, limits: editor.send(Server.board.show(day)).limits }
   editor.send(Server.editions.open_voting(Seen.of(plan)))
 }
 
@@ -56,6 +57,15 @@ pub fn reword(person: TestClient, id: Str, change: fn(edit Details)) {
 }
 
 pub fn vote(voter: TestClient, id: Str) { voter.send(Server.votes.cast(seen_story(voter, id))) }
+
+pub fn id_of(person: TestClient, headline: Str) -> Text {
+  board = board_for(person)
+  board.stories.first_where(it => it.details.headline == headline)?.id else panic("no such story")
+}
+
+pub fn publish(editor: TestClient, day: Date = today) {
+  editor.send(Server.publishing.publish(Seen.of(editor.send(Server.publishing.preview(day)))))
+}
 
 pub type Newsroom { pub editor: TestClient, pub curators: List<TestClient> }
 

@@ -47,3 +47,7 @@ pub data Story {
 
 // A vote's key says all that there is to know about it.
 pub data Vote {}
+
+// What visitors read. It's a copy, so it has nothing of the votes, the curators or the stories that
+// didn't run.
+pub data FrontPage { stories: List<Details>, limits: Limits }

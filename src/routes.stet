@@ -5,7 +5,9 @@ import ./account
 import ./account_mail
 import ./board
 import ./editions
+import ./paper
 import ./people
+import ./publishing
 import ./reset
 import ./stories
 import ./state { database }
@@ -23,7 +25,9 @@ pub fn add(edit router: backend.Router) {
   account.add_routes(edit router)
   board.add_routes(edit router)
   editions.add_routes(edit router)
+  paper.add_routes(edit router)
   people.add_routes(edit router)
+  publishing.add_routes(edit router)
   reset.add_routes(edit router)
   stories.add_routes(edit router)
   votes.add_routes(edit router)

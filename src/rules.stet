@@ -9,7 +9,7 @@ pub State is saved_state.Stored {
   staff_role = Role.editor.rank()  // The lowest rank for an export that takes `Staff`.
 
   fn rules(before: State, after: State, edit tx: Tx) {
-    State { names, editions, stories, votes } = after
+    State { names, front_pages, editions, stories, votes } = after
     is_editor = roles.is_editor(tx.role)
 
     only_own_name = names.all_changes(before.names, (member_id, _, _) => member_id == tx.user_id)
@@ -35,7 +35,7 @@ pub State is saved_state.Stored {
     proved require kept_limits
 
     is_unpublished = stories.all_changes(before.stories, ((day, _), _, _) => {
-      before.editions.get(day)?.stage is some(:gathering | :voting)
+      editions.get(day)?.stage != :published
     })
 
     kept_unpublished =
@@ -65,17 +65,28 @@ pub State is saved_state.Stored {
     proved require kept_labels
 
     only_own_votes = votes.all_changes(before.votes, ((day, _, voter_id), _, _) => {
-      voter_id == tx.user_id and before.editions.get(day)?.stage == :voting
+      voter_id == tx.user_id and editions.get(day)?.stage == :voting
     })
 
     kept_votes =
       tx.keeps_rule("only its voter changes a vote, while voting is open", only_own_votes)
     proved require kept_votes
+
+    pages_are_fixed = front_pages.all_old_rows(before.front_pages, _ => false)
+    kept_pages = tx.keeps_rule("a published page never changes", pages_are_fixed)
+    proved require kept_pages
+
+    follows_votes = front_pages.all_changes(before.front_pages, (day, _, page) => {
+      before.editions.get(day) is some(edition) and page == before.filled_page(day, edition.limits)
+    })
+
+    kept_results = tx.keeps_rule("what's published is the page that the votes gave", follows_votes)
+    proved require kept_results
   }
 
   // These are about how the rows agree, so a new release also tests them on the rows it finds.
   fn invariants(before: State, after: State, edit checks: saved_state.Checks) {
-    State { editions, stories, votes, .. } = after
+    State { front_pages, editions, stories, votes, .. } = after
 
     has_edition = stories.all_changes(before.stories, ((day, _), _, story) => {
       story is none or editions.has(day)
@@ -96,6 +107,23 @@ pub State is saved_state.Stored {
 
     kept_stories = checks.keeps_rule("every vote is for a story, and locks it", has_locked_story)
     proved require kept_stories
+
+    pages_match = front_pages.all_changes(before.front_pages, (day, _, _) => {
+      editions.get(day)?.stage == :published
+    })
+      and editions.all_changes(before.editions, (day, _, edition) => {
+        edition?.stage != :published or front_pages.has(day)
+      })
+
+    kept_stages = checks.keeps_rule("just the published editions can be read", pages_match)
+    proved require kept_stages
+
+    // This looks at the page itself, so it would notice a slip in what `lineup.fill` is given.
+    within_limits = front_pages.all_changes(before.front_pages, (_, _, page) => {
+      page.map(it => is_within_limits(it)) else true
+    })
+
+    checks.guard_rule("a published page is within its limits", within_limits)
   }
 }
 
@@ -106,4 +134,11 @@ fn may_follow(old_stage: Stage?, new_stage: Stage?) -> Bool {
     (some(:gathering), some(:voting)) | (some(:voting), some(:published)) => true
     else => old_stage == new_stage
   }
+}
+
+fn is_within_limits(page: FrontPage) -> Bool {
+  FrontPage { stories, limits } = page
+  stories.size <= limits.slots
+    and stories.all(story => stories.count(it => it.topic == story.topic) <= limits.per_topic)
+    and stories.all(story => stories.count(it => it.source == story.source) <= limits.per_source)
 }

@@ -12,13 +12,14 @@ import server/saved_state { Tx }
 import server/store
 import ./lineup { Candidate }
 import ./spelling
-import ./records { Edition, Stage, Story, UserName, Vote }
+import ./records { Details, Edition, FrontPage, Limits, Stage, Story, UserName, Vote }
 import ./roles { Role }
 
 // The newsroom's tables are private to this module, so a query can only get at them through
 // access.stet.
 pub type State {
   pub names: store.Table<Text, UserName> = store.Table(),  // by user id
+  pub front_pages: store.Table<Date, FrontPage> = store.Table(),
   editions: store.Table<Date, Edition> = store.Table(),
   stories: store.Table<(Date, Text), Story> = store.Table(),     // by day and id
   votes: store.Table<(Date, Text, Text), Vote> = store.Table(),  // by day, story and voter
@@ -49,6 +50,17 @@ fn State.candidates(self, day: Date) -> List<Candidate> {
       source: spelling.key(story.details.source),
     }
   })
+}
+
+// The page that a day's votes give.
+fn State.filled_page(self, day: Date, limits: Limits) -> FrontPage {
+  entered = @stories.all().under(day).values()
+  var stories = List<Details>()
+  for selected in lineup.fill(@candidates(day), limits).page {
+    stories.push(entered[selected.entry].details)
+  }
+
+  FrontPage { stories, limits }
 }
 
 // These check nothing. The mutations give the refusals, and the rules stop one that forgets to.

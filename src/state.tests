@@ -8,11 +8,14 @@ const rates = Story {
   entered_at: Moment.epoch(),
 }
 
+const rates_page = FrontPage { stories: [rates.details], limits: usual_limits }
+
 // Today's edition at a given stage, with one story, which is Ann's.
 fn newsroom_at(stage: Stage) -> State {
   var sample = State {}
   sample.editions.put(today, Edition { limits: usual_limits, stage })
   sample.stories.put((today, "rates"), rates)
+  if stage is :published { sample.front_pages.put(today, rates_page) }
   sample
 }
 
@@ -137,4 +140,42 @@ test "every vote is for a story, and locks it" {
   expect broken_rule(newsroom_at(:voting), "cy", db => force_vote(edit db, "cy")) == rule
   expect broken_rule(voted_for_by_bo(:voting), "edie", db => db.stories.remove((today, "rates")))
     == rule
+}
+
+fn force_publish(edit db: State, page: FrontPage) {
+  set_stage(edit db, :published)
+  db.front_pages.put(today, page)
+}
+
+const empty_page = FrontPage { stories: [], limits: usual_limits }
+
+test "a published page never changes" {
+  (before, rule) = (newsroom_at(:published), "a published page never changes")
+  expect broken_rule(before, "edie", db => db.front_pages.put(today, empty_page)) == rule
+  expect broken_rule(before, "edie", db => db.front_pages.remove(today)) == rule
+}
+
+test "what's published is the page that the votes gave" {
+  before = newsroom_at(:voting)
+  expect broken_rule(before, "edie", db => force_publish(edit db, rates_page)) == ""
+  expect broken_rule(before, "edie", db => force_publish(edit db, empty_page))
+    == "what's published is the page that the votes gave"
+}
+
+test "just the published editions can be read" {
+  (before, rule) = (newsroom_at(:voting), "just the published editions can be read")
+  expect broken_rule(before, "edie", db => db.front_pages.put(today, rates_page)) == rule
+  expect broken_rule(before, "edie", db => set_stage(edit db, :published)) == rule
+}
+
+test "a published page is within its limits" {
+  stories: List<Details> = [rates.details, story("Rents fall", "Economy", "Post")]
+  roomy = Limits { slots: 2, per_topic: 2, per_source: 2 }
+  expect is_within_limits(FrontPage { stories, limits: roomy })
+  tight = each(
+    Limits { ..roomy, slots: 1 },
+    Limits { ..roomy, per_topic: 1 },
+    Limits { ..roomy, per_source: 1 },
+  )
+  expect not is_within_limits(FrontPage { stories, limits: tight })
 }

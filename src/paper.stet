@@ -1,0 +1,56 @@
+// What visitors read. These queries need no account, so they can reach only published pages.
+import calls
+import time { Date }
+import server/backend { User }
+import ./records { Details, FrontPage, Limits }
+import ./state { State }
+
+// All that a visitor is shown of an edition.
+pub data Page { day: Date, stories: List<Details>, limits: Limits }
+
+pub fn Page.new(day: Date, saved: FrontPage) -> Page {
+  Page { day, stories: saved.stories, limits: saved.limits }
+}
+
+// A published page, with the days of those on either side of it.
+pub data Issue { page: Page, earlier: Date?, later: Date? }
+
+pub data ArchivedIssue { key day: Date, headlines: List<Text> }
+
+// `next` is what to pass as `before` for the issues that come after these, if there are any.
+pub data Archive { issues: List<ArchivedIssue>, next: Date? }
+
+const archive_page_size = 14
+
+export query latest(_visitor: User?, db: State) -> Issue? by anyone {
+  issue(db, try db.front_pages.all().reversed().limit(1).keys().first())
+}
+
+export query on_day(_visitor: User?, db: State, day: Date) -> Issue by anyone {
+  issue(db, day) else fail calls.not_found("No edition has been published for that day.")
+}
+
+// The latest day comes first.
+export query archive(_visitor: User?, db: State, before: Date?) -> Archive by anyone {
+  rows = db.front_pages.all().before(before).reversed().limit(archive_page_size).to_list()
+  issues = rows.map(((day, page)) => {
+    ArchivedIssue { day, headlines: page.stories.map(story => Text(story.headline)) }
+  })
+
+  oldest = issues.last()?.day
+  has_more = oldest is some(day) and day_before(db, day) is not none
+  Archive { issues, next: if has_more { oldest } else { none } }
+}
+
+fn issue(db: State, day: Date) -> Issue? {
+  page = Page(day, try db.front_pages.get(day))
+  Issue { page, earlier: day_before(db, day), later: day_after(db, day) }
+}
+
+fn day_before(db: State, day: Date) -> Date? {
+  db.front_pages.all().before(day).reversed().limit(1).keys().first()
+}
+
+fn day_after(db: State, day: Date) -> Date? {
+  db.front_pages.all().after(day).limit(1).keys().first()
+}

@@ -1,0 +1,26 @@
+// The page as it would be published, and the editor's decision to publish it.
+import calls { Seen }
+import time { Date }
+import server/backend { Tx, User }
+import ./paper { Page }
+import ./records { Edition }
+import ./state { State }
+
+export query preview(user: User, db: State, day: Date) -> Page {
+  Page(day, db.page_so_far(user, day))
+}
+
+// This ends the voting. The page comes from the saved votes, and `seen` is only compared with it.
+// So a vote that leaves the page as it was doesn't hold the editor up.
+export mutation publish(user: User, edit db: State, edit tx: Tx, seen: Seen<Page>) {
+  day = seen.value.day
+  edition = db.edition_to_manage(user, tx, day)
+  if edition.stage is not :voting { fail calls.forbidden("Open voting before you publish.") }
+
+  page = db.page_so_far(user, day)
+  seen.check_unchanged(Page(day, page))
+  if page.stories.is_empty() { fail calls.forbidden("There are no stories to publish.") }
+
+  db.front_pages.insert(day, page)
+  db.put_edition(day, Edition { ..edition, stage: :published })
+}
