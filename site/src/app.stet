@@ -7,6 +7,8 @@ import ./account_screen
 import ./board_screen
 import ./desk_screen
 import ./people_screen
+import ./preview_screen
+import ./reader_screens
 import ./reset_screens
 import ./sign_in { SignInForm }
 

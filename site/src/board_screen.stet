@@ -5,7 +5,7 @@ import time { Date }
 import ../../src/board { Board }
 import ../../src/records { Stage }
 import ./board_panels { BalancePanel, LimitsPanel, PagePanel }
-import ./editor_actions { EditorActions }
+import ./next_step { NextStep }
 import ./layout { Newsroom }
 import ./standings { rival_slots }
 import ./story_list { Order, StoryList }
@@ -22,7 +22,7 @@ view BoardScreen(day: Date, edit order: Order = :support) at "/desk/{day}" in Ne
       <h1>{locale.date(day, :full)}</h1>
       <Stages current={@board.stage}/>
     </div>
-    if @board.may_manage { <EditorActions board={@board}/> }
+    <NextStep board={@board}/>
   </header>
   <div class="board">
     <StoryList board={@board} order={edit @order} on.point={@pointed_id = value}/>

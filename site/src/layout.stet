@@ -49,6 +49,7 @@ pub view Newsroom(children: view()) in Layout {
             "People"
           </a>
         }
+        <a href="/"><Icon name={icons.newspaper}/>"Front page"</a>
       </nav>
       <div class="row">
         <a class="account-link" href="/account" aria-label="Your account">

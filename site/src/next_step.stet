@@ -1,4 +1,5 @@
-// The buttons that move an edition on. Each asks first, since none can be undone.
+// The buttons at the top of a board, which depend on its stage. Those that can't be undone ask
+// first.
 import calls
 import icons { Icon }
 import router
@@ -8,11 +9,25 @@ import ../../src/board { Board }
 import ../../src/editions { Plan }
 import ./wording { limits_phrase }
 
-pub view EditorActions(board: Board) {
+pub view NextStep(board: Board) {
   <div class="row">
-    if board.stage is :gathering {
-      if board.stories.is_empty() { <DeleteButton day={board.day}/> }
-      <OpenVotingButton plan={Plan { day: board.day, limits: board.limits }}/>
+    match board.stage {
+      :gathering => if board.may_manage {
+        if board.stories.is_empty() { <DeleteButton day={board.day}/> }
+        <OpenVotingButton plan={Plan { day: board.day, limits: board.limits }}/>
+      }
+      :voting => <a
+        class="button"
+        class.primary={board.may_manage}
+        href="/desk/{board.day}/preview"
+      >
+        <Icon name={icons.eye}/>
+        if board.may_manage { "Preview and publish" } else { "Preview" }
+      </a>
+      :published => <a class="button primary" href="/editions/{board.day}">
+        <Icon name={icons.newspaper}/>
+        "Read the edition"
+      </a>
     }
   </div>
 }

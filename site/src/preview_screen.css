@@ -1,0 +1,1 @@
+.sheet { display: block; padding: clamp(1rem, 4vw, 2.5rem) }

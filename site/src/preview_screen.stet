@@ -1,0 +1,59 @@
+// An edition as visitors would see it. An editor publishes from here, so they've seen all of it.
+import calls
+import icons { Icon }
+import locale
+import router
+import time { Date }
+import widgets/dialog
+import widgets/toasts
+import ../../src/board { Board }
+import ../../src/paper { Page }
+import ../../src/publishing
+import ./layout { Newsroom }
+import ./newspaper { Newspaper }
+import ./wording { slots_phrase }
+
+view PreviewScreen(day: Date) at "/desk/{day}/preview" in Newsroom {
+  live board = await Server.board.show(day)
+  live page = await Server.publishing.preview(day)
+  live decision = calls.deciding_on(@page)
+
+  action publish() {
+    skip if running
+
+    question = "Publish the edition of {locale.date(day, :long)}?"
+    if await dialog.confirm(question, detail: consequences(@board, @page), accept: "Publish") {
+      await Server.publishing.publish(@decision.seen)
+      toasts.show("The edition has been published.", kind: :success)
+      router.push("/editions/{day}")
+    }
+  }
+
+  <title>"Preview"</title>
+  <div class="row">
+    <a class="button ghost" href="/desk/{day}">
+      <Icon name={icons.arrow_left}/>"Back to the stories"
+    </a>
+    <p class="muted end">
+      if @board.stage is :published {
+        "This edition has been published."
+      } else {
+        "Visitors can't see this yet, and votes can still change it."
+      }
+    </p>
+    if @board.may_manage and @board.stage is :voting and not @page.stories.is_empty() {
+      <button class="primary" on.click={publish()}>
+        <Icon name={icons.send}/>"Publish this page"
+      </button>
+    }
+  </div>
+  <div class="card sheet"><Newspaper page={@page}/></div>
+}
+
+fn consequences(board: Board, page: Page) -> Text {
+  var detail = "This ends the voting, and the page can't be changed afterward."
+  empty_slots = page.limits.slots - page.stories.size
+  if empty_slots > 0 { detail.add(" It leaves {slots_phrase(empty_slots)} empty.") }
+  if board.voter_count == 0 { detail.add(" Nobody has voted yet.") }
+  detail
+}

@@ -1,0 +1,122 @@
+import test_tabs { css, open_tab }
+import server/scenarios { TestClient, anonymous, becomes_true, wait }
+import ./account { signed_in }
+import ./editions
+import ./main { play }
+import ./newsroom {
+  busy_day, enter, id_of, march, open_voting, publish, start_today, story, todays_board,
+  usual_limits, vote,
+}
+import ./stories
+
+with scenarios, test_tabs
+
+test "an editor previews the page and publishes it, and a visitor reads it" {
+  play(() => {
+    (team, visitor) = (busy_day(), open_tab("/", browser: "visitor"))
+    expect visitor.has_text(css("main"), "at work on the first edition")
+    ann = team.curators[0].open_tab(todays_board)
+    ann.click("Preview")
+    expect ann.count(css("article")) == 4 and not ann.is_visible("Publish this page")
+
+    editor = team.editor.open_tab(todays_board)
+    editor.click("Preview and publish")
+    editor.click("Publish this page")
+    expect editor.is_visible("This ends the voting, and the page can't be changed afterward.")
+    editor.click("Publish")
+    expect editor.address() == "/editions/2027-03-01"
+
+    visitor.reload()
+    expect visitor.texts(css("article h2"))
+      == ["Budget passes", "Mayor resigns", "Comet sighted", "Museum reopens"]
+    expect visitor.texts(css(".kicker")) == ["Politics", "Politics", "Science", "Culture"]
+    expect visitor.texts(css(".credit")) == ["Wire", "Post", "Wire", "Herald"]
+    expect visitor.is_visible("Monday, March 1, 2027")
+    expect visitor.is_visible("4 stories · 3 topics · 3 sources")
+
+    // The curators keep the explanations, but have nothing left to press.
+    ann.visit(todays_board)
+    expect ann.count(css(".explanation")) == 4
+      and ann.count(css(".candidates .stories button")) == 0
+    expect ann.is_visible("4 people voted.") and not ann.is_visible("Add a story")
+    ann.click("Read the edition")
+    expect ann.address() == "/editions/2027-03-01"
+  })
+}
+
+test "if a vote changes the page while the editor is confirming, they have to look again" {
+  play(() => {
+    team = busy_day()
+    editor = team.editor.open_tab("{todays_board}/preview")
+    editor.click("Publish this page")
+    vote(team.curators[2], id_of(team.editor, "Cup final tonight"))
+    wait(2s)
+    editor.click("Publish")
+    expect editor.has_text(css("body"), "has changed since")
+    expect anonymous().send(Server.paper.latest()) is none
+
+    editor.click("Publish this page")
+    editor.click("Publish")
+    expect editor.texts(css("article h2"))
+      == ["Budget passes", "Mayor resigns", "Cup final tonight", "Museum reopens"]
+  })
+}
+
+test "an editor is warned of empty slots, and that nobody has voted" {
+  play(() => {
+    editor = start_today()
+    _ = enter(editor, "Rates rise", "Economy", "Post")
+    _ = enter(editor, "Rents fall", "Housing", "Post")
+    _ = enter(editor, "Pay stalls", "Work", "Post")
+    open_voting(editor)
+    tab = editor.open_tab("{todays_board}/preview")
+    expect tab.is_visible("2 stories · 2 topics · 1 source")
+    tab.click("Publish this page")
+    expect tab.has_text(css("dialog"), "It leaves 2 slots empty. Nobody has voted yet.")
+  })
+}
+
+fn publish_one_story(editor: TestClient, day: Int) {
+  editor.send(Server.editions.start(march(day), usual_limits))
+  details = Details {
+    ..story("News of March {day}", "World", "Wire"),
+    link: "https://example.com/{day}",
+  }
+
+  _ = editor.send(Server.stories.add(march(day), details))
+  open_voting(editor, day: march(day))
+  publish(editor, day: march(day))
+}
+
+test "a visitor gets the latest date first, and turns past the days with no published page" {
+  play(() => {
+    editor = signed_in("admin")
+    for day in [4, 1, 2] { publish_one_story(editor, day) }
+    for day in [3, 5] { editor.send(Server.editions.start(march(day), usual_limits)) }
+
+    tab = open_tab("/", browser: "visitor")
+    expect tab.attribute("News of March 4", "href") == "https://example.com/4"
+    tab.click("March 2, 2027")
+    expect tab.texts(css("article h2")) == ["News of March 2"]
+    expect tab.texts(css("main nav a")) == ["March 1, 2027", "March 4, 2027"]
+    tab.visit("/editions/2027-03-03")
+    expect tab.is_visible("No edition has been published for that day.")
+    tab.visit(todays_board)
+    expect tab.is_visible("Sign in")
+  })
+}
+
+test "the archive's second page starts where the first one ends" {
+  play(() => {
+    for day in 1..=15 {
+      publish_one_story(signed_in("admin"), day)
+      if day == 8 { wait(24h * 7) }
+    }
+
+    tab = open_tab("/archive", browser: "visitor")
+    expect tab.texts(css(".archived li")) == List.filled_by(14, i => "News of March {15 - i}")
+    tab.click("Older editions")
+    expect tab.texts(css(".archived li")) == ["News of March 1"]
+    expect not tab.is_visible("Older editions")
+  })
+}
