@@ -1,20 +1,28 @@
 // Each day's edition, and what an editor does to it.
 import calls { Edit, Seen }
+import fields
 import time { Date }
 import server/backend { Now, Tx, User }
 import ./records { Edition, Limits, Stage }
 import ./schedule
 import ./state { State }
 
-pub data ListedEdition { key day: Date, stage: Stage, limits: Limits }
+// `lead` is the first headline on the page, once that's published.
+pub data ListedEdition { key day: Date, stage: Stage, limits: Limits, story_count: Int, lead: Text }
+
+pub ListedEdition is fields.Fields
 
 // The limits as an editor saw them when they chose to lock them.
 pub data Plan { day: Date, limits: Limits }
 
 // The latest day comes first.
 export query list(user: User, db: State) -> List<ListedEdition> {
-  db.all_editions(user).map(((day, edition)) => {
-    ListedEdition { day, stage: edition.stage, limits: edition.limits }
+  db.all_editions(user).map(((day, edition)) => ListedEdition {
+    day,
+    stage: edition.stage,
+    limits: edition.limits,
+    story_count: db.story_count(user, day),
+    lead: db.front_pages.read(day, page => Text(page.stories.first()?.headline else "")) else "",
   })
 }
 

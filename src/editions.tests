@@ -3,7 +3,8 @@ import server/scenarios { anonymous, becomes_true, wait }
 import ./account { signed_in }
 import ./main { play }
 import ./newsroom {
-  board_for, curator, march, open_voting, start_today, today, todays_board, usual_limits,
+  board_for, busy_day, curator, march, open_voting, publish, start_today, today, todays_board,
+  usual_limits,
 }
 
 test "an editor starts an edition, and curators see it listed" with scenarios, test_tabs {
@@ -125,5 +126,21 @@ test "an edition that was started by mistake can be deleted" with scenarios, tes
     expect tab.is_visible("No edition is under way.")
     tab.visit(todays_board)
     expect tab.is_visible("There's no edition for that day.")
+  })
+}
+
+test "a published edition moves to the desk's table, and the next one starts from its limits"
+    with scenarios, test_tabs {
+  play(() => {
+    editor = busy_day().editor
+    tab = editor.open_tab("/desk")
+    expect tab.texts(css(".edition-card strong")) == ["8 stories"]
+    publish(editor)
+    expect becomes_true(2s, () => tab.is_visible("No edition is under way."))
+    expect tab.texts(css("tbody td")) == ["Mar 1, 2027", "Budget passes", "8", "4", "2", "2"]
+
+    wait(1s)
+    tab.click("Start an edition")
+    expect tab.value("Day") == "2027-03-02" and tab.value("Slots on the page") == "4"
   })
 }

@@ -13,3 +13,6 @@
 /* The title's link covers the whole card. */
 .edition-card a { color: inherit; text-decoration: none }
 .edition-card a::after { content: ""; position: absolute; inset: 0 }
+.edition-card > * { margin: 0 }
+.edition-card .row { justify-self: stretch; margin-top: .5rem }
+.invitation { display: inline-flex; align-items: center; gap: .25rem; color: var(--primary-text); font-weight: 500 }
