@@ -41,6 +41,7 @@
 /* Signing in */
 
 .sign-in { width: 100%; max-width: 24rem; margin-inline: auto }
+.back-to-paper { display: block; width: fit-content; margin-inline: auto }
 .signed-out { visibility: hidden }
 .sign-in-again { width: 26rem; border: 0; background: none; box-shadow: none }
 .sign-in-again[open] { display: grid; gap: 1rem }

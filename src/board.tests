@@ -2,7 +2,7 @@ import test_tabs { BrowserTab, css }
 import server/scenarios { becomes_true, kill, start }
 import ./main { play }
 import ./newsroom {
-  board_for, busy_day, enter, open_voting, reword, start_today, todays_board, vote,
+  board_for, busy_day, enter, open_voting, publish, reword, start_today, todays_board, vote,
 }
 
 fn skipped_for(reasons: [(Limit, List<Int>)], votes_short: Int) -> Standing {
@@ -130,5 +130,25 @@ test "one vote changes the page on everyone's screen, but not the order of entry
     expect becomes_true(2s, () => ann.texts(css(".miniature a")) == page)
     expect texts_in_row(ann, 3, "h3") == ["Mayor resigns"]
     expect texts_in_row(ann, 3, ".rivals a") == ["Recount ordered", "Budget passes"]
+  })
+}
+
+test "the longest text fits a phone, on the board and on the front page" with scenarios, test_tabs {
+  set_time_limit(2m)
+  play(() => {
+    editor = start_today(Limits { slots: 30, per_topic: 1, per_source: 30 })
+    for letter in ["W", "M"] {
+      _ = enter(editor, letter.repeat(160), "W".repeat(40), "M".repeat(40))
+    }
+
+    open_voting(editor)
+    tab = editor.open_tab(todays_board)
+    tab.resize(360, 800)
+    expect tab.count(css(".explanation")) == 1 and not tab.overflows_horizontally(css("html"))
+    publish(editor)
+    for address in ["/", "/archive", "/desk"] {
+      tab.visit(address)
+      expect not tab.overflows_horizontally(css("html"))
+    }
   })
 }

@@ -20,7 +20,10 @@ const config = site.Config {}
 view ErrorPage(error: CallError) at else in Layout {
   // If a session has just ended, the layout is already offering a sign-in.
   if error.kind is :signed_out and not Server.session_ended {
-    <main class="flow narrow"><SignInForm/></main>
+    <main class="flow narrow">
+      <SignInForm/>
+      <a class="back-to-paper" href="/">"Read the front page"</a>
+    </main>
   } else {
     <main class="flow narrow">
       <h1>{error.message}</h1>

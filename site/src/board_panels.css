@@ -9,6 +9,8 @@
 .panel h3 { margin-bottom: .25rem; color: var(--muted-foreground); font: 400 .8125rem var(--font-sans) }
 .panel ol, .panel ul { margin: 0; padding: 0; list-style: none }
 .panel li { margin: 0 }
+.method { color: var(--muted-foreground); font-size: .875rem }
+.method strong { color: var(--foreground) }
 .forecast { color: var(--muted-foreground); font-size: .875rem }
 
 .miniature li {
@@ -43,5 +45,5 @@
 
 /* The miniature stays in view, since it marks what crowded out the story under the pointer. */
 @media (min-width: 60rem) {
-  .page-panel { position: sticky; top: 4.5rem }
+  .page-panel { position: sticky; top: 4.5rem; max-height: calc(100dvh - 5.5rem); overflow-y: auto }
 }

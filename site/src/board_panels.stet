@@ -98,3 +98,22 @@ view Shares(title: Str, names: List<Text>, limit: Int) {
     </ul>
   </div>
 }
+
+// Until there's a page to show, this says how one will be made.
+pub view MethodPanel() {
+  <section class="card panel">
+    <h2>"How the page is filled"</h2>
+    <p class="method">
+      <strong>"Votes come first. "</strong>
+      "Stories are taken in order of their votes, and the one that was entered first wins a tie."
+    </p>
+    <p class="method">
+      <strong>"Limits keep it balanced. "</strong>
+      "A story is skipped only if the page is full, or its topic or source has all the slots it may take."
+    </p>
+    <p class="method">
+      <strong>"You're told why. "</strong>
+      "Each skipped story lists the ones that crowded it out."
+    </p>
+  </section>
+}

@@ -1,3 +1,5 @@
+header { justify-content: space-between }
+
 .stages {
   display: flex;
   flex-wrap: wrap;
@@ -11,7 +13,7 @@
 .stages li { display: flex; align-items: center; gap: .375rem; margin: 0 }
 .stages [aria-current] { color: var(--primary-text); font-weight: 600 }
 
-.board { display: grid; gap: 2rem; align-items: start }
+.board { display: grid; grid-template-columns: minmax(0, 1fr); gap: 2rem; align-items: start }
 .board aside { display: grid; gap: 1rem; align-content: start; align-self: stretch }
 
 @media (min-width: 60rem) {

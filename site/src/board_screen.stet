@@ -4,7 +4,7 @@ import locale
 import time { Date }
 import ../../src/board { Board }
 import ../../src/records { Stage }
-import ./board_panels { BalancePanel, LimitsPanel, PagePanel }
+import ./board_panels { BalancePanel, LimitsPanel, MethodPanel, PagePanel }
 import ./next_step { NextStep }
 import ./layout { Newsroom }
 import ./standings { rival_slots }
@@ -31,6 +31,8 @@ view BoardScreen(day: Date, edit order: Order = :support) at "/desk/{day}" in Ne
       if @board.stage is not :gathering and not @board.stories.is_empty() {
         <BalancePanel board={@board}/>
         <PagePanel board={@board} marked={@pointed.map(story => rival_slots(story)) else []}/>
+      } else {
+        <MethodPanel/>
       }
     </aside>
   </div>

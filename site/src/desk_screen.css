@@ -7,7 +7,7 @@
 }
 
 .edition-card { position: relative; display: grid; gap: .5rem; justify-items: start; margin: 0 }
-.edition-card h3 { font-size: 1.375rem }
+.edition-card h3 { font: 700 1.5rem/1.2 var(--font-heading) }
 .edition-card:hover { border-color: var(--primary) }
 
 /* The title's link covers the whole card. */

@@ -23,7 +23,7 @@ pub view StartEditionDialog(editions: List<ListedEdition>, on.close) {
     router.push("/desk/{day}")
   }
 
-  <dialog.Dialog aria-label="New edition" on.close={on.close()}>
+  <dialog.Dialog class="wide-dialog" aria-label="New edition" on.close={on.close()}>
     <form edits={edit @draft} key="new edition" on.submit={start(form)}>
       <h2>"New edition"</h2>
       <Field label="Day" name="day" type="date" value={@suggested_day} required/>
@@ -45,7 +45,7 @@ fn first_free_day(editions: [ListedEdition], today: Date?) -> Date? {
 pub view LimitsDialog(day: Date, limits: Limits, on.close) {
   var draft = Draft.of(limits)
 
-  <dialog.Dialog aria-label="Limits" on.close={on.close()}>
+  <dialog.Dialog class="wide-dialog" aria-label="Limits" on.close={on.close()}>
     <form
       edits={edit @draft}
       key={day}

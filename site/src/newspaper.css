@@ -1,6 +1,6 @@
 .masthead { display: block; margin: 0; text-align: center }
 .masthead h1 { margin: 0; font: 700 clamp(2.25rem, 7vw, 4.5rem)/1.05 var(--font-heading); letter-spacing: -.025em }
-.motto { margin: .375rem 0 1.25rem; color: var(--muted-foreground); font: italic 1.0625rem var(--font-heading) }
+.motto { max-width: none; margin: .375rem 0 1.25rem; color: var(--muted-foreground); font: italic 1.0625rem var(--font-heading) }
 
 .dateline {
   display: flex;
@@ -41,6 +41,7 @@ article a:hover { text-decoration: underline; text-decoration-thickness: 1px }
 .top article:first-child .standfirst { font-size: clamp(1.125rem, 2vw, 1.375rem) }
 
 .colophon {
+  max-width: none;
   margin: 1.5rem 0 0;
   color: var(--muted-foreground);
   font: italic 1rem/1.5 var(--font-heading);

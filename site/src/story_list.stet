@@ -78,5 +78,6 @@ fn progress(board: Board) -> Text {
 }
 
 fn turnout(board: Board) -> Text {
+  if board.voter_count == 0 { return "Nobody has voted yet." }
   "{board.voter_count.with_noun("person has", "people have")} voted so far."
 }

@@ -1,0 +1,1 @@
+.topic { max-width: 100%; height: auto; white-space: normal }
