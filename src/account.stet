@@ -1,6 +1,6 @@
 // Joining, signing in, and a user's own account.
-import calls
-import server/backend { Password, Session, User }
+import calls { Edit }
+import server/backend { Password, Session, Tx, User }
 import ../share/joining { anyone_may_join }
 import ./account_mail
 import ./records
@@ -11,7 +11,18 @@ pub type UserName = records.UserName
 
 pub fn name_of(db: State, user_id: Str) -> Text { db.names.get(user_id) else "" }
 
-export query my_name(user: User, db: State) -> Text { name_of(db, user.id) }
+export query my_name(user: User, db: State) -> UserName { own_name(db, user.id) }
+
+fn own_name(db: State, user_id: Str) -> UserName {
+  db.names.get(user_id) else panic("every account is given a name")
+}
+
+// Others see this name on their stories and their votes.
+export mutation rename(edit db: State, edit tx: Tx, change: Edit<UserName>) -> UserName {
+  name = change.over(own_name(db, tx.user_id))
+  db.names.put(tx.user_id, name)
+  name
+}
 
 export query is_editor(user: User) -> Bool { roles.is_editor(user.role) }
 export query is_admin(user: User) -> Bool { user.role >= Role.admin.rank() }

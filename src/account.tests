@@ -80,3 +80,12 @@ test "nobody joins without the code that was mailed to their address" with scena
     expect anonymous().send(Server.account.sign_in("bo@example.com", "a-password")) fails _
   })
 }
+
+test "the first admin gives their own name, and others see it" with scenarios, test_tabs {
+  play(() => {
+    (tab, ann) = (signed_in("admin").open_tab("/account"), invited("ann", :editor).0)
+    tab.type("Your name", "Imogen")
+    tab.click("Save name")
+    expect ann.send(Server.people.list()).map(person => person.name).sorted() == ["Imogen", "ann"]
+  })
+}

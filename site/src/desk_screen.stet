@@ -1,7 +1,7 @@
 // The newsroom's first screen, which lists the editions.
-import extra/data_table { DataTable }
 import icons { Icon }
 import locale
+import extra/data_table { DataTable }
 import ../../src/account
 import ../../src/editions { ListedEdition }
 import ./edition_forms { StartEditionDialog }
@@ -71,7 +71,8 @@ view PublishedEditions(editions: List<ListedEdition>) {
     data_table.column("limits.per_source", "Per source"),
   ]
 
-  live table = data_table.table(editions, edition => "{edition.day}", @columns, default_sort: "-day")
+  live table =
+    data_table.table(editions, edition => "{edition.day}", @columns, default_sort: "-day")
 
   <DataTable table={@table} label="Published editions">
     view cell(edition, field) {

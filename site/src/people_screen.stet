@@ -1,6 +1,6 @@
 // The editors' list of accounts. For anyone else the query is refused, and they get the error page.
-import extra/data_table { DataTable }
 import icons { Icon }
+import extra/data_table { DataTable }
 import widgets/dialog
 import widgets/menus
 import widgets/toasts
@@ -43,7 +43,9 @@ view PeopleScreen() at "/people" in Newsroom {
       }
     }
   </DataTable>
-  if @is_inviting { <InviteDialog is_admin={@is_admin} on.close={@is_inviting = false}/> }
+  if @is_inviting {
+    <InviteDialog is_admin={@is_admin} on.close={@is_inviting = false}/>
+  }
 }
 
 view Status(person: Person) {
