@@ -9,8 +9,9 @@ pub State is saved_state.Stored {
   staff_role = Role.editor.rank()  // The lowest rank for an export that takes `Staff`.
 
   fn rules(before: State, after: State, edit tx: Tx) {
-    State { names, front_pages, editions, stories, votes } = after
-    is_editor = roles.is_editor(tx.role)
+    // A new table won't compile until it's listed here, and then it needs a rule.
+    State { names, editions, front_pages, stories: _, votes: _ } = after
+    is_editor = tx.role >= Role.editor.rank()
 
     only_own_name = names.all_changes(before.names, (member_id, _, _) => member_id == tx.user_id)
     tx.guard_rule("only an editor can set someone else's name", only_own_name or is_editor)
@@ -19,107 +20,55 @@ pub State is saved_state.Stored {
     kept_editors = tx.keeps_rule("only an editor can change an edition", only_editors)
     proved require kept_editors
 
-    in_order = editions.all_changes(before.editions, (_, old_edition, new_edition) => {
-      may_follow(old_edition?.stage, new_edition?.stage)
-    })
-
+    in_order = stages_are_in_order(before, after)
     kept_order = tx.keeps_rule("an edition goes through its stages in order", in_order)
     proved require kept_order
 
-    limits_are_locked = editions.all_changes(before.editions, (_, old_edition, new_edition) => {
-      previous = old_edition else return true
-      previous.stage is :gathering or new_edition?.limits == previous.limits
-    })
-
-    kept_limits = tx.keeps_rule("the limits lock when voting opens", limits_are_locked)
+    same_limits = limits_stay_locked(before, after)
+    kept_limits = tx.keeps_rule("the limits lock when voting opens", same_limits)
     proved require kept_limits
 
-    is_unpublished = stories.all_changes(before.stories, ((day, _), _, _) => {
-      editions.get(day)?.stage != :published
-    })
+    is_open = stories_are_unpublished(before, after)
+    kept_open = tx.keeps_rule("stories change only in an unpublished edition", is_open)
+    proved require kept_open
 
-    kept_unpublished =
-      tx.keeps_rule("stories change only in an unpublished edition", is_unpublished)
-    proved require kept_unpublished
-
-    only_authors = stories.all_changes(before.stories, (_, old_story, new_story) => {
-      previous = old_story else return new_story?.author_id == tx.user_id
-      may_change = previous.author_id == tx.user_id or is_editor
-      current = new_story else return may_change
-      current.author_id == previous.author_id
-        and (may_change or current.details == previous.details)
-    })
-
-    kept_authors = tx.keeps_rule("a story is its author's, or an editor's, to change", only_authors)
+    own_stories = stories_are_theirs(before, after, tx.user_id, is_editor)
+    kept_authors = tx.keeps_rule("a story is its author's, or an editor's, to change", own_stories)
     proved require kept_authors
 
-    labels_are_locked = stories.all_changes(before.stories, (_, old_story, new_story) => {
-      (some(previous), some(current)) = (old_story, new_story) else return true
-      previous.as_first_voted is none
-        or (current.as_first_voted == previous.as_first_voted
-          and current.details.topic == previous.details.topic
-          and current.details.source == previous.details.source)
-    })
-
-    kept_labels = tx.keeps_rule("a topic and a source lock at the first vote", labels_are_locked)
+    same_labels = labels_stay_locked(before, after)
+    kept_labels = tx.keeps_rule("a topic and a source lock at the first vote", same_labels)
     proved require kept_labels
 
-    only_own_votes = votes.all_changes(before.votes, ((day, _, voter_id), _, _) => {
-      voter_id == tx.user_id and editions.get(day)?.stage == :voting
-    })
-
-    kept_votes =
-      tx.keeps_rule("only its voter changes a vote, while voting is open", only_own_votes)
+    own_votes = votes_are_theirs(before, after, tx.user_id)
+    kept_votes = tx.keeps_rule("only its voter changes a vote, while voting is open", own_votes)
     proved require kept_votes
 
-    pages_are_fixed = front_pages.all_old_rows(before.front_pages, _ => false)
-    kept_pages = tx.keeps_rule("a published page never changes", pages_are_fixed)
+    same_pages = front_pages.all_old_rows(before.front_pages, _ => false)
+    kept_pages = tx.keeps_rule("a published page never changes", same_pages)
     proved require kept_pages
 
-    follows_votes = front_pages.all_changes(before.front_pages, (day, _, page) => {
-      before.editions.get(day) is some(edition) and page == before.filled_page(day, edition.limits)
-    })
-
-    kept_results = tx.keeps_rule("what's published is the page that the votes gave", follows_votes)
+    is_result = pages_follow_votes(before, after)
+    kept_results = tx.keeps_rule("what's published is the page that the votes gave", is_result)
     proved require kept_results
   }
 
   // These are about how the rows agree, so a new release also tests them on the rows it finds.
   fn invariants(before: State, after: State, edit checks: saved_state.Checks) {
-    State { front_pages, editions, stories, votes, .. } = after
-
-    has_edition = stories.all_changes(before.stories, ((day, _), _, story) => {
-      story is none or editions.has(day)
-    })
-      and editions.all_changes(before.editions, (day, _, edition) => {
-        edition is not none or stories.count_under(day) == 0
-      })
-
+    has_edition = stories_have_editions(before, after)
     kept_editions = checks.keeps_rule("every story is in an edition", has_edition)
     proved require kept_editions
 
-    has_locked_story = votes.all_changes(before.votes, ((day, id, _), _, vote) => {
-      vote is none or stories.get((day, id))?.as_first_voted is not none
-    })
-      and stories.all_changes(before.stories, (key, _, story) => {
-        story is not none or votes.count_under(key) == 0
-      })
-
-    kept_stories = checks.keeps_rule("every vote is for a story, and locks it", has_locked_story)
+    has_story = votes_have_locked_stories(before, after)
+    kept_stories = checks.keeps_rule("every vote is for a story, and locks it", has_story)
     proved require kept_stories
 
-    pages_match = front_pages.all_changes(before.front_pages, (day, _, _) => {
-      editions.get(day)?.stage == :published
-    })
-      and editions.all_changes(before.editions, (day, _, edition) => {
-        edition?.stage != :published or front_pages.has(day)
-      })
-
+    pages_match = pages_match_stages(before, after)
     kept_stages = checks.keeps_rule("just the published editions can be read", pages_match)
     proved require kept_stages
 
     // This looks at the page itself, so it would notice a slip in what `lineup.fill` is given.
-    within_limits = front_pages.all_changes(before.front_pages, (_, _, page) => {
+    within_limits = after.front_pages.all_changes(before.front_pages, (_, _, page) => {
       page.map(it => is_within_limits(it)) else true
     })
 
@@ -127,13 +76,94 @@ pub State is saved_state.Stored {
   }
 }
 
+// ## Editions
+
 // A stage is none before an edition is started, and after it's deleted.
-fn may_follow(old_stage: Stage?, new_stage: Stage?) -> Bool {
-  match (old_stage, new_stage) {
-    (none, some(:gathering)) | (some(:gathering), none) => true
-    (some(:gathering), some(:voting)) | (some(:voting), some(:published)) => true
-    else => old_stage == new_stage
-  }
+fn stages_are_in_order(before: State, after: State) -> Bool {
+  after.editions.all_changes(before.editions, (_, old_edition, new_edition) => {
+    match (old_edition?.stage, new_edition?.stage) {
+      (none, some(:gathering)) | (some(:gathering), none) => true
+      (some(:gathering), some(:voting)) | (some(:voting), some(:published)) => true
+      (old_stage, new_stage) => old_stage == new_stage
+    }
+  })
+}
+
+fn limits_stay_locked(before: State, after: State) -> Bool {
+  after.editions.all_changes(before.editions, (_, old_edition, new_edition) => {
+    previous = old_edition else return true
+    previous.stage is :gathering or new_edition?.limits == previous.limits
+  })
+}
+
+// ## Stories
+
+fn stories_are_unpublished(before: State, after: State) -> Bool {
+  after.stories.all_changes(before.stories, ((day, _), _, _) => {
+    after.editions.get(day)?.stage != :published
+  })
+}
+
+// Anyone's vote may lock a story, so others are only kept from its details and its author.
+fn stories_are_theirs(before: State, after: State, user_id: Str, is_editor: Bool) -> Bool {
+  after.stories.all_changes(before.stories, (_, old_story, new_story) => {
+    previous = old_story else return new_story?.author_id == user_id
+    may_change = previous.author_id == user_id or is_editor
+    current = new_story else return may_change
+    current.author_id == previous.author_id and (may_change or current.details == previous.details)
+  })
+}
+
+fn labels_stay_locked(before: State, after: State) -> Bool {
+  after.stories.all_changes(before.stories, (_, old_story, new_story) => {
+    (some(previous), some(current)) = (old_story, new_story) else return true
+    previous.as_first_voted is none
+      or (current.as_first_voted == previous.as_first_voted
+        and current.details.topic == previous.details.topic
+        and current.details.source == previous.details.source)
+  })
+}
+
+fn stories_have_editions(before: State, after: State) -> Bool {
+  State { editions, stories, .. } = after
+  stories.all_changes(before.stories, ((day, _), _, story) => story is none or editions.has(day))
+    and editions.all_changes(before.editions, (day, _, edition) => {
+      edition is not none or stories.count_under(day) == 0
+    })
+}
+
+// ## Votes
+
+fn votes_are_theirs(before: State, after: State, user_id: Str) -> Bool {
+  after.votes.all_changes(before.votes, ((day, _, voter_id), _, _) => {
+    voter_id == user_id and after.editions.get(day)?.stage == :voting
+  })
+}
+
+fn votes_have_locked_stories(before: State, after: State) -> Bool {
+  State { stories, votes, .. } = after
+  votes.all_changes(before.votes, ((day, id, _), _, vote) => {
+    vote is none or stories.get((day, id))?.as_first_voted is not none
+  })
+    and stories.all_changes(before.stories, (key, _, story) => {
+      story is not none or votes.count_under(key) == 0
+    })
+}
+
+// ## Published pages
+
+fn pages_follow_votes(before: State, after: State) -> Bool {
+  after.front_pages.all_changes(before.front_pages, (day, _, page) => {
+    before.editions.get(day) is some(edition) and page == before.filled_page(day, edition.limits)
+  })
+}
+
+fn pages_match_stages(before: State, after: State) -> Bool {
+  State { editions, front_pages, .. } = after
+  front_pages.all_changes(before.front_pages, (day, _, _) => editions.get(day)?.stage == :published)
+    and editions.all_changes(before.editions, (day, _, edition) => {
+      edition?.stage != :published or front_pages.has(day)
+    })
 }
 
 fn is_within_limits(page: FrontPage) -> Bool {

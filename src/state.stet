@@ -12,7 +12,7 @@ import server/saved_state { Tx }
 import server/store
 import ./lineup { Candidate }
 import ./spelling
-import ./records { Details, Edition, FrontPage, Limits, Stage, Story, UserName, Vote }
+import ./records { Details, Edition, FrontPage, Limits, Story, UserName, Vote }
 import ./roles { Role }
 
 // The newsroom's tables are private to this module, so a query can only get at them through

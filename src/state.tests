@@ -1,6 +1,7 @@
 // These tests break each rule on purpose. The mutations never do, so nothing else would notice if a
 // rule were weakened or removed.
 import ./newsroom { march, story, today, usual_limits }
+import ./records { Stage }
 
 const rates = Story {
   details: story("Rates rise", "Economy", "Post"),
