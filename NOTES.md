@@ -36,6 +36,8 @@ Keeping the vote fair:
 - Topics and sources that differ only in capitals or spacing are the same one, and take the spelling that the edition already has. Two stories in an edition can't have the same headline.
 - Editing a story keeps its votes and its place in a tie. If it's edited after its first vote, curators are shown what it said then.
 - A vote is refused if the story has changed since the curator saw it.
+- People choose the name that others see, and can change it.
 - A curator who is disabled keeps their stories and their votes.
+- A story may have a summary, and a link to an http or https address, which visitors see too.
 - A page with empty slots can be published, but not one with no stories.
 - Visitors see an edition as soon as it's published. The home page is the published one with the latest date.
