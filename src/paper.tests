@@ -33,11 +33,14 @@ test "an editor previews the page and publishes it, and a visitor reads it" {
     expect visitor.texts(css(".credit")) == ["Wire", "Post", "Wire", "Herald"]
     expect visitor.is_visible("Monday, March 1, 2027")
     expect visitor.is_visible("4 stories · 3 topics · 3 sources")
+    expect visitor.has_text(css(".colophon"), "had 4 slots, with at most 2 for a topic and 2 for")
 
     // The curators keep the explanations, but have nothing left to press.
     ann.visit(todays_board)
     expect ann.count(css(".explanation")) == 4
       and ann.count(css(".candidates .stories button")) == 0
+    expect ann.texts(css(".tally")) == ["4", "3", "3", "2", "2", "1", "1", "0"]
+    expect ann.count(css(".shortfall")) == 0
     expect ann.is_visible("4 people voted.") and not ann.is_visible("Add a story")
     ann.click("Read the edition")
     expect ann.address() == "/editions/2027-03-01"

@@ -117,6 +117,7 @@ test "a curator enters a story, edits it and removes it, as another watches"
     expect becomes_true(2s, () => bo.texts(css(".story h3")) == ["Rates rise"])
     expect bo.is_visible("1 story") and bo.is_visible("By half a point.")
     expect bo.texts(css(".story .topic")) == ["Economy"]
+    expect bo.has_text(css(".byline"), "Ann, ")
     expect bo.attribute("Post", "href") == "https://example.com/rates"
     expect not bo.is_visible("Edit Rates rise") and not bo.is_visible("Remove Rates rise")
 

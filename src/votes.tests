@@ -4,9 +4,10 @@ import test_tabs { css }
 import server/scenarios { anonymous, becomes_true, kill, start, wait }
 import ./main { play }
 import ./newsroom {
-  board_for, curator, enter, open_voting, reword, seen_story, start_today, story, today,
-  todays_board, vote,
+  board_for, curator, enter, march, open_voting, reword, seen_story, start_today, story, today,
+  todays_board, usual_limits, vote,
 }
+import ./editions
 
 const locked = "Someone has voted for this story, so its topic and source are locked."
 
@@ -62,6 +63,31 @@ test "nobody can remove a story while it has a vote" with scenarios {
     bo.send(Server.votes.take_back(today, id))
     expect board_for(ann).stories[0].may_remove
     ann.send(Server.stories.remove(seen_story(ann, id)))
+  })
+}
+
+test "a vote isn't counted for a story that has changed since it was seen" with scenarios {
+  play(() => {
+    (editor, ann) = (start_today(), curator("Ann"))
+    id = enter(ann, "Rates rise", "Economy", "Post")
+    open_voting(editor)
+    as_it_was = seen_story(editor, id)
+    reword(ann, id, details => { details.headline = "Rates fall" })
+    expect editor.send(Server.votes.cast(as_it_was)) fails e and e.code == "changed_elsewhere"
+    expect board_for(ann).stories[0].voters.is_empty()
+  })
+}
+
+test "a vote in another day's edition doesn't count in today's" with scenarios {
+  play(() => {
+    (editor, details) = (start_today(), story("Rates rise", "Economy", "Post"))
+    _ = editor.send(Server.stories.add(today, details))
+    editor.send(Server.editions.start(march(2), usual_limits))
+    open_voting(editor, day: march(2))
+    id = editor.send(Server.stories.add(march(2), details))
+    editor.send(Server.votes.cast(Seen.of(SeenStory { day: march(2), id, details })))
+    board = board_for(editor)
+    expect board.voter_count == 0 and board.stories[0].voters.is_empty()
   })
 }
 

@@ -13,6 +13,8 @@
 .method strong { color: var(--foreground) }
 .forecast { color: var(--muted-foreground); font-size: .875rem }
 
+.miniature { display: grid; gap: 2px }
+
 .miniature li {
   display: flex;
   align-items: baseline;
