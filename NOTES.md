@@ -25,6 +25,7 @@ Keeping the vote fair:
 - An edition goes from gathering stories, to voting, to published, and never back.
 - The limits lock when voting opens.
 - A story's topic and source lock at its first vote, and stay locked if that vote is taken back.
+- Only a vote locks a story, and what's recorded then is what the story said.
 - A curator has one vote for each story. Only they can cast it or take it back, and only while voting is open.
 - Nobody can remove a story while it has a vote.
 - Nothing about an edition changes once it's published.

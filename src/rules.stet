@@ -40,6 +40,10 @@ pub State is saved_state.Stored {
     kept_labels = tx.keeps_rule("a topic and a source lock at the first vote", same_labels)
     proved require kept_labels
 
+    true_locks = locks_come_from_votes(before, after, tx.user_id)
+    kept_locks = tx.keeps_rule("only a vote locks a story, and records what it said", true_locks)
+    proved require kept_locks
+
     own_votes = votes_are_theirs(before, after, tx.user_id)
     kept_votes = tx.keeps_rule("only its voter changes a vote, while voting is open", own_votes)
     proved require kept_votes
@@ -104,23 +108,36 @@ fn stories_are_unpublished(before: State, after: State) -> Bool {
   })
 }
 
-// Anyone's vote may lock a story, so others are only kept from its details and its author.
+// Anyone's vote may lock a story, so `as_first_voted` is left to the two rules that follow.
 fn stories_are_theirs(before: State, after: State, user_id: Str, is_editor: Bool) -> Bool {
   after.stories.all_changes(before.stories, (_, old_story, new_story) => {
     previous = old_story else return new_story?.author_id == user_id
     may_change = previous.author_id == user_id or is_editor
     current = new_story else return may_change
-    current.author_id == previous.author_id and (may_change or current.details == previous.details)
+    current.author_id == previous.author_id
+      and current.entered_at == previous.entered_at
+      and (may_change or current.details == previous.details)
   })
 }
 
+// The lock already binds the change that sets it.
 fn labels_stay_locked(before: State, after: State) -> Bool {
   after.stories.all_changes(before.stories, (_, old_story, new_story) => {
     (some(previous), some(current)) = (old_story, new_story) else return true
-    previous.as_first_voted is none
-      or (current.as_first_voted == previous.as_first_voted
-        and current.details.topic == previous.details.topic
-        and current.details.source == previous.details.source)
+    if previous.as_first_voted is none and current.as_first_voted is none { return true }
+    current.details.topic == previous.details.topic
+      and current.details.source == previous.details.source
+      and (previous.as_first_voted is none or current.as_first_voted == previous.as_first_voted)
+  })
+}
+
+// Otherwise anyone could lock a rival's story, or show curators words that it never had.
+fn locks_come_from_votes(before: State, after: State, user_id: Str) -> Bool {
+  after.stories.all_changes(before.stories, ((day, id), old_story, new_story) => {
+    current = new_story else return true
+    if current.as_first_voted is none or old_story?.as_first_voted is not none { return true }
+    as_it_stood = old_story?.details else current.details
+    current.as_first_voted == as_it_stood and after.votes.has((day, id, user_id))
   })
 }
 

@@ -98,6 +98,9 @@ test "a story is its author's, or an editor's, to change" {
   expect broken_rule(before, "bo", db => db.stories.put((today, "more"), rates)) == rule
   expect broken_rule(before, "edie", db => edit_rates(edit db, saved => { saved.author_id = "bo" }))
     == rule
+  expect broken_rule(before, each("ann", "bo"), db => {
+    edit_rates(edit db, saved => { saved.entered_at += 1h })
+  }) == rule
 }
 
 test "every story is in an edition" {
@@ -124,6 +127,35 @@ test "a topic and a source lock at the first vote" {
     == rule
   expect broken_rule(before, user_id, db => edit_rates(edit db, it => { it.as_first_voted = none }))
     == rule
+}
+
+fn first_vote(edit db: State, voter_id: Str, recorded: Details) {
+  edit_rates(edit db, saved => { saved.as_first_voted = recorded })
+  force_vote(edit db, voter_id)
+}
+
+test "the change that casts the first vote can't also change the topic or the source" {
+  (before, user_id) = (newsroom_at(:voting), each("ann", "edie"))
+  relabeled = each(story("Rates rise", "Art", "Post"), story("Rates rise", "Economy", "AP"))
+  recorded = each(rates.details, relabeled)
+  expect broken_rule(before, user_id, db => {
+    first_vote(edit db, user_id, recorded)
+    edit_rates(edit db, saved => { saved.details = relabeled })
+  }) == "a topic and a source lock at the first vote"
+}
+
+test "only a vote locks a story, and records what it said" {
+  (before, rule) = (newsroom_at(:voting), "only a vote locks a story, and records what it said")
+  user_id = each("ann", "bo", "edie")
+  expect broken_rule(before, user_id, db => first_vote(edit db, user_id, rates.details)) == ""
+
+  never_said = story("Rates fall", "Economy", "Post")
+  expect broken_rule(before, user_id, db => first_vote(edit db, user_id, never_said)) == rule
+
+  locked = Story { ..rates, as_first_voted: rates.details }
+  expect broken_rule(before, user_id, db => db.stories.put((today, "rates"), locked)) == rule
+  born_locked = Story { ..locked, author_id: user_id }
+  expect broken_rule(before, user_id, db => db.stories.put((today, "zoo"), born_locked)) == rule
 }
 
 test "only its voter changes a vote, while voting is open" {
