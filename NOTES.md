@@ -15,7 +15,7 @@ Who may do what:
 - An admin is an editor who also gives out roles.
 
 Filling the page:
-- Stories are taken by votes, and the one that was entered first wins a tie.
+- Stories are taken by votes, and the one that was entered first wins a tie, whatever the server's clock said.
 - A story is skipped only when the page is full, or its topic or its source has all the slots that it may take.
 - The page never has more stories than slots, or more of one topic or one source than the limit.
 - Every skipped story is explained by the selected stories that crowded it out.

@@ -1,9 +1,10 @@
 import test_tabs { BrowserTab, css }
-import server/scenarios { becomes_true, kill, start }
+import server/scenarios { becomes_true, kill, move_clock, start }
 import ./main { play }
 import ./newsroom {
-  board_for, busy_day, enter, open_voting, publish, reword, start_today, todays_board, vote,
+  board_for, busy_day, enter, open_voting, publish, reword, start_today, today, todays_board, vote,
 }
+import ./paper
 
 fn skipped_for(reasons: [(Limit, List<Int>)], votes_short: Int) -> Standing {
   :skipped(Explanation {
@@ -45,6 +46,28 @@ test "the earliest story wins a tie, even after an edit or a restart" with scena
     for id in [second, copy first] { vote(editor, id) }
     lead = copy board_for(editor).stories[0]
     expect lead.id == first and lead.standing == :selected(1)
+  })
+}
+
+test "the earliest story wins a tie, even if the clock is set back" with scenarios {
+  is_restarted = each(true, false)
+  play(() => {
+    editor = start_today(Limits { slots: 2, per_topic: 3, per_source: 3 })
+    headlines: List<Text> = ["Zoo reopens", "Mayor resigns", "Airport closes"]
+    for headline in headlines {
+      _ = enter(editor, headline, "Local", "Herald")
+      if is_restarted { kill() }
+      move_clock(-3h)
+      if is_restarted { start([]) }
+    }
+
+    shown = copy board_for(editor).stories
+    expect shown[2].entered_at < shown[1].entered_at < shown[0].entered_at
+    expect shown.map(it => Text(it.details.headline)) == headlines
+    open_voting(editor)
+    publish(editor)
+    expect editor.send(Server.paper.on_day(today)).page.stories.map(it => Text(it.headline))
+      == headlines[..2]
   })
 }
 

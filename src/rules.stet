@@ -44,6 +44,12 @@ pub State is saved_state.Stored {
     kept_locks = tx.keeps_rule("only a vote locks a story, and records what it said", true_locks)
     proved require kept_locks
 
+    // This rests on the order of `tx.new_id`, which the store promises but a proof can't see.
+    tx.guard_rule(
+      "a new story goes after those already entered",
+      new_stories_go_last(before, after),
+    )
+
     own_votes = votes_are_theirs(before, after, tx.user_id)
     kept_votes = tx.keeps_rule("only its voter changes a vote, while voting is open", own_votes)
     proved require kept_votes
@@ -138,6 +144,13 @@ fn locks_come_from_votes(before: State, after: State, user_id: Str) -> Bool {
     if current.as_first_voted is none or old_story?.as_first_voted is not none { return true }
     as_it_stood = old_story?.details else current.details
     current.as_first_voted == as_it_stood and after.votes.has((day, id, user_id))
+  })
+}
+
+// A tie goes to the story whose id sorts first, so that has to be the one that was entered first.
+fn new_stories_go_last(before: State, after: State) -> Bool {
+  after.stories.all_changes(before.stories, ((day, id), old_story, _) => {
+    old_story is not none or before.stories.all().under(day).after((day, id)).count() == 0
   })
 }
 

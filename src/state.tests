@@ -103,6 +103,16 @@ test "a story is its author's, or an editor's, to change" {
   }) == rule
 }
 
+test "a new story goes after those already entered" {
+  var before = newsroom_at(:gathering)
+  before.editions.put(march(2), Edition { limits: usual_limits })
+  before.stories.put((march(2), "ferry"), rates)
+  expect broken_rule(before, "ann", db => db.stories.put((today, "zoo"), rates)) == ""
+  expect broken_rule(before, "ann", db => db.stories.put((march(2), "mayor"), rates)) == ""
+  expect broken_rule(before, "ann", db => db.stories.put((today, "mayor"), rates))
+    == "a new story goes after those already entered"
+}
+
 test "every story is in an edition" {
   expect broken_rule(newsroom_at(:gathering), "edie", db => db.editions.remove(today))
     == "every story is in an edition"
