@@ -22,12 +22,17 @@ pub fn fill(candidates: [Candidate], limits: Limits) -> Lineup {
   claim is_in_order(result.page)
   claim is_balanced(result.page, limits)
   claim every skipped in result.skipped { is_explained(skipped, result.page, limits) }
+  claim every skipped in result.skipped { names_every_limit(skipped, result.page, limits) }
 
   ranked = by_support(candidates)
   var lineup = Lineup {}
   for done, story in ranked {
     invariant accounts_for(lineup, ranked[..done])
     invariant every skipped in lineup.skipped { is_explained(skipped, lineup.page, limits) }
+    invariant every skipped in lineup.skipped { names_every_limit(skipped, lineup.page, limits) }
+    invariant every skipped in lineup.skipped {
+      every later in done..ranked.size { has_priority(skipped.story, ranked[later]) }
+    }
 
     reasons = reasons_against(story, lineup.page, limits)
     if reasons.is_empty() {
@@ -36,7 +41,12 @@ pub fn fill(candidates: [Candidate], limits: Limits) -> Lineup {
       prove every skipped in lineup.skipped { is_explained(skipped, lineup.page, limits) } by {
         stays_explained(skipped, page_before, story, limits)
       }
+
+      prove every skipped in lineup.skipped { names_every_limit(skipped, lineup.page, limits) } by {
+        still_names_every_limit(skipped, page_before, story, limits)
+      }
     } else {
+      proof starts_with_every_limit(Skipped { story, reasons }, lineup.page, limits)
       lineup.skipped.push(Skipped { story, reasons })
     }
   }
@@ -53,6 +63,7 @@ pub fn by_support(candidates: [Candidate]) -> List<Candidate> {
 // Returns each limit that the story would break if it were added to this page.
 fn reasons_against(story: Candidate, page: [Candidate], limits: Limits) -> List<Crowding> {
   claim result.is_empty() == has_room(story, page, limits)
+  claim are_the_full_limits(result, story, page, limits)
   claim if is_balanced(page, limits) and (every other in page { has_priority(other, story) }) {
     every reason in result { is_true_reason(reason, story, page, limits) }
   }
@@ -139,10 +150,82 @@ spec fn is_true_reason(
   }
 }
 
+// No limit is named twice, and none is left out that the stories ahead of this one had filled.
+spec fn names_every_limit(skipped: Skipped, page: [Candidate], limits: Limits) -> Bool {
+  every limit: Limit {
+    times = skipped.reasons.count(it => it.limit == limit)
+    was_full = is_full(limit, skipped.story, ahead_of(skipped.story, page), limits)
+    times <= 1 and if was_full { times == 1 }
+  }
+}
+
+spec fn are_the_full_limits(
+  reasons: [Crowding],
+  story: Candidate,
+  page: [Candidate],
+  limits: Limits,
+) -> Bool {
+  every limit: Limit {
+    reasons.count(it => it.limit == limit) == Int(is_full(limit, story, page, limits))
+  }
+}
+
+spec fn outranks(a: Candidate, b: Candidate) -> Bool {
+  a.votes > b.votes or (a.votes == b.votes and a.entry < b.entry)
+}
+
+// The page as it stood when this story's turn came.
+spec fn ahead_of(story: Candidate, page: [Candidate]) -> [Candidate] {
+  page.filter(it => outranks(it, story))
+}
+
+spec fn is_full(limit: Limit, story: Candidate, page: [Candidate], limits: Limits) -> Bool {
+  page.count(it => competes(limit, it, story)) >= allowance(limit, limits)
+}
+
+// Whether two stories count toward the same limit of this kind.
+spec fn competes(limit: Limit, a: Candidate, b: Candidate) -> Bool {
+  match limit {
+    :topic => a.topic == b.topic
+    :source => a.source == b.source
+    :page => true
+  }
+}
+
+spec fn allowance(limit: Limit, limits: Limits) -> Int {
+  match limit {
+    :topic => limits.per_topic
+    :source => limits.per_source
+    :page => limits.slots
+  }
+}
+
 // A story that fits counts toward no limit that's full, so taking it leaves the reasons true.
 proof fn stays_explained(skipped: Skipped, page: [Candidate], taken: Candidate, limits: Limits) {
   require is_explained(skipped, page, limits), has_room(taken, page, limits)
   claim is_explained(skipped, page + [taken], limits)
+}
+
+proof fn starts_with_every_limit(skipped: Skipped, page: [Candidate], limits: Limits) {
+  require are_the_full_limits(skipped.reasons, skipped.story, page, limits)
+  claim names_every_limit(skipped, page, limits)
+
+  prove every limit: Limit {
+    ahead_of(skipped.story, page).count(it => competes(limit, it, skipped.story))
+      <= page.count(it => competes(limit, it, skipped.story))
+  }
+}
+
+proof fn still_names_every_limit(
+  skipped: Skipped,
+  page: [Candidate],
+  taken: Candidate,
+  limits: Limits,
+) {
+  require names_every_limit(skipped, page, limits), has_priority(skipped.story, taken)
+  claim names_every_limit(skipped, page + [taken], limits)
+
+  prove ahead_of(skipped.story, page + [taken]) == ahead_of(skipped.story, page)
 }
 
 // ## What must never happen to a curator
