@@ -1,5 +1,7 @@
 // Fills a page from the candidates, and says what crowded out each of the others. It knows nothing
 // of the store or the screens.
+part lineup_lemmas
+
 import ./records { Limits }
 
 // `entry` is the story's place in the order that they were entered. Topics and sources are compared
@@ -200,32 +202,41 @@ spec fn allowance(limit: Limit, limits: Limits) -> Int {
   }
 }
 
-// A story that fits counts toward no limit that's full, so taking it leaves the reasons true.
-proof fn stays_explained(skipped: Skipped, page: [Candidate], taken: Candidate, limits: Limits) {
-  require is_explained(skipped, page, limits), has_room(taken, page, limits)
-  claim is_explained(skipped, page + [taken], limits)
+// ## The brief's rule, in one piece
+
+// Each story has its own place in the order of entry, so no two can tie on that too.
+pub spec fn is_numbered(candidates: [Candidate]) -> Bool {
+  every i in 0..candidates.size { candidates[i].entry == i }
 }
 
-proof fn starts_with_every_limit(skipped: Skipped, page: [Candidate], limits: Limits) {
-  require are_the_full_limits(skipped.reasons, skipped.story, page, limits)
-  claim names_every_limit(skipped, page, limits)
-
-  prove every limit: Limit {
-    ahead_of(skipped.story, page).count(it => competes(limit, it, skipped.story))
-      <= page.count(it => competes(limit, it, skipped.story))
+spec fn is_ranked(stories: [Candidate]) -> Bool {
+  every j in 0..stories.size {
+    every i in 0..j { outranks(stories[i], stories[j]) }
   }
 }
 
-proof fn still_names_every_limit(
-  skipped: Skipped,
-  page: [Candidate],
-  taken: Candidate,
-  limits: Limits,
-) {
-  require names_every_limit(skipped, page, limits), has_priority(skipped.story, taken)
-  claim names_every_limit(skipped, page + [taken], limits)
+// The page is in order of support, and a story is on it exactly if those ahead of it left room.
+pub spec fn is_the_page(page: [Candidate], candidates: [Candidate], limits: Limits) -> Bool {
+  is_ranked(page)
+    and (every story in page { candidates.has(story) })
+    and every story in candidates {
+      page.has(story) == has_room(story, ahead_of(story, page), limits)
+    }
+}
 
-  prove ahead_of(skipped.story, page + [taken]) == ahead_of(skipped.story, page)
+// `fill` gives that page, and the rule leaves it no choice.
+pub proof fn only_one_page_follows_the_rule(
+  candidates: [Candidate],
+  limits: Limits,
+  page: [Candidate],
+) {
+  require is_numbered(candidates)
+
+  spec lineup = fill(candidates, limits)
+  claim is_the_page(page, candidates, limits) == (page == lineup.page)
+
+  gives_the_page(lineup, candidates, limits)
+  if is_the_page(page, candidates, limits) { pages_agree(page, lineup.page, candidates, limits) }
 }
 
 // ## What must never happen to a curator
