@@ -88,6 +88,12 @@ fn reasons_against(story: Candidate, page: [Candidate], limits: Limits) -> List<
 // How many more votes would put the story on the page, if no other vote changed. It has to get
 // ahead of the story that took the last slot, for each limit that's in its way.
 pub fn Skipped.votes_short(self) -> Int {
+  claim every votes: Size {
+    if votes >= @story.votes {
+      (votes - @story.votes >= result) == passes_each_limit(Candidate { ..@story, votes }, @reasons)
+    }
+  }
+
   rivals = @reasons.filter_map(reason => reason.holders.last())
   rivals.map(rival => votes_to_pass(@story, rival)).max() else 0
 }
@@ -202,6 +208,13 @@ spec fn allowance(limit: Limit, limits: Limits) -> Int {
   }
 }
 
+// The story is ahead of whichever one took the last slot, for each of these limits.
+spec fn passes_each_limit(story: Candidate, reasons: [Crowding]) -> Bool {
+  every reason in reasons {
+    if reason.holders.last() is some(rival) { outranks(story, rival) }
+  }
+}
+
 // ## The brief's rule, in one piece
 
 // Each story has its own place in the order of entry, so no two can tie on that too.
@@ -237,6 +250,36 @@ pub proof fn only_one_page_follows_the_rule(
 
   gives_the_page(lineup, candidates, limits)
   if is_the_page(page, candidates, limits) { pages_agree(page, lineup.page, candidates, limits) }
+}
+
+// "It needs 2 more votes" is exact. If only this story's votes rise, it runs with as many more as
+// it's short of, or any number above that, and with no fewer.
+pub proof fn the_shortfall_is_exact(
+  candidates: [Candidate],
+  limits: Limits,
+  skipped: Skipped,
+  boosted: Candidate,
+  boosted_candidates: [Candidate],
+) {
+  spec lineup = fill(candidates, limits)
+
+  require is_numbered(candidates), lineup.skipped.has(skipped)
+  require boosted == Candidate { ..skipped.story, votes: boosted.votes }
+  require boosted.votes >= skipped.story.votes
+  require boosted.entry < candidates.size
+  require boosted_candidates == candidates.with_item_at(boosted.entry, boosted)
+
+  spec new_lineup = fill(boosted_candidates, limits)
+  claim new_lineup.page.has(boosted)
+    == (boosted.votes - skipped.story.votes >= skipped.votes_short())
+
+  gives_the_page(lineup, candidates, limits)
+  gives_the_page(new_lineup, boosted_candidates, limits)
+  has_one_place(lineup, candidates, skipped.story)
+  prove candidates[boosted.entry] == skipped.story
+  prove boosted_candidates[boosted.entry] == boosted
+  agree_ahead_of(boosted, lineup.page, candidates, new_lineup.page, boosted_candidates, limits)
+  room_comes_by_passing(skipped, boosted, lineup.page, limits)
 }
 
 // ## What must never happen to a curator

@@ -187,3 +187,74 @@ proof fn pages_agree(a: [Candidate], b: [Candidate], candidates: [Candidate], li
 
   same_stories_same_order(a, b)
 }
+
+// ## More votes
+
+proof fn room_comes_by_passing(
+  skipped: Skipped,
+  boosted: Candidate,
+  page: [Candidate],
+  limits: Limits,
+) {
+  require is_ranked(page), every other in page { other.entry != boosted.entry }
+  require is_explained(skipped, page, limits), names_every_limit(skipped, page, limits)
+  require boosted == Candidate { ..skipped.story, votes: boosted.votes }
+  require boosted.votes >= skipped.story.votes
+
+  spec ahead = ahead_of(boosted, page)
+  claim has_room(boosted, ahead, limits) == passes_each_limit(boosted, skipped.reasons)
+
+  prove every reason in skipped.reasons {
+    reason.holders.last() is some(rival)
+      and is_full(reason.limit, boosted, ahead, limits) == not outranks(boosted, rival)
+  } by {
+    full_until_passed(reason, skipped.story, boosted, page, limits)
+  }
+
+  prove every limit: Limit {
+    if is_full(limit, boosted, ahead, limits) { skipped.reasons.any(it => it.limit == limit) }
+  } by {
+    fewer_ahead(limit, skipped.story, boosted, page)
+  }
+
+  room_by_limit(boosted, ahead, limits)
+}
+
+proof fn room_by_limit(story: Candidate, page: [Candidate], limits: Limits) {
+  claim has_room(story, page, limits)
+    == not (is_full(:topic, story, page, limits)
+      or is_full(:source, story, page, limits)
+      or is_full(:page, story, page, limits))
+}
+
+proof fn fewer_ahead(limit: Limit, story: Candidate, boosted: Candidate, page: [Candidate]) {
+  require boosted == Candidate { ..story, votes: boosted.votes }, boosted.votes >= story.votes
+  claim ahead_of(boosted, page).count(it => competes(limit, it, boosted))
+    <= ahead_of(story, page).count(it => competes(limit, it, story))
+
+  if page.size > 0 { fewer_ahead(limit, story, boosted, page[..page.size - 1]) }
+}
+
+proof fn full_until_passed(
+  reason: Crowding,
+  story: Candidate,
+  boosted: Candidate,
+  page: [Candidate],
+  limits: Limits,
+) {
+  require is_ranked(page), every other in page { other.entry != boosted.entry }
+  require is_true_reason(reason, story, page, limits)
+  require boosted == Candidate { ..story, votes: boosted.votes }
+  claim reason.holders.last() is some(rival)
+    and is_full(reason.limit, boosted, ahead_of(boosted, page), limits)
+      == not outranks(boosted, rival)
+
+  prove reason.holders == page.filter(it => competes(reason.limit, it, boosted))
+      and reason.holders.size == allowance(reason.limit, limits) by {
+    cases reason.limit
+  }
+
+  prove is_ranked(reason.holders)
+
+  rivals_ahead(reason.limit, boosted, page)
+}
