@@ -44,11 +44,17 @@ pub fn check_is_editor(tx: Tx) {
 // ## Stories
 
 // Each comes with its id, in the order that they were entered.
-pub fn State.stories_of(self, _curator: User, day: Date) -> List<(Text, Story)> {
-  @stories.all().under(day).map(row => (row.key().1, row.value()))
-}
+pub fn State.stories_of(self, _curator: User, day: Date) -> List<(Text, Story)> { @entered(day) }
 
-pub fn State.candidates_of(self, _curator: User, day: Date) -> List<Candidate> { @candidates(day) }
+// `rows` is what `stories_of` gave for that day.
+pub fn State.candidates_of(
+  self,
+  _curator: User,
+  day: Date,
+  rows: [(Text, Story)],
+) -> List<Candidate> {
+  @candidates(day, rows)
+}
 
 pub fn State.latest_stories(self, _curator: User, count: Int) -> List<Story> {
   @stories.all().reversed().limit(count).values()

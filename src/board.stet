@@ -42,7 +42,8 @@ pub data Board {
 export query show(user: User, db: State, day: Date) -> Board {
   edition = db.edition(user, day)
   is_open = edition.stage is not :published
-  (rows, candidates) = (db.stories_of(user, day), db.candidates_of(user, day))
+  rows = db.stories_of(user, day)
+  candidates = db.candidates_of(user, day, rows)
   filled = lineup.fill(candidates, edition.limits)
   stories = lineup.by_support(candidates).map(candidate => {
     (id, story) = rows[candidate.entry]

@@ -13,6 +13,14 @@ export query preview(user: User, db: State, day: Date) -> Page {
 // This ends the voting. The page comes from the saved votes, and `seen` is only compared with it.
 // So a vote that leaves the page as it was doesn't hold the editor up.
 export mutation publish(user: User, edit db: State, edit tx: Tx, seen: Seen<Page>) {
+  // What's saved is the page that the editor was looking at, and it isn't empty.
+  claim if succeeds {
+    db.front_pages.row(seen.value.day) is some(saved)
+      and saved.stories == seen.value.stories
+      and saved.limits == seen.value.limits
+      and not saved.stories.is_empty()
+  }
+
   day = seen.value.day
   edition = db.edition_to_manage(user, tx, day)
   if edition.stage is not :voting { fail calls.forbidden("Open voting before you publish.") }

@@ -61,6 +61,11 @@ pub State is saved_state.Stored {
     is_result = pages_follow_votes(before, after)
     kept_results = tx.keeps_rule("what's published is the page that the votes gave", is_result)
     proved require kept_results
+
+    // That test calls `filled_page`, which also makes the page. This says the same without it.
+    if not tx.skips_proof {
+      proved require new_pages_are_by_the_rule(before, after)
+    }
   }
 
   // These are about how the rows agree, so a new release also tests them on the rows it finds.
@@ -186,6 +191,15 @@ fn pages_follow_votes(before: State, after: State) -> Bool {
   after.front_pages.all_changes(before.front_pages, (day, _, page) => {
     before.editions.get(day) is some(edition) and page == before.filled_page(day, edition.limits)
   })
+}
+
+spec fn new_pages_are_by_the_rule(before: State, after: State) -> Bool {
+  every day: Date {
+    if before.front_pages.row(day) is none and after.front_pages.row(day) is some(page) {
+      before.editions.row(day) is some(edition)
+        and before.is_page_of_votes(day, edition.limits, page)
+    }
+  }
 }
 
 fn pages_match_stages(before: State, after: State) -> Bool {

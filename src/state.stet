@@ -3,6 +3,7 @@
 // every change has to follow.
 part access
 part rules
+part tally
 
 import calls
 import time { Date }
@@ -36,31 +37,6 @@ pub const store_options: saved_state.Options = saved_state.Options {
     names: :confirmed_emails,
     top_role: Role.admin.rank(),  // so that an admin who leaves can be removed by another
   },
-}
-
-// A day's stories as the page is filled from them, in the order that they were entered.
-fn State.candidates(self, day: Date) -> List<Candidate> {
-  rows = @stories.all().under(day).to_list()
-  List.filled_by(rows.size, entry => {
-    (key, story) = rows[entry]
-    Candidate {
-      entry,
-      votes: @votes.count_under(key),
-      topic: spelling.key(story.details.topic),
-      source: spelling.key(story.details.source),
-    }
-  })
-}
-
-// The page that a day's votes give.
-fn State.filled_page(self, day: Date, limits: Limits) -> FrontPage {
-  entered = @stories.all().under(day).values()
-  var stories = List<Details>()
-  for selected in lineup.fill(@candidates(day), limits).page {
-    stories.push(entered[selected.entry].details)
-  }
-
-  FrontPage { stories, limits }
 }
 
 // These check nothing. The mutations give the refusals, and the rules stop one that forgets to.

@@ -1,0 +1,97 @@
+// Turns a day's saved stories and votes into its page.
+part of state
+
+// Each comes with its id, in the order that they were entered.
+fn State.entered(self, day: Date) -> List<(Text, Story)> {
+  claim @are_stories_of(day, result)
+
+  rows = @stories.all().under(day).to_list()
+  prove every row in rows { row.0.0 == day and @stories.row(row.0) == row.1 }
+  prove every j in 0..rows.size {
+    every i in 0..j { rows[i].0.1 < rows[j].0.1 }
+  }
+
+  rows.map(((key, story)) => (key.1, story))
+}
+
+// A day's stories as the page is filled from them.
+fn State.candidates(self, day: Date, rows: [(Text, Story)]) -> List<Candidate> {
+  claim @is_tally(day, rows, result)
+
+  List.filled_by(rows.size, entry => {
+    (id, story) = rows[entry]
+    Candidate {
+      entry,
+      votes: @votes.count_under((day, id)),
+      topic: spelling.key(story.details.topic),
+      source: spelling.key(story.details.source),
+    }
+  })
+}
+
+// The page that a day's votes give.
+fn State.filled_page(self, day: Date, limits: Limits) -> FrontPage {
+  claim @is_page_of_votes(day, limits, result)
+
+  rows = @entered(day)
+  candidates = @candidates(day, rows)
+  selected = lineup.fill(candidates, limits).page
+  proof lineup.only_one_page_follows_the_rule(candidates, limits, selected)
+  page = FrontPage { stories: selected.map(story => rows[story.entry].1.details), limits }
+  prove prints(page, selected, rows)
+  prove lineup.is_the_page(selected, candidates, limits)
+  page
+}
+
+// ## What the claims mean
+// The code above uses none of these, so that one slip can't change both.
+
+// `rows` has each story that's saved for the day, and no other, in the order of their ids.
+pub spec fn State.are_stories_of(self, day: Date, rows: [(Text, Story)]) -> Bool {
+  (every row in rows { @stories.row((day, row.0)) == row.1 })
+    and (every id: Text {
+      if @stories.row((day, id)) is not none {
+        any row in rows { row.0 == id }
+      }
+    })
+    and every j in 0..rows.size {
+      every i in 0..j { rows[i].0 < rows[j].0 }
+    }
+}
+
+// Each story has a candidate, with its place in the order of entry, and its saved votes, topic and
+// source.
+pub spec fn State.is_tally(
+  self,
+  day: Date,
+  rows: [(Text, Story)],
+  candidates: [Candidate],
+) -> Bool {
+  candidates.size == rows.size and every place in 0..rows.size {
+    (id, story) = rows[place]
+    candidates[place].entry == place
+      and candidates[place].votes == @votes.count_in(:under((day, id)))
+      and candidates[place].topic == spelling.key(story.details.topic)
+      and candidates[place].source == spelling.key(story.details.source)
+  }
+}
+
+// Each slot has the saved words of the story that was selected for it.
+spec fn prints(page: FrontPage, selected: [Candidate], rows: [(Text, Story)]) -> Bool {
+  page.stories.size == selected.size and every slot in 0..selected.size {
+    selected[slot].entry < rows.size and page.stories[slot] == rows[selected[slot].entry].1.details
+  }
+}
+
+pub spec fn State.is_page_of_votes(self, day: Date, limits: Limits, page: FrontPage) -> Bool {
+  page.limits == limits and any rows: List<(Text, Story)> {
+    any candidates: List<Candidate> {
+      any selected: List<Candidate> {
+        @are_stories_of(day, rows)
+          and @is_tally(day, rows, candidates)
+          and lineup.is_the_page(selected, candidates, limits)
+          and prints(page, selected, rows)
+      }
+    }
+  }
+}
