@@ -124,7 +124,7 @@ spec fn is_in_order(stories: [Candidate]) -> Bool {
   }
 }
 
-spec fn is_balanced(page: [Candidate], limits: Limits) -> Bool {
+pub spec fn is_balanced(page: [Candidate], limits: Limits) -> Bool {
   page.size <= limits.slots
     and (every topic: Text { page.count(it => it.topic == topic) <= limits.per_topic })
     and (every source: Text { page.count(it => it.source == source) <= limits.per_source })

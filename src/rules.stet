@@ -87,7 +87,8 @@ pub State is saved_state.Stored {
       page.map(it => is_within_limits(it)) else true
     })
 
-    checks.guard_rule("a published page is within its limits", within_limits)
+    kept_limits = checks.keeps_rule("a published page is within its limits", within_limits)
+    proved require kept_limits
   }
 }
 
@@ -210,9 +211,21 @@ fn pages_match_stages(before: State, after: State) -> Bool {
     })
 }
 
+// The limits go by `spelling.key`, so "Sky News" and "sky news" have one share between them.
 fn is_within_limits(page: FrontPage) -> Bool {
-  FrontPage { stories, limits } = page
-  stories.size <= limits.slots
-    and stories.all(story => stories.count(it => it.topic == story.topic) <= limits.per_topic)
-    and stories.all(story => stories.count(it => it.source == story.source) <= limits.per_source)
+  claim if has_fair_shares(page) { result }
+
+  topics = page.stories.map(story => spelling.key(story.topic))
+  sources = page.stories.map(story => spelling.key(story.source))
+  prove every name in topics {
+    topics.count(it => it == name) == page.stories.count(it => spelling.key(it.topic) == name)
+  }
+
+  prove every name in sources {
+    sources.count(it => it == name) == page.stories.count(it => spelling.key(it.source) == name)
+  }
+
+  page.stories.size <= page.limits.slots
+    and topics.all(topic => topics.count(it => it == topic) <= page.limits.per_topic)
+    and sources.all(source => sources.count(it => it == source) <= page.limits.per_source)
 }

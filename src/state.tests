@@ -222,3 +222,25 @@ test "a published page is within its limits" {
   )
   expect not is_within_limits(FrontPage { stories, limits: tight })
 }
+
+test "two spellings of a topic or a source have one share of a published page" {
+  limits = Limits { slots: 2, per_topic: 1, per_source: 1 }
+  lead = story("Rates rise", "Economy", "Sky News")
+  other = story("Rents fall", "Housing", "Post")
+  expect is_within_limits(FrontPage { stories: [lead, other], limits })
+  respelled = each(Details { ..other, topic: "ECONOMY " }, Details { ..other, source: "sky news" })
+  expect not is_within_limits(FrontPage { stories: [lead, respelled], limits })
+}
+
+// The mutations give a label the spelling that the edition has, but the limits don't rely on that.
+test "two spellings that were saved still have one share when the page is filled" {
+  var db = newsroom_at(:voting)
+  db.stories.put((today, "rents"), Story {
+    ..rates,
+    details: story("Rents fall", "Housing", "POST"),
+  })
+
+  db.stories.put((today, "wages"), Story { ..rates, details: story("Pay stalls", "economy", "AP") })
+  expect db.filled_page(today, Limits { slots: 3, per_topic: 1, per_source: 1 }).stories
+    == [rates.details]
+}

@@ -32,6 +32,7 @@ fn State.candidates(self, day: Date, rows: [(Text, Story)]) -> List<Candidate> {
 // The page that a day's votes give.
 fn State.filled_page(self, day: Date, limits: Limits) -> FrontPage {
   claim @is_page_of_votes(day, limits, result)
+  claim has_fair_shares(result)
 
   rows = @entered(day)
   candidates = @candidates(day, rows)
@@ -40,6 +41,15 @@ fn State.filled_page(self, day: Date, limits: Limits) -> FrontPage {
   page = FrontPage { stories: selected.map(story => rows[story.entry].1.details), limits }
   prove prints(page, selected, rows)
   prove lineup.is_the_page(selected, candidates, limits)
+  prove every name: Text {
+    page.stories.count(it => spelling.key(it.topic) == name)
+        == selected.count(it => it.topic == name)
+      and page.stories.count(it => spelling.key(it.source) == name)
+        == selected.count(it => it.source == name)
+  } by {
+    same_shares(page.stories, selected, name)
+  }
+
   page
 }
 
@@ -93,5 +103,30 @@ pub spec fn State.is_page_of_votes(self, day: Date, limits: Limits, page: FrontP
           and prints(page, selected, rows)
       }
     }
+  }
+}
+
+// No topic or source has more than its share, however it's spelled.
+spec fn has_fair_shares(page: FrontPage) -> Bool {
+  page.stories.size <= page.limits.slots and every name: Text {
+    page.stories.count(it => spelling.key(it.topic) == name) <= page.limits.per_topic
+      and page.stories.count(it => spelling.key(it.source) == name) <= page.limits.per_source
+  }
+}
+
+proof fn same_shares(stories: [Details], selected: [Candidate], name: Text) {
+  require stories.size == selected.size
+  require every slot in 0..stories.size {
+    spelling.key(stories[slot].topic) == selected[slot].topic
+      and spelling.key(stories[slot].source) == selected[slot].source
+  }
+
+  claim stories.count(it => spelling.key(it.topic) == name)
+    == selected.count(it => it.topic == name)
+  claim stories.count(it => spelling.key(it.source) == name)
+    == selected.count(it => it.source == name)
+
+  if selected.size > 0 {
+    same_shares(stories[..stories.size - 1], selected[..selected.size - 1], name)
   }
 }
