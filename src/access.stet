@@ -84,7 +84,9 @@ pub fn State.story_to_change(self, user: User, tx: Tx, day: Date, id: Str) -> St
 // ## Votes
 
 pub fn State.voter_ids(self, _curator: User, day: Date, story_id: Str) -> List<Text> {
-  @votes.all().under((day, story_id)).map(row => row.key().2)
+  claim result.size == @votes.count_in(:under((day, story_id)))
+
+  @votes.all().under((day, story_id)).keys().map(key => key.2)
 }
 
 pub fn State.vote_count(self, _curator: User, day: Date, story_id: Str) -> Size {

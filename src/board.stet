@@ -1,9 +1,11 @@
 // One edition as the newsroom sees it: its stories, their votes, and where each one stands.
+part board_lemmas
+
 import time { Date }
 import server/backend { User }
 import ./account
-import ./lineup { Candidate, Limit, Lineup }
-import ./records { Details, Limits, Stage }
+import ./lineup { Candidate, Limit, Lineup, Skipped }
+import ./records { Details, Limits, Stage, Story }
 import ./roles
 import ./state { State }
 
@@ -40,12 +42,19 @@ pub data Board {
 }
 
 export query show(user: User, db: State, day: Date) -> Board {
+  claim if succeeds {
+    db.has_limits(day, result.limits) and is_true_board(result, db, day)
+  }
+
+  claim if succeeds { has_slots_in_order(result.stories) }
+
   edition = db.edition(user, day)
   is_open = edition.stage is not :published
   rows = db.stories_of(user, day)
   candidates = db.candidates_of(user, day, rows)
   filled = lineup.fill(candidates, edition.limits)
-  stories = lineup.by_support(candidates).map(candidate => {
+  ranked = lineup.by_support(candidates)
+  stories = ranked.map(candidate => {
     (id, story) = rows[candidate.entry]
     voter_ids = db.voter_ids(user, day, id)
     may_edit = is_open and state.may_change_story(user.id, user.role, story)
@@ -64,6 +73,9 @@ export query show(user: User, db: State, day: Date) -> Board {
     }
   })
 
+  prove every i, shown in stories { shows_saved_story(shown, ranked[i], rows) }
+  prove every i, shown in stories { mirrors(shown.standing, ranked[i], filled) }
+  proof standings_are_true(stories, ranked, filled, candidates, edition.limits)
   Board {
     day,
     stage: edition.stage,
@@ -75,6 +87,8 @@ export query show(user: User, db: State, day: Date) -> Board {
 }
 
 fn standing_of(story: Candidate, filled: Lineup) -> Standing {
+  claim mirrors(result, story, filled)
+
   skipped = filled.skipped.first_where(other => other.story.entry == story.entry)
     else return :selected(slot_of(story, filled))
 
@@ -86,6 +100,98 @@ fn standing_of(story: Candidate, filled: Lineup) -> Standing {
 }
 
 fn slot_of(story: Candidate, filled: Lineup) -> Int {
+  claim is_slot_of(result, story, filled.page)
+
   position = filled.page.find_where(other => other.entry == story.entry)
   (position else panic("a story that isn't skipped is on the page")) + 1
+}
+
+// ## What the claims mean
+// The code above uses none of these, so that one slip can't change both.
+
+// The board has each of the day's saved stories once, in order of support, with its votes and its
+// standing on the page that those votes give.
+spec fn is_true_board(board: Board, db: State, day: Date) -> Bool {
+  any rows: List<(Text, Story)> {
+    any candidates: List<Candidate> {
+      any ranked: List<Candidate> {
+        any page: List<Candidate> {
+          db.are_stories_of(day, rows)
+            and db.is_tally(day, rows, candidates)
+            and lineup.is_the_page(page, candidates, board.limits)
+            and is_permutation(ranked, candidates)
+            and lineup.is_in_order(ranked)
+            and board.stories.size == ranked.size
+            and (every i, shown in board.stories { shows_saved_story(shown, ranked[i], rows) })
+            and has_true_standings(board.stories, ranked, page, candidates, board.limits)
+        }
+      }
+    }
+  }
+}
+
+spec fn shows_saved_story(shown: BoardStory, story: Candidate, rows: [(Text, Story)]) -> Bool {
+  rows.get(story.entry) is some((id, saved))
+    and shown.id == id
+    and shown.details == saved.details
+    and shown.as_first_voted == saved.as_first_voted
+    and shown.entry == story.entry
+    and shown.voters.size == story.votes
+}
+
+spec fn has_true_standings(
+  stories: [BoardStory],
+  ranked: [Candidate],
+  page: [Candidate],
+  candidates: [Candidate],
+  limits: Limits,
+) -> Bool {
+  stories.size == ranked.size and every i, shown in stories {
+    is_true_standing(shown.standing, ranked[i], page, candidates, limits)
+  }
+}
+
+// The screen finds a slot's headline by counting down the selected stories.
+spec fn has_slots_in_order(stories: [BoardStory]) -> Bool {
+  every i, shown in stories.filter(it => it.standing is :selected(_)) {
+    shown.standing is :selected(slot) and slot == i + 1
+  }
+}
+
+// A selected story is in its slot. A skipped one has one reason for each limit that the stories
+// ahead of it had filled, and no other, and is told just how many more votes it needs.
+spec fn is_true_standing(
+  standing: Standing,
+  story: Candidate,
+  page: [Candidate],
+  candidates: [Candidate],
+  limits: Limits,
+) -> Bool {
+  match standing {
+    :selected(slot) => 1 <= slot <= page.size and page[slot - 1] == story
+    :skipped(Explanation { reasons, votes_short }) => not page.has(story)
+      and not reasons.is_empty()
+      and (every limit: Limit {
+        reasons.count(it => it.limit == limit)
+          == Int(lineup.is_full(limit, story, lineup.ahead_of(story, page), limits))
+      })
+      and (every reason in reasons { names_the_rivals(reason, story, page, limits) })
+      and lineup.is_shortfall(votes_short, story, candidates, limits)
+  }
+}
+
+// The slots are just those of the selected stories that count toward the limit, in order. They
+// fill it, and each of them outranks the story.
+spec fn names_the_rivals(
+  reason: Reason,
+  story: Candidate,
+  page: [Candidate],
+  limits: Limits,
+) -> Bool {
+  rivals = page.filter(it => lineup.competes(reason.limit, it, story))
+  reason.slots.size == rivals.size
+    and rivals.size == lineup.allowance(reason.limit, limits)
+    and every i, slot in reason.slots {
+      1 <= slot <= page.size and page[slot - 1] == rivals[i] and lineup.outranks(rivals[i], story)
+    }
 }

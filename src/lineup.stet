@@ -88,11 +88,7 @@ fn reasons_against(story: Candidate, page: [Candidate], limits: Limits) -> List<
 // How many more votes would put the story on the page, if no other vote changed. It has to get
 // ahead of the story that took the last slot, for each limit that's in its way.
 pub fn Skipped.votes_short(self) -> Int {
-  claim every votes: Size {
-    if votes >= @story.votes {
-      (votes - @story.votes >= result) == passes_each_limit(Candidate { ..@story, votes }, @reasons)
-    }
-  }
+  claim is_enough_to_pass(result, self)
 
   rivals = @reasons.filter_map(reason => reason.holders.last())
   rivals.map(rival => votes_to_pass(@story, rival)).max() else 0
@@ -118,7 +114,7 @@ spec fn has_priority(a: Candidate, b: Candidate) -> Bool {
   a.votes > b.votes or (a.votes == b.votes and a.entry <= b.entry)
 }
 
-spec fn is_in_order(stories: [Candidate]) -> Bool {
+pub spec fn is_in_order(stories: [Candidate]) -> Bool {
   every j in 0..stories.size {
     every i in 0..j { has_priority(stories[i], stories[j]) }
   }
@@ -143,7 +139,7 @@ spec fn is_explained(skipped: Skipped, page: [Candidate], limits: Limits) -> Boo
     and every reason in skipped.reasons { is_true_reason(reason, skipped.story, page, limits) }
 }
 
-spec fn is_true_reason(
+pub spec fn is_true_reason(
   reason: Crowding,
   story: Candidate,
   page: [Candidate],
@@ -178,21 +174,21 @@ spec fn are_the_full_limits(
   }
 }
 
-spec fn outranks(a: Candidate, b: Candidate) -> Bool {
+pub spec fn outranks(a: Candidate, b: Candidate) -> Bool {
   a.votes > b.votes or (a.votes == b.votes and a.entry < b.entry)
 }
 
 // The page as it stood when this story's turn came.
-spec fn ahead_of(story: Candidate, page: [Candidate]) -> [Candidate] {
+pub spec fn ahead_of(story: Candidate, page: [Candidate]) -> [Candidate] {
   page.filter(it => outranks(it, story))
 }
 
-spec fn is_full(limit: Limit, story: Candidate, page: [Candidate], limits: Limits) -> Bool {
+pub spec fn is_full(limit: Limit, story: Candidate, page: [Candidate], limits: Limits) -> Bool {
   page.count(it => competes(limit, it, story)) >= allowance(limit, limits)
 }
 
 // Whether two stories count toward the same limit of this kind.
-spec fn competes(limit: Limit, a: Candidate, b: Candidate) -> Bool {
+pub spec fn competes(limit: Limit, a: Candidate, b: Candidate) -> Bool {
   match limit {
     :topic => a.topic == b.topic
     :source => a.source == b.source
@@ -200,12 +196,26 @@ spec fn competes(limit: Limit, a: Candidate, b: Candidate) -> Bool {
   }
 }
 
-spec fn allowance(limit: Limit, limits: Limits) -> Int {
+pub spec fn allowance(limit: Limit, limits: Limits) -> Int {
   match limit {
     :topic => limits.per_topic
     :source => limits.per_source
     :page => limits.slots
   }
+}
+
+pub spec fn is_enough_to_pass(extra_votes: Int, skipped: Skipped) -> Bool {
+  every boosted: Candidate {
+    if is_boost(boosted, skipped.story) {
+      (boosted.votes - skipped.story.votes >= extra_votes)
+        == passes_each_limit(boosted, skipped.reasons)
+    }
+  }
+}
+
+// The same story, with as many votes or more.
+spec fn is_boost(boosted: Candidate, story: Candidate) -> Bool {
+  boosted == Candidate { ..story, votes: boosted.votes } and boosted.votes >= story.votes
 }
 
 // The story is ahead of whichever one took the last slot, for each of these limits.
@@ -252,34 +262,33 @@ pub proof fn only_one_page_follows_the_rule(
   if is_the_page(page, candidates, limits) { pages_agree(page, lineup.page, candidates, limits) }
 }
 
-// "It needs 2 more votes" is exact. If only this story's votes rise, it runs with as many more as
-// it's short of, or any number above that, and with no fewer.
-pub proof fn the_shortfall_is_exact(
+// If only this story's votes rise, it runs with this many more or any number above that, and with
+// no fewer.
+pub spec fn is_shortfall(
+  extra_votes: Int,
+  story: Candidate,
   candidates: [Candidate],
   limits: Limits,
-  skipped: Skipped,
-  boosted: Candidate,
-  boosted_candidates: [Candidate],
-) {
+) -> Bool {
+  story.entry < candidates.size and every boosted: Candidate {
+    every page: List<Candidate> {
+      if is_boost(boosted, story)
+          and is_the_page(page, candidates.with_item_at(story.entry, boosted), limits) {
+        page.has(boosted) == (boosted.votes - story.votes >= extra_votes)
+      }
+    }
+  }
+}
+
+// "It needs 2 more votes" is exact.
+pub proof fn the_shortfall_is_exact(candidates: [Candidate], limits: Limits, skipped: Skipped) {
   spec lineup = fill(candidates, limits)
 
   require is_numbered(candidates), lineup.skipped.has(skipped)
-  require boosted == Candidate { ..skipped.story, votes: boosted.votes }
-  require boosted.votes >= skipped.story.votes
-  require boosted.entry < candidates.size
-  require boosted_candidates == candidates.with_item_at(boosted.entry, boosted)
 
-  spec new_lineup = fill(boosted_candidates, limits)
-  claim new_lineup.page.has(boosted)
-    == (boosted.votes - skipped.story.votes >= skipped.votes_short())
+  claim is_shortfall(skipped.votes_short(), skipped.story, candidates, limits)
 
-  gives_the_page(lineup, candidates, limits)
-  gives_the_page(new_lineup, boosted_candidates, limits)
-  has_one_place(lineup, candidates, skipped.story)
-  prove candidates[boosted.entry] == skipped.story
-  prove boosted_candidates[boosted.entry] == boosted
-  agree_ahead_of(boosted, lineup.page, candidates, new_lineup.page, boosted_candidates, limits)
-  room_comes_by_passing(skipped, boosted, lineup.page, limits)
+  passing_is_enough(skipped.votes_short(), skipped, lineup, candidates, limits)
 }
 
 // ## What must never happen to a curator

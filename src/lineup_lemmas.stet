@@ -34,7 +34,7 @@ proof fn still_names_every_limit(
 // ## The whole page
 
 // All that `fill` claims.
-spec fn is_lineup(lineup: Lineup, candidates: [Candidate], limits: Limits) -> Bool {
+pub spec fn is_lineup(lineup: Lineup, candidates: [Candidate], limits: Limits) -> Bool {
   accounts_for(lineup, candidates)
     and is_in_order(lineup.page)
     and is_balanced(lineup.page, limits)
@@ -49,7 +49,7 @@ proof fn appears_once(candidates: [Candidate], story: Candidate) {
   if candidates.size > 0 { appears_once(candidates[..candidates.size - 1], story) }
 }
 
-proof fn has_one_place(lineup: Lineup, candidates: [Candidate], story: Candidate) {
+pub proof fn has_one_place(lineup: Lineup, candidates: [Candidate], story: Candidate) {
   require is_numbered(candidates), accounts_for(lineup, candidates)
   claim lineup.page.count(it => it == story) <= 1
   claim candidates.has(story)
@@ -101,6 +101,18 @@ proof fn reason_was_full(reason: Crowding, story: Candidate, page: [Candidate], 
   }
 }
 
+pub proof fn names_just_the_full_limits(skipped: Skipped, page: [Candidate], limits: Limits) {
+  require is_explained(skipped, page, limits), names_every_limit(skipped, page, limits)
+  require every other in page { other.entry != skipped.story.entry }
+  claim are_the_full_limits(skipped.reasons, skipped.story, ahead_of(skipped.story, page), limits)
+
+  prove every reason in skipped.reasons {
+    is_full(reason.limit, skipped.story, ahead_of(skipped.story, page), limits)
+  } by {
+    reason_was_full(reason, skipped.story, page, limits)
+  }
+}
+
 // A story meets all of its rivals on the page only if every one of them outranks it.
 proof fn rivals_ahead(limit: Limit, story: Candidate, page: [Candidate]) {
   spec ahead = ahead_of(story, page).count(it => competes(limit, it, story))
@@ -113,7 +125,7 @@ proof fn rivals_ahead(limit: Limit, story: Candidate, page: [Candidate]) {
   if page.size > 0 { rivals_ahead(limit, story, page[..page.size - 1]) }
 }
 
-proof fn gives_the_page(lineup: Lineup, candidates: [Candidate], limits: Limits) {
+pub proof fn gives_the_page(lineup: Lineup, candidates: [Candidate], limits: Limits) {
   require is_numbered(candidates), is_lineup(lineup, candidates, limits)
   claim is_the_page(lineup.page, candidates, limits)
 
@@ -188,7 +200,58 @@ proof fn pages_agree(a: [Candidate], b: [Candidate], candidates: [Candidate], li
   same_stories_same_order(a, b)
 }
 
+pub proof fn page_keeps_the_ranking(
+  page: [Candidate],
+  ranked: [Candidate],
+  candidates: [Candidate],
+  limits: Limits,
+) {
+  require is_numbered(candidates), is_the_page(page, candidates, limits)
+  require is_permutation(ranked, candidates), is_in_order(ranked)
+  claim ranked.filter(it => page.has(it)) == page
+
+  prove every j in 0..ranked.size {
+    every i in 0..j { outranks(ranked[i], ranked[j]) }
+  } by {
+    appears_once(candidates, ranked[i])
+    prove ranked.count(it => it == ranked[i]) <= 1
+    prove candidates.has(ranked[i]) and candidates.has(ranked[j])
+  }
+
+  same_stories_same_order(ranked.filter(it => page.has(it)), page)
+}
+
 // ## More votes
+
+pub proof fn passing_is_enough(
+  extra_votes: Int,
+  skipped: Skipped,
+  lineup: Lineup,
+  candidates: [Candidate],
+  limits: Limits,
+) {
+  require is_numbered(candidates), is_lineup(lineup, candidates, limits)
+  require lineup.skipped.has(skipped), is_enough_to_pass(extra_votes, skipped)
+  claim is_shortfall(extra_votes, skipped.story, candidates, limits)
+
+  gives_the_page(lineup, candidates, limits)
+  has_one_place(lineup, candidates, skipped.story)
+  spec entry = skipped.story.entry
+  prove entry < candidates.size and candidates[entry] == skipped.story
+  prove every boosted: Candidate {
+    every page: List<Candidate> {
+      if is_boost(boosted, skipped.story)
+          and is_the_page(page, candidates.with_item_at(entry, boosted), limits) {
+        page.has(boosted) == passes_each_limit(boosted, skipped.reasons)
+      }
+    }
+  } by {
+    spec new_candidates = candidates.with_item_at(entry, boosted)
+    prove new_candidates[entry] == boosted
+    agree_ahead_of(boosted, lineup.page, candidates, page, new_candidates, limits)
+    room_comes_by_passing(skipped, boosted, lineup.page, limits)
+  }
+}
 
 proof fn room_comes_by_passing(
   skipped: Skipped,
@@ -198,8 +261,7 @@ proof fn room_comes_by_passing(
 ) {
   require is_ranked(page), every other in page { other.entry != boosted.entry }
   require is_explained(skipped, page, limits), names_every_limit(skipped, page, limits)
-  require boosted == Candidate { ..skipped.story, votes: boosted.votes }
-  require boosted.votes >= skipped.story.votes
+  require is_boost(boosted, skipped.story)
 
   spec ahead = ahead_of(boosted, page)
   claim has_room(boosted, ahead, limits) == passes_each_limit(boosted, skipped.reasons)
@@ -228,7 +290,7 @@ proof fn room_by_limit(story: Candidate, page: [Candidate], limits: Limits) {
 }
 
 proof fn fewer_ahead(limit: Limit, story: Candidate, boosted: Candidate, page: [Candidate]) {
-  require boosted == Candidate { ..story, votes: boosted.votes }, boosted.votes >= story.votes
+  require is_boost(boosted, story)
   claim ahead_of(boosted, page).count(it => competes(limit, it, boosted))
     <= ahead_of(story, page).count(it => competes(limit, it, story))
 
@@ -244,7 +306,7 @@ proof fn full_until_passed(
 ) {
   require is_ranked(page), every other in page { other.entry != boosted.entry }
   require is_true_reason(reason, story, page, limits)
-  require boosted == Candidate { ..story, votes: boosted.votes }
+  require is_boost(boosted, story)
   claim reason.holders.last() is some(rival)
     and is_full(reason.limit, boosted, ahead_of(boosted, page), limits)
       == not outranks(boosted, rival)
