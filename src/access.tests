@@ -6,8 +6,8 @@ import server/two_worlds
 import ./account { joined, signed_in }
 import ./main { play }
 import ./newsroom {
-  enter, march, open_voting, publish, reword, seen_story, start_today, story, today, usual_limits,
-  vote,
+  curator, enter, march, open_voting, publish, reword, seen_story, start_today, story, today,
+  usual_limits, vote,
 }
 import ./records { Limits }
 import ./people { invited }
@@ -66,6 +66,44 @@ test "a visitor learns nothing of the votes, or of a story that didn't run" with
   })
 }
 
+// privacy.stet proves this of the queries that it lists. This finds every route by itself, so it
+// also covers one that's added later. The worlds have the same published pages, and little else.
+test "a visitor learns nothing of the curators, or of editions that aren't published"
+    with scenarios {
+  set_time_limit(5m)
+  two_worlds.run(play, worlds => {
+    editor = start_today(Limits { slots: 2, per_topic: 1, per_source: 1 })
+    (lead, second) = (
+      enter(editor, "Rates rise", "Economy", "Post"),
+      enter(editor, "Comet sighted", "Science", "Wire"),
+    )
+    open_voting(editor)
+    publish_one_story(editor, march(3))
+
+    // They join in both worlds, since the outsider tries every password that the scene uses.
+    (ann, bo) = (curator("Ann"), curator("Bo"))
+    _ = worlds.secretly(owner: editor, outsiders: [anonymous()], () => {
+      _ = ann.send(Server.account.rename(Edit.of("Ann", "Annabel")))
+      _ = editor.send(Server.people.invite("Cy", "cy@example.com", :curator))
+      crowded_out = enter(ann, "Rents fall", "Economy", "Herald")
+      _ = enter(bo, "Ferry fares rise", "Local", "Times")
+      for id in [copy lead, copy second, copy crowded_out] { vote(ann, id) }
+      for id in [copy lead, crowded_out] { vote(bo, id) }
+
+      // One is between the published days, and the other is the latest of all.
+      for day in [march(2), march(4)] {
+        editor.send(Server.editions.start(day, usual_limits))
+        _ = bo.send(Server.stories.add(day, story("Mayor resigns", "Politics", "Post")))
+      }
+
+      open_voting(editor, day: march(4))
+      editor.post_call(Server.account.rename(Edit.of("Edie", "Edith")))
+    })
+
+    publish(editor)
+  })
+}
+
 // List what a lower role may use after `except`, so that a route that's added later is refused too.
 const only_for_admins = """
   /_calls/people/* except /_calls/people/list /_calls/people/invite /_calls/people/withdraw
@@ -113,6 +151,13 @@ fn run_an_edition(editor: TestClient, day: Date) {
   editor.send(Server.editions.start(day, usual_limits))
   _ = editor.send(Server.editions.set_limits(day, Edit.of(usual_limits, usual_limits)))
   _ = editor.send(Server.stories.add(day, story("Rates rise", "Economy", "Post")))
+  open_voting(editor, day: day)
+  publish(editor, day: day)
+}
+
+fn publish_one_story(editor: TestClient, day: Date) {
+  editor.send(Server.editions.start(day, usual_limits))
+  _ = editor.send(Server.stories.add(day, story("Cup final tonight", "Sport", "Wire")))
   open_voting(editor, day: day)
   publish(editor, day: day)
 }

@@ -1,0 +1,40 @@
+// Proves that what a visitor reads depends only on the published pages. Nothing calls this code.
+// rules.stet proves what those hold: the selected stories' details, and the limits.
+import time { Date }
+import server/backend { User }
+import ./paper { Archive, Issue }
+import ./state { State }
+
+// Every query that a visitor may call, with its arguments. Add a case for each new one.
+pub type Request = latest | on_day(Date) | archive(before: Date?)
+
+type Reply = issue(Issue?) | archive(Archive)
+type Outcome<E> = replied(Reply) | refused(E)
+
+fn reply_to(visitor: User?, db: State, request: Request) -> Reply {
+  match request {
+    :latest => :issue(paper.latest(visitor, db))
+    :on_day(day) => :issue(paper.on_day(visitor, db, day))
+    :archive(before) => :archive(paper.archive(visitor, db, before))
+  }
+}
+
+fn outcome_of<E>(ask: fn() -> Reply fails E) -> Outcome<E> {
+  :replied(ask() catch refusal { return :refused(refusal) })
+}
+
+// `other` may have any names, editions, stories and votes at all, and so may any table that's added
+// later. `fails nothing` makes sure that a refusal is compared too.
+pub fn visitors_see_only_published_pages(
+  db: State,
+  edit other: State,
+  visitor: User?,
+  request: Request,
+) -> ProofOnly<Bool> fails nothing {
+  claim result
+
+  other.front_pages = copy db.front_pages
+  here = outcome_of(() => reply_to(visitor, db, request))
+  there = outcome_of(() => reply_to(visitor, other, request))
+  proof_only(identical(here, there))
+}
