@@ -42,10 +42,8 @@ pub data Board {
 }
 
 export query show(user: User, db: State, day: Date) -> Board {
-  claim if succeeds {
-    db.has_limits(day, result.limits) and is_true_board(result, db, day)
-  }
-
+  claim if succeeds { db.saved_edition(day)?.limits == result.limits }
+  claim if succeeds { is_true_board(result, db, day) }
   claim if succeeds { has_slots_in_order(result.stories) }
 
   edition = db.edition(user, day)

@@ -61,6 +61,11 @@ export mutation set_limits(
 }
 
 export mutation open_voting(user: User, edit db: State, edit tx: Tx, seen: Seen<Plan>) {
+  // The limits that lock are the ones that the editor was looking at.
+  claim if succeeds {
+    db.saved_edition(seen.value.day) == Edition { limits: seen.value.limits, stage: :voting }
+  }
+
   day = seen.value.day
   edition = db.edition_to_manage(user, tx, day)
   if edition.stage is not :gathering { fail calls.invalid("Voting is already open.") }

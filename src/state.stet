@@ -39,6 +39,15 @@ pub const store_options: saved_state.Options = saved_state.Options {
   },
 }
 
+// Claims in other modules read the private tables through these, which code can't call.
+
+pub spec fn State.saved_edition(self, day: Date) -> Edition? { @editions.row(day) }
+pub spec fn State.saved_story(self, day: Date, id: Text) -> Story? { @stories.row((day, id)) }
+
+pub spec fn State.has_vote(self, day: Date, story_id: Text, voter_id: Text) -> Bool {
+  @votes.row((day, story_id, voter_id)) is not none
+}
+
 // These check nothing. The mutations give the refusals, and the rules stop one that forgets to.
 
 pub fn State.put_edition(edit self, day: Date, edition: Edition) { @editions.put(day, edition) }

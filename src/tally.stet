@@ -56,10 +56,6 @@ fn State.filled_page(self, day: Date, limits: Limits) -> FrontPage {
 // ## What the claims mean
 // The code above uses none of these, so that one slip can't change both.
 
-pub spec fn State.has_limits(self, day: Date, limits: Limits) -> Bool {
-  @editions.row(day)?.limits == limits
-}
-
 // `rows` has each story that's saved for the day, and no other, in the order of their ids.
 pub spec fn State.are_stories_of(self, day: Date, rows: [(Text, Story)]) -> Bool {
   (every row in rows { @stories.row((day, row.0)) == row.1 })
