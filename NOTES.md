@@ -34,7 +34,7 @@ Keeping the vote fair:
 - There's one edition for each day. It can be started up to a week ahead, but not for a day that has ended everywhere on Earth. One that's running late can still be voted on and published.
 - An edition can be deleted only while it has no stories and voting hasn't opened.
 - A page has 1 to 30 slots, and an edition up to 200 stories. Stories can still be entered while voting is open.
-- Topics and sources that differ only in capitals or spacing are the same one, and take the spelling that the edition already has. Two stories in an edition can't have the same headline.
+- Topics and sources that differ only in capitals or spacing are the same one, and take the spelling that the edition already has, or that a locked story has. Two stories in an edition can't have the same headline.
 - Editing a story keeps its votes and its place in a tie. If it's edited after its first vote, curators are shown what it said then.
 - A vote is refused if the story has changed since the curator saw it.
 - People choose the name that others see, and can change it.

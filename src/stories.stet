@@ -53,12 +53,8 @@ export mutation update(
 ) -> Details {
   story = db.story_to_change(user, tx, day, id)
   others = db.stories_of(user, day).filter(row => row.0 != id).map(((_, other)) => other.details)
-  details = fit_among(others, change.over(story.details))
-  is_relabeled = details.topic != story.details.topic or details.source != story.details.source
-  if is_relabeled and story.as_first_voted is not none {
-    fail calls.forbidden("Someone has voted for this story, so its topic and source are locked.")
-  }
-
+  var details = fit_among(others, change.over(story.details))
+  if story.as_first_voted is not none { details = with_locked_labels(story.details, details) }
   db.put_story(day, id, Story { ..story, details })
   details
 }
@@ -87,6 +83,16 @@ fn fit_among(others: [Details], typed: Details) -> Details {
     topic: known_label(typed.topic, others.map(other => other.topic)),
     source: known_label(typed.source, others.map(other => other.source)),
   }
+}
+
+// Refuses another topic or source. Another spelling is the same one, and keeps the saved spelling.
+fn with_locked_labels(saved: Details, typed: Details) -> Details {
+  if spelling.key(typed.topic) != spelling.key(saved.topic)
+      or spelling.key(typed.source) != spelling.key(saved.source) {
+    fail calls.forbidden("Someone has voted for this story, so its topic and source are locked.")
+  }
+
+  Details { ..typed, topic: saved.topic, source: saved.source }
 }
 
 fn known_label(typed: Label, known: [Text]) -> Label {

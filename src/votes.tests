@@ -48,6 +48,18 @@ test "the first vote locks the topic and the source, even if it's taken back" wi
   })
 }
 
+test "another spelling of a locked topic or source isn't a change to it" with scenarios {
+  play(() => {
+    editor = start_today()
+    id = enter(editor, "Rates rise", "Economy", "Sky News")
+    if each(true, false) { _ = enter(editor, "Rents fall", "Economy", "Sky News") }
+    open_voting(editor)
+    vote(editor, id)
+    reword(editor, id, details => { details = story("Rates soar", "economy", "SKY NEWS") })
+    expect seen_story(editor, id).value.details == story("Rates soar", "Economy", "Sky News")
+  })
+}
+
 test "nobody can remove a story while it has a vote" with scenarios {
   play(() => {
     (editor, ann, bo) = (start_today(), curator("Ann"), curator("Bo"))
