@@ -1,0 +1,227 @@
+// Plays generated days on the real server, and on a plain model that's written from NOTES.md alone.
+// They have to agree on which calls are refused, on the board after each one, and on the page.
+import calls { Edit, Seen }
+import server/scenarios { TestClient, anonymous, kill, move_clock, start }
+import ./board { Explanation, Reason, Standing }
+import ./editions { Plan }
+import ./lineup { Limit }
+import ./main { play }
+import ./newsroom { board_for, curator, publish, start_today, story, today }
+import ./paper
+import ./records { Details, Limits, Stage }
+import ./stories { SeenStory }
+import ./votes
+
+// The ranges are small so that ties and full limits are common.
+type Person = edie | ann | bo
+type Name = red | green | blue
+type Cap = Int where 1 <= it <= 3
+type Pick = Int where 0 <= it <= 5
+
+// A Pick chooses one of the stories that are there.
+type Step =
+  | enter(Person, topic: Name, source: Name, is_shouted: Bool)
+  | relabel(Person, Pick, topic: Name, source: Name)
+  | remove(Person, Pick)
+  | vote(Person, Pick)
+  | take_back(Person, Pick)
+  | set_limits(Person, slots: Cap, per_topic: Cap, per_source: Cap)
+  | open_voting(Person)
+  | publish(Person)
+  | restart_earlier
+
+type Steps = List<Step> where it.size <= 12
+
+// ## The model
+
+data ModelStory {
+  id: Text,
+  headline: Text,
+  author: Person,
+  topic: Name,
+  source: Name,
+  voters: List<Person> = [],
+  is_locked: Bool = false,
+}
+
+// The stories are in the order that they were entered.
+data Model { limits: Limits, stage: Stage = :gathering, stories: List<ModelStory> = [] }
+
+fn Model.at(self, pick: Pick) -> Int { pick % @stories.size }
+
+fn Model.may_change(self, person: Person, pick: Pick) -> Bool {
+  @stage is not :published and (person is :edie or @stories[@at(pick)].author == person)
+}
+
+fn Model.allows(self, step: Step) -> Bool {
+  match step {
+    :enter(_, _, _, _) => @stage is not :published
+    :relabel(person, pick, topic, source) => {
+      saved = @stories[@at(pick)]
+      @may_change(person, pick)
+        and (not saved.is_locked or (topic == saved.topic and source == saved.source))
+    }
+    :remove(person, pick) => @may_change(person, pick) and @stories[@at(pick)].voters.is_empty()
+    :vote(_, _) | :take_back(_, _) => @stage is :voting
+    :set_limits(person, _, _, _) | :open_voting(person) => person is :edie and @stage is :gathering
+    :publish(person) => person is :edie and @stage is :voting and not @stories.is_empty()
+    :restart_earlier => true
+  }
+}
+
+// Returns each story's id and standing, in order of support. `favored` is given some more votes.
+fn Model.standings(
+  self,
+  favored: Str = "",
+  extra_votes: Int = 0,
+) -> List<(ModelStory, List<Reason>)> {
+  ranked =
+    @stories.sorted_by(it => -(it.voters.size + if it.id == favored { extra_votes } else { 0 }))
+  var page = List<ModelStory>(), outcomes = List<(ModelStory, List<Reason>)>()
+  for next in ranked {
+    var same_topic = List<Int>(), same_source = List<Int>(), taken = List<Int>()
+    for i, selected in page {
+      if selected.topic == next.topic { same_topic.push(i + 1) }
+      if selected.source == next.source { same_source.push(i + 1) }
+      taken.push(i + 1)
+    }
+
+    var reasons = List<Reason>()
+    if same_topic.size == @limits.per_topic {
+      reasons.push(Reason { limit: :topic, slots: same_topic })
+    }
+
+    if same_source.size == @limits.per_source {
+      reasons.push(Reason { limit: :source, slots: same_source })
+    }
+
+    if taken.size == @limits.slots { reasons.push(Reason { limit: :page, slots: taken }) }
+    if reasons.is_empty() { page.push(next) }
+    outcomes.push((next, reasons))
+  }
+
+  outcomes
+}
+
+fn Model.page(self, favored: Str = "", extra_votes: Int = 0) -> List<Text> {
+  outcomes = @standings(favored: favored, extra_votes: extra_votes)
+  outcomes.filter(it => it.1.is_empty()).map(it => it.0.headline)
+}
+
+// Tries one more vote at a time.
+fn Model.standing(self, shown: ModelStory, reasons: [Reason]) -> Standing {
+  if @page().find(shown.headline) is some(at) { return :selected(at + 1) }
+  var votes_short = 1
+  while not @page(favored: shown.id, extra_votes: votes_short).has(shown.headline) {
+    votes_short += 1
+  }
+
+  :skipped(Explanation { reasons, votes_short })
+}
+
+// ## Playing a step on both
+
+fn play_step(edit model: Model, people: [TestClient], step: Step, headline: Str) {
+  match step {
+    :enter(author, topic, source, is_shouted) => {
+      typed = if is_shouted { " {source.name.upper_ascii()}" } else { Text(source.name) }
+      id = people[Int(author)].send(Server.stories.add(today, story(headline, topic.name, typed)))
+      model.stories.push(ModelStory { id, headline, author, topic, source })
+    }
+    :relabel(person, pick, topic, source) => {
+      edit saved = model.stories[model.at(pick)]
+      change = Edit.of(
+        seen(people, saved.id).value.details,
+        story(saved.headline, topic.name, source.name),
+      )
+      _ = people[Int(person)].send(Server.stories.update(today, saved.id, change))
+      (saved.topic, saved.source) = (topic, source)
+    }
+    :remove(person, pick) => {
+      people[Int(person)].send(
+        Server.stories.remove(seen(people, model.stories[model.at(pick)].id))
+      )
+      model.stories.remove(model.at(pick))
+    }
+    :vote(person, pick) => {
+      edit saved = model.stories[model.at(pick)]
+      people[Int(person)].send(Server.votes.cast(seen(people, saved.id)))
+      if not saved.voters.has(person) { saved.voters.push(person) }
+      saved.is_locked = true
+    }
+    :take_back(person, pick) => {
+      edit saved = model.stories[model.at(pick)]
+      people[Int(person)].send(Server.votes.take_back(today, saved.id))
+      saved.voters.retain(it => it != person)
+    }
+    :set_limits(person, slots, per_topic, per_source) => {
+      limits = Limits { slots, per_topic, per_source }
+      _ = people[Int(person)].send(Server.editions.set_limits(today, Edit.of(model.limits, limits)))
+      model.limits = limits
+    }
+    :open_voting(person) => {
+      newsroom.open_voting(people[Int(person)])
+      model.stage = :voting
+    }
+    :publish(person) => {
+      publish(people[Int(person)])
+      model.stage = :published
+    }
+    :restart_earlier => {
+      kill()
+      move_clock(-10m)
+      start([])
+    }
+  }
+}
+
+fn seen(people: [TestClient], id: Str) -> Seen<SeenStory> { newsroom.seen_story(people[0], id) }
+
+fn check_step(edit model: Model, people: [TestClient], step: Step, headline: Str) {
+  needs_story = step is :relabel(_, _, _, _) | :remove(_, _) | :vote(_, _) | :take_back(_, _)
+  if needs_story and model.stories.is_empty() { return }
+  if model.allows(step) {
+    play_step(edit model, people, step, headline)
+  } else {
+    var unused = copy model
+    expect play_step(edit unused, people, step, headline) fails e
+      and e.kind is :forbidden | :invalid
+  }
+
+  board = board_for(people[0])
+  expect board.stage == model.stage and board.limits == model.limits
+  expect board.stories.map(
+    it => (it.id, it.voters.size, it.as_first_voted is not none, it.standing)
+  )
+    == model.standings().map(((it, reasons)) => {
+      (it.id, it.voters.size, it.is_locked, model.standing(it, reasons))
+    })
+
+  published = anonymous().send(Server.paper.latest())
+  expect published.map(issue => issue.page.stories.map(it => Text(it.headline)))
+    == if model.stage is :published { some(model.page()) } else { none }
+}
+
+// Steps that are all drawn at random seldom crowd a page, so each day also gets some stories and
+// some votes, and goes through every stage.
+test "a whole day goes as the plain model says" (
+  caps: (Cap, Cap, Cap),
+  entries: [(Person, Name, Name, Bool); 5],
+  ballots: [(Person, Pick); 6],
+  gathering: Steps,
+  voting: Steps,
+  afterward: Steps,
+) with scenarios {
+  set_time_limit(5m)
+  var steps = entries.map(
+    ((author, topic, source, is_shouted)) => Step.enter(author, topic, source, is_shouted)
+  )
+  steps += gathering + [Step.open_voting(:edie)]
+  steps += ballots.map(((voter, pick)) => Step.vote(voter, pick))
+  steps += voting + [Step.publish(:edie)] + afterward
+  play(() => {
+    var model = Model { limits: Limits { slots: caps.0, per_topic: caps.1, per_source: caps.2 } }
+    people = [start_today(model.limits), curator("Ann"), curator("Bo")]
+    for number, step in steps { check_step(edit model, people, step, "Story {number}") }
+  })
+}
