@@ -23,10 +23,21 @@ pub data Archive { issues: List<ArchivedIssue>, next: Date? }
 const archive_page_size = 14
 
 export query latest(_visitor: User?, db: State) -> Issue? by anyone {
+  claim succeeds
+  claim if succeeds and result is some(found) { is_as_published(found.page, db) }
+  claim every day: Date {
+    if db.front_pages.row(day) is not none {
+      succeeds and result is some(found) and day <= found.page.day
+    }
+  }
+
   issue(db, try db.front_pages.all().reversed().limit(1).keys().first())
 }
 
 export query on_day(_visitor: User?, db: State, day: Date) -> Issue by anyone {
+  claim succeeds == (db.front_pages.row(day) is not none)
+  claim if succeeds { result.page.day == day and is_as_published(result.page, db) }
+
   issue(db, day) else fail calls.not_found("No edition has been published for that day.")
 }
 
@@ -53,4 +64,10 @@ fn day_before(db: State, day: Date) -> Date? {
 
 fn day_after(db: State, day: Date) -> Date? {
   db.front_pages.all().after(day).limit(1).keys().first()
+}
+
+spec fn is_as_published(page: Page, db: State) -> Bool {
+  db.front_pages.row(page.day) is some(saved)
+    and page.stories == saved.stories
+    and page.limits == saved.limits
 }

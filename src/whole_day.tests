@@ -4,7 +4,6 @@ import calls { Edit, Seen }
 import server/scenarios { TestClient, anonymous, kill, move_clock, start }
 import ./board { Explanation, Reason, Standing }
 import ./editions { Plan }
-import ./lineup { Limit }
 import ./main { play }
 import ./newsroom { board_for, curator, publish, start_today, story, today }
 import ./paper
