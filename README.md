@@ -13,24 +13,37 @@ Nobody can join without an invitation, since every account can vote. Editors are
 
 ## What's proved, and what's tested
 Proved of filling a page, for any stories and limits (src/lineup.stet):
-- The page is in order of votes, with the earliest first on a tie, and is within all three limits.
-- Every story either runs or is skipped. A skipped one has at least one reason, and each reason names exactly the selected stories that fill that limit, all of which rank ahead of it.
+- The page is in order of votes, with the earliest first on a tie, and is within all three limits. A story runs exactly if those ahead of it left room, and only one page fits that rule.
+- Every story either runs or is skipped. A skipped one names each limit that the stories ahead of it had filled, and no other, with exactly the stories that filled it.
+- "Needs 2 more votes" is exact. If no other vote changes, the story runs with that many more, and not with fewer.
 - The favorite always leads, and no story loses its slot to one of the same topic and source that has fewer votes.
 
-Counting the saved votes, keeping the order of entry, matching spellings and turning the answer into what's shown are only tested. So are "needs 2 more votes", and that a story lists every limit in its way.
+Proved of what the server sends and saves, for any saved rows:
+- The page is filled from all of the day's stories, each with its saved votes, topic and source. It has the selected stories' saved words, in order (src/tally.stet).
+- The board has each story once, in order of support, with its number of votes. Its slot is true, or else its reasons, their slots and the votes that it needs are, as above (src/board.stet).
+- A curator's vote is accepted exactly when voting is open and the story is as they saw it, and they can take it back for as long as voting is open (src/votes.stet).
+- The limits that lock, and the page that's published, are the ones that the editor was looking at (src/editions.stet, src/publishing.stet).
+- A visitor gets a day's page as it was published, and the home page is the one with the latest date (src/paper.stet).
+- The home page, a day's page and the archive depend only on the published pages, and so do their refusals. So they give away no vote, name, unpublished edition or skipped story, beyond what a page's own stories and order show (src/privacy.stet).
 
 Proved of every mutation, and checked again on each write (src/rules.stet):
 - Only an editor changes an edition, its stages go in order, and its limits lock when voting opens.
-- Only its author or an editor edits or removes a story. A vote locks its topic and source for good, and no vote is left without its story.
+- Only its author or an editor edits or removes a story, and no vote is left without its story.
+- A story's first vote locks its topic and source for good, as they stood before that change. Nothing else locks it, and what's recorded then is what the story said.
 - Only a voter casts or takes back their own vote, and only while voting is open.
-- What's published is the page that was filled from the saved stories and votes. After that, the page, the stories and the votes never change.
+- What's published is the page that the rule gives for the saved stories and votes, and it's within its limits even if a topic or a source is spelled in two ways. After that, the page, the stories and the votes never change.
 
-Those say what can't happen. That people can do what they should is tested, and the proofs take the store's own code on trust. Each page is also checked against its limits as it's published.
+Where the proofs stop:
+- "Earliest" means the id that sorts first. That a new story's id sorts after the others is checked on each write, and tested with the clock set back across a restart.
+- Two spellings are the same if `spelling.key` says so, and that function is only tested.
+- They take on trust the store's own code, and that sign-in gives the right user and role. They say nothing of a call that panics. Rows that another release saved are only checked against the invariants in src/rules.stet, at a start.
+- They end at the server's reply, so every screen is only tested. So are the board's names, buttons and count of voters, the preview, and what the archive lists.
+- The privacy proof covers the three queries that it lists, and not how long a reply takes. Signing in and every other route are tested, in pairs of worlds that differ in votes, stories, names and unpublished editions.
 
-Only tested: that visitors learn nothing of the votes or of stories that didn't run, that a decision from an out-of-date screen is refused, which days can be chosen, accounts, and every screen. The tests include races, lost replies, crashes and a failing disk. `stet test --scripts` also runs a 200-story edition through the built server.
+Also only tested: that people can do the rest of what they should, that an edit or a removal from an out-of-date screen is refused, which days can be chosen, and accounts. src/whole_day.tests plays generated days on the server and on a plain model, and compares every refusal, board and page. The tests include races, lost replies, crashes and a failing disk. `stet test --scripts` also runs a 200-story edition through the built server.
 
 ## Finding your way
-- src/ is the server. Start with lineup.stet, which fills a page. records.stet and state.stet have what's saved, rules.stet has the rules, and access.stet says who may see and do what. The other files export what the screens call.
+- src/ is the server. Start with lineup.stet, which fills a page. records.stet and state.stet have what's saved, tally.stet counts the votes, rules.stet has the rules, and access.stet says who may see and do what. privacy.stet and the _lemmas files are only proofs. Most of the other files export what the screens call.
 - site/src/ is the page, which starts in app.stet.
 - The .tests files are the tests. Run `stet test` and `stet prove`, and `stet accept` after changing a saved type.
 
