@@ -297,6 +297,13 @@ pub proof fn the_shortfall_is_exact(candidates: [Candidate], limits: Limits, ski
 pub proof fn the_favorite_leads(candidates: [Candidate], limits: Limits, story: Candidate) {
   require candidates.has(story)
   claim fill(candidates, limits).page.first() is some(lead) and has_priority(lead, story)
+
+  spec lineup = fill(candidates, limits)
+  prove lineup.page.has(story) or lineup.skipped.any(it => it.story == story)
+  if lineup.skipped.first_where(it => it.story == story) is some(skipped) {
+    spec holder = skipped.reasons[0].holders[0]
+    prove lineup.page.has(holder) and has_priority(holder, story)
+  }
 }
 
 // A story never loses its slot to one of the same topic and source that has fewer votes.
