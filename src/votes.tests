@@ -194,3 +194,20 @@ test "a vote that arrives during an edit locks the form's topic and source"
     expect tab.texts(css(".earlier p")) == ["Rates rise"]
   })
 }
+
+test "a story that's changed back still shows the words that others voted for"
+    with scenarios, test_tabs {
+  play(() => {
+    (editor, ann, bo) = (start_today(), curator("Ann"), curator("Bo"))
+    id = enter(ann, "Mayor is a crook", "Politics", "Post")
+    open_voting(editor)
+    vote(ann, id)
+    reword(ann, id, details => { details.headline = "Budget passes" })
+    for voter in [copy bo, editor] { vote(voter, id) }
+    reword(ann, id, details => { details.headline = "Mayor is a crook" })
+
+    tab = bo.open_tab(todays_board)
+    tab.click("Edited since its first vote")
+    expect tab.texts(css(".earlier p")) == ["Budget passes"]
+  })
+}
