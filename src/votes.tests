@@ -1,6 +1,6 @@
 import calls { Edit }
 import tasks
-import test_tabs { css }
+import test_tabs { BrowserTab, css }
 import server/scenarios { anonymous, becomes_true, kill, start, wait }
 import ./main { play }
 import ./newsroom {
@@ -8,6 +8,7 @@ import ./newsroom {
   todays_board, usual_limits, vote,
 }
 import ./editions
+import ./records { Details }
 
 const locked = "Someone has voted for this story, so its topic and source are locked."
 
@@ -209,5 +210,58 @@ test "a story that's changed back still shows the words that others voted for"
     tab = bo.open_tab(todays_board)
     tab.click("Edited since its first vote")
     expect tab.texts(css(".earlier p")) == ["Budget passes"]
+  })
+}
+
+// The parts of a story that can still change after a vote.
+type Part = headline | summary | link
+
+// Each part has just two wordings, so a story often comes back to one that it had.
+fn flip(edit details: Details, part: Part) {
+  match part {
+    :headline => details.headline = if details.headline == "Up" { "Down" } else { "Up" }
+    :summary => details.summary = if details.summary == "Good" { "Bad" } else { "Good" }
+    :link => details.link = if details.link == "https://a.example" {
+      "https://b.example"
+    } else {
+      "https://a.example"
+    }
+  }
+}
+
+fn earlier_words(tab: BrowserTab) -> Text {
+  if tab.count(css(".earlier:not([open])")) > 0 { tab.click("Edited since its first vote") }
+  tab.texts(css(".earlier p")).join("\n")
+}
+
+type Voter = Int where 0 <= it <= 2
+
+// In each round, someone votes or takes their vote back, and then the story is edited.
+test "the board shows the words that each vote was cast for" (rounds: [(Voter, Part); 16])
+    with scenarios, test_tabs {
+  set_time_limit(5m)
+  play(() => {
+    people = [start_today(), curator("Ann"), curator("Bo")]
+    id = enter(people[0], "Up", "Economy", "Post")
+    for part in Part.all { reword(people[0], id, details => flip(edit details, part)) }
+    open_voting(people[0])
+    tab = people[1].open_tab(todays_board)
+    var voted_for = Map<Int, Details>()
+    for (voter, part) in rounds {
+      if voted_for.swap_remove(voter) is none {
+        vote(people[voter], id)
+        voted_for[voter] = seen_story(people[voter], id).value.details
+      } else {
+        people[voter].send(Server.votes.take_back(today, id))
+      }
+
+      reword(people[0], id, details => flip(edit details, part))
+      wait(2s)
+      (current, shown) = (seen_story(people[0], id).value.details, earlier_words(tab))
+      for _, words in voted_for {
+        expect words == current
+          or shown.contains("{words.headline}\n{words.summary}\n{words.link else ""}")
+      }
+    }
   })
 }
