@@ -27,6 +27,7 @@ Keeping the vote fair:
 - A story's topic and source lock at its first vote, and stay locked if that vote is taken back.
 - Only a vote locks a story, and what's recorded then is what the story said.
 - A curator has one vote for each story. Only they can cast it or take it back, and only while voting is open.
+- A vote records the words that it was cast for.
 - Nobody can remove a story while it has a vote.
 - Nothing about an edition changes once it's published.
 
@@ -35,7 +36,7 @@ Keeping the vote fair:
 - An edition can be deleted only while it has no stories and voting hasn't opened.
 - A page has 1 to 30 slots, and an edition up to 200 stories. Stories can still be entered while voting is open.
 - Topics and sources that differ only in capitals or spacing are the same one, and take the spelling that the edition already has, or that a locked story has. Two stories in an edition can't have the same headline.
-- Editing a story keeps its votes and its place in a tie. If it's edited after its first vote, curators are shown what it said then.
+- Editing a story keeps its votes and its place in a tie. Curators are shown what it said at its first vote, and the words that each of its votes was cast for, wherever those differ from what it says now.
 - A vote is refused if the story has changed since the curator saw it.
 - People choose the name that others see, and can change it.
 - A curator who is disabled keeps their stories and their votes.

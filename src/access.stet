@@ -83,10 +83,11 @@ pub fn State.story_to_change(self, user: User, tx: Tx, day: Date, id: Str) -> St
 
 // ## Votes
 
-pub fn State.voter_ids(self, _curator: User, day: Date, story_id: Str) -> List<Text> {
+// Each comes with its voter's id.
+pub fn State.votes_on(self, _curator: User, day: Date, story_id: Str) -> List<(Text, Vote)> {
   claim result.size == @votes.count_in(:under((day, story_id)))
 
-  @votes.all().under((day, story_id)).keys().map(key => key.2)
+  @votes.all().under((day, story_id)).to_list().map(((key, vote)) => (key.2, vote))
 }
 
 pub fn State.vote_count(self, _curator: User, day: Date, story_id: Str) -> Size {

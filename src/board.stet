@@ -5,7 +5,7 @@ import time { Date }
 import server/backend { User }
 import ./account
 import ./lineup { Candidate, Limit, Lineup, Skipped }
-import ./records { Details, Limits, Stage, Story }
+import ./records { Details, Limits, Stage, Story, Vote }
 import ./roles
 import ./state { State }
 
@@ -17,6 +17,9 @@ pub data Explanation { reasons: List<Reason>, votes_short: Int }
 // Slots count from 1.
 pub type Standing = selected(slot: Int) | skipped(Explanation)
 
+// Words that a story no longer has, and the people whose votes were cast for them.
+pub data Wording { details: Details, voters: List<Text> }
+
 pub data BoardStory {
   key id: Text,
   details: Details,
@@ -24,6 +27,7 @@ pub data BoardStory {
   entered_at: Moment,
   entry: Int,  // its place in the order that the stories were entered
   as_first_voted: Details?,
+  earlier_wordings: List<Wording>,
   voters: List<Text>,  // by name, in alphabetical order
   standing: Standing,
   has_my_vote: Bool,
@@ -54,7 +58,8 @@ export query show(user: User, db: State, day: Date) -> Board {
   ranked = lineup.by_support(candidates)
   stories = ranked.map(candidate => {
     (id, story) = rows[candidate.entry]
-    voter_ids = db.voter_ids(user, day, id)
+    votes = db.votes_on(user, day, id)
+    voter_ids = votes.map(((voter_id, _)) => voter_id)
     may_edit = is_open and state.may_change_story(user.id, user.role, story)
     BoardStory {
       id,
@@ -63,6 +68,7 @@ export query show(user: User, db: State, day: Date) -> Board {
       entered_at: story.entered_at,
       entry: candidate.entry,
       as_first_voted: story.as_first_voted,
+      earlier_wordings: earlier_wordings(db, story, votes),
       voters: voter_ids.map(voter_id => account.name_of(db, voter_id)).sorted(),
       standing: standing_of(candidate, filled),
       has_my_vote: voter_ids.has(user.id),
@@ -82,6 +88,21 @@ export query show(user: User, db: State, day: Date) -> Board {
     voter_count: db.voter_count(user, day),
     may_manage: is_open and roles.is_editor(user.role),
   }
+}
+
+// What the story said at its first vote, and at each vote that it has now, unless it still says
+// that.
+fn earlier_wordings(db: State, story: Story, votes: [(Text, Vote)]) -> List<Wording> {
+  var voters = Map<Details, List<Text>>()
+  if story.as_first_voted is some(first) { voters[first] = [] }
+  for (voter_id, vote) in votes {
+    if vote.cast_for is some(words) {
+      voters.get_or_insert(words, []).push(account.name_of(db, voter_id))
+    }
+  }
+
+  voters.retain((words, _) => words != story.details)
+  voters.map((details, names) => Wording { details, voters: names.sorted() })
 }
 
 fn standing_of(story: Candidate, filled: Lineup) -> Standing {

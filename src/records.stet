@@ -45,8 +45,8 @@ pub data Story {
   as_first_voted: Details? = none,
 }
 
-// A vote's key says all that there is to know about it.
-pub data Vote {}
+// What the story said when the vote was cast. It's none if an earlier release saved the vote.
+pub data Vote { cast_for: Details? = none }
 
 // What visitors read. It's a copy, so it has nothing of the votes, the curators or the stories that
 // didn't run.

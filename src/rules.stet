@@ -54,6 +54,10 @@ pub State is saved_state.Stored {
     kept_votes = tx.keeps_rule("only its voter changes a vote, while voting is open", own_votes)
     proved require kept_votes
 
+    true_votes = votes_record_their_words(before, after)
+    kept_words = tx.keeps_rule("a vote records the words that it was cast for", true_votes)
+    proved require kept_words
+
     same_pages = front_pages.all_old_rows(before.front_pages, _ => false)
     kept_pages = tx.keeps_rule("a published page never changes", same_pages)
     proved require kept_pages
@@ -173,6 +177,14 @@ fn stories_have_editions(before: State, after: State) -> Bool {
 fn votes_are_theirs(before: State, after: State, user_id: Str) -> Bool {
   after.votes.all_changes(before.votes, ((day, _, voter_id), _, _) => {
     voter_id == user_id and after.editions.get(day)?.stage == :voting
+  })
+}
+
+// An edit keeps a story's votes, so this is how curators can tell what each one was for.
+fn votes_record_their_words(before: State, after: State) -> Bool {
+  after.votes.all_changes(before.votes, ((day, id, _), _, new_vote) => {
+    vote = new_vote else return true
+    vote.cast_for == after.stories.get((day, id))?.details
   })
 }
 

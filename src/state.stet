@@ -63,8 +63,8 @@ pub fn State.put_story(edit self, day: Date, id: Str, take story: Story) {
 
 pub fn State.remove_story(edit self, day: Date, id: Str) { @stories.remove((day, id)) }
 
-pub fn State.add_vote(edit self, tx: Tx, day: Date, story_id: Str) {
-  @votes.put((day, story_id, tx.user_id), Vote {})
+pub fn State.add_vote(edit self, tx: Tx, day: Date, story_id: Str, take vote: Vote) {
+  @votes.put((day, story_id, tx.user_id), vote)
 }
 
 pub fn State.remove_vote(edit self, tx: Tx, day: Date, story_id: Str) {

@@ -125,7 +125,9 @@ fn voted_for_by_bo(stage: Stage) -> State {
   sample
 }
 
-fn force_vote(edit db: State, voter_id: Str) { db.votes.put((today, "rates", voter_id), Vote {}) }
+fn force_vote(edit db: State, voter_id: Str) {
+  db.votes.put((today, "rates", voter_id), Vote { cast_for: rates.details })
+}
 
 test "a topic and a source lock at the first vote" {
   (before, rule) = (voted_for_by_bo(:voting), "a topic and a source lock at the first vote")
@@ -176,6 +178,13 @@ test "only its voter changes a vote, while voting is open" {
   closed = voted_for_by_bo(each(:gathering, :published))
   expect broken_rule(closed, "cy", db => force_vote(edit db, "cy")) == rule
   expect broken_rule(closed, "bo", db => db.votes.remove((today, "rates", "bo"))) == rule
+}
+
+test "a vote records the words that it was cast for" {
+  vote = Vote { cast_for: each(none, some(story("Rates fall", "Economy", "Post"))) }
+  before = voted_for_by_bo(:voting)
+  expect broken_rule(before, "bo", db => db.votes.put((today, "rates", "bo"), vote))
+    == "a vote records the words that it was cast for"
 }
 
 test "every vote is for a story, and locks it" {

@@ -3,7 +3,7 @@
 import calls { Seen }
 import time { Date }
 import server/backend { Tx, User }
-import ./records { Story }
+import ./records { Story, Vote }
 import ./state { State }
 import ./stories { SeenStory }
 
@@ -22,7 +22,7 @@ export mutation cast(user: User, edit db: State, edit tx: Tx, seen: Seen<SeenSto
     db.put_story(day, id, Story { ..story, as_first_voted: story.details })
   }
 
-  db.add_vote(tx, day, id)
+  db.add_vote(tx, day, id, Vote { cast_for: story.details })
 }
 
 export mutation take_back(user: User, edit db: State, edit tx: Tx, day: Date, id: Text) {

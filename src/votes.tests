@@ -210,6 +210,14 @@ test "a story that's changed back still shows the words that others voted for"
     tab = bo.open_tab(todays_board)
     tab.click("Edited since its first vote")
     expect tab.texts(css(".earlier p")) == ["Budget passes"]
+    expect tab.texts(css(".earlier small")) == ["Bo and Edie voted for these words."]
+
+    // The first vote's words stay even when no vote is left for them.
+    reword(ann, id, details => { details.headline = "Mayor resigns" })
+    ann.send(Server.votes.take_back(today, id))
+    wait(2s)
+    expect tab.texts(css(".earlier p")) == ["Mayor is a crook", "Budget passes"]
+    expect tab.texts(css(".earlier small")) == ["Bo and Edie voted for these words."]
   })
 }
 

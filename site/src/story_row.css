@@ -33,6 +33,7 @@ h3 { grid-area: headline; margin: .2rem 0 0; font: 700 1.25rem/1.25 var(--font-h
 
 .earlier { padding: 0; border: 0; font-size: .8125rem }
 .earlier summary { width: fit-content; min-height: 0; padding: 0; color: var(--primary-text) }
+.earlier div + div { margin-top: .5rem }
 .earlier p { margin: .25rem 0 0 }
 
 @media (max-width: 40rem) {

@@ -5,7 +5,7 @@ import locale
 import widgets/dialog
 import widgets/relative_time { RelativeTime }
 import ../../share/links
-import ../../src/board { Board, BoardStory, Standing }
+import ../../src/board { Board, BoardStory, Standing, Wording }
 import ../../src/records { Details }
 import ../../src/stories { SeenStory }
 import ./explanation { CrowdedOut }
@@ -43,9 +43,7 @@ pub view StoryRow(board: Board, story: BoardStory, ...li) {
       if not story.voters.is_empty() {
         <p class="byline">"Backed by {locale.list(story.voters)}"</p>
       }
-      if story.as_first_voted is some(earlier) and earlier != @details {
-        <Earlier details={earlier}/>
-      }
+      if not story.earlier_wordings.is_empty() { <Earlier wordings={story.earlier_wordings}/> }
       if @is_ranked and story.standing is :skipped(explanation) {
         <CrowdedOut board={board} story={story} explanation={explanation}/>
       }
@@ -82,12 +80,20 @@ view Source(details: Details) {
 }
 
 // This lets those who voted check that it's still the story that they voted for.
-view Earlier(details: Details) {
+view Earlier(wordings: List<Wording>) {
   <details class="earlier">
     <summary>"Edited since its first vote"</summary>
-    <p><strong>{details.headline}</strong></p>
-    if not details.summary.is_blank() { <p>{details.summary}</p> }
-    if details.link is some(link) { <p>{link}</p> }
+    for i, wording in wordings key i {
+      details = wording.details
+      <div>
+        <p><strong>{details.headline}</strong></p>
+        if not details.summary.is_blank() { <p>{details.summary}</p> }
+        if details.link is some(link) { <p>{link}</p> }
+        if not wording.voters.is_empty() {
+          <small>"{locale.list(wording.voters)} voted for these words."</small>
+        }
+      </div>
+    }
   </details>
 }
 
