@@ -80,6 +80,23 @@ test "a source can't get round its limit by another spelling" with scenarios {
   })
 }
 
+test "a source has one share, whichever keyboard it's typed on" with scenarios {
+  (first, second) = each(
+    ("Barron's", "Barron\u{2019}s"),
+    ("Al-Ahram", "Al\u{2011}Ahram"),
+    ("Milliyet", "MİLLİYET"),
+    ("Το Βήμα", "ΤΟ ΒΗΜΑ"),
+    ("AP", "AP\u{1}"),
+    ("CNN", "CNN\u{2800}"),
+  )
+  play(() => {
+    editor = start_today(Limits { slots: 4, per_topic: 4, per_source: 1 })
+    _ = enter(editor, "Rates rise", "Economy", first)
+    _ = enter(editor, "Rents fall", "Housing", second)
+    expect board_for(editor).stories[1].standing == skipped_for([(:source, [1])], 1)
+  })
+}
+
 // ## Through the page
 
 // `position` counts from 1, down the list as it's shown.
