@@ -3,6 +3,7 @@ import server/scenarios { anonymous, becomes_true, wait }
 import ./main { play }
 import ./newsroom {
   board_for, curator, enter, march, reword, seen_story, start_today, story, today, todays_board,
+  open_voting, vote,
 }
 import ./editions
 
@@ -40,6 +41,25 @@ test "a headline can't be entered twice, or be edited into another" with scenari
     expect enter(editor, "rates  RISE", "World", "Wire") fails e and e.message == refusal
     expect reword(editor, other, details => { details.headline = "Rates rise" }) fails e
       and e.message == refusal
+  })
+}
+
+test "every check on a story agrees about which words are the same" with scenarios {
+  (saved, typed) = each(("Women's", "WOMEN\u{2019}S"), ("Işık-1", "IŞIK\u{2013}1"))
+  play(() => {
+    editor = start_today()
+    id = enter(editor, saved, saved, saved)
+    expect enter(editor, typed, "World", "Wire") fails e
+      and e.message == "That headline has already been entered."
+
+    open_voting(editor)
+    vote(editor, id)
+    reword(editor, id, details => { details = story("Rates rise", typed, typed) })
+    expect seen_story(editor, id).value.details == story("Rates rise", saved, saved)
+
+    other = enter(editor, "Rents fall", typed, "Wire")
+    reword(editor, other, details => { details.source = typed })
+    expect seen_story(editor, other).value.details == story("Rents fall", saved, saved)
   })
 }
 

@@ -1,0 +1,57 @@
+// Each row is one piece of a name, in the ways that keyboards, word processors and capitals give
+// it.
+const pieces: List<List<Text>> = [
+  ["a", "A", "\u{ff41}"],
+  ["é", "É", "e\u{301}"],
+  ["e", "E"],
+  ["i", "I", "İ", "ı"],
+  ["ß", "SS", "ẞ"],
+  ["ή", "Η", "Ή", "η"],
+  ["ϊ", "ΐ", "Ϊ"],
+  ["σ", "ς", "Σ"],
+  ["й", "Й"],
+  ["и", "И"],
+  ["'", "\u{2018}", "\u{2019}", "\u{2bc}", "\u{2032}"],
+  ["\"", "\u{201c}", "\u{201d}", "\u{201e}"],
+  ["-", "\u{2010}", "\u{2011}", "\u{2013}", "\u{2014}", "\u{2212}"],
+  ["+"],
+  ["#"],
+]
+
+const gaps: List<Text> = [
+  "",
+  " ",
+  "\t",
+  "\u{a0}",
+  "\u{ad}",
+  "\u{200b}",
+  "\u{1}",
+  "\u{7f}",
+  "\u{2800}",
+  "\u{3164}",
+]
+
+// `ways` chooses how each piece is typed, and what comes after it.
+fn typed(name: [u8], ways: [(u8, u8)]) -> Text {
+  var text = ""
+  for i, piece in name {
+    (forms, (form, gap)) = (pieces[Int(piece) % pieces.size], ways[i])
+    text.add("{forms[Int(form) % forms.size]}{gaps[Int(gap) % gaps.size]}")
+  }
+
+  text
+}
+
+test "a name is recognized however it's typed, and no other is taken for it" (
+  name: [u8; 3],
+  other: [u8; 3],
+  first_ways: [(u8, u8); 3],
+  ways: [(u8, u8); 3],
+) {
+  known = typed(name, first_ways)
+  expect as_known(typed(name, ways), [copy known]) == known
+  expect distinct([copy known, typed(name, ways)]) == [copy known]
+
+  is_same = every i in 0..3 { Int(name[i]) % pieces.size == Int(other[i]) % pieces.size }
+  expect (distinct([known, typed(other, ways)]).size == 1) == is_same
+}
