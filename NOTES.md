@@ -35,7 +35,7 @@ Keeping the vote fair:
 - There's one edition for each day. It can be started up to a week ahead, but not for a day that has ended everywhere on Earth. One that's running late can still be voted on and published.
 - An edition can be deleted only while it has no stories and voting hasn't opened.
 - A page has 1 to 30 slots, and an edition up to 200 stories. Stories can still be entered while voting is open.
-- Topics and sources that differ only in capitals or spacing are the same one, and take the spelling that the edition already has, or that a locked story has. Two stories in an edition can't have the same headline.
+- Topics and sources that differ only in capitals, spacing, invisible characters or the style of a quote or a dash are the same one, and take the spelling that the edition already has, or that a locked story has. Accents count, except in Greek. By the same test, two stories in an edition can't have the same headline.
 - Editing a story keeps its votes and its place in a tie. Curators are shown what it said at its first vote, and the words that each of its votes was cast for, wherever those differ from what it says now.
 - A vote is refused if the story has changed since the curator saw it.
 - People choose the name that others see, and can change it.

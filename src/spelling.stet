@@ -2,7 +2,8 @@
 // each would get its own share of the page.
 import unicode
 
-// Two names are the same if their keys are. Capitals, spaces and invisible characters don't count.
+// What the limits count a saved name as. Capitals, spaces and invisible characters don't count.
+// Published editions are judged by this too, so to match more names, change `likeness` instead.
 pub fn key(name: Str) -> Text {
   var visible = ""
   for char in unicode.nfkc(name).chars {
@@ -12,17 +13,53 @@ pub fn key(name: Str) -> Text {
   unicode.name_key(visible)
 }
 
+// Two names that people type are the same if this is. It goes further than `key`, to the ways in
+// which keyboards differ, and a name that matches is saved with the spelling that's already known.
+pub fn likeness(name: Str) -> Text {
+  var plain = "", letter: Char = ' '
+  for char in unicode.nfd(key(name)).chars {
+    if shows_nothing(char) { continue }
+    if unicode.mark_category(char) is none {
+      letter = plain_form(char)
+      plain.push_char(letter)
+    } else if not varies_with_capitals(char, letter) {
+      plain.push_char(char)
+    }
+  }
+
+  plain
+}
+
+// U+2800 is the blank in Braille.
+fn shows_nothing(char: Char) -> Bool { unicode.category(char) is :control or char == '\u{2800}' }
+
+fn plain_form(char: Char) -> Char {
+  match char {
+    '\u{2018}'..='\u{201b}' | '\u{2bc}' | '\u{2032}' => '\''
+    '\u{201c}'..='\u{201f}' => '"'
+    '\u{2010}'..='\u{2015}' | '\u{2212}' => '-'
+    'ı' => 'i'  // In Turkish, its capital is I.
+    else => char
+  }
+}
+
+// Greek capitals drop their accents, and the Turkish capital of i keeps its dot.
+fn varies_with_capitals(mark: Char, letter: Char) -> Bool {
+  unicode.script(letter) is :greek or (letter == 'i' and mark == '\u{307}')
+}
+
 // Returns the name as it's spelled among `known`, or else as it was typed, without stray spaces.
 pub fn as_known(name: Str, known: [Text]) -> Text {
-  wanted = key(name)
-  known.first_where(other => key(other) == wanted) else unicode.trim(name).words().list().join(" ")
+  wanted = likeness(name)
+  known.first_where(other => likeness(other) == wanted)
+    else unicode.trim(name).words().list().join(" ")
 }
 
 // Keeps the first spelling of each name.
 pub fn distinct(names: [Text]) -> List<Text> {
-  var by_key = Map<Text, Text>()
-  for name in names { _ = by_key.get_or_insert(key(name), name) }
-  by_key.values()
+  var spellings = Map<Text, Text>()
+  for name in names { _ = spellings.get_or_insert(likeness(name), name) }
+  spellings.values()
 }
 
 expect key(each("Sky News", " sky  NEWS", "SkyNews", "Sky\u{a0}Ne\u{200b}ws")) == "skynews"

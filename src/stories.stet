@@ -73,8 +73,8 @@ export mutation remove(user: User, edit db: State, edit tx: Tx, seen: Seen<SeenS
 // Gives the topic and the source the spellings that the edition's other stories have. It refuses a
 // headline that's already there, since the two would split their votes, or both run.
 fn fit_among(others: [Details], typed: Details) -> Details {
-  headline = spelling.key(typed.headline)
-  if others.any(other => spelling.key(other.headline) == headline) {
+  headline = spelling.likeness(typed.headline)
+  if others.any(other => spelling.likeness(other.headline) == headline) {
     fail calls.invalid("That headline has already been entered.", field: "headline")
   }
 
@@ -87,8 +87,8 @@ fn fit_among(others: [Details], typed: Details) -> Details {
 
 // Refuses another topic or source. Another spelling is the same one, and keeps the saved spelling.
 fn with_locked_labels(saved: Details, typed: Details) -> Details {
-  if spelling.key(typed.topic) != spelling.key(saved.topic)
-      or spelling.key(typed.source) != spelling.key(saved.source) {
+  if spelling.likeness(typed.topic) != spelling.likeness(saved.topic)
+      or spelling.likeness(typed.source) != spelling.likeness(saved.source) {
     fail calls.forbidden("Someone has voted for this story, so its topic and source are locked.")
   }
 
