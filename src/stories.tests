@@ -63,6 +63,21 @@ test "every check on a story agrees about which words are the same" with scenari
   })
 }
 
+test "a story can't have a headline that nobody can see" with scenarios {
+  play(() => {
+    expect enter(start_today(), "\u{ad}", "Economy", "Post") fails e and e.kind is :invalid
+  })
+}
+
+test "one curator's hidden character doesn't turn another's source backward" with scenarios {
+  play(() => {
+    (editor, ann) = (start_today(), curator("Ann"))
+    _ = enter(ann, "Rates rise", "Economy", "\u{202e}Sky News")
+    id = enter(editor, "Rents fall", "Housing", "Sky News")
+    expect seen_story(editor, id).value.details.source == "Sky News"
+  })
+}
+
 test "only its author or an editor can edit or remove a story" with scenarios {
   play(() => {
     (editor, ann, bo) = (start_today(), curator("Ann"), curator("Bo"))
