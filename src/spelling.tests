@@ -1,3 +1,11 @@
+import calls { Edit }
+import server/scenarios
+import ./account
+import ./main { play }
+import ./newsroom { enter, reword, start_today, story, today }
+import ./people
+import ./stories
+
 // Each row is one piece of a name, in the ways that keyboards, word processors and capitals give
 // it.
 const pieces: List<List<Text>> = [
@@ -54,4 +62,47 @@ test "a name is recognized however it's typed, and no other is taken for it" (
 
   is_same = every i in 0..3 { Int(name[i]) % pieces.size == Int(other[i]) % pieces.size }
   expect (distinct([known, typed(other, ways)]).size == 1) == is_same
+}
+
+// ## Hidden characters
+
+// Every character that Unicode gives this property.
+fn characters_with(property: Str) -> List<Text> {
+  ranges = unicode.property_ranges(property) else panic("Unicode has that property")
+  var found = List<Text>()
+  for range in ranges.chunks(2) {
+    for code in range[0]..=range[1] { found.push("{Char(code)}") }
+  }
+
+  found
+}
+
+test "nothing that has to be filled in can be left looking empty" with scenarios {
+  set_time_limit(2m)
+  hidden = characters_with("Default_Ignorable_Code_Point") + characters_with("Cc")
+  play(() => {
+    editor = start_today()
+    id = enter(editor, "Rates rise", "Economy", "Post")
+    for chunk in hidden.chunks(39) {
+      blank = "{chunk.join("")}\u{2800}"
+      for typed in [story(blank, "A", "B"), story("A", blank, "B"), story("A", "B", blank)] {
+        expect editor.send(Server.stories.add(today, typed)) fails e and e.kind is :invalid
+        expect reword(editor, id, details => { details = typed }) fails e and e.kind is :invalid
+      }
+
+      expect editor.send(Server.account.rename(Edit.of("Edie", blank))) fails e
+        and e.kind is :invalid
+      expect editor.send(Server.people.invite(blank, "ann@example.com", :curator)) fails e
+        and e.kind is :invalid
+    }
+  })
+}
+
+test "a spelling that others will be given has no control characters" {
+  for control in characters_with("Bidi_Control") + characters_with("Cc") {
+    expect as_known("{control}Sky {control}News{control}", []) == "Sky News"
+  }
+
+  // Persian needs its joiners, and so do some emoji.
+  for name in ["می\u{200c}خوانیم", "👩\u{200d}🔬"] { expect as_known(name, []) == name }
 }
