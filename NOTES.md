@@ -36,6 +36,7 @@ Keeping the vote fair:
 - An edition can be deleted only while it has no stories and voting hasn't opened.
 - A page has 1 to 30 slots, and an edition up to 200 stories. Stories can still be entered while voting is open.
 - Topics and sources that differ only in capitals, spacing, invisible characters or the style of a quote or a dash are the same one, and take the spelling that the edition already has, or that a locked story has. Accents count, except in Greek. By the same test, two stories in an edition can't have the same headline.
+- A headline, a topic, a source or a person's name is refused if none of it can be seen. A topic or a source is saved without stray spaces, control characters or marks that set the direction of text.
 - Editing a story keeps its votes and its place in a tie. Curators are shown what it said at its first vote, and the words that each of its votes was cast for, wherever those differ from what it says now.
 - A vote is refused if the story has changed since the curator saw it.
 - People choose the name that others see, and can change it.

@@ -5,6 +5,7 @@ import ../share/joining { anyone_may_join }
 import ./account_mail
 import ./records
 import ./roles { Role }
+import ./spelling
 import ./state { database, State }
 
 pub type UserName = records.UserName
@@ -17,9 +18,14 @@ fn own_name(db: State, user_id: Str) -> UserName {
   db.names.get(user_id) else panic("every account is given a name")
 }
 
+pub fn check_name(name: UserName) {
+  if spelling.looks_empty(name) { fail calls.invalid("Enter a name.") }
+}
+
 // Others see this name on their stories and their votes.
 export mutation rename(edit db: State, edit tx: Tx, change: Edit<UserName>) -> UserName {
   name = change.over(own_name(db, tx.user_id))
+  check_name(name)
   db.names.put(tx.user_id, name)
   name
 }
@@ -41,6 +47,7 @@ export mutation join(
   safe to repeat
 
   if not anyone_may_join { fail calls.forbidden("You need an invitation to join.") }
+  check_name(name)
   account_mail.check_can_send()
   backend.sign_up_with_code(edit session, email, password, code, database, (draft, user) => {
     draft.state.names.insert(user.id, name)

@@ -31,7 +31,7 @@ pub fn likeness(name: Str) -> Text {
 }
 
 // U+2800 is the blank in Braille.
-fn shows_nothing(char: Char) -> Bool { unicode.category(char) is :control or char == '\u{2800}' }
+fn shows_nothing(char: Char) -> Bool { is_control(char) or char == '\u{2800}' }
 
 fn plain_form(char: Char) -> Char {
   match char {
@@ -48,11 +48,31 @@ fn varies_with_capitals(mark: Char, letter: Char) -> Bool {
   unicode.script(letter) is :greek or (letter == 'i' and mark == '\u{307}')
 }
 
-// Returns the name as it's spelled among `known`, or else as it was typed, without stray spaces.
+// The saved types refuse a blank, but `is_blank` doesn't know most of the invisible characters.
+pub fn looks_empty(text: Str) -> Bool { likeness(text).is_empty() }
+
+// Returns the name as it's spelled among `known`, or else as it was typed, but tidied.
 pub fn as_known(name: Str, known: [Text]) -> Text {
   wanted = likeness(name)
-  known.first_where(other => likeness(other) == wanted)
-    else unicode.trim(name).words().list().join(" ")
+  known.first_where(other => likeness(other) == wanted) else tidied(name)
+}
+
+// Other people's stories will be given this spelling, so it loses its stray spaces and its control
+// characters, some of which would have it drawn backward.
+fn tidied(name: Str) -> Text {
+  var kept = ""
+  for char in name.chars {
+    if char.is_space() or not is_control(char) { kept.push_char(char) }
+  }
+
+  unicode.words(kept).join(" ")
+}
+
+// Unicode's control characters, and those that set the direction of text.
+fn is_control(char: Char) -> Bool {
+  unicode.category(char) is :control
+    or char is '\u{61c}' | '\u{200e}' | '\u{200f}' | '\u{202a}'..='\u{202e}'
+      | '\u{2066}'..='\u{2069}'
 }
 
 // Keeps the first spelling of each name.

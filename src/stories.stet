@@ -36,9 +36,12 @@ export mutation add(user: User, edit db: State, edit tx: Tx, day: Date, details:
     fail calls.invalid("This edition already has {max_stories} stories, which is all it can take.")
   }
 
+  check_headline(others, details.headline)
+  labeled = with_known_labels(others, details)
+
   // Each id sorts after the earlier ones, which keeps the stories in the order they were entered.
   id = tx.new_id()
-  story = Story { details: fit_among(others, details), author_id: tx.user_id, entered_at: tx.now }
+  story = Story { details: labeled, author_id: tx.user_id, entered_at: tx.now }
   db.add_story(day, id, story)
   id
 }
@@ -53,8 +56,14 @@ export mutation update(
 ) -> Details {
   story = db.story_to_change(user, tx, day, id)
   others = db.stories_of(user, day).filter(row => row.0 != id).map(((_, other)) => other.details)
-  var details = fit_among(others, change.over(story.details))
-  if story.as_first_voted is not none { details = with_locked_labels(story.details, details) }
+  typed = change.over(story.details)
+  check_headline(others, typed.headline)
+  details = if story.as_first_voted is none {
+    with_known_labels(others, typed)
+  } else {
+    with_locked_labels(story.details, typed)
+  }
+
   db.put_story(day, id, Story { ..story, details })
   details
 }
@@ -70,14 +79,19 @@ export mutation remove(user: User, edit db: State, edit tx: Tx, seen: Seen<SeenS
   db.remove_story(day, id)
 }
 
-// Gives the topic and the source the spellings that the edition's other stories have. It refuses a
-// headline that's already there, since the two would split their votes, or both run.
-fn fit_among(others: [Details], typed: Details) -> Details {
-  headline = spelling.likeness(typed.headline)
-  if others.any(other => spelling.likeness(other.headline) == headline) {
+// A headline that's already there is refused, since the two would split their votes, or both run.
+fn check_headline(others: [Details], headline: Str) {
+  if spelling.looks_empty(headline) { fail calls.invalid("Enter a headline.", field: "headline") }
+  wanted = spelling.likeness(headline)
+  if others.any(other => spelling.likeness(other.headline) == wanted) {
     fail calls.invalid("That headline has already been entered.", field: "headline")
   }
+}
 
+// Gives the topic and the source the spellings that the edition's other stories have.
+fn with_known_labels(others: [Details], typed: Details) -> Details {
+  if spelling.looks_empty(typed.topic) { fail calls.invalid("Enter a topic.", field: "topic") }
+  if spelling.looks_empty(typed.source) { fail calls.invalid("Enter a source.", field: "source") }
   Details {
     ..typed,
     topic: known_label(typed.topic, others.map(other => other.topic)),
@@ -96,5 +110,6 @@ fn with_locked_labels(saved: Details, typed: Details) -> Details {
 }
 
 fn known_label(typed: Label, known: [Text]) -> Label {
-  Label.of(spelling.as_known(typed, known)) else typed
+  Label.of(spelling.as_known(typed, known))
+    else panic("tidying leaves what can be seen, and adds nothing")
 }
