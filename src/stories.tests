@@ -209,3 +209,19 @@ test "a story is entered once, whatever the network does" with scenarios, test_t
     expect board_for(editor).stories.size == 1 and not tab.is_visible("New story")
   })
 }
+
+test "a curator who is editing a story isn't interrupted when voting opens"
+    with scenarios, test_tabs {
+  play(() => {
+    (editor, ann) = (start_today(), curator("Ann"))
+    _ = enter(ann, "Rates rise", "Economy", "Post")
+    tab = ann.open_tab(todays_board)
+    tab.click("Edit Rates rise")
+    tab.type("Summary (optional)", "By half a point.")
+    open_voting(editor)
+    wait(2s)
+    expect tab.is_visible("Edit story")
+    tab.click("Save")
+    expect board_for(ann).stories[0].details.summary == "By half a point."
+  })
+}
