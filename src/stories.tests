@@ -6,6 +6,7 @@ import ./newsroom {
   open_voting, vote,
 }
 import ./editions
+import ./votes
 
 test "stories are listed in the order they were entered, with their authors" with scenarios {
   play(() => {
@@ -223,5 +224,32 @@ test "a curator who is editing a story isn't interrupted when voting opens"
     expect tab.is_visible("Edit story")
     tab.click("Save")
     expect board_for(ann).stories[0].details.summary == "By half a point."
+  })
+}
+
+fn goes_on_showing(tab: BrowserTab, target: Str) -> Bool {
+  not becomes_true(2s, () => not tab.is_visible(target))
+}
+
+test "whatever a curator has open stays open as the edition goes on" with scenarios, test_tabs {
+  (opener, closer) = each(
+    ("Add a story", "Enter story"),
+    ("Edit Rates rise", "Save"),
+    ("Remove Rates rise", "Remove story"),
+  )
+  play(() => {
+    (editor, ann) = (start_today(), curator("Ann"))
+    _ = enter(ann, "Rates rise", "Economy", "Post")
+    tab = ann.open_tab(todays_board)
+    tab.click(opener)
+    rival = enter(editor, "Rents fall", "Housing", "Wire")
+    expect goes_on_showing(tab, closer)
+    open_voting(editor)
+    expect goes_on_showing(tab, closer)
+    vote(editor, rival)
+    expect goes_on_showing(tab, closer)
+    editor.send(Server.votes.take_back(today, rival))
+    editor.send(Server.stories.remove(seen_story(editor, rival)))
+    expect goes_on_showing(tab, closer)
   })
 }
