@@ -14,7 +14,9 @@ pub table Order | label: Str {
 
 // `on.point` is given the id of the story that the pointer or the focus is on.
 pub view StoryList(board: Board, edit order: Order, on.point: Text?) {
-  live shown = if @order is :entry { as_entered(board) } else { board.stories }
+  live is_gathering = board.stage is :gathering
+  live shown_order = if @is_gathering { Order.entry } else { @order }
+  live shown = if @shown_order is :entry { as_entered(board) } else { board.stories }
   var is_adding = false
 
   <section class="candidates">
@@ -32,14 +34,14 @@ pub view StoryList(board: Board, edit order: Order, on.point: Text?) {
     </header>
     if board.stories.is_empty() {
       <p class="empty">"No stories yet. Add one that you'd like to see on the front page."</p>
-    } else if board.stage is :gathering {
-      <Rows board={board} stories={@shown} on.point={}/>
     } else {
+      // Every stage draws the rows in this one place, so that a row's open dialog carries over.
       <tabs.Tabs
         id="order"
         aria-label="Order"
         items={Order.all}
-        selected={@order}
+        selected={@shown_order}
+        disabled={if @is_gathering { [Int(Order.support)] } else { [] }}
         on.select={@order = value}
       >
         view label(choice) { {choice.label} }
