@@ -16,9 +16,13 @@ pub fn key(name: Str) -> Text {
 // Two names that people type are the same if this is. It goes further than `key`, to the ways in
 // which keyboards differ, and a name that matches is saved with the spelling that's already known.
 pub fn likeness(name: Str) -> Text {
+  var shown = ""
+  for char in name.chars {
+    if not shows_nothing(char) { shown.push_char(char) }
+  }
+
   var plain = "", letter: Char = ' '
-  for char in unicode.nfd(key(name)).chars {
-    if shows_nothing(char) { continue }
+  for char in unicode.nfd(key(shown)).chars {
     if unicode.mark_category(char) is none {
       letter = plain_form(char)
       plain.push_char(letter)
@@ -84,6 +88,7 @@ pub fn distinct(names: [Text]) -> List<Text> {
 
 expect key(each("Sky News", " sky  NEWS", "SkyNews", "Sky\u{a0}Ne\u{200b}ws")) == "skynews"
 expect key("\u{c9}conomie") == key("e\u{301}conomie")
+expect likeness("\u{e9}\u{0}\u{333}") == likeness("\u{e9}\u{333}")
 expect key("C++") != key("C#")
 expect as_known("sky news", ["AP", "Sky News"]) == "Sky News"
 expect as_known(" Le  Monde ", ["AP"]) == "Le Monde"

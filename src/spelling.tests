@@ -4,6 +4,7 @@ import ./account
 import ./main { play }
 import ./newsroom { enter, reword, start_today, story, today }
 import ./people
+import ./records { Label }
 import ./stories
 
 // Each row is one piece of a name, in the ways that keyboards, word processors and capitals give
@@ -105,4 +106,11 @@ test "a spelling that others will be given has no control characters" {
 
   // Persian needs its joiners, and so do some emoji.
   for name in ["می\u{200c}خوانیم", "👩\u{200d}🔬"] { expect as_known(name, []) == name }
+}
+
+// stories.stet panics if it isn't a label.
+test "a new spelling is still a label, and still the same name" (name: Label) {
+  if looks_empty(name) { return }
+  spelled = as_known(name, [])
+  expect Label.of(spelled) is not none and likeness(spelled) == likeness(name)
 }
