@@ -1,11 +1,16 @@
 # Notes
 
 ## Open questions
-- **May an editor veto a story?** The brief says that a story is skipped only when the page is full or a limit would be broken, so here they can't. They can reword a story, which every curator is shown, or ask its voters to take their votes back and then remove it.
+- **May an editor veto a story?** The brief says that a story is skipped only when the page is full or a limit would be broken, so here they can't. They can reword a story, which every curator is shown if it has had a vote, or ask its voters to take their votes back and then remove it.
 - **May an editor change a topic or a source after a vote?** The brief only forbids curators. Here nobody may, since that would be a way round the locked limits.
 - **Does a story with no votes run?** By the brief's rule it does, if there's room. So it does here, after every story that has a vote.
 - **May an editor vote?** Here an editor is a curator too, with the same one vote for each story.
 - **May a published page be corrected?** Here it can't be changed or taken down.
+- **Should rewording a story cost it its votes, or its place in a tie?** Here it keeps both, and curators are shown what each vote was cast for. So an author can swap in a different story just before it's published, or hold an early place with a stand-in. The alternative is to clear the votes when the headline changes.
+- **Should a disabled curator's votes still count?** Here they do, and nobody can take them back. So a story that they voted for can't be removed, and one person can use up an edition's 200 stories for good. The alternative is to drop their votes from unpublished editions.
+- **Should the editor keep the list of topics and sources?** Here curators type them. So "BBC News", or "BBC" in Cyrillic letters, gets a share of its own beside "BBC". And once two stories share a badly typed name, nobody can respell it, short of moving one off it before they're voted for.
+- **Should an edition that's published early wait for its day?** Here it's the home page at once, and stays there over the editions of the days between, for up to a week.
+- **Should two people be allowed the same name?** Here they are, so a curator can appear under an editor's name on the board.
 
 ## Rules that always hold
 Who may do what:

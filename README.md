@@ -15,7 +15,7 @@ Nobody can join without an invitation, since every account can vote. Editors are
 Proved of filling a page, for any stories and limits (src/lineup.stet):
 - The page is in order of votes, with the earliest first on a tie, and is within all three limits. A story runs exactly if those ahead of it left room, and only one page fits that rule.
 - Every story either runs or is skipped. A skipped one names each limit that the stories ahead of it had filled, and no other, with exactly the stories that filled it.
-- "Needs 2 more votes" is exact. If no other vote changes, the story runs with that many more, and not with fewer.
+- "Needs 2 more votes" is exact. If no other vote changes, the story runs with that many more, and not with fewer. That may be more votes than there are people left to cast them.
 - The favorite always leads, and no story loses its slot to one of the same topic and source that has fewer votes.
 
 Proved of what the server sends and saves, for any saved rows:
@@ -30,17 +30,17 @@ Proved of every mutation, and checked again on each write (src/rules.stet):
 - Only an editor changes an edition, its stages go in order, and its limits lock when voting opens.
 - Only its author or an editor edits or removes a story, and no vote is left without its story.
 - A story's first vote locks its topic and source for good, as they stood before that change. Nothing else locks it, and what's recorded then is what the story said.
-- Only a voter casts or takes back their own vote, and only while voting is open.
-- What's published is the page that the rule gives for the saved stories and votes, and it's within its limits even if a topic or a source is spelled in two ways. After that, the page, the stories and the votes never change.
+- Only a voter casts or takes back their own vote, and only while voting is open. Each vote records the words that it was cast for.
+- What's published is the page that the rule gives for the saved stories and votes, and it's within its limits. After that, the page, the stories and the votes never change.
 
 Where the proofs stop:
 - "Earliest" means the id that sorts first. That a new story's id sorts after the others is checked on each write, and tested with the clock set back across a restart.
-- Two spellings are the same if `spelling.key` says so, and that function is only tested.
+- The limits count the topics and sources that were saved. It's only tested that a story is saved as it was typed, and that two spellings of a name are recognized as one (src/spelling.stet). "BBC" and "BBC News" are two sources.
 - They take on trust the store's own code, and that sign-in gives the right user and role. They say nothing of a call that panics. Rows that another release saved are only checked against the invariants in src/rules.stet, at a start.
-- They end at the server's reply, so every screen is only tested. So are the board's names, buttons and count of voters, the preview, and what the archive lists.
+- They end at the server's reply, so every screen is only tested. So are the board's stage, names, buttons, earlier wordings and count of voters, the preview, and what the archive lists.
 - The privacy proof covers the three queries that it lists, and not how long a reply takes. Signing in and every other route are tested, in pairs of worlds that differ in votes, stories, names and unpublished editions.
 
-Also only tested: that people can do the rest of what they should, that an edit or a removal from an out-of-date screen is refused, which days can be chosen, and accounts. src/whole_day.tests plays generated days on the server and on a plain model, and compares every refusal, board and page. The tests include races, lost replies, crashes and a failing disk. `stet test --scripts` also runs a 200-story edition through the built server.
+Also only tested: that people can do the rest of what they should, such as open a board or publish, that an edit or a removal from an out-of-date screen is refused, which days can be chosen, and accounts. src/whole_day.tests plays generated days on the server and on a plain model, and compares every refusal, board and page. The tests include races, lost replies, crashes and a failing disk. `stet test --scripts` also runs a 200-story edition through the built server.
 
 ## Finding your way
 - src/ is the server. Start with lineup.stet, which fills a page. records.stet and state.stet have what's saved, tally.stet counts the votes, rules.stet has the rules, and access.stet says who may see and do what. privacy.stet and the _lemmas files are only proofs. Most of the other files export what the screens call.
