@@ -80,7 +80,7 @@ export query show(user: User, db: State, day: Date) -> Board {
   prove every i, shown in stories { shows_saved_story(shown, ranked[i], rows) }
   prove every i, shown in stories { mirrors(shown.standing, ranked[i], filled) }
   proof standings_are_true(stories, ranked, filled, candidates, edition.limits)
-  Board {
+  board = Board {
     day,
     stage: edition.stage,
     limits: edition.limits,
@@ -88,11 +88,21 @@ export query show(user: User, db: State, day: Date) -> Board {
     voter_count: db.voter_count(user, day),
     may_manage: is_open and roles.is_editor(user.role),
   }
+
+  proof board_is_true(board, db, day, rows, candidates, ranked, filled.page)
+  board
 }
 
 // What the story said at its first vote, and at each vote that it has now, unless it still says
 // that.
 fn earlier_wordings(db: State, story: Story, votes: [(Text, Vote)]) -> List<Wording> {
+  claim every shown in result { shown.details != story.details }
+  claim every row in votes {
+    if row.1.cast_for is some(words) and words != story.details {
+      any shown in result { shown.details == words }
+    }
+  }
+
   var voters = Map<Details, List<Text>>()
   if story.as_first_voted is some(first) { voters[first] = [] }
   for (voter_id, vote) in votes {

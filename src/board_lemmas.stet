@@ -27,6 +27,26 @@ spec fn mirrors_reason(reason: Reason, crowding: lineup.Crowding, page: [Candida
     and every i, slot in reason.slots { is_slot_of(slot, crowding.holders[i], page) }
 }
 
+// This names the lists that `is_true_board` asks for, so the prover doesn't have to search for
+// them.
+proof fn board_is_true(
+  board: Board,
+  db: State,
+  day: Date,
+  rows: List<(Text, Story)>,
+  candidates: List<Candidate>,
+  ranked: List<Candidate>,
+  page: List<Candidate>,
+) {
+  require db.are_stories_of(day, rows), db.is_tally(day, rows, candidates)
+  require lineup.is_the_page(page, candidates, board.limits)
+  require is_permutation(ranked, candidates), lineup.is_in_order(ranked)
+  require board.stories.size == ranked.size
+  require every i, shown in board.stories { shows_saved_story(shown, ranked[i], rows) }
+  require has_true_standings(board.stories, ranked, page, candidates, board.limits)
+  claim is_true_board(board, db, day)
+}
+
 proof fn standings_are_true(
   stories: [BoardStory],
   ranked: [Candidate],
