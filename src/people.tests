@@ -14,6 +14,16 @@ pub fn invited(name: Str, role: Role = :curator) -> (TestClient, Text) {
   (signed_in(name), id_of(admin, name))
 }
 
+pub fn disable(staff: TestClient, name: Str) {
+  staff.send(Server.people.set_disabled(id_of(signed_in("admin"), name), true))
+}
+
+// Returns their new session, since disabling them ended the old one.
+pub fn enable(staff: TestClient, name: Str) -> TestClient {
+  staff.send(Server.people.set_disabled(id_of(signed_in("admin"), name), false))
+  signed_in(name)
+}
+
 fn id_of(staff: TestClient, name: Str) -> Text {
   address = "{name.lower_ascii()}@example.com"
   everyone = staff.send(Server.people.list())

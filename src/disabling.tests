@@ -1,0 +1,96 @@
+// What becomes of someone's votes when they're disabled.
+import calls { Seen }
+import server/scenarios { TestClient }
+import ./board { Explanation, Reason }
+import ./main { play }
+import ./newsroom {
+  board_for, curator, enter, id_of, open_voting, reword, seen_story, start_today, today, vote,
+}
+import ./people { disable, enable }
+import ./publishing
+import ./records { Limits }
+import ./stories
+import ./votes
+
+data Team { edie: TestClient, ann: TestClient, bo: TestClient, mal: TestClient }
+
+// Mal's votes decide the page, which is "Buy gold now" and then "Cup final".
+fn swayed_by_mal() -> Team {
+  edie = start_today(Limits { slots: 2, per_topic: 1, per_source: 1 })
+  (ann, bo, mal) = (curator("Ann"), curator("Bo"), curator("Mal"))
+  open_voting(edie)
+  vote(ann, enter(ann, "Rates rise", "Economy", "AP"))
+  gold = enter(mal, "Buy gold now", "Economy", "Blog")
+  vote(bo, gold)
+  vote(mal, gold)
+  vote(mal, enter(bo, "Cup final", "Sport", "Post"))
+  Team { edie, ann, bo, mal }
+}
+
+// Today's headlines in order of support, each with its voters.
+fn tally(person: TestClient) -> List<Text> {
+  board_for(person).stories.map(it => "{it.details.headline}: {it.voters.join(", ")}")
+}
+
+const with_mal: List<Text> = ["Buy gold now: Bo, Mal", "Rates rise: Ann", "Cup final: Mal"]
+const without_mal: List<Text> = ["Rates rise: Ann", "Buy gold now: Bo", "Cup final: "]
+
+test "the page follows the votes that remain once a curator is disabled" with scenarios {
+  play(() => {
+    edie = swayed_by_mal().edie
+    expect tally(edie) == with_mal
+    as_it_was = Seen.of(edie.send(Server.publishing.preview(today)))
+    disable(edie, "Mal")
+    expect tally(edie) == without_mal
+
+    board = board_for(edie)
+    behind_rates = Explanation { reasons: [Reason { limit: :topic, slots: [1] }], votes_short: 1 }
+    expect board.stories.map(it => it.standing)
+      == [:selected(1), :skipped(behind_rates), :selected(2)]
+    expect board.voter_count == 2 and board.stories[1].author == "Mal"
+    expect edie.send(Server.publishing.publish(as_it_was)) fails e and e.code == "changed_elsewhere"
+  })
+}
+
+test "a story that loses its last vote stays locked, but can be removed" with scenarios {
+  play(() => {
+    edie = swayed_by_mal().edie
+    disable(edie, "Mal")
+    (cup, gold) = (id_of(edie, "Cup final"), id_of(edie, "Buy gold now"))
+    expect reword(edie, cup, details => { details.topic = "Culture" }) fails e
+      and e.message.contains("its topic and source are locked")
+    edie.send(Server.stories.remove(seen_story(edie, cup)))
+    expect edie.send(Server.stories.remove(seen_story(edie, gold))) fails e
+      and e.message == "Someone has voted for this story, so it can't be removed."
+  })
+}
+
+test "enabling someone brings no vote back, but they may vote again" with scenarios {
+  play(() => {
+    edie = swayed_by_mal().edie
+    disable(edie, "Mal")
+    mal = enable(edie, "Mal")
+    expect tally(edie) == without_mal
+    vote(mal, id_of(mal, "Buy gold now"))
+    expect tally(edie) == ["Buy gold now: Bo, Mal", "Rates rise: Ann", "Cup final: "]
+  })
+}
+
+test "one person can't use up an edition's stories for good" with scenarios {
+  set_time_limit(3m)
+  play(() => {
+    (edie, mal) = (start_today(), curator("Mal"))
+    open_voting(edie)
+    for number in 0..200 {
+      details = newsroom.story("Buy gold {number}", "Economy", "Blog")
+      id = mal.send(Server.stories.add(today, details))
+      mal.send(Server.votes.cast(Seen.of(stories.SeenStory { day: today, id, details })))
+    }
+
+    disable(edie, "Mal")
+    expect enter(edie, "Rates rise", "Economy", "AP") fails e and e.kind is :invalid
+    edie.send(Server.stories.remove(seen_story(edie, id_of(edie, "Buy gold 199"))))
+    _ = enter(edie, "Rates rise", "Economy", "AP")
+    expect board_for(edie).voter_count == 0
+  })
+}
