@@ -5,6 +5,7 @@
 // Nothing here sets a password or an address, since whoever can do that can sign in as anyone, and
 // read what's private to them. People choose their own passwords, by a link that's mailed to them.
 import fields
+import time { Date }
 import server/backend { After, Staff, Tx }
 import server/members
 import server/password_reset
@@ -86,11 +87,24 @@ export mutation set_role(staff: Staff, edit _db: State, edit tx: Tx, id: Text, r
 // For someone who has left. They're signed out and can't sign in, and their rows stay.
 export mutation set_disabled(
   staff: Staff,
-  edit _db: State,
+  edit db: State,
   edit tx: Tx,
   id: Text,
   is_disabled: Bool,
 ) {
+  // Someone who is disabled loses their votes in every unpublished edition. No other vote changes.
+  claim if succeeds {
+    every day: Date {
+      is_withdrawn = is_disabled and db.saved_edition(day)?.stage is some(:gathering | :voting)
+      every story_id: Text {
+        every voter_id: Text {
+          db.has_vote(day, story_id, voter_id)
+            == ((old db).has_vote(day, story_id, voter_id) and not (is_withdrawn and voter_id == id))
+        }
+      }
+    }
+  }
+
   if is_disabled {
     members.disable(edit tx, id, members.as_staff(staff), database)
   } else {

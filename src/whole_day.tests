@@ -7,6 +7,7 @@ import ./editions { Plan }
 import ./main { play }
 import ./newsroom { board_for, curator, publish, start_today, story, today }
 import ./paper
+import ./people { disable, enable }
 import ./records { Details, Limits, Stage }
 import ./stories { SeenStory }
 import ./votes
@@ -27,6 +28,8 @@ type Step =
   | set_limits(Person, slots: Cap, per_topic: Cap, per_source: Cap)
   | open_voting(Person)
   | publish(Person)
+  | disable(Person, other: Person)
+  | enable(Person, other: Person)
   | restart_earlier
 
 type Steps = List<Step> where it.size <= 12
@@ -44,7 +47,12 @@ data ModelStory {
 }
 
 // The stories are in the order that they were entered.
-data Model { limits: Limits, stage: Stage = :gathering, stories: List<ModelStory> = [] }
+data Model {
+  limits: Limits,
+  stage: Stage = :gathering,
+  stories: List<ModelStory> = [],
+  disabled: List<Person> = [],
+}
 
 fn Model.at(self, pick: Pick) -> Int { pick % @stories.size }
 
@@ -52,7 +60,24 @@ fn Model.may_change(self, person: Person, pick: Pick) -> Bool {
   @stage is not :published and (person is :edie or @stories[@at(pick)].author == person)
 }
 
+fn Model.is_shut_out(self, step: Step) -> Bool {
+  match step {
+    :enter(person, _, _, _)
+      | :relabel(person, _, _, _)
+      | :set_limits(person, _, _, _)
+      | :remove(person, _)
+      | :vote(person, _)
+      | :take_back(person, _)
+      | :disable(person, _)
+      | :enable(person, _)
+      | :open_voting(person)
+      | :publish(person) => @disabled.has(person)
+    :restart_earlier => false
+  }
+}
+
 fn Model.allows(self, step: Step) -> Bool {
+  if @is_shut_out(step) { return false }
   match step {
     :enter(_, _, _, _) => @stage is not :published
     :relabel(person, pick, topic, source) => {
@@ -64,6 +89,7 @@ fn Model.allows(self, step: Step) -> Bool {
     :vote(_, _) | :take_back(_, _) => @stage is :voting
     :set_limits(person, _, _, _) | :open_voting(person) => person is :edie and @stage is :gathering
     :publish(person) => person is :edie and @stage is :voting and not @stories.is_empty()
+    :disable(person, other) | :enable(person, other) => person is :edie and other is not :edie
     :restart_earlier => true
   }
 }
@@ -120,7 +146,7 @@ fn Model.standing(self, shown: ModelStory, reasons: [Reason]) -> Standing {
 
 // ## Playing a step on both
 
-fn play_step(edit model: Model, people: [TestClient], step: Step, headline: Str) {
+fn play_step(edit model: Model, edit people: List<TestClient>, step: Step, headline: Str) {
   match step {
     :enter(author, topic, source, is_shouted) => {
       typed = if is_shouted { " {source.name.upper_ascii()}" } else { Text(source.name) }
@@ -166,6 +192,17 @@ fn play_step(edit model: Model, people: [TestClient], step: Step, headline: Str)
       publish(people[Int(person)])
       model.stage = :published
     }
+    :disable(person, other) => {
+      disable(people[Int(person)], other.name)
+      model.disabled.push(other)
+      if model.stage is not :published {
+        for edit saved in model.stories { saved.voters.retain(it => it != other) }
+      }
+    }
+    :enable(person, other) => {
+      people[Int(other)] = enable(people[Int(person)], other.name)
+      model.disabled.retain(it => it != other)
+    }
     :restart_earlier => {
       kill()
       move_clock(-10m)
@@ -176,19 +213,24 @@ fn play_step(edit model: Model, people: [TestClient], step: Step, headline: Str)
 
 fn seen(people: [TestClient], id: Str) -> Seen<SeenStory> { newsroom.seen_story(people[0], id) }
 
-fn check_step(edit model: Model, people: [TestClient], step: Step, headline: Str) {
+fn check_step(edit model: Model, edit people: List<TestClient>, step: Step, headline: Str) {
   needs_story = step is :relabel(_, _, _, _) | :remove(_, _) | :vote(_, _) | :take_back(_, _)
   if needs_story and model.stories.is_empty() { return }
   if model.allows(step) {
-    play_step(edit model, people, step, headline)
+    play_step(edit model, edit people, step, headline)
   } else {
     var unused = copy model
-    expect play_step(edit unused, people, step, headline) fails e
-      and e.kind is :forbidden | :invalid
+    expect play_step(edit unused, edit people, step, headline) fails e
+      and if model.is_shut_out(step) {
+        e.kind is :signed_out
+      } else {
+        e.kind is :forbidden | :invalid
+      }
   }
 
   board = board_for(people[0])
   expect board.stage == model.stage and board.limits == model.limits
+  expect board.voter_count == Set.of(model.stories.flat_map(it => it.voters)).size
   expect board.stories.map(
     it => (it.id, it.voters.size, it.as_first_voted is not none, it.standing)
   )
@@ -202,7 +244,8 @@ fn check_step(edit model: Model, people: [TestClient], step: Step, headline: Str
 }
 
 // Steps that are all drawn at random seldom crowd a page, so each day also gets some stories and
-// some votes, and goes through every stage.
+// some votes, and goes through every stage. One voter is disabled before it's published, and
+// another afterward.
 test "a whole day goes as the plain model says" (
   caps: (Cap, Cap, Cap),
   entries: [(Person, Name, Name, Bool); 5],
@@ -210,17 +253,20 @@ test "a whole day goes as the plain model says" (
   gathering: Steps,
   voting: Steps,
   afterward: Steps,
+  last_picks: (Pick, Pick),
 ) with scenarios {
   set_time_limit(5m)
   var steps = entries.map(
     ((author, topic, source, is_shouted)) => Step.enter(author, topic, source, is_shouted)
   )
-  steps += gathering + [Step.open_voting(:edie)]
+  steps += gathering + [Step.enable(:edie, :ann), Step.enable(:edie, :bo), Step.open_voting(:edie)]
   steps += ballots.map(((voter, pick)) => Step.vote(voter, pick))
-  steps += voting + [Step.publish(:edie)] + afterward
+  steps += voting + [Step.vote(:ann, last_picks.0), Step.vote(:bo, last_picks.1)]
+  steps += [Step.disable(:edie, :ann), Step.enable(:edie, :ann), Step.publish(:edie)]
+  steps += afterward + [Step.disable(:edie, :bo)]
   play(() => {
     var model = Model { limits: Limits { slots: caps.0, per_topic: caps.1, per_source: caps.2 } }
-    people = [start_today(model.limits), curator("Ann"), curator("Bo")]
-    for number, step in steps { check_step(edit model, people, step, "Story {number}") }
+    var people: List<TestClient> = [start_today(model.limits), curator("Ann"), curator("Bo")]
+    for number, step in steps { check_step(edit model, edit people, step, "Story {number}") }
   })
 }
