@@ -7,7 +7,6 @@
 - **May an editor vote?** Here an editor is a curator too, with the same one vote for each story.
 - **May a published page be corrected?** Here it can't be changed or taken down.
 - **Should rewording a story cost it its votes, or its place in a tie?** Here it keeps both, and curators are shown what each vote was cast for. So an author can swap in a different story just before it's published, or hold an early place with a stand-in. The alternative is to clear the votes when the headline changes.
-- **Should a disabled curator's votes still count?** Here they do, and nobody can take them back. So a story that they voted for can't be removed, and one person can use up an edition's 200 stories for good. The alternative is to drop their votes from unpublished editions.
 - **Should the editor keep the list of topics and sources?** Here curators type them. So "BBC News", or "BBC" in Cyrillic letters, gets a share of its own beside "BBC". And once two stories share a badly typed name, nobody can respell it, short of moving one off it before they're voted for.
 - **Should an edition that's published early wait for its day?** Here it's the home page at once, and stays there over the editions of the days between, for up to a week.
 - **Should two people be allowed the same name?** Here they are, so a curator can appear under an editor's name on the board.
@@ -29,9 +28,10 @@ Filling the page:
 Keeping the vote fair:
 - An edition goes from gathering stories, to voting, to published, and never back.
 - The limits lock when voting opens.
-- A story's topic and source lock at its first vote, and stay locked if that vote is taken back.
+- A story's topic and source lock at its first vote, and stay locked if that vote is taken back or withdrawn.
 - Only a vote locks a story, and what's recorded then is what the story said.
 - A curator has one vote for each story. Only they can cast it or take it back, and only while voting is open.
+- Disabling someone withdraws their votes from every unpublished edition, in the same step. A vote goes in no other way than these two, and never from a published edition.
 - A vote records the words that it was cast for.
 - Nobody can remove a story while it has a vote.
 - Nothing about an edition changes once it's published.
@@ -45,7 +45,8 @@ Keeping the vote fair:
 - Editing a story keeps its votes and its place in a tie. Curators are shown what it said at its first vote, and the words that each of its votes was cast for, wherever those differ from what it says now.
 - A vote is refused if the story has changed since the curator saw it.
 - People choose the name that others see, and can change it.
-- A curator who is disabled keeps their stories and their votes.
+- Someone who is disabled keeps their stories. Enabling them brings no vote back, but they may vote again.
+- Someone whom an earlier release disabled keeps their votes, until they're enabled and disabled again.
 - A story may have a summary, and a link to an http or https address, which visitors see too.
 - A page with empty slots can be published, but not one with no stories.
 - Visitors see an edition as soon as it's published. The home page is the published one with the latest date.

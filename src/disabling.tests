@@ -1,15 +1,20 @@
 // What becomes of someone's votes when they're disabled.
 import calls { Seen }
-import server/scenarios { TestClient }
+import tasks
+import time { Date }
+import server/scenarios { TestClient, anonymous }
 import ./board { Explanation, Reason }
+import ./editions
 import ./main { play }
 import ./newsroom {
-  board_for, curator, enter, id_of, open_voting, reword, seen_story, start_today, today, vote,
+  board_for, curator, enter, id_of, march, open_voting, publish, reword, seen_story, start_today,
+  story, today, usual_limits, vote,
 }
-import ./people { disable, enable }
+import ./paper
+import ./people { account_id, disable, enable }
 import ./publishing
 import ./records { Limits }
-import ./stories
+import ./stories { SeenStory }
 import ./votes
 
 data Team { edie: TestClient, ann: TestClient, bo: TestClient, mal: TestClient }
@@ -76,17 +81,77 @@ test "enabling someone brings no vote back, but they may vote again" with scenar
   })
 }
 
+test "a published edition keeps a disabled curator's votes, and every other loses them"
+    with scenarios {
+  play(() => {
+    Team { edie, mal, .. } = swayed_by_mal()
+    publish(edie)
+    for day in [march(2), march(3)] {
+      edie.send(Server.editions.start(day, usual_limits))
+      open_voting(edie, day: day)
+      enter_and_back(mal, day, "Buy silver now")
+    }
+
+    disable(edie, "Mal")
+    expect tally(edie) == with_mal
+    page = anonymous().send(Server.paper.on_day(today)).page
+    expect page.stories.map(it => Text(it.headline)) == ["Buy gold now", "Cup final"]
+    for day in [march(2), march(3)] {
+      expect edie.send(Server.board.show(day)).stories.map(it => it.voters.size) == [0]
+    }
+  })
+}
+
+test "every vote stays if a curator tries to disable a voter, or someone else is disabled"
+    with scenarios {
+  play(() => {
+    (Team { edie, ann, .. }, _) = (swayed_by_mal(), curator("Cy"))
+    expect disable(ann, "Mal") fails e and e.kind is :forbidden
+    disable(edie, "Cy")
+    _ = enable(edie, "Mal")
+    expect tally(edie) == with_mal
+  })
+}
+
+test "a vote that races its voter's being disabled doesn't stay" with scenarios {
+  play(() => {
+    Team { edie, mal, .. } = swayed_by_mal()
+    voting = Server.votes.cast(seen_story(mal, id_of(mal, "Rates rise")))
+    disabling = Server.people.set_disabled(account_id("Mal"), true)
+    simulate(only: [], () => {
+      _ = tasks.map_index(2, i => {
+        if i == 0 { mal.post_call(voting) } else { edie.post_call(disabling) }
+      })
+
+      expect tally(edie) == without_mal
+    })
+  })
+}
+
+test "someone is disabled and loses their votes, or neither, if the server or its disk fails"
+    with scenarios {
+  set_time_limit(3m)
+  play(() => {
+    edie = swayed_by_mal().edie
+    mal_id = account_id("Mal")
+    _ = simulate(() => edie.post_call(Server.people.set_disabled(mal_id, true)))
+    is_disabled = edie.send(Server.people.list()).any(it => it.id == mal_id and it.is_disabled)
+    expect tally(edie) == if is_disabled { without_mal } else { with_mal }
+  })
+}
+
+fn enter_and_back(author: TestClient, day: Date, headline: Str) {
+  details = story(headline, "Economy", "Blog")
+  id = author.send(Server.stories.add(day, details))
+  author.send(Server.votes.cast(Seen.of(SeenStory { day, id, details })))
+}
+
 test "one person can't use up an edition's stories for good" with scenarios {
   set_time_limit(3m)
   play(() => {
     (edie, mal) = (start_today(), curator("Mal"))
     open_voting(edie)
-    for number in 0..200 {
-      details = newsroom.story("Buy gold {number}", "Economy", "Blog")
-      id = mal.send(Server.stories.add(today, details))
-      mal.send(Server.votes.cast(Seen.of(stories.SeenStory { day: today, id, details })))
-    }
-
+    for number in 0..200 { enter_and_back(mal, today, "Buy gold {number}") }
     disable(edie, "Mal")
     expect enter(edie, "Rates rise", "Economy", "AP") fails e and e.kind is :invalid
     edie.send(Server.stories.remove(seen_story(edie, id_of(edie, "Buy gold 199"))))

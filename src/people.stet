@@ -84,7 +84,7 @@ export mutation set_role(staff: Staff, edit _db: State, edit tx: Tx, id: Text, r
   members.set_role(edit tx, id, role.rank(), members.as_staff(staff), database)
 }
 
-// For someone who has left. They're signed out and can't sign in, and their rows stay.
+// For someone who has left. They're signed out and can't sign in, and their stories stay.
 export mutation set_disabled(
   staff: Staff,
   edit db: State,
@@ -99,7 +99,8 @@ export mutation set_disabled(
       every story_id: Text {
         every voter_id: Text {
           db.has_vote(day, story_id, voter_id)
-            == ((old db).has_vote(day, story_id, voter_id) and not (is_withdrawn and voter_id == id))
+            == ((old db).has_vote(day, story_id, voter_id)
+              and not (is_withdrawn and voter_id == id))
         }
       }
     }
@@ -107,6 +108,7 @@ export mutation set_disabled(
 
   if is_disabled {
     members.disable(edit tx, id, members.as_staff(staff), database)
+    db.withdraw_votes(tx, id)
   } else {
     members.enable(edit tx, id, members.as_staff(staff), database)
   }

@@ -14,13 +14,15 @@ pub fn invited(name: Str, role: Role = :curator) -> (TestClient, Text) {
   (signed_in(name), id_of(admin, name))
 }
 
+pub fn account_id(name: Str) -> Text { id_of(signed_in("admin"), name) }
+
 pub fn disable(staff: TestClient, name: Str) {
-  staff.send(Server.people.set_disabled(id_of(signed_in("admin"), name), true))
+  staff.send(Server.people.set_disabled(account_id(name), true))
 }
 
 // Returns their new session, since disabling them ended the old one.
 pub fn enable(staff: TestClient, name: Str) -> TestClient {
-  staff.send(Server.people.set_disabled(id_of(signed_in("admin"), name), false))
+  staff.send(Server.people.set_disabled(account_id(name), false))
   signed_in(name)
 }
 

@@ -50,8 +50,8 @@ pub State is saved_state.Stored {
       new_stories_go_last(before, after),
     )
 
-    own_votes = votes_are_theirs(before, after, tx.user_id)
-    kept_votes = tx.keeps_rule("only its voter changes a vote, while voting is open", own_votes)
+    own_votes = votes_are_theirs(before, after, tx, is_editor)
+    kept_votes = tx.keeps_rule("only its voter changes a vote, unless they're disabled", own_votes)
     proved require kept_votes
 
     true_votes = votes_record_their_words(before, after)
@@ -174,11 +174,17 @@ fn stories_have_editions(before: State, after: State) -> Bool {
 
 // ## Votes
 
-fn votes_are_theirs(before: State, after: State, user_id: Str) -> Bool {
-  after.votes.all_changes(before.votes, ((day, _, voter_id), _, _) => {
-    voter_id == user_id and after.editions.get(day)?.stage == :voting
+// A voter changes their own vote while voting is open. Anyone else can only withdraw it, by
+// disabling them before the edition is published.
+fn votes_are_theirs(before: State, after: State, tx: Tx, is_editor: Bool) -> Bool {
+  after.votes.all_changes(before.votes, ((day, _, voter_id), _, new_vote) => {
+    stage = after.editions.get(day)?.stage
+    if voter_id == tx.user_id and stage == :voting { return true }
+    is_editor and new_vote is none and stage != :published and is_disabled(tx, voter_id)
   })
 }
+
+fn is_disabled(tx: Tx, user_id: Str) -> Bool { tx.members.get(user_id)?.disabled == true }
 
 // An edit keeps a story's votes, so this is how curators can tell what each one was for.
 fn votes_record_their_words(before: State, after: State) -> Bool {

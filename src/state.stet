@@ -70,3 +70,14 @@ pub fn State.add_vote(edit self, tx: Tx, day: Date, story_id: Str, take vote: Vo
 pub fn State.remove_vote(edit self, tx: Tx, day: Date, story_id: Str) {
   @votes.remove((day, story_id, tx.user_id))
 }
+
+// Takes all of someone's votes out of the editions that haven't been published.
+pub fn State.withdraw_votes(edit self, tx: Tx, voter_id: Str) {
+  require is_disabled(tx, voter_id)
+
+  for (day, edition) in @editions.all().to_list() {
+    if edition.stage is :published { continue }
+    theirs = @votes.all().under(day).keys().filter(key => key.2 == voter_id)
+    for key in theirs { @votes.remove(key) }
+  }
+}

@@ -23,8 +23,16 @@ fn newsroom_at(stage: Stage) -> State {
 // Returns the name of the rule that this edit breaks, or "". Edie is an editor, and anyone else is
 // a curator.
 fn broken_rule(before: State, user_id: Str, make_edit: fn(edit State)) -> Text {
+  broken_rule_in(tx_of(user_id), before, make_edit)
+}
+
+fn tx_of(user_id: Str) -> Tx {
   role = if user_id == "edie" { Role.editor } else { Role.curator }
-  var after = copy before, tx = saved_state.fake_tx(user_id, Moment.epoch(), role.rank())
+  saved_state.fake_tx(user_id, Moment.epoch(), role.rank())
+}
+
+fn broken_rule_in(take change: Tx, before: State, make_edit: fn(edit State)) -> Text {
+  var after = copy before, tx = change
   make_edit(edit after)
   saved_state.run_rules(before, after, edit tx)
   if tx.broken_rule is some(rule) { "{rule.text()}" } else { "" }
@@ -170,14 +178,40 @@ test "only a vote locks a story, and records what it said" {
   expect broken_rule(before, user_id, db => db.stories.put((today, "zoo"), born_locked)) == rule
 }
 
+const own_votes_rule = "only its voter changes a vote, unless they're disabled"
+
 test "only its voter changes a vote, while voting is open" {
-  (before, rule) = (voted_for_by_bo(:voting), "only its voter changes a vote, while voting is open")
+  (before, rule) = (voted_for_by_bo(:voting), own_votes_rule)
   expect broken_rule(before, "cy", db => force_vote(edit db, "cy")) == ""
   expect broken_rule(before, "edie", db => force_vote(edit db, "cy")) == rule
   expect broken_rule(before, "edie", db => db.votes.remove((today, "rates", "bo"))) == rule
   closed = voted_for_by_bo(each(:gathering, :published))
   expect broken_rule(closed, "cy", db => force_vote(edit db, "cy")) == rule
   expect broken_rule(closed, "bo", db => db.votes.remove((today, "rates", "bo"))) == rule
+}
+
+// Returns a change by `user_id`, and the id of an account that's disabled in it.
+fn with_disabled_account(user_id: Str) -> (Tx, Text) {
+  var tx = tx_of(user_id)
+  id = copy members.add_account(edit tx, "mal@example.com", members.no_password(), database).id
+  members.disable(edit tx, id, members.allowed_by_app(), database)
+  (tx, id)
+}
+
+test "only an editor withdraws a vote, if its voter is disabled and it hasn't been published" {
+  (user_id, stage) = (each("edie", "ann"), each(Stage.voting, Stage.published))
+  (tx, mal) = with_disabled_account(user_id)
+  voter_id = if each(true, false) { copy mal } else { "bo" }
+  var before = voted_for_by_bo(stage)
+  force_vote(edit before, mal)
+  expect broken_rule_in(tx, before, db => db.votes.remove((today, "rates", voter_id)))
+    == if user_id == "edie" and voter_id == mal and stage is :voting { "" } else { own_votes_rule }
+}
+
+test "nobody casts a vote for someone who is disabled" {
+  (tx, mal) = with_disabled_account("edie")
+  expect broken_rule_in(tx, voted_for_by_bo(:voting), db => force_vote(edit db, mal))
+    == own_votes_rule
 }
 
 test "a vote records the words that it was cast for" {
