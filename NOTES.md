@@ -32,6 +32,7 @@ Keeping the vote fair:
 - Only a vote locks a story, and what's recorded then is what the story said.
 - A curator has one vote for each story. Only they can cast it or take it back, and only while voting is open.
 - Disabling someone withdraws their votes from every unpublished edition, in the same step. A vote goes in no other way than these two, and never from a published edition.
+- Each board that lost votes in that way tells curators, for good, whose they were and why they went. Visitors see none of this.
 - A vote records the words that it was cast for.
 - Nobody can remove a story while it has a vote.
 - Nothing about an edition changes once it's published.
@@ -46,6 +47,7 @@ Keeping the vote fair:
 - A vote is refused if the story has changed since the curator saw it.
 - People choose the name that others see, and can change it.
 - Someone who is disabled keeps their stories. Enabling them brings no vote back, but they may vote again.
+- A board has a notice for each time that it lost someone's votes, with when that was and the name that they have now.
 - Someone whom an earlier release disabled keeps their votes, until they're enabled and disabled again.
 - A story may have a summary, and a link to an http or https address, which visitors see too.
 - A page with empty slots can be published, but not one with no stories.

@@ -99,6 +99,11 @@ pub fn State.voter_count(self, _curator: User, day: Date) -> Size {
   Set.of(@votes.all().under(day).map(row => row.key().2)).size
 }
 
+// Each comes with the id of the person whose votes were withdrawn.
+pub fn State.withdrawals_from(self, _curator: User, day: Date) -> List<(Text, List<Moment>)> {
+  @withdrawals.all().under(day).to_list().map(((key, times)) => (key.1, times))
+}
+
 pub fn State.story_to_vote_on(self, curator: User, day: Date, id: Str) -> Story {
   match @edition(curator, day).stage {
     :gathering => fail calls.forbidden("Voting hasn't opened yet.")

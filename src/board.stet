@@ -35,6 +35,9 @@ pub data BoardStory {
   may_remove: Bool,
 }
 
+// Someone was disabled, and the edition lost their votes.
+pub data Withdrawal { voter: Text, at: Moment }
+
 // The stories are in order of support, so the selected ones are in the order of their slots.
 pub data Board {
   day: Date,
@@ -42,6 +45,7 @@ pub data Board {
   limits: Limits,
   stories: List<BoardStory>,
   voter_count: Int,
+  withdrawals: List<Withdrawal>,  // the earliest first
   may_manage: Bool,
 }
 
@@ -86,6 +90,7 @@ export query show(user: User, db: State, day: Date) -> Board {
     limits: edition.limits,
     stories,
     voter_count: db.voter_count(user, day),
+    withdrawals: withdrawals(db, user, day),
     may_manage: is_open and roles.is_editor(user.role),
   }
 
@@ -113,6 +118,14 @@ fn earlier_wordings(db: State, story: Story, votes: [(Text, Vote)]) -> List<Word
 
   voters.retain((words, _) => words != story.details)
   voters.map((details, names) => Wording { details, voters: names.sorted() })
+}
+
+fn withdrawals(db: State, user: User, day: Date) -> List<Withdrawal> {
+  all = db.withdrawals_from(user, day).flat_map(((voter_id, times)) => {
+    times.map(at => Withdrawal { voter: account.name_of(db, voter_id), at })
+  })
+
+  all.sorted_by(it => it.at)
 }
 
 fn standing_of(story: Candidate, filled: Lineup) -> Standing {

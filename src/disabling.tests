@@ -1,14 +1,15 @@
 // What becomes of someone's votes when they're disabled.
 import calls { Seen }
 import tasks
+import test_tabs { css, open_tab }
 import time { Date }
-import server/scenarios { TestClient, anonymous }
+import server/scenarios { TestClient, anonymous, becomes_true, kill, start, wait }
 import ./board { Explanation, Reason }
 import ./editions
 import ./main { play }
 import ./newsroom {
   board_for, curator, enter, id_of, march, open_voting, publish, reword, seen_story, start_today,
-  story, today, usual_limits, vote,
+  story, today, todays_board, usual_limits, vote,
 }
 import ./paper
 import ./people { account_id, disable, enable }
@@ -37,6 +38,11 @@ fn tally(person: TestClient) -> List<Text> {
   board_for(person).stories.map(it => "{it.details.headline}: {it.voters.join(", ")}")
 }
 
+// Whose votes the day's board says were withdrawn.
+fn notices(person: TestClient, day: Date = today) -> List<Text> {
+  person.send(Server.board.show(day)).withdrawals.map(it => it.voter)
+}
+
 const with_mal: List<Text> = ["Buy gold now: Bo, Mal", "Rates rise: Ann", "Cup final: Mal"]
 const without_mal: List<Text> = ["Rates rise: Ann", "Buy gold now: Bo", "Cup final: "]
 
@@ -53,6 +59,7 @@ test "the page follows the votes that remain once a curator is disabled" with sc
     expect board.stories.map(it => it.standing)
       == [:selected(1), :skipped(behind_rates), :selected(2)]
     expect board.voter_count == 2 and board.stories[1].author == "Mal"
+    expect notices(edie) == ["Mal"]
     expect edie.send(Server.publishing.publish(as_it_was)) fails e and e.code == "changed_elsewhere"
   })
 }
@@ -78,6 +85,39 @@ test "enabling someone brings no vote back, but they may vote again" with scenar
     expect tally(edie) == without_mal
     vote(mal, id_of(mal, "Buy gold now"))
     expect tally(edie) == ["Buy gold now: Bo, Mal", "Rates rise: Ann", "Cup final: "]
+    expect notices(edie) == ["Mal"]
+    kill()
+    start([])
+    expect notices(edie) == ["Mal"]
+  })
+}
+
+test "curators are told of each withdrawal, even once it's published, and visitors aren't"
+    with scenarios, test_tabs {
+  play(() => {
+    Team { edie, ann, .. } = swayed_by_mal()
+    tab = ann.open_tab(todays_board)
+    expect tab.count(css(".withdrawals")) == 0
+    disable(edie, "Mal")
+    expect becomes_true(10s, () => tab.count(css(".withdrawals li")) == 1)
+    expect tab.is_visible("2 people have voted so far. You've backed 1 story.")
+
+    wait(1h)
+    disable(edie, "Bo")
+    mal = enable(edie, "Mal")
+    vote(mal, id_of(mal, "Cup final"))
+    wait(1h)
+    disable(edie, "Mal")
+    publish(edie)
+    wait(1h)
+    tab.reload()
+    said = "votes were withdrawn when their account was disabled"
+    expect tab.texts(css(".withdrawals li"))
+      == ["Mal's {said}, 3 hours ago.", "Bo's {said}, 2 hours ago.", "Mal's {said}, 1 hour ago."]
+
+    visitor = open_tab("/", browser: "visitor")
+    expect visitor.texts(css("article h2")) == ["Rates rise", "Cup final"]
+    expect not visitor.screen().contains("withdrawn") and not visitor.screen().contains("Mal")
   })
 }
 
@@ -93,11 +133,12 @@ test "a published edition keeps a disabled curator's votes, and every other lose
     }
 
     disable(edie, "Mal")
-    expect tally(edie) == with_mal
+    expect tally(edie) == with_mal and notices(edie).is_empty()
     page = anonymous().send(Server.paper.on_day(today)).page
     expect page.stories.map(it => Text(it.headline)) == ["Buy gold now", "Cup final"]
     for day in [march(2), march(3)] {
       expect edie.send(Server.board.show(day)).stories.map(it => it.voters.size) == [0]
+      expect notices(edie, day: day) == ["Mal"]
     }
   })
 }
@@ -109,7 +150,7 @@ test "every vote stays if a curator tries to disable a voter, or someone else is
     expect disable(ann, "Mal") fails e and e.kind is :forbidden
     disable(edie, "Cy")
     _ = enable(edie, "Mal")
-    expect tally(edie) == with_mal
+    expect tally(edie) == with_mal and notices(edie).is_empty()
   })
 }
 
@@ -137,6 +178,7 @@ test "someone is disabled and loses their votes, or neither, if the server or it
     _ = simulate(() => edie.post_call(Server.people.set_disabled(mal_id, true)))
     is_disabled = edie.send(Server.people.list()).any(it => it.id == mal_id and it.is_disabled)
     expect tally(edie) == if is_disabled { without_mal } else { with_mal }
+    expect notices(edie).size == Int(is_disabled)
   })
 }
 

@@ -10,7 +10,7 @@ pub State is saved_state.Stored {
 
   fn rules(before: State, after: State, edit tx: Tx) {
     // A new table won't compile until it's listed here, and then it needs a rule.
-    State { names, editions, front_pages, stories: _, votes: _ } = after
+    State { names, editions, front_pages, stories: _, votes: _, withdrawals: _ } = after
     is_editor = tx.role >= Role.editor.rank()
 
     only_own_name = names.all_changes(before.names, (member_id, _, _) => member_id == tx.user_id)
@@ -53,6 +53,10 @@ pub State is saved_state.Stored {
     own_votes = votes_are_theirs(before, after, tx, is_editor)
     kept_votes = tx.keeps_rule("only its voter changes a vote, unless they're disabled", own_votes)
     proved require kept_votes
+
+    is_told = withdrawals_are_recorded(before, after, tx)
+    kept_notices = tx.keeps_rule("a withdrawal of votes is recorded, for good", is_told)
+    proved require kept_notices
 
     true_votes = votes_record_their_words(before, after)
     kept_words = tx.keeps_rule("a vote records the words that it was cast for", true_votes)
@@ -182,6 +186,17 @@ fn votes_are_theirs(before: State, after: State, tx: Tx, is_editor: Bool) -> Boo
     if voter_id == tx.user_id and stage == :voting { return true }
     is_editor and new_vote is none and stage != :published and is_disabled(tx, voter_id)
   })
+}
+
+// Otherwise an editor could sway a vote unseen, by disabling someone and enabling them again.
+fn withdrawals_are_recorded(before: State, after: State, tx: Tx) -> Bool {
+  after.votes.all_changes(before.votes, ((day, _, voter_id), _, _) => {
+    voter_id == tx.user_id
+      or after.withdrawals.get((day, voter_id)) != before.withdrawals.get((day, voter_id))
+  })
+    and after.withdrawals.all_changes(before.withdrawals, (_, old_times, new_times) => {
+      new_times == (old_times else []) + [tx.now]
+    })
 }
 
 fn is_disabled(tx: Tx, user_id: Str) -> Bool { tx.members.get(user_id)?.disabled == true }

@@ -24,6 +24,9 @@ pub type State {
   editions: store.Table<Date, Edition> = store.Table(),
   stories: store.Table<(Date, Text), Story> = store.Table(),     // by day and id
   votes: store.Table<(Date, Text, Text), Vote> = store.Table(),  // by day, story and voter
+
+  // By day and voter, each time that disabling them took votes out of that edition.
+  withdrawals: store.Table<(Date, Text), List<Moment>> = store.Table(),
 }
 
 pub State is store.Tables
@@ -71,13 +74,16 @@ pub fn State.remove_vote(edit self, tx: Tx, day: Date, story_id: Str) {
   @votes.remove((day, story_id, tx.user_id))
 }
 
-// Takes all of someone's votes out of the editions that haven't been published.
+// Takes all of someone's votes out of the editions that haven't been published, and leaves a
+// notice in each one that had any.
 pub fn State.withdraw_votes(edit self, tx: Tx, voter_id: Str) {
   require is_disabled(tx, voter_id)
 
   for (day, edition) in @editions.all().to_list() {
     if edition.stage is :published { continue }
     theirs = @votes.all().under(day).keys().filter(key => key.2 == voter_id)
+    if theirs.is_empty() { continue }
     for key in theirs { @votes.remove(key) }
+    @withdrawals.put((day, voter_id), (@withdrawals.get((day, voter_id)) else []) + [tx.now])
   }
 }

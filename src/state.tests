@@ -198,13 +198,18 @@ fn with_disabled_account(user_id: Str) -> (Tx, Text) {
   (tx, id)
 }
 
+fn force_withdrawal(edit db: State, voter_id: Str) {
+  db.votes.remove((today, "rates", voter_id))
+  db.withdrawals.put((today, voter_id), [Moment.epoch()])
+}
+
 test "only an editor withdraws a vote, if its voter is disabled and it hasn't been published" {
   (user_id, stage) = (each("edie", "ann"), each(Stage.voting, Stage.published))
   (tx, mal) = with_disabled_account(user_id)
   voter_id = if each(true, false) { copy mal } else { "bo" }
   var before = voted_for_by_bo(stage)
   force_vote(edit before, mal)
-  expect broken_rule_in(tx, before, db => db.votes.remove((today, "rates", voter_id)))
+  expect broken_rule_in(tx, before, db => force_withdrawal(edit db, voter_id))
     == if user_id == "edie" and voter_id == mal and stage is :voting { "" } else { own_votes_rule }
 }
 
@@ -212,6 +217,23 @@ test "nobody casts a vote for someone who is disabled" {
   (tx, mal) = with_disabled_account("edie")
   expect broken_rule_in(tx, voted_for_by_bo(:voting), db => force_vote(edit db, mal))
     == own_votes_rule
+}
+
+test "a withdrawal of votes is recorded, even if there was one before" {
+  (tx, mal) = with_disabled_account("edie")
+  var before = voted_for_by_bo(:voting)
+  force_vote(edit before, mal)
+  if each(true, false) { before.withdrawals.put((today, mal), [Moment.epoch()]) }
+  expect broken_rule_in(tx, before, db => db.votes.remove((today, "rates", mal)))
+    == "a withdrawal of votes is recorded, for good"
+}
+
+test "a withdrawal's record isn't removed or replaced" {
+  var before = newsroom_at(:voting)
+  before.withdrawals.put((today, "mal"), [Moment.epoch() - 1h])
+  rule = "a withdrawal of votes is recorded, for good"
+  expect broken_rule(before, "edie", db => db.withdrawals.remove((today, "mal"))) == rule
+  expect broken_rule(before, "edie", db => force_withdrawal(edit db, "mal")) == rule
 }
 
 test "a vote records the words that it was cast for" {

@@ -52,6 +52,7 @@ data Model {
   stage: Stage = :gathering,
   stories: List<ModelStory> = [],
   disabled: List<Person> = [],
+  withdrawals: List<Person> = [],
 }
 
 fn Model.at(self, pick: Pick) -> Int { pick % @stories.size }
@@ -195,7 +196,8 @@ fn play_step(edit model: Model, edit people: List<TestClient>, step: Step, headl
     :disable(person, other) => {
       disable(people[Int(person)], other.name)
       model.disabled.push(other)
-      if model.stage is not :published {
+      if model.stage is not :published and model.stories.any(it => it.voters.has(other)) {
+        model.withdrawals.push(other)
         for edit saved in model.stories { saved.voters.retain(it => it != other) }
       }
     }
@@ -230,6 +232,8 @@ fn check_step(edit model: Model, edit people: List<TestClient>, step: Step, head
 
   board = board_for(people[0])
   expect board.stage == model.stage and board.limits == model.limits
+  expect board.withdrawals.map(it => it.voter.lower_ascii()).sorted()
+    == model.withdrawals.map(it => Text(it.name)).sorted()
   expect board.voter_count == Set.of(model.stories.flat_map(it => it.voters)).size
   expect board.stories.map(
     it => (it.id, it.voters.size, it.as_first_voted is not none, it.standing)

@@ -13,6 +13,9 @@ header { justify-content: space-between }
 .stages li { display: flex; align-items: center; gap: .375rem; margin: 0 }
 .stages [aria-current] { color: var(--primary-text); font-weight: 600 }
 
+.withdrawals { display: grid; gap: .25rem; list-style: none; overflow-wrap: anywhere }
+.withdrawals li { margin: 0 }
+
 .board { display: grid; grid-template-columns: minmax(0, 1fr); gap: 2rem; align-items: start }
 .board aside { display: grid; gap: 1rem; align-content: start; align-self: stretch }
 

@@ -2,7 +2,8 @@
 import icons { Icon }
 import locale
 import time { Date }
-import ../../src/board { Board }
+import widgets/relative_time { RelativeTime }
+import ../../src/board { Board, Withdrawal }
 import ../../src/records { Stage }
 import ./board_panels { BalancePanel, LimitsPanel, MethodPanel, PagePanel }
 import ./next_step { NextStep }
@@ -24,6 +25,7 @@ view BoardScreen(day: Date, edit order: Order = :support) at "/desk/{day}" in Ne
     </div>
     <NextStep board={@board}/>
   </header>
+  if not @board.withdrawals.is_empty() { <Withdrawals withdrawals={@board.withdrawals}/> }
   <div class="board">
     <StoryList board={@board} order={edit @order} on.point={@pointed_id = value}/>
     <aside>
@@ -36,6 +38,19 @@ view BoardScreen(day: Date, edit order: Order = :support) at "/desk/{day}" in Ne
       }
     </aside>
   </div>
+}
+
+view Withdrawals(withdrawals: List<Withdrawal>) {
+  <ul class="alert warning withdrawals" aria-label="Withdrawn votes">
+    for i, withdrawal in withdrawals key i {
+      <li>
+        <bdi>{withdrawal.voter}</bdi>
+        "'s votes were withdrawn when their account was disabled, "
+        <RelativeTime at={withdrawal.at} is_past={true}/>
+        "."
+      </li>
+    }
+  </ul>
 }
 
 view Stages(current: Stage) {
