@@ -121,6 +121,26 @@ test "curators are told of each withdrawal, even once it's published, and visito
   })
 }
 
+test "an editor is asked before disabling someone, and told that their votes will go"
+    with scenarios, test_tabs {
+  play(() => {
+    edie = swayed_by_mal().edie
+    tab = edie.open_tab("/people")
+    for (answer, expected) in [("Cancel", with_mal), ("Disable account", without_mal)] {
+      tab.click("Change mal@example.com")
+      tab.click("Disable")
+      expect tab.is_visible("Disable Mal?")
+      expect tab.has_text(css("dialog"), "Their votes will be withdrawn")
+      tab.click(answer)
+      expect tally(edie) == expected
+    }
+
+    tab.click("Change mal@example.com")
+    tab.click("Enable")
+    expect tab.texts(css("tbody .status")).all(it => it == "Active")
+  })
+}
+
 test "a published edition keeps a disabled curator's votes, and every other loses them"
     with scenarios {
   play(() => {

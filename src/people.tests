@@ -51,6 +51,7 @@ test "an admin invites someone as an editor, demotes them, and disables them"
     expect ann.send(Server.people.list()) fails e and e.kind is :forbidden
     office.click("Change ann@example.com")
     office.click("Disable")
+    office.click("Disable account")
     expect office.texts(css("tbody .status")) == ["Active", "Disabled"]
     expect ann.send(Server.people.list()) fails e and e.kind is :signed_out
   })

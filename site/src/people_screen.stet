@@ -59,6 +59,20 @@ view Status(person: Person) {
 }
 
 view PersonMenu(person: Person, is_admin: Bool) {
+  action disable() {
+    skip if running
+
+    detail = "Their votes will be withdrawn from every unpublished edition, and its board will say so. Enabling them won't bring the votes back."
+    if await dialog.confirm(
+      "Disable {person.name}?",
+      detail: detail,
+      accept: "Disable account",
+      is_destructive: true,
+    ) {
+      await Server.people.set_disabled(person.id, true)
+    }
+  }
+
   <menus.Menu class="ghost icon" aria-label="Change {person.email}">
     view label() { <Icon name={icons.ellipsis}/> }
     for role in Role.all.filter(it => is_admin and it != person.role) key role {
@@ -66,9 +80,13 @@ view PersonMenu(person: Person, is_admin: Bool) {
         "Make {role.name}"
       </menus.MenuItem>
     }
-    <menus.MenuItem on.click={await Server.people.set_disabled(person.id, not person.is_disabled)}>
-      if person.is_disabled { "Enable" } else { "Disable" }
-    </menus.MenuItem>
+    if person.is_disabled {
+      <menus.MenuItem on.click={await Server.people.set_disabled(person.id, false)}>
+        "Enable"
+      </menus.MenuItem>
+    } else {
+      <menus.MenuItem on.click={disable()}>"Disable"</menus.MenuItem>
+    }
     if person.is_invited {
       <menus.MenuItem on.click={await Server.people.withdraw(person.id)}>
         "Withdraw the invitation"
