@@ -111,9 +111,9 @@ test "curators are told of each withdrawal, even once it's published, and visito
     publish(edie)
     wait(1h)
     tab.reload()
-    said = "votes were withdrawn when their account was disabled"
+    said = "votes were withdrawn when their account was disabled."
     expect tab.texts(css(".withdrawals li"))
-      == ["Mal's {said}, 3 hours ago.", "Bo's {said}, 2 hours ago.", "Mal's {said}, 1 hour ago."]
+      == ["Mal's {said} 3 hours ago", "Bo's {said} 2 hours ago", "Mal's {said} 1 hour ago"]
 
     visitor = open_tab("/", browser: "visitor")
     expect visitor.texts(css("article h2")) == ["Rates rise", "Cup final"]

@@ -45,9 +45,8 @@ view Withdrawals(withdrawals: List<Withdrawal>) {
     for i, withdrawal in withdrawals key i {
       <li>
         <bdi>{withdrawal.voter}</bdi>
-        "'s votes were withdrawn when their account was disabled, "
-        <RelativeTime at={withdrawal.at} is_past={true}/>
-        "."
+        "'s votes were withdrawn when their account was disabled. "
+        <small><RelativeTime at={withdrawal.at} is_past={true}/></small>
       </li>
     }
   </ul>
