@@ -1,5 +1,6 @@
 import test_tabs { css, open_tab }
-import server/scenarios { TestClient, anonymous, becomes_true, wait }
+import time
+import server/scenarios { TestClient, anonymous, becomes_true, checkpoint, wait }
 import ./account { signed_in }
 import ./editions
 import ./main { play }
@@ -106,6 +107,40 @@ test "a visitor gets the latest date first, and turns past the days with no publ
     expect tab.is_visible("No edition has been published for that day.")
     tab.visit(todays_board)
     expect tab.is_visible("Sign in")
+  })
+}
+
+fn home_day() -> Date? { anonymous().send(Server.paper.latest())?.page.day }
+
+fn wait_until(text: Str) {
+  moment = time.parse(text) else panic("not a time")
+  wait(Duration.from_ms(moment.ms() - checkpoint().at))
+}
+
+test "an edition that's published early waits for its day, and then takes over" {
+  play(() => {
+    editor = signed_in("admin")
+    for day in [6, 4] { publish_one_story(editor, day) }
+    expect home_day() == march(4)
+    publish_one_story(editor, 1)
+    expect home_day() == march(1)
+
+    tab = open_tab("/archive", browser: "visitor")
+    expect tab.texts(css(".archived li")) == [6, 4, 1].map(day => "News of March {day}")
+    for day in [4, 6] {
+      tab.visit("/editions/{march(day)}")
+      expect tab.texts(css("article h2")) == ["News of March {day}"]
+    }
+
+    wait_until("2027-03-01T20:00:00Z")
+    publish_one_story(editor, 2)
+    expect home_day() == march(2)
+    wait_until("2027-03-03T09:59:00Z")
+    tab.visit("/")
+    expect tab.texts(css("article h2")) == ["News of March 2"]
+    wait_until("2027-03-03T10:00:00Z")
+    tab.reload()
+    expect tab.texts(css("article h2")) == ["News of March 4"]
   })
 }
 
