@@ -1,7 +1,7 @@
 // What visitors read. These queries need no account, so they can reach only published pages.
 import calls
 import time { Date }
-import server/backend { User }
+import server/backend { Now, User }
 import ./records { Details, FrontPage, Limits }
 import ./state { State }
 
@@ -22,12 +22,27 @@ pub data Archive { issues: List<ArchivedIssue>, next: Date? }
 
 const archive_page_size = 14
 
-export query latest(_visitor: User?, db: State) -> Issue? by anyone {
+export query latest(_visitor: User?, db: State, now: Now) -> Issue? by anyone {
   claim succeeds
   claim if succeeds and result is some(found) { is_as_published(found.page, db) }
+
+  // It's the latest page whose day has begun, or the earliest if none has.
   claim every day: Date {
     if db.front_pages.row(day) is not none {
-      succeeds and result is some(found) and day <= found.page.day
+      succeeds
+        and result is some(found)
+        and if has_begun(day, now) {
+          day <= found.page.day
+        } else {
+          has_begun(found.page.day, now) or found.page.day <= day
+        }
+    }
+  }
+
+  // Tomorrow's news never hides today's.
+  claim every day: Date {
+    if db.front_pages.row(day) is not none and has_begun(day, now) {
+      succeeds and result is some(found) and has_begun(found.page.day, now)
     }
   }
 
@@ -70,4 +85,10 @@ spec fn is_as_published(page: Page, db: State) -> Bool {
   db.front_pages.row(page.day) is some(saved)
     and page.stories == saved.stories
     and page.limits == saved.limits
+}
+
+// A day begins somewhere on Earth at 10:00 UTC on the day before. The code doesn't use this, so
+// that one slip can't change both.
+spec fn has_begun(day: Date, now: Moment) -> Bool {
+  now.micros() >= day.start_of_day().micros() - 24h.micros() + 10h.micros()
 }

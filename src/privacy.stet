@@ -1,7 +1,7 @@
-// Proves that what a visitor reads depends only on the published pages. Nothing calls this code.
-// rules.stet proves what those hold: the selected stories' details, and the limits.
+// Proves that what a visitor reads depends only on the published pages and the time. Nothing calls
+// this code. rules.stet proves what those hold: the selected stories' details, and the limits.
 import time { Date }
-import server/backend { User }
+import server/backend { Now, User }
 import ./paper { Archive, Issue }
 import ./state { State }
 
@@ -11,9 +11,9 @@ pub type Request = latest | on_day(Date) | archive(before: Date?)
 type Reply = issue(Issue?) | archive(Archive)
 type Outcome<E> = replied(Reply) | refused(E)
 
-fn reply_to(visitor: User?, db: State, request: Request) -> Reply {
+fn reply_to(visitor: User?, db: State, now: Now, request: Request) -> Reply {
   match request {
-    :latest => :issue(paper.latest(visitor, db))
+    :latest => :issue(paper.latest(visitor, db, now))
     :on_day(day) => :issue(paper.on_day(visitor, db, day))
     :archive(before) => :archive(paper.archive(visitor, db, before))
   }
@@ -29,12 +29,13 @@ pub fn visitors_see_only_published_pages(
   db: State,
   edit other: State,
   visitor: User?,
+  now: Now,
   request: Request,
 ) -> ProofOnly<Bool> fails nothing {
   claim result
 
   other.front_pages = copy db.front_pages
-  here = outcome_of(() => reply_to(visitor, db, request))
-  there = outcome_of(() => reply_to(visitor, other, request))
+  here = outcome_of(() => reply_to(visitor, db, now, request))
+  there = outcome_of(() => reply_to(visitor, other, now, request))
   proof_only(identical(here, there))
 }
