@@ -8,7 +8,6 @@
 - **May a published page be corrected?** Here it can't be changed or taken down.
 - **Should rewording a story cost it its votes, or its place in a tie?** Here it keeps both, and curators are shown what each vote was cast for. So an author can swap in a different story just before it's published, or hold an early place with a stand-in. The alternative is to clear the votes when the headline changes.
 - **Should the editor keep the list of topics and sources?** Here curators type them. So "BBC News", or "BBC" in Cyrillic letters, gets a share of its own beside "BBC". And once two stories share a badly typed name, nobody can respell it, short of moving one off it before they're voted for.
-- **Should an edition that's published early wait for its day?** Here it's the home page at once, and stays there over the editions of the days between, for up to a week.
 - **Should two people be allowed the same name?** Here they are, so a curator can appear under an editor's name on the board.
 
 ## Rules that always hold
@@ -24,6 +23,10 @@ Filling the page:
 - The page never has more stories than slots, or more of one topic or one source than the limit.
 - Every skipped story is explained by the selected stories that crowded it out.
 - What's published is the page that the votes gave, and the one that the editor was looking at.
+
+The home page:
+- It's the latest published edition whose day has begun somewhere on Earth, which is at 10:00 UTC on the day before. If none has begun, it's the earliest.
+- So a page whose day hasn't begun anywhere is never there in place of one whose day has.
 
 Keeping the vote fair:
 - An edition goes from gathering stories, to voting, to published, and never back.
@@ -51,4 +54,4 @@ Keeping the vote fair:
 - Someone whom an earlier release disabled keeps their votes, until they're enabled and disabled again.
 - A story may have a summary, and a link to an http or https address, which visitors see too.
 - A page with empty slots can be published, but not one with no stories.
-- Visitors see an edition as soon as it's published. The home page is the published one with the latest date.
+- Visitors see an edition as soon as it's published. One that's early is at its own address and in the archive, and takes over the home page by itself when its day begins.

@@ -3,6 +3,7 @@ import calls
 import time { Date }
 import server/backend { Now, User }
 import ./records { Details, FrontPage, Limits }
+import ./schedule
 import ./state { State }
 
 // All that a visitor is shown of an edition.
@@ -22,6 +23,7 @@ pub data Archive { issues: List<ArchivedIssue>, next: Date? }
 
 const archive_page_size = 14
 
+// The home page.
 export query latest(_visitor: User?, db: State, now: Now) -> Issue? by anyone {
   claim succeeds
   claim if succeeds and result is some(found) { is_as_published(found.page, db) }
@@ -46,7 +48,11 @@ export query latest(_visitor: User?, db: State, now: Now) -> Issue? by anyone {
     }
   }
 
-  issue(db, try db.front_pages.all().reversed().limit(1).keys().first())
+  for row in db.front_pages.all().reversed() {
+    if schedule.beginning(row.key()) <= now { return issue(db, row.key()) }
+  }
+
+  issue(db, try first_day(db))
 }
 
 export query on_day(_visitor: User?, db: State, day: Date) -> Issue by anyone {
@@ -71,6 +77,15 @@ export query archive(_visitor: User?, db: State, before: Date?) -> Archive by an
 fn issue(db: State, day: Date) -> Issue? {
   page = Page(day, try db.front_pages.get(day))
   Issue { page, earlier: day_before(db, day), later: day_after(db, day) }
+}
+
+fn first_day(db: State) -> Date? {
+  claim if result is some(first) { db.front_pages.row(first) is not none }
+  claim every day: Date {
+    if db.front_pages.row(day) is not none { result is some(first) and first <= day }
+  }
+
+  db.front_pages.all().limit(1).keys().first()
 }
 
 fn day_before(db: State, day: Date) -> Date? {

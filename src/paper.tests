@@ -97,6 +97,7 @@ test "a visitor gets the latest date first, and turns past the days with no publ
     editor = signed_in("admin")
     for day in [4, 1, 2] { publish_one_story(editor, day) }
     for day in [3, 5] { editor.send(Server.editions.start(march(day), usual_limits)) }
+    wait_until("2027-03-05T09:00:00Z")
 
     tab = open_tab("/", browser: "visitor")
     expect tab.attribute("News of March 4", "href") == "https://example.com/4"
