@@ -54,4 +54,4 @@ Keeping the vote fair:
 - Someone whom an earlier release disabled keeps their votes, until they're enabled and disabled again.
 - A story may have a summary, and a link to an http or https address, which visitors see too.
 - A page with empty slots can be published, but not one with no stories.
-- Visitors see an edition as soon as it's published. One that's early is at its own address and in the archive, and takes over the home page by itself when its day begins.
+- Visitors see an edition as soon as it's published. One that's early is at its own address and in the archive, and takes over the home page by itself when its day begins. The editor is told so before publishing it, unless it's the earliest and so is the home page at once.

@@ -26,6 +26,7 @@ test "each route keeps users apart" with scenarios {
     :shared("/_calls/board/show"),
     :shared("/_calls/paper/*"),
     :shared("/_calls/publishing/preview"),
+    :shared("/_calls/publishing/waits_until"),
     :shared("/_calls/votes/*"),
     :shared("/_calls/stories/add"),
     :shared("/_calls/stories/suggestions"),

@@ -88,7 +88,7 @@ fn first_day(db: State) -> Date? {
   db.front_pages.all().limit(1).keys().first()
 }
 
-fn day_before(db: State, day: Date) -> Date? {
+pub fn day_before(db: State, day: Date) -> Date? {
   db.front_pages.all().before(day).reversed().limit(1).keys().first()
 }
 

@@ -1,6 +1,6 @@
 import test_tabs { css, open_tab }
 import time
-import server/scenarios { TestClient, anonymous, becomes_true, checkpoint, wait }
+import server/scenarios { TestClient, anonymous, becomes_true, checkpoint, move_clock, wait }
 import ./account { signed_in }
 import ./editions
 import ./main { play }
@@ -8,6 +8,7 @@ import ./newsroom {
   busy_day, enter, id_of, march, open_voting, publish, start_today, story, todays_board,
   usual_limits, vote,
 }
+import ./publishing
 import ./stories
 
 with scenarios, test_tabs
@@ -81,6 +82,11 @@ test "an editor is warned of empty slots, and that nobody has voted" {
 }
 
 fn publish_one_story(editor: TestClient, day: Int) {
+  prepare_one_story(editor, day)
+  publish(editor, day: march(day))
+}
+
+fn prepare_one_story(editor: TestClient, day: Int) {
   editor.send(Server.editions.start(march(day), usual_limits))
   details = Details {
     ..story("News of March {day}", "World", "Wire"),
@@ -89,7 +95,6 @@ fn publish_one_story(editor: TestClient, day: Int) {
 
   _ = editor.send(Server.stories.add(march(day), details))
   open_voting(editor, day: march(day))
-  publish(editor, day: march(day))
 }
 
 test "a visitor gets the latest date first, and turns past the days with no published page" {
@@ -142,6 +147,47 @@ test "an edition that's published early waits for its day, and then takes over" 
     wait_until("2027-03-03T10:00:00Z")
     tab.reload()
     expect tab.texts(css("article h2")) == ["News of March 4"]
+  })
+}
+
+test "an editor is told if the edition that they're publishing will wait" {
+  play(() => {
+    editor = signed_in("admin")
+    publish_one_story(editor, 1)
+    prepare_one_story(editor, 2)
+    wait_until("2027-03-01T09:59:00Z")
+    tab = editor.open_tab("/desk/2027-03-02/preview")
+    tab.click("Publish this page")
+    expect tab.has_text(css("dialog"), "It won't be the home page until its day begins")
+    expect tab.has_text(css("dialog"), "on Mar 1, 2027, 10:00")
+    tab.click("Cancel")
+
+    wait(1m)
+    tab.click("Publish this page")
+    expect tab.has_text(css("dialog"), "This ends the voting")
+      and not tab.screen().contains("home page")
+  })
+}
+
+// Each edition is published after up to 12 more hours.
+test "an early edition is said to wait exactly if it isn't the home page at once" (
+  editions: [(u8, u8); 4],
+) {
+  play(() => {
+    editor = signed_in("admin")
+    var days = Set<Int>()
+    for (pick, hours) in editions {
+      day = 3 + Int(pick) % 6
+      if days.has(day) { continue }
+      days.add(day)
+      prepare_one_story(editor, day)
+      move_clock(1h * (Int(hours) % 13))
+      said = editor.send(Server.publishing.waits_until(march(day)))
+      publish(editor, day: march(day))
+      beginning = march(day - 1).start_of_day() + 10h
+      is_waiting = checkpoint().at < beginning.ms() and home_day() != march(day)
+      expect said == if is_waiting { some(beginning) } else { none }
+    }
   })
 }
 

@@ -1,13 +1,21 @@
 // The page as it would be published, and the editor's decision to publish it.
 import calls { Seen }
 import time { Date }
-import server/backend { Tx, User }
+import server/backend { Now, Tx, User }
 import ./paper { Page }
 import ./records { Edition }
+import ./schedule
 import ./state { State }
 
 export query preview(user: User, db: State, day: Date) -> Page {
   Page(day, db.page_so_far(user, day))
+}
+
+// When this day's page would become the home page, if it were published now and had to wait. The
+// earliest page never waits, since there's nothing to show in its place.
+export query waits_until(_curator: User, db: State, now: Now, day: Date) -> Moment? {
+  beginning = schedule.beginning(day)
+  if now < beginning and paper.day_before(db, day) is not none { beginning } else { none }
 }
 
 // This ends the voting. The page comes from the saved votes, and `seen` is only compared with it.

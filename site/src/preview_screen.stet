@@ -21,8 +21,11 @@ view PreviewScreen(day: Date) at "/desk/{day}/preview" in Newsroom {
   action publish() {
     skip if running
 
+    // This is asked now, since the day may have begun while the screen was open.
+    waits_until = await Server.publishing.waits_until(day)
+    detail = consequences(@board, @page, waits_until)
     question = "Publish the edition of {locale.date(day, :long)}?"
-    if await dialog.confirm(question, detail: consequences(@board, @page), accept: "Publish") {
+    if await dialog.confirm(question, detail: detail, accept: "Publish") {
       await Server.publishing.publish(@decision.seen)
       toasts.show("The edition has been published.", kind: :success)
       router.push("/editions/{day}")
@@ -50,10 +53,15 @@ view PreviewScreen(day: Date) at "/desk/{day}/preview" in Newsroom {
   <div class="card sheet"><Newspaper page={@page}/></div>
 }
 
-fn consequences(board: Board, page: Page) -> Text {
+fn consequences(board: Board, page: Page, waits_until: Moment?) -> Text {
   var detail = "This ends the voting, and the page can't be changed afterward."
   empty_slots = page.limits.slots - page.stories.size
   if empty_slots > 0 { detail.add(" It leaves {slots_phrase(empty_slots)} empty.") }
   if board.voter_count == 0 { detail.add(" Nobody has voted yet.") }
+  if waits_until is some(beginning) {
+    detail.add(" It won't be the home page until its day begins somewhere on Earth,")
+    detail.add(" on {locale.date_time(beginning)} your time. It will be in the archive at once.")
+  }
+
   detail
 }
