@@ -16,6 +16,11 @@ pub State is saved_state.Stored {
     only_own_name = names.all_changes(before.names, (member_id, _, _) => member_id == tx.user_id)
     tx.guard_rule("only an editor can set someone else's name", only_own_name or is_editor)
 
+    // This isn't an invariant, since an earlier release may have saved a name twice.
+    free_names = new_names_are_free(before, after)
+    kept_names = tx.keeps_rule("nobody takes a name that someone else has", free_names)
+    proved require kept_names
+
     only_editors = editions.all_changes(before.editions, (_, _, _) => is_editor)
     kept_editors = tx.keeps_rule("only an editor can change an edition", only_editors)
     proved require kept_editors
@@ -98,6 +103,19 @@ pub State is saved_state.Stored {
     kept_limits = checks.keeps_rule("a published page is within its limits", within_limits)
     proved require kept_limits
   }
+}
+
+// ## Names
+
+// Another spelling of their own name isn't a new one.
+fn new_names_are_free(before: State, after: State) -> Bool {
+  after.names.all_changes(before.names, (id, old_name, new_name) => {
+    wanted = spelling.likeness(new_name else return true)
+    (old_name is some(previous) and spelling.likeness(previous) == wanted)
+      or after.names.all()
+        .to_list()
+        .all(((other_id, other)) => other_id == id or spelling.likeness(other) != wanted)
+  })
 }
 
 // ## Editions

@@ -44,6 +44,22 @@ test "only an editor can set someone else's name" {
     == "only an editor can set someone else's name"
 }
 
+test "nobody takes a name that someone else has" {
+  var before = State {}
+  before.names.put("edie", "Edie")
+  before.names.put("bo", "Bo")
+  rule = "nobody takes a name that someone else has"
+  expect broken_rule(before, "edie", db => db.names.put(each("bo", "di"), each("Edie", " EDIE")))
+    == rule
+  expect broken_rule(before, "bo", db => db.names.put("bo", each("BO", "Bo Lind"))) == ""
+  expect broken_rule(before, "edie", db => {
+    for id in ["bo", "di"] { db.names.put(id, "Di") }
+  }) == rule
+
+  before.names.put("bo", "Edie")
+  expect broken_rule(before, "bo", db => db.names.put("bo", "EDIE")) == ""
+}
+
 test "only an editor can change an edition" {
   (before, edition) = (newsroom_at(:gathering), Edition { limits: usual_limits })
   rule = "only an editor can change an edition"
