@@ -8,7 +8,6 @@
 - **May a published page be corrected?** Here it can't be changed or taken down.
 - **Should rewording a story cost it its votes, or its place in a tie?** Here it keeps both, and curators are shown what each vote was cast for. So an author can swap in a different story just before it's published, or hold an early place with a stand-in. The alternative is to clear the votes when the headline changes.
 - **Should the editor keep the list of topics and sources?** Here curators type them. So "BBC News", or "BBC" in Cyrillic letters, gets a share of its own beside "BBC". And once two stories share a badly typed name, nobody can respell it, short of moving one off it before they're voted for.
-- **Should two people be allowed the same name?** Here they are, so a curator can appear under an editor's name on the board.
 
 ## Rules that always hold
 Who may do what:
@@ -16,6 +15,7 @@ Who may do what:
 - A curator is invited by an editor. They see every edition, story and vote, enter stories, edit or remove their own, and vote.
 - An editor also starts editions, sets their limits, opens voting, publishes, edits or removes anyone's story, and invites or disables curators.
 - An admin is an editor who also gives out roles.
+- Nobody can take a name that someone else has, whether that account is active, invited or disabled.
 
 Filling the page:
 - Stories are taken by votes, and the one that was entered first wins a tie, whatever the server's clock said.
@@ -45,10 +45,12 @@ Keeping the vote fair:
 - An edition can be deleted only while it has no stories and voting hasn't opened.
 - A page has 1 to 30 slots, and an edition up to 200 stories. Stories can still be entered while voting is open.
 - Topics and sources that differ only in capitals, spacing, invisible characters or the style of a quote or a dash are the same one, and take the spelling that the edition already has, or that a locked story has. Accents count, except in Greek. By the same test, two stories in an edition can't have the same headline.
-- A headline, a topic, a source or a person's name is refused if none of it can be seen. A topic or a source is saved without stray spaces, control characters or marks that set the direction of text.
+- A headline, a topic, a source or a person's name is refused if none of it can be seen. A topic, a source or a name is saved without stray spaces, control characters or marks that set the direction of text.
 - Editing a story keeps its votes and its place in a tie. Curators are shown what it said at its first vote, and the words that each of its votes was cast for, wherever those differ from what it says now.
 - A vote is refused if the story has changed since the curator saw it.
-- People choose the name that others see, and can change it.
+- People choose the name that others see, and can change it. Two names are the same by the test that sources use, and one that's taken is refused wherever it's typed.
+- People may respell their own name, and be invited again under it. It's free again once they change it, or their invitation is withdrawn. Accounts that an earlier release let share a name keep it.
+- An admin who is added by the server's settings is called "Admin", or if that's taken, "Admin 2" and so on.
 - Someone who is disabled keeps their stories. Enabling them brings no vote back, but they may vote again.
 - A board has a notice for each time that it lost someone's votes, with when that was and the name that they have now.
 - Someone whom an earlier release disabled keeps their votes, until they're enabled and disabled again.

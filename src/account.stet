@@ -1,5 +1,6 @@
 // Joining, signing in, and a user's own account.
 import calls { Edit }
+import error
 import server/backend { Password, Session, Tx, User }
 import ../share/joining { anyone_may_join }
 import ./account_mail
@@ -22,12 +23,28 @@ pub fn check_name(name: UserName) {
   if spelling.looks_empty(name) { fail calls.invalid("Enter a name.") }
 }
 
+// A name is never taken from its own holder, even if an earlier release let someone share it.
+pub fn is_taken(db: State, user_id: Str, name: Str) -> Bool {
+  wanted = spelling.likeness(name)
+  if db.names.get(user_id) is some(own) and spelling.likeness(own) == wanted { return false }
+  db.names.all().values().any(other => spelling.likeness(other) == wanted)
+}
+
+// Saves a name that has passed `check_name`, and returns it as it was saved. It's tidied as a
+// source is, or else it could be drawn backward, and read as someone else's.
+pub fn set_name(edit db: State, user_id: Str, typed: UserName) -> UserName {
+  name = UserName.of(spelling.tidied(typed))
+    else panic("tidying leaves what can be seen, and adds nothing")
+  if is_taken(db, user_id, name) { fail calls.invalid("That name is taken.") }
+  db.names.put(user_id, name)
+  name
+}
+
 // Others see this name on their stories and their votes.
 export mutation rename(edit db: State, edit tx: Tx, change: Edit<UserName>) -> UserName {
   name = change.over(own_name(db, tx.user_id))
   check_name(name)
-  db.names.put(tx.user_id, name)
-  name
+  set_name(edit db, tx.user_id, name)
 }
 
 export query is_editor(user: User) -> Bool { roles.is_editor(user.role) }
@@ -50,7 +67,10 @@ export mutation join(
   check_name(name)
   account_mail.check_can_send()
   backend.sign_up_with_code(edit session, email, password, code, database, (draft, user) => {
-    draft.state.names.insert(user.id, name)
+    // This transaction can't fail with a CallError.
+    _ = set_name(edit draft.state, user.id, name) catch _ {
+      fail error.bad_request("That name is taken.")
+    }
   })
 }
 

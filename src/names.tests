@@ -1,10 +1,15 @@
 // Nobody can take a name that someone else has.
 import calls { Edit }
-import server/scenarios { TestClient, checkpoint, consistently, start }
+import tasks
+import test_tabs
+import server/scenarios { TestClient, anonymous, checkpoint, consistently, start }
 import ./account { mailed_code, signed_in }
 import ./main { play }
 import ./newsroom { curator }
 import ./people { account_id, disable, invited }
+import ./reset
+import ./spelling
+import ./state
 
 const taken = "That name is taken."
 
@@ -68,4 +73,81 @@ test "a name can't be drawn backward, to read as someone else's" with scenarios 
     edie.send(Server.people.invite("\u{202e}nimdA", "di@example.com", :curator))
     expect all_names() == ["Admin", "Edie", "eidE", "nimdA"]
   })
+}
+
+test "both forms say that a name is taken" with scenarios, test_tabs {
+  play(() => {
+    (edie, _) = (invited("Edie", :editor).0, curator("Bo"))
+    tab = edie.open_tab("/account")
+    tab.type("Your name", "bo")
+    tab.click("Save name")
+    expect tab.is_visible(taken)
+    tab.type("Your name", " Edie  Ash ")
+    tab.click("Save name")
+    expect tab.is_visible("Your name has been saved.") and not tab.is_visible(taken)
+
+    tab.visit("/people")
+    tab.click("Invite someone")
+    tab.type("Their name", "Bo")
+    tab.type("Their email", "boris@example.com")
+    tab.click("Invite")
+    expect tab.is_visible(taken) and tab.value("Their email") == "boris@example.com"
+    expect all_names() == ["Admin", "Bo", "Edie Ash"]
+  })
+}
+
+test "if several people ask for one name at once, exactly one gets it" with scenarios {
+  play(() => {
+    (edie, ann, bo) = (invited("Edie", :editor).0, curator("Ann"), curator("Bo"))
+    simulate(only: [], () => {
+      replies = tasks.map_index(3, i => match i {
+        0 => ann.post_call(Server.account.rename(Edit.of("Ann", "Di")))
+        1 => bo.post_call(Server.account.rename(Edit.of("Bo", "DI")))
+        else => edie.post_call(Server.people.invite("di", "di@example.com", :curator))
+      })
+
+      expect replies.map(reply => reply.status()).sorted() == [200, 400, 400]
+      expect all_names().count(name => name.lower_ascii() == "di") == 1
+    })
+  })
+}
+
+test "a name is taken by the test that sources use" with scenarios {
+  play(() => {
+    (ann, bo) = (curator("Ann"), curator("Bo"))
+    rename(ann, "Zo\u{eb} O'Neil-Ash")
+    for name in ["ZOE\u{308} O\u{2019}NEIL\u{2013}ASH", "Zo\u{eb}\u{200b}O'Neil-Ash\u{1}"] {
+      expect rename(bo, name) fails e and e.message == taken
+    }
+
+    rename(bo, "Zoe O'Neil-Ash")
+  })
+}
+
+test "a refused name leaves someone's earlier invitation working" with scenarios {
+  play(() => {
+    (edie, since) = (invited("Edie", :editor).0, checkpoint())
+    edie.send(Server.people.invite("Di", "di@example.com", :curator))
+    code = mailed_code("di", since)
+    expect edie.send(Server.people.invite("Edie", "di@example.com", :curator)) fails e
+      and e.message == taken
+    anonymous().send(Server.reset.set_password(code, "a-password"))
+    expect signed_in("di").send(Server.account.my_name()) == "Di"
+  })
+}
+
+test "accounts that already share a name may keep it, but can't go back to it" {
+  var db = state.empty()
+  for id in ["edie", "bo"] { db.names.put(id, "Edie") }
+  expect account.set_name(edit db, "bo", "EDIE") == "EDIE"
+  expect account.set_name(edit db, "edie", "Edie") == "Edie"
+  expect account.set_name(edit db, "bo", "Bo") == "Bo"
+  expect account.set_name(edit db, "bo", "Edie") fails e and e.message == taken
+}
+
+// account.stet panics if it isn't a name.
+test "a tidied name is still a name, and still the same one" (name: account.UserName) {
+  if spelling.looks_empty(name) { return }
+  var db = state.empty()
+  expect spelling.likeness(account.set_name(edit db, "bo", name)) == spelling.likeness(name)
 }

@@ -24,8 +24,21 @@ pub fn add_first_admin() {
     "ADMIN_PASSWORD",
     database,
     Role.admin.rank(),
-    (draft, admin) => { draft.state.names.insert(admin.id, "Admin") },
+    (draft, admin) => {
+      draft.state.names.insert(admin.id, free_admin_name(draft.state, admin.id))
+    },
   )
+}
+
+// Nobody types this name, so it's numbered where another would be refused.
+fn free_admin_name(db: State, admin_id: Str) -> UserName {
+  var name: UserName = "Admin", number = 1
+  while account.is_taken(db, admin_id, name) {
+    number += 1
+    name = "Admin {number}"
+  }
+
+  name
 }
 
 pub data Person {
@@ -69,7 +82,7 @@ Invitation is backend.Change {
     if @role is not :curator { roles.check_is_admin(staff.role) }
     member = password_reset.invite(edit tx, @email, members.as_staff(staff), database)
     members.set_role(edit tx, member.id, @role.rank(), members.as_staff(staff), database)
-    db.names.put(member.id, @name)
+    _ = account.set_name(edit db, member.id, @name)
   }
 }
 

@@ -61,9 +61,9 @@ pub fn as_known(name: Str, known: [Text]) -> Text {
   known.first_where(other => likeness(other) == wanted) else tidied(name)
 }
 
-// Other people's stories will be given this spelling, so it loses its stray spaces and its control
-// characters, some of which would have it drawn backward.
-fn tidied(name: Str) -> Text {
+// Other people will be shown this spelling, or given it, so it loses its stray spaces and its
+// control characters, some of which would have it drawn backward.
+pub fn tidied(name: Str) -> Text {
   var kept = ""
   for char in name.chars {
     if char.is_space() or not is_control(char) { kept.push_char(char) }

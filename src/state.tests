@@ -11,6 +11,8 @@ const rates = Story {
 
 const rates_page = FrontPage { stories: [rates.details], limits: usual_limits }
 
+pub fn empty() -> State { State {} }
+
 // Today's edition at a given stage, with one story, which is Ann's.
 fn newsroom_at(stage: Stage) -> State {
   var sample = State {}
