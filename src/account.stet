@@ -25,9 +25,16 @@ pub fn check_name(name: UserName) {
 
 // A name is never taken from its own holder, even if an earlier release let someone share it.
 pub fn is_taken(db: State, user_id: Str, name: Str) -> Bool {
+  claim result
+    == (not has_name(db, user_id, name) and any other_id: Text { has_name(db, other_id, name) })
+
   wanted = spelling.likeness(name)
   if db.names.get(user_id) is some(own) and spelling.likeness(own) == wanted { return false }
   db.names.all().values().any(other => spelling.likeness(other) == wanted)
+}
+
+spec fn has_name(db: State, user_id: Str, name: Str) -> Bool {
+  db.names.row(user_id) is some(saved) and spelling.likeness(saved) == spelling.likeness(name)
 }
 
 // Saves a name that has passed `check_name`, and returns it as it was saved. It's tidied as a

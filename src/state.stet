@@ -4,6 +4,7 @@
 part access
 part rules
 part tally
+part withdrawal
 
 import calls
 import time { Date }
@@ -72,18 +73,4 @@ pub fn State.add_vote(edit self, tx: Tx, day: Date, story_id: Str, take vote: Vo
 
 pub fn State.remove_vote(edit self, tx: Tx, day: Date, story_id: Str) {
   @votes.remove((day, story_id, tx.user_id))
-}
-
-// Takes all of someone's votes out of the editions that haven't been published, and leaves a
-// notice in each one that had any.
-pub fn State.withdraw_votes(edit self, tx: Tx, voter_id: Str) {
-  require is_disabled(tx, voter_id)
-
-  for (day, edition) in @editions.all().to_list() {
-    if edition.stage is :published { continue }
-    theirs = @votes.all().under(day).keys().filter(key => key.2 == voter_id)
-    if theirs.is_empty() { continue }
-    for key in theirs { @votes.remove(key) }
-    @withdrawals.put((day, voter_id), (@withdrawals.get((day, voter_id)) else []) + [tx.now])
-  }
 }
