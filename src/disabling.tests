@@ -3,7 +3,10 @@ import calls { Seen }
 import tasks
 import test_tabs { css, open_tab }
 import time { Date }
-import server/scenarios { TestClient, anonymous, becomes_true, kill, start, wait }
+import server/members
+import server/rules
+import server/saved_state
+import server/scenarios { TestClient, anonymous, becomes_true, kill, main_host, start, wait }
 import ./board { Explanation, Reason }
 import ./editions
 import ./main { play }
@@ -15,6 +18,7 @@ import ./paper
 import ./people { account_id, disable, enable }
 import ./publishing
 import ./records { Limits }
+import ./state { database }
 import ./stories { SeenStory }
 import ./votes
 
@@ -102,18 +106,18 @@ test "curators are told of each withdrawal, even once it's published, and visito
     expect becomes_true(10s, () => tab.count(css(".withdrawals li")) == 1)
     expect tab.is_visible("2 people have voted so far. You've backed 1 story.")
 
-    wait(1h)
+    wait(1m)
     disable(edie, "Bo")
     mal = enable(edie, "Mal")
     vote(mal, id_of(mal, "Cup final"))
-    wait(1h)
+    wait(1m)
     disable(edie, "Mal")
     publish(edie)
-    wait(1h)
+    wait(1m)
     tab.reload()
     said = "votes were withdrawn when their account was disabled."
     expect tab.texts(css(".withdrawals li"))
-      == ["Mal's {said} 3 hours ago", "Bo's {said} 2 hours ago", "Mal's {said} 1 hour ago"]
+      == ["Mal's {said} 3 minutes ago", "Bo's {said} 2 minutes ago", "Mal's {said} 1 minute ago"]
 
     visitor = open_tab("/", browser: "visitor")
     expect visitor.texts(css("article h2")) == ["Rates rise", "Cup final"]
@@ -171,6 +175,36 @@ test "every vote stays if a curator tries to disable a voter, or someone else is
     disable(edie, "Cy")
     _ = enable(edie, "Mal")
     expect tally(edie) == with_mal and notices(edie).is_empty()
+  })
+}
+
+// An earlier release disabled the account, and did nothing else.
+fn disable_as_before(id: Str) {
+  kill()
+  main_host().run_function(() => {
+    with saved_state.Store = database.open(state.store_options) {
+      database.change(
+        rules.no_caller(),
+        (_, tx) => members.disable(edit tx, id, members.allowed_by_app(), database),
+      )
+      database.close()
+    }
+  })
+
+  start([])
+}
+
+test "someone whom an earlier release disabled keeps their votes, until they're disabled again"
+    with scenarios {
+  play(() => {
+    (Team { edie, mal, .. }, _) = (swayed_by_mal(), curator("Cy"))
+    disable_as_before(account_id("Mal"))
+    expect board_for(mal) fails e and e.kind is :signed_out
+    disable(edie, "Cy")
+    if each(true, false) { _ = enable(edie, "Mal") }
+    expect tally(edie) == with_mal and notices(edie).is_empty()
+    disable(edie, "Mal")
+    expect tally(edie) == without_mal and notices(edie) == ["Mal"]
   })
 }
 
