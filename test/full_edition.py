@@ -1,5 +1,6 @@
 #!/usr/bin/env python3
 """Runs the largest edition through the built server: 200 stories, each as long as it may be."""
+import contextlib
 import datetime
 import http.cookiejar
 import json
@@ -10,10 +11,12 @@ import urllib.request
 
 URL = os.environ["URL"]
 ADMIN = {"email": "admin@example.com", "password": "a-long-password"}
+LEAVER = {"email": "leaver@example.com", "password": "another-password"}
 DAY = datetime.datetime.now(datetime.timezone.utc).date().isoformat()
 LIMITS = {"slots": 30, "per_topic": 3, "per_source": 30}
 
 admin = urllib.request.build_opener(urllib.request.HTTPCookieProcessor(http.cookiejar.CookieJar()))
+leaver = urllib.request.build_opener(urllib.request.HTTPCookieProcessor(http.cookiejar.CookieJar()))
 visitor = urllib.request.build_opener()
 
 
@@ -46,17 +49,23 @@ def longest_story(number):
 
 def run_edition():
     call(admin, "account/sign_in", **ADMIN)
+    call(leaver, "account/sign_in", **LEAVER)
     call(admin, "editions/start", day=DAY, limits=LIMITS)
     call(admin, "editions/open_voting", seen={"day": DAY, "limits": LIMITS})
     for number in range(200):
         details = longest_story(number)
         story_id = call(admin, "stories/add", day=DAY, details=details)
-        if number >= 150:
-            call(admin, "votes/cast", seen={"day": DAY, "id": story_id, "details": details})
+        for voter in [leaver, admin] if number >= 150 else [leaver]:
+            call(voter, "votes/cast", seen={"day": DAY, "id": story_id, "details": details})
+
+    leaver_id = next(it["id"] for it in call(admin, "people/list") if it["email"] == LEAVER["email"])
+    call(admin, "people/set_disabled", id=leaver_id, is_disabled=True)
 
     started = time.monotonic()
-    assert len(call(admin, "board/show", day=DAY)["stories"]) == 200
+    board = call(admin, "board/show", day=DAY)
     print(f"the board took {time.monotonic() - started:.3f} s")
+    assert [len(story["voters"]) for story in board["stories"]] == [1] * 50 + [0] * 150
+    assert [withdrawal["voter"] for withdrawal in board["withdrawals"]] == ["Admin"]
     call(admin, "publishing/publish", seen=call(admin, "publishing/preview", day=DAY))
 
     # The first three of each topic that has votes come first, and then of the earliest topics.
@@ -65,11 +74,20 @@ def run_edition():
     assert call(visitor, "paper/latest")["page"]["stories"] == expected
 
 
-settings = {"ADMIN_EMAIL": ADMIN["email"], "ADMIN_PASSWORD": ADMIN["password"]}
-server = subprocess.Popen([os.environ["PROGRAM"]], env=os.environ | settings)
-try:
-    wait_for_server()
+@contextlib.contextmanager
+def server_that_adds(account):
+    settings = {"ADMIN_EMAIL": account["email"], "ADMIN_PASSWORD": account["password"]}
+    server = subprocess.Popen([os.environ["PROGRAM"]], env=os.environ | settings)
+    try:
+        wait_for_server()
+        yield
+    finally:
+        server.terminate()
+        server.wait()
+
+
+# Each start adds an admin, which needs no mail.
+with server_that_adds(LEAVER):
+    pass
+with server_that_adds(ADMIN):
     run_edition()
-finally:
-    server.terminate()
-    server.wait()
