@@ -1,25 +1,19 @@
 # Notes
 
 ## Open questions
-- **May an editor veto a story?** The brief says that a story is skipped only when the page is full or a limit would be broken, so here they can't. They can reword a story, which every curator is shown if it has had a vote, or ask its voters to take their votes back and then remove it.
-- **May an editor change a topic or a source after a vote?** The brief only forbids curators. Here nobody may, since that would be a way round the locked limits.
-- **Does a story with no votes run?** By the brief's rule it does, if there's room. So it does here, after every story that has a vote.
-- **May an editor vote?** Here an editor is a curator too, with the same one vote for each story.
-- **May a published page be corrected?** Here it can't be changed or taken down.
-- **Should rewording a story cost it its votes, or its place in a tie?** Here it keeps both, and curators are shown what each vote was cast for. So an author can swap in a different story just before it's published, or hold an early place with a stand-in. The alternative is to clear the votes when the headline changes.
-- **Should the editor keep the list of topics and sources?** Here curators type them. So "BBC News", or "BBC" in Cyrillic letters, gets a share of its own beside "BBC". And once two stories share a badly typed name, nobody can respell it, short of moving one off it before they're voted for.
+None.
 
 ## Rules that always hold
 Who may do what:
 - A visitor needs no account, and reads published front pages. They never see a story that didn't run, an unpublished edition, a vote or a curator's name.
 - A curator is invited by an editor. They see every edition, story and vote, enter stories, edit or remove their own, and vote.
-- An editor also starts editions, sets their limits, opens voting, publishes, edits or removes anyone's story, and invites or disables curators.
+- An editor is a curator too, with the same one vote for each story. They also start editions, set their limits, open voting, publish, edit or remove anyone's story, and invite or disable curators.
 - An admin is an editor who also gives out roles.
 - Nobody can take a name that someone else has, whether that account is active, invited or disabled.
 
 Filling the page:
 - Stories are taken by votes, and the one that was entered first wins a tie, whatever the server's clock said.
-- A story is skipped only when the page is full, or its topic or its source has all the slots that it may take.
+- A story is skipped only when the page is full, or its topic or its source has all the slots that it may take. So an editor has no veto, and a story with no votes runs if there's room.
 - The page never has more stories than slots, or more of one topic or one source than the limit.
 - Every skipped story is explained by the selected stories that crowded it out.
 - What's published is the page that the votes gave, and the one that the editor was looking at.
@@ -31,7 +25,7 @@ The home page:
 Keeping the vote fair:
 - An edition goes from gathering stories, to voting, to published, and never back.
 - The limits lock when voting opens.
-- A story's topic and source lock at its first vote, and stay locked if that vote is taken back or withdrawn.
+- A story's topic and source lock at its first vote, for editors too, and stay locked if that vote is taken back or withdrawn.
 - Only a vote locks a story, and what's recorded then is what the story said.
 - A curator has one vote for each story. Only they can cast it or take it back, and only while voting is open.
 - Disabling someone withdraws their votes from every unpublished edition, in the same step. A vote goes in no other way than these two, and never from a published edition.
@@ -44,7 +38,7 @@ Keeping the vote fair:
 - There's one edition for each day. It can be started up to a week ahead, but not for a day that has ended everywhere on Earth. One that's running late can still be voted on and published.
 - An edition can be deleted only while it has no stories and voting hasn't opened.
 - A page has 1 to 30 slots, and an edition up to 200 stories. Stories can still be entered while voting is open.
-- Topics and sources that differ only in capitals, spacing, invisible characters or the style of a quote or a dash are the same one, and take the spelling that the edition already has, or that a locked story has. Accents count, except in Greek. By the same test, two stories in an edition can't have the same headline.
+- Curators type their own topics and sources. Those that differ only in capitals, spacing, invisible characters or the style of a quote or a dash are the same one, and take the spelling that the edition already has, or that a locked story has. Accents count, except in Greek. By the same test, two stories in an edition can't have the same headline.
 - A headline, a topic, a source or a person's name is refused if none of it can be seen. A topic, a source or a name is saved without stray spaces, control characters or marks that set the direction of text.
 - Editing a story keeps its votes and its place in a tie. Curators are shown what it said at its first vote, and the words that each of its votes was cast for, wherever those differ from what it says now.
 - A vote is refused if the story has changed since the curator saw it.

@@ -1,6 +1,6 @@
 # The Daily Balance
 
-A balanced front page for a news digest. Curators enter the day's stories and vote for those they'd run. The app fills the page in order of support, under the editor's limits on slots, topics and sources. For each story that it skips, it shows which selected stories crowded it out, and how many more votes it needs. The editor publishes the page, and anyone can read it. NOTES.md has the rules, and the questions that the brief left open.
+A balanced front page for a news digest. Curators enter the day's stories and vote for those they'd run. The app fills the page in order of support, under the editor's limits on slots, topics and sources. For each story that it skips, it shows which selected stories crowded it out, and how many more votes it needs. The editor publishes the page, and anyone can read it. NOTES.md has the rules.
 
 ## Starting it
 It needs Stet, and Node 22.15 or later.
@@ -9,7 +9,11 @@ It needs Stet, and Node 22.15 or later.
 
 Open http://127.0.0.1:8081, choose Newsroom, and sign in with those details. Start an edition on the Desk, and invite curators from People. `stet run` prints each invitation in place of mailing it, and so does a built server with SMTP=log. The digest's name is in share/masthead.stet.
 
-Nobody can join without an invitation, since every account can vote. Editors are trusted to invite each person only once. Admins give out roles, and can demote or disable each other.
+Nobody can join without an invitation, since every account can vote. Editors are trusted to invite each person only once. Admins give out roles, and can demote or disable each other. Disabling someone withdraws their votes from every unpublished edition, and each board that lost any says so.
+
+## Two limits
+- **The app can't know your time zone.** An edition that's published early takes over the home page when its day begins anywhere on Earth, which is at 10:00 UTC on the day before. That's 10:00 in London and 05:00 in New York, in winter. So if you publish tomorrow's edition after that hour, it replaces today's at once.
+- **Look-alike letters from another alphabet get past the check on names.** A name that another account has is refused, by the test that sources use. But "Edie" with a Cyrillic first letter counts as a different name. Editors can tell such accounts apart by their addresses, in People.
 
 ## What's proved, and what's tested
 Proved of filling a page, for any stories and limits (src/lineup.stet):
@@ -22,28 +26,32 @@ Proved of what the server sends and saves, for any saved rows:
 - The page is filled from all of the day's stories, each with its saved votes, topic and source. It has the selected stories' saved words, in order (src/tally.stet).
 - The board has each story once, in order of support, with its number of votes. Its slot is true, or else its reasons, their slots and the votes that it needs are, as above (src/board.stet).
 - A curator's vote is accepted exactly when voting is open and the story is as they saw it, and they can take it back for as long as voting is open (src/votes.stet).
+- Disabling someone takes all of their votes out of every unpublished edition, and records that in exactly the editions that had any. No other vote changes, and enabling someone changes none (src/people.stet, src/withdrawal.stet).
+- A name counts as taken exactly when another account has it and the person doesn't (src/account.stet).
 - The limits that lock, and the page that's published, are the ones that the editor was looking at (src/editions.stet, src/publishing.stet).
-- A visitor gets a day's page as it was published, and the home page is the one with the latest date (src/paper.stet).
-- The home page, a day's page and the archive depend only on the published pages, and so do their refusals. So they give away no vote, name, unpublished edition or skipped story, beyond what a page's own stories and order show (src/privacy.stet).
+- A visitor gets a day's page as it was published, and the home page is the latest one whose day has begun, or the earliest if none has (src/paper.stet).
+- The home page, a day's page and the archive depend only on the published pages and the time, and so do their refusals. So they give away no vote, name, unpublished edition or skipped story, beyond what a page's own stories and order show (src/privacy.stet).
 
 Proved of every mutation, and checked again on each write (src/rules.stet):
+- Nobody takes a name that someone else has. Accounts that an earlier release let share one keep it.
 - Only an editor changes an edition, its stages go in order, and its limits lock when voting opens.
 - Only its author or an editor edits or removes a story, and no vote is left without its story.
 - A story's first vote locks its topic and source for good, as they stood before that change. Nothing else locks it, and what's recorded then is what the story said.
 - Only a voter casts or takes back their own vote, and only while voting is open. Each vote records the words that it was cast for.
+- The one exception is that an editor may withdraw a disabled person's vote from an unpublished edition. That's recorded, and the record is never removed. That the person is disabled isn't proved, but is checked on every call.
 - What's published is the page that the rule gives for the saved stories and votes, and it's within its limits. After that, the page, the stories and the votes never change.
 
 Where the proofs stop:
 - "Earliest" means the id that sorts first. That a new story's id sorts after the others is checked on each write, and tested with the clock set back across a restart.
-- The limits count the topics and sources that were saved. It's only tested that a story is saved as it was typed, and that two spellings of a name are recognized as one (src/spelling.stet). "BBC" and "BBC News" are two sources.
+- The limits count the topics and sources that were saved. It's only tested that a story is saved as it was typed, and that two spellings of a name are recognized as one, whether it's a topic's, a source's or a person's (src/spelling.stet). "BBC" and "BBC News" are two sources.
 - They take on trust the store's own code, and that sign-in gives the right user and role. They say nothing of a call that panics. Rows that another release saved are only checked against the invariants in src/rules.stet, at a start.
-- They end at the server's reply, so every screen is only tested. So are the board's stage, names, buttons, earlier wordings and count of voters, the preview, and what the archive lists.
+- They end at the server's reply, so every screen is only tested. So are the board's stage, names, buttons, earlier wordings, count of voters and notices of withdrawn votes, the preview and its warning that an edition will wait, and what the archive lists.
 - The privacy proof covers the three queries that it lists, and not how long a reply takes. Signing in and every other route are tested, in pairs of worlds that differ in votes, stories, names and unpublished editions.
 
-Also only tested: that people can do the rest of what they should, such as open a board or publish, that an edit or a removal from an out-of-date screen is refused, which days can be chosen, and accounts. src/whole_day.tests plays generated days on the server and on a plain model, and compares every refusal, board and page. The tests include races, lost replies, crashes and a failing disk. `stet test --scripts` also runs a 200-story edition through the built server.
+Also only tested: that people can do the rest of what they should, such as open a board, publish, disable someone or add an admin, that an edit or a removal from an out-of-date screen is refused, which days can be chosen, and accounts. src/whole_day.tests plays generated days on the server and on a plain model, and compares every refusal, board and page. The tests include races, lost replies, crashes and a failing disk. `stet test --scripts` also runs a 200-story edition through the built server.
 
 ## Finding your way
-- src/ is the server. Start with lineup.stet, which fills a page. records.stet and state.stet have what's saved, tally.stet counts the votes, rules.stet has the rules, and access.stet says who may see and do what. privacy.stet and the _lemmas files are only proofs. Most of the other files export what the screens call.
+- src/ is the server. Start with lineup.stet, which fills a page. records.stet and state.stet have what's saved, tally.stet counts the votes, withdrawal.stet takes out a disabled person's, rules.stet has the rules, and access.stet says who may see and do what. privacy.stet and the _lemmas files are only proofs. Most of the other files export what the screens call.
 - site/src/ is the page, which starts in app.stet.
 - The .tests files are the tests. Run `stet test` and `stet prove`, and `stet accept` after changing a saved type.
 
