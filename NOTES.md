@@ -5,18 +5,18 @@ None.
 
 ## Rules that always hold
 Who may do what:
-- A visitor needs no account, and reads published front pages. They never see a story that didn't run, an unpublished edition, a vote or a curator's name.
+- A visitor needs no account, and reads published front pages and their corrections. They never see a story that didn't run, an unpublished edition, a vote or a curator's name.
 - A curator is invited by an editor. They see every edition, story and vote, enter stories, edit or remove their own, and vote.
-- An editor is a curator too, with the same one vote for each story. They also start editions, set their limits, open voting, publish, edit or remove anyone's story, and invite or disable curators.
+- An editor is a curator too, with the same one vote for each story. They also start editions, set their limits, open voting, publish, edit or remove anyone's story, and invite or disable curators. Only they dispute, correct or retract a story, or lift a dispute.
 - An admin is an editor who also gives out roles.
 - Nobody can take a name that someone else has, whether that account is active, invited or disabled.
 
 Filling the page:
 - Stories are taken by votes, and the one that was entered first wins a tie, whatever the server's clock said.
-- A story is skipped only when the page is full, or its topic or its source has all the slots that it may take. So an editor has no veto, and a story with no votes runs if there's room.
+- A story is skipped only when the page is full, or its topic or its source has all the slots that it may take. So a story with no votes runs if there's room, and an editor has no veto but the remedies below.
 - The page never has more stories than slots, or more of one topic or one source than the limit.
 - Every skipped story is explained by the selected stories that crowded it out.
-- What's published is the page that the votes gave, and the one that the editor was looking at.
+- What's published is the page that the votes gave, less the stories that are disputed then, and the one that the editor was looking at.
 
 The home page:
 - It's the latest published edition whose day has begun somewhere on Earth, which is at 10:00 UTC on the day before. If none has begun, it's the earliest.
@@ -32,7 +32,15 @@ Keeping the vote fair:
 - Each board that lost votes in that way tells curators, for good, whose they were and why they went. Visitors see none of this.
 - A vote records the words that it was cast for.
 - Nobody can remove a story while it has a vote.
-- Nothing about an edition changes once it's published.
+- Nothing about an edition changes once it's published, except by a correction or a retraction.
+
+The remedies, which are to dispute, correct or retract a story:
+- No remedy changes a vote, puts a story on the page or reorders it. A dispute changes no lock, slot or explanation either.
+- A selected story that's still disputed at publishing is withheld for good. Nothing takes its slot, and the others close up. A page isn't published with all of its stories withheld.
+- Only a story that ran can be corrected or retracted. It keeps its topic and source, takes up to 20 corrections, and takes nothing more once it's retracted.
+- No published story changes without a dated note that visitors can read, and the newsroom's record of that change is never edited or removed.
+- Curators see who disputed a story, when and why, and who lifted that, for as long as the story is there.
+- Visitors get nothing of a withheld story but the count, and nothing more of a retracted one but its notice. They get only a corrected story's latest words, and never see who acted.
 
 ## Other rules
 - There's one edition for each day. It can be started up to a week ahead, but not for a day that has ended everywhere on Earth. One that's running late can still be voted on and published.
@@ -51,3 +59,13 @@ Keeping the vote fair:
 - A story may have a summary, and a link to an http or https address, which visitors see too.
 - A page with empty slots can be published, but not one with no stories.
 - Visitors see an edition as soon as it's published. One that's early is at its own address and in the archive, and takes over the home page by itself when its day begins. The editor is told so before publishing it, unless it's the earliest and so is the home page at once.
+- A dispute, a correction and a retraction each need a reason of up to 300 characters, which is refused if none of it can be seen. Lifting a dispute needs none.
+- Each of those four is refused if the story's words or its remedies have changed since the editor saw them. A vote doesn't count as a change. A form that's refused for this has to be opened again.
+- A story has one dispute at a time, at either stage before publishing, and can be disputed again once that's lifted. A dispute survives an edit, and goes with its story if that's removed.
+- The board asks a disputed story's voters to think again, until it's published.
+- The preview and the question before publishing name each story that will be withheld. Publishing is refused if those have changed since, even if the rest of the page hasn't.
+- A correction changes a headline, a summary or a link, or only adds a note. A new headline can't be the same as another that visitors can read on that page, so it may be one that was skipped, withheld, retracted or corrected away.
+- A story's corrections are under it, oldest first, each with its reason and time. A retracted story's place has only when and why. A page that loses every story is still that day's page.
+- The archive, the Desk's lead, a published edition's preview and a page's counts follow corrections, and leave out withheld and retracted stories. The archive says how many corrections and retractions each edition shows.
+- The Corrections page lists those that visitors can read, the latest written first, whatever the server's clock said, and 20 at a time. A correction is listed under its story's present headline.
+- A published board keeps its words, votes and explanations. It shows each remedy with its time, its reason, any new words and the name that its editor has now.
