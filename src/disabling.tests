@@ -115,9 +115,9 @@ test "curators are told of each withdrawal, even once it's published, and visito
     publish(edie)
     wait(1m)
     tab.reload()
-    said = "votes were withdrawn when their account was disabled."
+    said = "votes were withdrawn when their account was disabled on March 1, 2027 at"
     expect tab.texts(css(".withdrawals li"))
-      == ["Mal's {said} 3 minutes ago", "Bo's {said} 2 minutes ago", "Mal's {said} 1 minute ago"]
+      == ["Mal's {said} 9:00 AM.", "Bo's {said} 9:01 AM.", "Mal's {said} 9:02 AM."]
 
     visitor = open_tab("/", browser: "visitor")
     expect visitor.texts(css("article h2")) == ["Rates rise", "Cup final"]

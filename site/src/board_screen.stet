@@ -2,12 +2,11 @@
 import icons { Icon }
 import locale
 import time { Date }
-import widgets/relative_time { RelativeTime }
 import ../../src/board { Board, Withdrawal }
 import ../../src/records { Stage }
 import ./board_panels { BalancePanel, LimitsPanel, MethodPanel, PagePanel }
 import ./next_step { NextStep }
-import ./layout { Newsroom }
+import ./layout { Newsroom, Time }
 import ./standings { rival_slots }
 import ./story_list { Order, StoryList }
 import ./wording { stage_name }
@@ -45,8 +44,9 @@ view Withdrawals(withdrawals: List<Withdrawal>) {
     for i, withdrawal in withdrawals key i {
       <li>
         <bdi>{withdrawal.voter}</bdi>
-        "'s votes were withdrawn when their account was disabled. "
-        <small><RelativeTime at={withdrawal.at} is_past={true}/></small>
+        "'s votes were withdrawn when their account was disabled on "
+        <Time at={withdrawal.at}/>
+        "."
       </li>
     }
   </ul>

@@ -1,6 +1,7 @@
 // What the screens share.
 import avatar { Avatar }
 import icons { Icon }
+import locale
 import router
 import widgets/dialog
 import widgets/toasts
@@ -68,3 +69,6 @@ fn is_in(section: Str) -> Bool { router.segments().first() == section }
 // An input and its label. If what's typed is refused, Stet puts the reason after the label, inside
 // the div.
 pub view Field(label: Str, ...input) {<div><label>{label} <input .../></label></div>}
+
+// A date and a time that can follow "on" in a sentence, as "now" or "3 minutes ago" can't.
+pub view Time(at: Moment) {<time datetime="{at}">{locale.date_time(at, :long)}</time>}
