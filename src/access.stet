@@ -81,6 +81,12 @@ pub fn State.story_to_change(self, user: User, tx: Tx, day: Date, id: Str) -> St
   story
 }
 
+// An editor may dispute anyone's story, or lift anyone's dispute.
+pub fn State.story_to_dispute(self, user: User, tx: Tx, day: Date, id: Str) -> Story {
+  _ = @edition_to_manage(user, tx, day)
+  @story(user, day, id)
+}
+
 // ## Votes
 
 // Each comes with its voter's id.

@@ -6,8 +6,8 @@ import server/two_worlds
 import ./account { joined, signed_in }
 import ./main { play }
 import ./newsroom {
-  curator, enter, march, open_voting, publish, reword, seen_story, start_today, story, today,
-  usual_limits, vote,
+  curator, dispute, enter, lift_dispute, march, open_voting, publish, reword, seen_story,
+  start_today, story, today, usual_limits, vote,
 }
 import ./records { Limits }
 import ./people { invited }
@@ -139,6 +139,7 @@ fn set_up_users(name: Str) -> Customer {
     staff_only: [
       "/_calls/people/*", "/_calls/editions/start", "/_calls/editions/set_limits",
       "/_calls/editions/open_voting", "/_calls/editions/delete", "/_calls/publishing/publish",
+      "/_calls/remedies/*",
     ],
     refused: [(signed_out, "/_calls/account/my_name"), (clerk, only_for_admins)],
     leavers: [(leaver, admin.new_call(Server.people.set_disabled(leaver_id, true)))],
@@ -152,6 +153,8 @@ fn run_an_edition(editor: TestClient, day: Date) {
   editor.send(Server.editions.start(day, usual_limits))
   _ = editor.send(Server.editions.set_limits(day, Edit.of(usual_limits, usual_limits)))
   _ = editor.send(Server.stories.add(day, story("Rates rise", "Economy", "Post")))
+  dispute(editor, "Rates rise", "They fell", day: day)
+  lift_dispute(editor, "Rates rise", day: day)
   open_voting(editor, day: day)
   publish(editor, day: day)
 }

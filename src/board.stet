@@ -4,6 +4,7 @@ part board_lemmas
 import time { Date }
 import server/backend { User }
 import ./account
+import ./history { History }
 import ./lineup { Candidate, Limit, Lineup, Skipped }
 import ./records { Details, Limits, Stage, Story, Vote }
 import ./roles
@@ -30,6 +31,7 @@ pub data BoardStory {
   earlier_wordings: List<Wording>,
   voters: List<Text>,  // by name, in alphabetical order
   standing: Standing,
+  history: History,
   has_my_vote: Bool,
   may_edit: Bool,
   may_remove: Bool,
@@ -75,6 +77,7 @@ export query show(user: User, db: State, day: Date) -> Board {
       earlier_wordings: earlier_wordings(db, story, votes),
       voters: voter_ids.map(voter_id => account.name_of(db, voter_id)).sorted(),
       standing: standing_of(candidate, filled),
+      history: history.of(db, story),
       has_my_vote: voter_ids.has(user.id),
       may_edit,
       may_remove: may_edit and voter_ids.is_empty(),

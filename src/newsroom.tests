@@ -2,11 +2,13 @@
 import calls { Edit, Seen }
 import time { Date }
 import server/scenarios { TestClient }
-import ./board { Board }
+import ./board { Board, BoardStory }
 import ./editions { Plan }
+import ./history
 import ./people { invited }
 import ./publishing
-import ./records { Details, Limits }
+import ./records { Details, Grounds, Limits }
+import ./remedies { Version }
 import ./stories { SeenStory }
 import ./votes
 
@@ -94,4 +96,51 @@ pub fn busy_day() -> Newsroom {
   }
 
   Newsroom { editor, curators }
+}
+
+// ## Remedies
+
+pub data Team { edie: TestClient, ann: TestClient, bo: TestClient, cy: TestClient }
+
+// Voting is open, and the page is "Mayor arrested", "Rates rise" and "Cup final".
+pub fn mayor_day() -> Team {
+  edie = start_today(Limits { slots: 3, per_topic: 1, per_source: 2 })
+  (ann, bo, cy) = (curator("Ann"), curator("Bo"), curator("Cy"))
+  open_voting(edie)
+  mayor = enter(ann, "Mayor arrested", "Politics", "Blog")
+  budget = enter(ann, "Budget passes", "Politics", "Wire")
+  rates = enter(ann, "Rates rise", "Economy", "Wire")
+  cup = enter(ann, "Cup final", "Sport", "Post")
+  _ = enter(ann, "Comet sighted", "Science", "Post")
+  for id in [copy mayor, copy budget, copy rates] { vote(ann, id) }
+  for id in [copy mayor, budget, cup] { vote(bo, id) }
+  for id in [mayor, rates] { vote(cy, id) }
+  Team { edie, ann, bo, cy }
+}
+
+pub fn second_editor() -> TestClient { invited("Ed", :editor).0 }
+
+// These find a story by the headline that the board has for it.
+
+pub fn on_board(person: TestClient, headline: Str, day: Date = today) -> BoardStory {
+  board = person.send(Server.board.show(day))
+  board.stories.first_where(it => it.details.headline == headline) else panic("no such story")
+}
+
+pub fn version_of(person: TestClient, headline: Str, day: Date = today) -> Seen<Version> {
+  BoardStory { id, details, history, .. } = on_board(person, headline, day: day)
+  Seen.of(Version { day, id, details, remedy_count: history.remedies.size })
+}
+
+pub fn dispute(editor: TestClient, headline: Str, reason: Grounds, day: Date = today) {
+  editor.send(Server.remedies.dispute(version_of(editor, headline, day: day), reason))
+}
+
+pub fn lift_dispute(editor: TestClient, headline: Str, day: Date = today) {
+  editor.send(Server.remedies.lift_dispute(version_of(editor, headline, day: day)))
+}
+
+// Each remedy that the board shows, with its editor's name.
+pub fn remedies_of(person: TestClient, headline: Str) -> List<(Text, history.Action)> {
+  on_board(person, headline).history.remedies.map(it => (it.editor, it.action))
 }

@@ -35,6 +35,14 @@ pub data Details {
   link: Link? = none,
 }
 
+// Why an editor disputed, corrected or retracted a story.
+pub type Grounds = Text
+  where not it.is_blank() and it.char_count() <= 300, "Enter a reason of up to 300 characters."
+
+pub type DisputeAction = raise(reason: Grounds) | lift
+
+pub data DisputeStep { action: DisputeAction, editor_id: Text, at: Moment }
+
 pub data Story {
   details: Details,
   author_id: Text,
@@ -43,7 +51,12 @@ pub data Story {
   // What it said when it got its first vote. This stays even if every vote is taken back, and while
   // it's there the topic and the source are locked.
   as_first_voted: Details? = none,
+
+  // Each time that it was disputed, and each time that was lifted, the earliest first.
+  disputes: List<DisputeStep> = [],
 }
+
+pub fn Story.is_disputed(self) -> Bool { @disputes.last()?.action is some(:raise(_)) }
 
 // What the story said when the vote was cast. It's none if an earlier release saved the vote.
 pub data Vote { cast_for: Details? = none }

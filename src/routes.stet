@@ -8,6 +8,7 @@ import ./editions
 import ./paper
 import ./people
 import ./publishing
+import ./remedies
 import ./reset
 import ./stories
 import ./state { database }
@@ -28,6 +29,7 @@ pub fn add(edit router: backend.Router) {
   paper.add_routes(edit router)
   people.add_routes(edit router)
   publishing.add_routes(edit router)
+  remedies.add_routes(edit router)
   reset.add_routes(edit router)
   stories.add_routes(edit router)
   votes.add_routes(edit router)

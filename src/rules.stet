@@ -49,6 +49,10 @@ pub State is saved_state.Stored {
     kept_locks = tx.keeps_rule("only a vote locks a story, and records what it said", true_locks)
     proved require kept_locks
 
+    is_signed = disputes_are_recorded(before, after, tx, is_editor)
+    kept_disputes = tx.keeps_rule("only an editor disputes a story, and on the record", is_signed)
+    proved require kept_disputes
+
     // This rests on the order of `tx.new_id`, which the store promises but a proof can't see.
     tx.guard_rule(
       "a new story goes after those already entered",
@@ -176,6 +180,20 @@ fn locks_come_from_votes(before: State, after: State, user_id: Str) -> Bool {
     if current.as_first_voted is none or old_story?.as_first_voted is not none { return true }
     as_it_stood = old_story?.details else current.details
     current.as_first_voted == as_it_stood and after.votes.has((day, id, user_id))
+  })
+}
+
+// A story's disputes only grow, by a step in the caller's name, until the story itself is removed.
+fn disputes_are_recorded(before: State, after: State, tx: Tx, is_editor: Bool) -> Bool {
+  after.stories.all_changes(before.stories, (_, old_story, new_story) => {
+    current = new_story else return true
+    earlier = old_story?.disputes else []
+    if current.disputes == earlier { return true }
+    step = current.disputes.last() else return false
+    is_editor
+      and current.disputes == earlier + [step]
+      and step.editor_id == tx.user_id
+      and step.at == tx.now
   })
 }
 

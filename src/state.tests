@@ -1,7 +1,7 @@
 // These tests break each rule on purpose. The mutations never do, so nothing else would notice if a
 // rule were weakened or removed.
 import ./newsroom { march, story, today, usual_limits }
-import ./records { Stage }
+import ./records { DisputeStep, Stage }
 
 const rates = Story {
   details: story("Rates rise", "Economy", "Post"),
@@ -127,6 +127,32 @@ test "a story is its author's, or an editor's, to change" {
   expect broken_rule(before, each("ann", "bo"), db => {
     edit_rates(edit db, saved => { saved.entered_at += 1h })
   }) == rule
+}
+
+const edies_dispute = DisputeStep {
+  action: :raise("Untrue"),
+  editor_id: "edie",
+  at: Moment.epoch(),
+}
+
+fn set_disputes(edit db: State, steps: List<DisputeStep>) {
+  edit_rates(edit db, saved => { saved.disputes = steps })
+}
+
+test "only an editor disputes a story, and on the record" {
+  var before = newsroom_at(:voting)
+  rule = "only an editor disputes a story, and on the record"
+  by_ann = DisputeStep { ..edies_dispute, editor_id: "ann" }
+  backdated = DisputeStep { ..edies_dispute, at: Moment.epoch() - 1h }
+  expect broken_rule(before, "edie", db => set_disputes(edit db, [edies_dispute])) == ""
+  expect broken_rule(before, each("ann", "edie"), db => set_disputes(edit db, [by_ann])) == rule
+  expect broken_rule(before, "edie", db => set_disputes(edit db, [backdated])) == rule
+
+  set_disputes(edit before, [edies_dispute])
+  lifting = DisputeStep { ..edies_dispute, action: :lift }
+  expect broken_rule(before, "edie", db => set_disputes(edit db, [edies_dispute, lifting])) == ""
+  expect broken_rule(before, "edie", db => set_disputes(edit db, [lifting])) == rule
+  expect broken_rule(before, "edie", db => set_disputes(edit db, [])) == rule
 }
 
 test "a new story goes after those already entered" {

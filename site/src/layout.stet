@@ -71,4 +71,4 @@ fn is_in(section: Str) -> Bool { router.segments().first() == section }
 pub view Field(label: Str, ...input) {<div><label>{label} <input .../></label></div>}
 
 // A date and a time that can follow "on" in a sentence, as "now" or "3 minutes ago" can't.
-pub view Time(at: Moment) {<time datetime="{at}">{locale.date_time(at, :long)}</time>}
+pub view Time(at: Moment) { <time datetime="{at}">{locale.date_time(at, :long)}</time> }
