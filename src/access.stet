@@ -37,6 +37,12 @@ pub fn State.page_so_far(self, curator: User, day: Date) -> FrontPage {
   @filled_page(day, @edition(curator, day).limits)
 }
 
+// The selected stories that `page_so_far` leaves out.
+pub fn State.withheld_so_far(self, curator: User, day: Date) -> List<Details> {
+  selected = @selection(day, @edition(curator, day).limits)
+  selected.filter(story => story.is_disputed()).map(story => story.details)
+}
+
 pub fn check_is_editor(tx: Tx) {
   if not roles.is_editor(tx.role) { fail calls.forbidden("Only an editor can do that.") }
 }

@@ -67,6 +67,7 @@ export query show(user: User, db: State, day: Date) -> Board {
     votes = db.votes_on(user, day, id)
     voter_ids = votes.map(((voter_id, _)) => voter_id)
     may_edit = is_open and state.may_change_story(user.id, user.role, story)
+    standing = standing_of(candidate, filled)
     BoardStory {
       id,
       details: story.details,
@@ -76,8 +77,8 @@ export query show(user: User, db: State, day: Date) -> Board {
       as_first_voted: story.as_first_voted,
       earlier_wordings: earlier_wordings(db, story, votes),
       voters: voter_ids.map(voter_id => account.name_of(db, voter_id)).sorted(),
-      standing: standing_of(candidate, filled),
-      history: history.of(db, story),
+      standing,
+      history: history.of(db, day, story, standing is :selected(_)),
       has_my_vote: voter_ids.has(user.id),
       may_edit,
       may_remove: may_edit and voter_ids.is_empty(),

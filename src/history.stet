@@ -1,4 +1,5 @@
 // A story's remedies as the newsroom sees them.
+import time { Date }
 import ./account
 import ./records { Story }
 import ./state { State }
@@ -8,16 +9,21 @@ pub type Action = disputed(reason: Text) | lifted
 pub data Remedy { action: Action, editor: Text, at: Moment }
 
 // What its remedies have made of a story.
-pub type Status = disputed
+pub type Status = disputed | withheld
 
 // The remedies are in the order that they were made.
 pub data History { remedies: List<Remedy>, status: Status? }
 
-pub fn of(db: State, story: Story) -> History {
-  History {
-    remedies: disputes(db, story),
-    status: if story.is_disputed() { some(:disputed) } else { none },
+pub fn of(db: State, day: Date, story: Story, is_selected: Bool) -> History {
+  status: Status? = if not story.is_disputed() {
+    none
+  } else if is_selected and db.front_pages.has(day) {
+    :withheld
+  } else {
+    :disputed
   }
+
+  History { remedies: disputes(db, story), status }
 }
 
 fn disputes(db: State, story: Story) -> List<Remedy> {

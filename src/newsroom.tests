@@ -1,10 +1,11 @@
 // What the scenes share. A scene starts on Monday, March 1, 2027.
 import calls { Edit, Seen }
 import time { Date }
-import server/scenarios { TestClient }
+import server/scenarios { TestClient, anonymous }
 import ./board { Board, BoardStory }
 import ./editions { Plan }
 import ./history
+import ./paper
 import ./people { invited }
 import ./publishing
 import ./records { Details, Grounds, Limits }
@@ -143,4 +144,16 @@ pub fn lift_dispute(editor: TestClient, headline: Str, day: Date = today) {
 // Each remedy that the board shows, with its editor's name.
 pub fn remedies_of(person: TestClient, headline: Str) -> List<(Text, history.Action)> {
   on_board(person, headline).history.remedies.map(it => (it.editor, it.action))
+}
+
+// Returns those of the words that are in any reply to a visitor.
+pub fn sent_to_visitors(words: [Str]) -> List<Text> {
+  replies = [
+    anonymous().post_call(Server.paper.latest()),
+    anonymous().post_call(Server.paper.on_day(today)),
+    anonymous().post_call(Server.paper.archive(none)),
+  ]
+
+  expect replies.all(reply => reply.status() == 200)
+  words.filter(word => replies.any(reply => reply.contains(word))).map(word => Text(word))
 }

@@ -7,10 +7,10 @@ import ./schedule
 import ./state { State }
 
 // All that a visitor is shown of an edition.
-pub data Page { day: Date, stories: List<Details>, limits: Limits }
+pub data Page { day: Date, stories: List<Details>, withheld: Int, limits: Limits }
 
 pub fn Page.new(day: Date, saved: FrontPage) -> Page {
-  Page { day, stories: saved.stories, limits: saved.limits }
+  Page { day, stories: saved.stories, withheld: saved.withheld, limits: saved.limits }
 }
 
 // A published page, with the days of those on either side of it.
@@ -99,6 +99,7 @@ fn day_after(db: State, day: Date) -> Date? {
 spec fn is_as_published(page: Page, db: State) -> Bool {
   db.front_pages.row(page.day) is some(saved)
     and page.stories == saved.stories
+    and page.withheld == saved.withheld
     and page.limits == saved.limits
 }
 

@@ -3,12 +3,15 @@ import calls { Seen }
 import time { Date }
 import server/backend { Now, Tx, User }
 import ./paper { Page }
-import ./records { Edition }
+import ./records { Details, Edition }
 import ./schedule
 import ./state { State }
 
-export query preview(user: User, db: State, day: Date) -> Page {
-  Page(day, db.page_so_far(user, day))
+// The page only counts the stories that are withheld, and the editor has to know which they are.
+pub data Preview { page: Page, withheld: List<Details> }
+
+export query preview(user: User, db: State, day: Date) -> Preview {
+  Preview { page: Page(day, db.page_so_far(user, day)), withheld: db.withheld_so_far(user, day) }
 }
 
 // When this day's page would become the home page, if it were published now and had to wait. The
@@ -20,21 +23,27 @@ export query waits_until(_curator: User, db: State, now: Now, day: Date) -> Mome
 
 // This ends the voting. The page comes from the saved votes, and `seen` is only compared with it.
 // So a vote that leaves the page as it was doesn't hold the editor up.
-export mutation publish(user: User, edit db: State, edit tx: Tx, seen: Seen<Page>) {
+export mutation publish(user: User, edit db: State, edit tx: Tx, seen: Seen<Preview>) {
   // What's saved is the page that the editor was looking at, and it isn't empty.
+  spec shown = seen.value.page
   claim if succeeds {
-    db.front_pages.row(seen.value.day) is some(saved)
-      and saved.stories == seen.value.stories
-      and saved.limits == seen.value.limits
+    db.front_pages.row(shown.day) is some(saved)
+      and saved.stories == shown.stories
+      and saved.withheld == shown.withheld
+      and saved.limits == shown.limits
       and not saved.stories.is_empty()
   }
 
-  day = seen.value.day
+  day = seen.value.page.day
   edition = db.edition_to_manage(user, tx, day)
   if edition.stage is not :voting { fail calls.forbidden("Open voting before you publish.") }
 
   page = db.page_so_far(user, day)
-  seen.check_unchanged(Page(day, page))
+  seen.check_unchanged(Preview { page: Page(day, page), withheld: db.withheld_so_far(user, day) })
+  if page.stories.is_empty() and page.withheld > 0 {
+    fail calls.forbidden("Every selected story is disputed, so there's nothing to publish.")
+  }
+
   if page.stories.is_empty() { fail calls.forbidden("There are no stories to publish.") }
 
   db.front_pages.insert(day, page)

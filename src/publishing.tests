@@ -74,7 +74,7 @@ test "an editor can't publish a page of their own choosing" with scenarios {
   play(() => {
     editor = busy_day().editor
     var forged = editor.send(Server.publishing.preview(today))
-    forged.stories.swap(0, 3)
+    forged.page.stories.swap(0, 3)
     expect editor.send(Server.publishing.publish(Seen.of(forged))) fails e
       and e.code == "changed_elsewhere"
   })

@@ -62,5 +62,5 @@ pub fn Story.is_disputed(self) -> Bool { @disputes.last()?.action is some(:raise
 pub data Vote { cast_for: Details? = none }
 
 // What visitors read. It's a copy, so it has nothing of the votes, the curators or the stories that
-// didn't run.
-pub data FrontPage { stories: List<Details>, limits: Limits }
+// didn't run. `withheld` counts those that were selected, but were disputed when it was published.
+pub data FrontPage { stories: List<Details>, limits: Limits, withheld: Size = 0 }

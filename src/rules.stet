@@ -282,7 +282,7 @@ fn pages_match_stages(before: State, after: State) -> Bool {
 
 // The limits go by `spelling.key`, so "Sky News" and "sky news" have one share between them.
 fn is_within_limits(page: FrontPage) -> Bool {
-  claim if has_fair_shares(page) { result }
+  claim if has_fair_shares(page.stories, page.limits) { result }
 
   topics = page.stories.map(story => spelling.key(story.topic))
   sources = page.stories.map(story => spelling.key(story.source))

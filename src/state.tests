@@ -314,6 +314,17 @@ test "what's published is the page that the votes gave" {
     == "what's published is the page that the votes gave"
 }
 
+test "a story is withheld exactly if it's disputed" {
+  var before = newsroom_at(:voting)
+  withheld = FrontPage { ..empty_page, withheld: 1 }
+  rule = "what's published is the page that the votes gave"
+  expect broken_rule(before, "edie", db => force_publish(edit db, withheld)) == rule
+  set_disputes(edit before, [edies_dispute])
+  expect broken_rule(before, "edie", db => force_publish(edit db, withheld)) == ""
+  expect broken_rule(before, "edie", db => force_publish(edit db, each(rates_page, empty_page)))
+    == rule
+}
+
 test "just the published editions can be read" {
   (before, rule) = (newsroom_at(:voting), "just the published editions can be read")
   expect broken_rule(before, "edie", db => db.front_pages.put(today, rates_page)) == rule

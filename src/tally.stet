@@ -29,28 +29,38 @@ fn State.candidates(self, day: Date, rows: [(Text, Story)]) -> List<Candidate> {
   })
 }
 
-// The page that a day's votes give.
-fn State.filled_page(self, day: Date, limits: Limits) -> FrontPage {
-  claim @is_page_of_votes(day, limits, result)
-  claim has_fair_shares(result)
+// The stories that a day's votes select, in the order of their slots. Disputes play no part in it.
+fn State.selection(self, day: Date, limits: Limits) -> List<Story> {
+  claim @is_selection(day, limits, result)
+  claim has_fair_shares(result.map(it => it.details), limits)
 
   rows = @entered(day)
   candidates = @candidates(day, rows)
   selected = lineup.fill(candidates, limits).page
   proof lineup.only_one_page_follows_the_rule(candidates, limits, selected)
-  page = FrontPage { stories: selected.map(story => rows[story.entry].1.details), limits }
-  prove prints(page, selected, rows)
+  stories = selected.map(story => rows[story.entry].1)
+  prove are_saved(stories, selected, rows)
   prove lineup.is_the_page(selected, candidates, limits)
+  spec words = stories.map(it => it.details)
   prove every name: Text {
-    page.stories.count(it => spelling.key(it.topic) == name)
-        == selected.count(it => it.topic == name)
-      and page.stories.count(it => spelling.key(it.source) == name)
+    words.count(it => spelling.key(it.topic) == name) == selected.count(it => it.topic == name)
+      and words.count(it => spelling.key(it.source) == name)
         == selected.count(it => it.source == name)
   } by {
-    same_shares(page.stories, selected, name)
+    same_shares(words, selected, name)
   }
 
-  page
+  stories
+}
+
+// The page that a day's votes give, less the stories that are disputed.
+fn State.filled_page(self, day: Date, limits: Limits) -> FrontPage {
+  claim @is_page_of_votes(day, limits, result)
+  claim has_fair_shares(result.stories, result.limits)
+
+  selected = @selection(day, limits)
+  stories = selected.filter(story => not story.is_disputed()).map(story => story.details)
+  FrontPage { stories, limits, withheld: selected.size - stories.size }
 }
 
 // ## What the claims mean
@@ -86,31 +96,46 @@ pub spec fn State.is_tally(
   }
 }
 
-// Each slot has the saved words of the story that was selected for it.
-spec fn prints(page: FrontPage, selected: [Candidate], rows: [(Text, Story)]) -> Bool {
-  page.stories.size == selected.size and every slot in 0..selected.size {
-    selected[slot].entry < rows.size and page.stories[slot] == rows[selected[slot].entry].1.details
+// Each slot has the saved story that was selected for it.
+spec fn are_saved(stories: [Story], selected: [Candidate], rows: [(Text, Story)]) -> Bool {
+  stories.size == selected.size and every slot in 0..selected.size {
+    selected[slot].entry < rows.size and stories[slot] == rows[selected[slot].entry].1
   }
 }
 
-pub spec fn State.is_page_of_votes(self, day: Date, limits: Limits, page: FrontPage) -> Bool {
-  page.limits == limits and any rows: List<(Text, Story)> {
+spec fn State.is_selection(self, day: Date, limits: Limits, stories: [Story]) -> Bool {
+  any rows: List<(Text, Story)> {
     any candidates: List<Candidate> {
       any selected: List<Candidate> {
         @are_stories_of(day, rows)
           and @is_tally(day, rows, candidates)
           and lineup.is_the_page(selected, candidates, limits)
-          and prints(page, selected, rows)
+          and are_saved(stories, selected, rows)
       }
     }
   }
 }
 
+// Its latest dispute hasn't been lifted.
+pub spec fn has_open_dispute(story: Story) -> Bool {
+  story.disputes.size > 0 and story.disputes[story.disputes.size - 1].action != :lift
+}
+
+// The page has the saved words of the selected stories, in order, but only a count of those that
+// are disputed.
+pub spec fn State.is_page_of_votes(self, day: Date, limits: Limits, page: FrontPage) -> Bool {
+  page.limits == limits and any selected: List<Story> {
+    @is_selection(day, limits, selected)
+      and page.stories == selected.filter(it => not has_open_dispute(it)).map(it => it.details)
+      and page.withheld == selected.count(it => has_open_dispute(it))
+  }
+}
+
 // No topic or source has more than its share, however it's spelled.
-spec fn has_fair_shares(page: FrontPage) -> Bool {
-  page.stories.size <= page.limits.slots and every name: Text {
-    page.stories.count(it => spelling.key(it.topic) == name) <= page.limits.per_topic
-      and page.stories.count(it => spelling.key(it.source) == name) <= page.limits.per_source
+spec fn has_fair_shares(stories: [Details], limits: Limits) -> Bool {
+  stories.size <= limits.slots and every name: Text {
+    stories.count(it => spelling.key(it.topic) == name) <= limits.per_topic
+      and stories.count(it => spelling.key(it.source) == name) <= limits.per_source
   }
 }
 

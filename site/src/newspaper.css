@@ -40,13 +40,15 @@ article a:hover { text-decoration: underline; text-decoration-thickness: 1px }
 .top article:first-child h2 { font-size: clamp(2rem, 5vw, 3.5rem); line-height: 1.06; letter-spacing: -.02em }
 .top article:first-child .standfirst { font-size: clamp(1.125rem, 2vw, 1.375rem) }
 
-.colophon {
+.colophon, .withheld {
   max-width: none;
   margin: 1.5rem 0 0;
   color: var(--muted-foreground);
   font: italic 1rem/1.5 var(--font-heading);
   text-align: center;
 }
+
+.withheld { margin-top: .25rem; color: var(--foreground) }
 
 @media (min-width: 48rem) {
   .top:has(article + article) { grid-template-columns: 2fr 1fr }

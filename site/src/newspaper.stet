@@ -36,6 +36,9 @@ pub view Newspaper(page: Page) {
   <p class="colophon">
     "Our curators chose these stories by vote. To keep the page balanced, it had {limits_phrase(page.limits)}."
   </p>
+  if page.withheld > 0 {
+    <p class="withheld">"An editor withheld {page.withheld.with_noun("story", "stories")}."</p>
+  }
 }
 
 fn reach(stories: [Details]) -> Text {

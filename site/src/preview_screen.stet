@@ -7,23 +7,24 @@ import time { Date }
 import widgets/dialog
 import widgets/toasts
 import ../../src/board { Board }
-import ../../src/paper { Page }
-import ../../src/publishing
+import ../../src/publishing { Preview }
+import ../../src/records { Details }
 import ./layout { Newsroom }
 import ./newspaper { Newspaper }
 import ./wording { slots_phrase }
 
 view PreviewScreen(day: Date) at "/desk/{day}/preview" in Newsroom {
   live board = await Server.board.show(day)
-  live page = await Server.publishing.preview(day)
-  live decision = calls.deciding_on(@page)
+  live preview = await Server.publishing.preview(day)
+  live page = @preview.page
+  live decision = calls.deciding_on(@preview)
 
   action publish() {
     skip if running
 
     // This is asked now, since the day may have begun while the screen was open.
     waits_until = await Server.publishing.waits_until(day)
-    detail = consequences(@board, @page, waits_until)
+    detail = consequences(@board, @preview, waits_until)
     question = "Publish the edition of {locale.date(day, :long)}?"
     if await dialog.confirm(question, detail: detail, accept: "Publish") {
       await Server.publishing.publish(@decision.seen)
@@ -50,11 +51,25 @@ view PreviewScreen(day: Date) at "/desk/{day}/preview" in Newsroom {
       </button>
     }
   </div>
+  if @board.stage is not :published and not @preview.withheld.is_empty() {
+    <p class="alert warning withholding">
+      {withholding(@preview.withheld)}
+      if @page.stories.is_empty() { " That leaves no story, so this page can't be published." }
+    </p>
+  }
   <div class="card sheet"><Newspaper page={@page}/></div>
 }
 
-fn consequences(board: Board, page: Page, waits_until: Moment?) -> Text {
+fn withholding(stories: [Details]) -> Text {
+  headlines = locale.list(stories.map(story => "“{story.headline}”"))
+  verb = if stories.size == 1 { "is" } else { "are" }
+  "{headlines} {verb} disputed, and will be withheld for good."
+}
+
+fn consequences(board: Board, preview: Preview, waits_until: Moment?) -> Text {
+  page = preview.page
   var detail = "This ends the voting, and the page can't be changed afterward."
+  if not preview.withheld.is_empty() { detail.add(" {withholding(preview.withheld)}") }
   empty_slots = page.limits.slots - page.stories.size
   if empty_slots > 0 { detail.add(" It leaves {slots_phrase(empty_slots)} empty.") }
   if board.voter_count == 0 { detail.add(" Nobody has voted yet.") }
