@@ -87,6 +87,11 @@ pub fn State.story_to_change(self, user: User, tx: Tx, day: Date, id: Str) -> St
   story
 }
 
+// ## Remedies
+
+// Whether the board offers them any.
+pub fn may_remedy(user: User) -> Bool { roles.is_editor(user.role) }
+
 // An editor may dispute anyone's story, or lift anyone's dispute.
 pub fn State.story_to_dispute(self, user: User, tx: Tx, day: Date, id: Str) -> Story {
   _ = @edition_to_manage(user, tx, day)

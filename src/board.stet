@@ -78,7 +78,7 @@ export query show(user: User, db: State, day: Date) -> Board {
       earlier_wordings: earlier_wordings(db, story, votes),
       voters: voter_ids.map(voter_id => account.name_of(db, voter_id)).sorted(),
       standing,
-      history: history.of(db, day, story, standing is :selected(_)),
+      history: history.of(db, user, day, story, standing is :selected(_)),
       has_my_vote: voter_ids.has(user.id),
       may_edit,
       may_remove: may_edit and voter_ids.is_empty(),

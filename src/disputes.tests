@@ -1,10 +1,11 @@
 // Disputing a story before it's published.
-import server/scenarios { anonymous, kill, start }
+import test_tabs { css }
+import server/scenarios { anonymous, becomes_true, kill, start, wait }
 import ./board { Explanation, Reason }
 import ./main { play }
 import ./newsroom {
   Team, board_for, dispute, enter, id_of, lift_dispute, mayor_day, on_board, publish, remedies_of,
-  reword, second_editor, seen_story, start_today, today, version_of, vote,
+  reword, second_editor, seen_story, start_today, today, todays_board, version_of, vote,
 }
 import ./paper
 import ./records { Grounds }
@@ -12,7 +13,7 @@ import ./remedies
 import ./stories
 import ./votes
 
-with scenarios
+with scenarios, test_tabs
 
 test "only an editor disputes a story or lifts that, and a dispute needs a reason" {
   play(() => {
@@ -127,5 +128,54 @@ test "a dispute or its lifting is refused if the story or its remedies have chan
     }
 
     expect edie.send(call) fails e and e.code == "changed_elsewhere"
+  })
+}
+
+// ## Through the page
+
+test "an editor disputes a story on the board, and its voters are asked to think again" {
+  play(() => {
+    team = mayor_day()
+    (edie, bo, cy) = (
+      team.edie.open_tab(todays_board),
+      team.bo.open_tab(todays_board),
+      team.cy.open_tab(todays_board),
+    )
+    expect not bo.is_visible("Dispute Cup final")
+    edie.click("Dispute Cup final")
+    expect edie.is_visible("Curators will read this, with your name. Visitors won't.")
+    for reason in [" ", "a".repeat(301)] {
+      edie.type("Reason", reason)
+      edie.click("Dispute story")
+      expect edie.is_visible("Enter a reason of up to 300 characters.")
+    }
+
+    edie.type("Reason", "It was postponed")
+    edie.click("Dispute story")
+    disputed: List<Text> = ["Edie disputed this on March 1, 2027 at 9:00 AM.", "It was postponed"]
+    expect becomes_true(5s, () => [bo, cy].all(tab => tab.texts(css(".remedies li p")) == disputed))
+    expect bo.has_text(css(".outcome"), "You voted for this story. Please think again.")
+    expect not cy.screen().contains("think again") and not cy.is_visible("Lift the dispute")
+    expect cy.texts(css(".story .remedy-status")) == ["Disputed"]
+
+    wait(1m)
+    second_editor().open_tab(todays_board).click("Lift the dispute of Cup final")
+    expect becomes_true(5s, () => bo.count(css(".remedy-status")) == 0)
+    expect bo.texts(css(".remedies p"))
+      == disputed + ["Ed lifted the dispute on March 1, 2027 at 9:01 AM."]
+  })
+}
+
+test "a dispute is refused from a form that was opened before the story was edited" {
+  play(() => {
+    Team { edie, ann, .. } = mayor_day()
+    tab = edie.open_tab(todays_board)
+    tab.click("Dispute Cup final")
+    tab.type("Reason", "It was postponed")
+    reword(ann, id_of(ann, "Cup final"), details => { details.summary = "It's postponed." })
+    wait(2s)
+    tab.click("Dispute story")
+    expect tab.has_text(css("dialog"), "have changed since you saw them")
+    expect remedies_of(edie, "Cup final").is_empty()
   })
 }

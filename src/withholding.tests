@@ -30,6 +30,10 @@ test "a disputed story is withheld for good, and visitors get only the count" {
 
     mayor = on_board(edie, "Mayor arrested")
     expect mayor.standing == :selected(1) and mayor.history.status == :withheld
+    board = edie.open_tab(todays_board)
+    expect board.texts(css(".story:first-child .remedy-status")) == ["Withheld"]
+    expect board.texts(css(".miniature li:first-child .remedy-status")) == ["Withheld"]
+    expect board.count(css(".story:first-child button")) == 0
     expect lift_dispute(edie, "Mayor arrested") fails e and e.kind is :forbidden
     expect dispute(edie, "Cup final", "Too late") fails e and e.kind is :forbidden
   })

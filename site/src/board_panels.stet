@@ -2,6 +2,7 @@
 import icons { Icon }
 import ../../src/board { Board }
 import ./edition_forms { LimitsDialog }
+import ./remedy_list { StatusBadge }
 import ./standings { page_of }
 import ./wording { slots_phrase }
 
@@ -50,6 +51,7 @@ pub view PagePanel(board: Board, marked: List<Int>) {
         <li class.marked={marked.has(position + 1)}>
           <span class="slot small">"{position + 1}"</span>
           <a href="#story-{story.id}">{story.details.headline}</a>
+          <StatusBadge status={story.history.status}/>
         </li>
       }
     </ol>

@@ -28,7 +28,7 @@ h3 { grid-area: headline; margin: .2rem 0 0; font: 700 1.25rem/1.25 var(--font-h
   font-size: .8125rem;
 }
 
-.byline button { color: inherit; font-size: inherit }
+.byline :global(button) { color: inherit; font-size: inherit }
 .source { display: inline-flex; align-items: center; gap: .25rem; color: var(--foreground); font-weight: 600 }
 
 .earlier { padding: 0; border: 0; font-size: .8125rem }

@@ -6,9 +6,12 @@ import widgets/dialog
 import widgets/relative_time { RelativeTime }
 import ../../share/links
 import ../../src/board { Board, BoardStory, Standing, Wording }
+import ../../src/history { Offer }
 import ../../src/records { Details }
 import ../../src/stories { SeenStory }
 import ./explanation { CrowdedOut }
+import ./remedy_forms { RemedyButtons, RemedyDialog }
+import ./remedy_list { RemedyList, StatusBadge }
 import ./story_forms { EditStoryDialog }
 import ./topics { TopicBadge }
 import ./vote_button { FinalTally, VoteButton }
@@ -18,6 +21,7 @@ pub view StoryRow(board: Board, story: BoardStory, ...li) {
   live seen = SeenStory { day: board.day, id: story.id, details: story.details }
   live is_ranked = board.stage is not :gathering
   var is_editing = false
+  var remedy: Offer? = none
 
   <li
     id="story-{story.id}"
@@ -30,6 +34,7 @@ pub view StoryRow(board: Board, story: BoardStory, ...li) {
     <div class="story-body">
       if not @details.summary.is_blank() { <p class="summary">{@details.summary}</p> }
       <div class="byline">
+        <StatusBadge status={story.history.status}/>
         <TopicBadge board={board} topic={@details.topic}/>
         <Source details={@details}/>
         <span>"{story.author}, " <RelativeTime at={story.entered_at} is_past={true}/></span>
@@ -39,11 +44,13 @@ pub view StoryRow(board: Board, story: BoardStory, ...li) {
           </button>
         }
         if story.may_remove { <RemoveButton story={@seen}/> }
+        <RemedyButtons day={board.day} story={story} on.open={@remedy = value}/>
       </div>
       if not story.voters.is_empty() {
         <p class="byline">"Backed by {locale.list(story.voters)}"</p>
       }
       if not story.earlier_wordings.is_empty() { <Earlier wordings={story.earlier_wordings}/> }
+      if not story.history.remedies.is_empty() { <RemedyList board={board} story={story}/> }
       if @is_ranked and story.standing is :skipped(explanation) {
         <CrowdedOut board={board} story={story} explanation={explanation}/>
       }
@@ -55,6 +62,9 @@ pub view StoryRow(board: Board, story: BoardStory, ...li) {
     }
     if @is_editing {
       <EditStoryDialog day={board.day} story={story} on.close={@is_editing = false}/>
+    }
+    if @remedy is not none {
+      <RemedyDialog day={board.day} story={story} on.close={@remedy = none}/>
     }
   </li>
 }

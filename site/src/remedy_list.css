@@ -1,0 +1,8 @@
+.remedies, ol { display: grid; gap: .5rem }
+.remedies { padding-inline-start: .75rem; border-inline-start: 2px solid var(--primary-text); font-size: .875rem }
+ol { margin: 0; padding: 0; list-style: none }
+li, p { margin: 0 }
+
+.remedy-status { flex: none }
+.signature { color: var(--muted-foreground); font-size: .8125rem }
+.outcome { color: var(--primary-text) }

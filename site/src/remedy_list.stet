@@ -1,0 +1,44 @@
+// What editors have done about a story, as every curator sees it.
+import ../../src/board { Board, BoardStory }
+import ../../src/history { Remedy, Status }
+import ./layout { Time }
+
+pub view StatusBadge(status: Status?) {
+  match status {
+    none => {}
+    some(:disputed) => <span class="badge warning remedy-status">"Disputed"</span>
+    some(:withheld) => <span class="badge danger remedy-status">"Withheld"</span>
+  }
+}
+
+pub view RemedyList(board: Board, story: BoardStory) {
+  <div class="remedies">
+    <ol aria-label="Remedies">
+      for i, remedy in story.history.remedies key i { <Entry remedy={remedy}/> }
+    </ol>
+    if story.history.status is some(:withheld) {
+      <p class="outcome">"It was still disputed at publishing, so it was withheld for good."</p>
+    } else if story.history.status is some(:disputed) and board.stage is not :published {
+      <p class="outcome">
+        if story.has_my_vote {
+          <strong>"You voted for this story. Please think again. "</strong>
+        }
+        "If it has a slot at publishing and is still disputed, it will be withheld, and nothing will take that slot."
+      </p>
+    }
+  </div>
+}
+
+view Entry(remedy: Remedy) {
+  <li>
+    match remedy.action {
+      :disputed(reason) => <Signed remedy={remedy} deed="disputed this" reason={reason}/>
+      :lifted => <Signed remedy={remedy} deed="lifted the dispute"/>
+    }
+  </li>
+}
+
+view Signed(remedy: Remedy, deed: Str, reason: Str = "") {
+  <p class="signature"><bdi>{remedy.editor}</bdi> " {deed} on " <Time at={remedy.at}/> "."</p>
+  if not reason.is_empty() { <p class="grounds">{reason}</p> }
+}
