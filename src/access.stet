@@ -98,6 +98,31 @@ pub fn State.story_to_dispute(self, user: User, tx: Tx, day: Date, id: Str) -> S
   @story(user, day, id)
 }
 
+// Returns the story with its position among those that ran.
+pub fn State.story_to_amend(self, user: User, tx: Tx, day: Date, id: Str) -> (Story, Int) {
+  check_is_editor(tx)
+  story = @story(user, day, id)
+  position = @position_of(day, story)
+    else fail calls.forbidden("Only a story that ran can be corrected or retracted.")
+
+  (story, position)
+}
+
+// It's none unless the story ran. A published page has no ids, but it has the words that its
+// stories still have, and no two stories in an edition have the same headline.
+pub fn State.position_of(self, day: Date, story: Story) -> Int? {
+  try @front_pages.read(day, page => page.stories.find(story.details))
+}
+
+pub fn State.notes_on(self, day: Date, position: Int) -> List<Note> {
+  @notes.get((day, position)) else []
+}
+
+// The id of the editor who wrote it.
+pub fn State.signature(self, _curator: User, note: Note) -> Text {
+  @signatures.get(note.id) else panic("every note is signed")
+}
+
 // ## Votes
 
 // Each comes with its voter's id.

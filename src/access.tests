@@ -6,7 +6,7 @@ import server/two_worlds
 import ./account { joined, signed_in }
 import ./main { play }
 import ./newsroom {
-  curator, dispute, enter, lift_dispute, march, open_voting, publish, reword, seen_story,
+  correct, curator, dispute, enter, lift_dispute, march, open_voting, publish, reword, seen_story,
   start_today, story, today, usual_limits, vote,
 }
 import ./records { Limits }
@@ -48,6 +48,7 @@ test "only an editor can tell what a curator's email address is" with scenarios 
 
     // The test can't make up a valid edit by itself.
     reword(bo, enter(bo, "Rates rise", "Economy", "Post"), details => { details.source = "Wire" })
+    expect correct(bo, "Rates rise", "Rates hold", "We misread it") fails e and e.kind is :forbidden
   })
 }
 
@@ -157,6 +158,7 @@ fn run_an_edition(editor: TestClient, day: Date) {
   lift_dispute(editor, "Rates rise", day: day)
   open_voting(editor, day: day)
   publish(editor, day: day)
+  correct(editor, "Rates rise", "Rates hold", "We misread it", day: day)
 }
 
 fn publish_one_story(editor: TestClient, day: Date) {

@@ -66,7 +66,7 @@ test "the earliest story wins a tie, even if the clock is set back" with scenari
     expect shown.map(it => Text(it.details.headline)) == headlines
     open_voting(editor)
     publish(editor)
-    expect editor.send(Server.paper.on_day(today)).page.stories.map(it => Text(it.headline))
+    expect editor.send(Server.paper.on_day(today)).page.stories().map(it => Text(it.headline))
       == headlines[..2]
   })
 }

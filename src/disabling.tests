@@ -159,7 +159,7 @@ test "a published edition keeps a disabled curator's votes, and every other lose
     disable(edie, "Mal")
     expect tally(edie) == with_mal and notices(edie).is_empty()
     page = anonymous().send(Server.paper.on_day(today)).page
-    expect page.stories.map(it => Text(it.headline)) == ["Buy gold now", "Cup final"]
+    expect page.stories().map(it => Text(it.headline)) == ["Buy gold now", "Cup final"]
     for day in [march(2), march(3)] {
       expect edie.send(Server.board.show(day)).stories.map(it => it.voters.size) == [0]
       expect notices(edie, day: day) == ["Mal"]

@@ -52,7 +52,8 @@ test "a dispute changes no slot and survives an edit, and the votes still fill t
     for voter in [bo, cy] { voter.send(Server.votes.take_back(today, mayor)) }
     publish(edie)
     page = anonymous().send(Server.paper.on_day(today)).page
-    expect page.stories.map(it => Text(it.headline)) == ["Budget passes", "Rates rise", "Cup final"]
+    expect page.stories().map(it => Text(it.headline))
+      == ["Budget passes", "Rates rise", "Cup final"]
     expect page.withheld == 0 and on_board(ann, "Mayor arrested").history.status == :disputed
   })
 }

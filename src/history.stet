@@ -2,29 +2,45 @@
 import time { Date }
 import server/backend { User }
 import ./account
-import ./records { Story }
+import ./records { Note, Story, Words }
 import ./state { State }
 
-pub type Action = disputed(reason: Text) | lifted
+pub type Part = headline | summary | link
+
+// A part that a correction changed, and what it says from then on, which is "" if it was removed.
+pub data Rewording { key part: Part, text: Text }
+
+pub type Action =
+  | disputed(reason: Text)
+  | lifted
+  | corrected(reason: Text, rewordings: List<Rewording>)
 
 pub data Remedy { action: Action, editor: Text, at: Moment }
 
 // What its remedies have made of a story.
-pub type Status = disputed | withheld
+pub type Status = disputed | withheld | corrected
 
 // What the person who is looking may do next.
 pub type Offer = dispute | lift
 
-// The remedies are in the order that they were made.
-pub data History { remedies: List<Remedy>, status: Status?, offers: List<Offer> }
+pub data History {
+  remedies: List<Remedy>,  // in the order that they were made
+  status: Status? = none,
+  corrected_words: Words? = none,  // those of its latest correction
+  offers: List<Offer> = [],
+}
 
 pub fn of(db: State, user: User, day: Date, story: Story, is_selected: Bool) -> History {
-  var history = History { remedies: disputes(db, story), status: none, offers: [] }
+  var history = History { remedies: disputes(db, story) }
   if not db.front_pages.has(day) {
     if story.is_disputed() { history.status = :disputed }
     history.offers = if story.is_disputed() { [:lift] } else { [:dispute] }
   } else if story.is_disputed() {
     history.status = if is_selected { :withheld } else { :disputed }
+  } else if db.position_of(day, story) is some(position) {
+    for note in db.notes_on(day, position) {
+      history.add_note(note, account.name_of(db, db.signature(user, note)), story.details.words())
+    }
   }
 
   if not state.may_remedy(user) { history.offers.clear() }
@@ -40,4 +56,30 @@ fn disputes(db: State, story: Story) -> List<Remedy> {
     editor: account.name_of(db, step.editor_id),
     at: step.at,
   })
+}
+
+fn History.add_note(edit self, note: Note, editor: Str, published: Words) {
+  action: Action = match note.amendment {
+    :correction(words) => {
+      changed = rewordings(@corrected_words else published, words)
+      @status = :corrected
+      @corrected_words = words
+      :corrected(note.reason, changed)
+    }
+  }
+
+  @remedies.push(Remedy { action, editor, at: note.at })
+}
+
+fn rewordings(before: Words, after: Words) -> List<Rewording> {
+  changed = Part.all.filter(part => text_of(before, part) != text_of(after, part))
+  changed.map(part => Rewording { part, text: text_of(after, part) })
+}
+
+fn text_of(words: Words, part: Part) -> Text {
+  match part {
+    :headline => words.headline
+    :summary => words.summary
+    :link => words.link else ""
+  }
 }

@@ -8,7 +8,7 @@ import ./history
 import ./paper
 import ./people { invited }
 import ./publishing
-import ./records { Details, Grounds, Limits }
+import ./records { Details, Grounds, Headline, Limits, Words }
 import ./remedies { Version }
 import ./stories { SeenStory }
 import ./votes
@@ -119,6 +119,12 @@ pub fn mayor_day() -> Team {
   Team { edie, ann, bo, cy }
 }
 
+pub fn published_mayor_day() -> Team {
+  team = mayor_day()
+  publish(team.edie)
+  team
+}
+
 pub fn second_editor() -> TestClient { invited("Ed", :editor).0 }
 
 // These find a story by the headline that the board has for it.
@@ -139,6 +145,19 @@ pub fn dispute(editor: TestClient, headline: Str, reason: Grounds, day: Date = t
 
 pub fn lift_dispute(editor: TestClient, headline: Str, day: Date = today) {
   editor.send(Server.remedies.lift_dispute(version_of(editor, headline, day: day)))
+}
+
+// Changes only the headline.
+pub fn correct(
+  editor: TestClient,
+  headline: Str,
+  to: Headline,
+  reason: Grounds,
+  day: Date = today,
+) {
+  seen = version_of(editor, headline, day: day)
+  words = Words { ..seen.value.details.words(), headline: to }
+  editor.send(Server.remedies.correct(seen, words, reason))
 }
 
 // Each remedy that the board shows, with its editor's name.

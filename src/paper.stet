@@ -2,16 +2,50 @@
 import calls
 import time { Date }
 import server/backend { Now, User }
-import ./records { Details, FrontPage, Limits }
+import ./records { Details, FrontPage, Limits, Note }
 import ./schedule
 import ./state { State }
 
-// All that a visitor is shown of an edition.
-pub data Page { day: Date, stories: List<Details>, withheld: Int, limits: Limits }
+// All that a visitor is shown of a note.
+pub data Notice { reason: Text, at: Moment }
 
-pub fn Page.new(day: Date, saved: FrontPage) -> Page {
-  Page { day, stories: saved.stories, withheld: saved.withheld, limits: saved.limits }
+// A story's corrections are in the order that they were written.
+pub type Place = story(details: Details, corrections: List<Notice>)
+
+// All that a visitor is shown of an edition.
+pub data Page { day: Date, places: List<Place>, withheld: Int, limits: Limits }
+
+pub fn Page.new(db: State, day: Date, saved: FrontPage) -> Page {
+  places = List.filled_by(saved.stories.size, position => {
+    Place(saved.stories[position], db.notes_on(day, position))
+  })
+
+  Page { day, places, withheld: saved.withheld, limits: saved.limits }
 }
+
+// What its notes have made of a published story.
+pub fn Place.new(published: Details, notes: [Note]) -> Place {
+  claim is_as_noted(result, published, notes)
+
+  last = notes.last() else return :story(published, [])
+  match last.amendment {
+    :correction(words) => :story(
+      Details { ..published, headline: words.headline, summary: words.summary, link: words.link },
+      notes.map(note => notice_of(note)),
+    )
+  }
+}
+
+fn notice_of(note: Note) -> Notice { Notice { reason: note.reason, at: note.at } }
+
+pub fn Place.details(self) -> Details? {
+  match self {
+    :story(details, _) => details
+  }
+}
+
+// The stories that visitors can read, in order.
+pub fn Page.stories(self) -> List<Details> { @places.filter_map(place => place.details()) }
 
 // A published page, with the days of those on either side of it.
 pub data Issue { page: Page, earlier: Date?, later: Date? }
@@ -65,8 +99,8 @@ export query on_day(_visitor: User?, db: State, day: Date) -> Issue by anyone {
 // The latest day comes first.
 export query archive(_visitor: User?, db: State, before: Date?) -> Archive by anyone {
   rows = db.front_pages.all().before(before).reversed().limit(archive_page_size).to_list()
-  issues = rows.map(((day, page)) => {
-    ArchivedIssue { day, headlines: page.stories.map(story => Text(story.headline)) }
+  issues = rows.map(((day, saved)) => {
+    ArchivedIssue { day, headlines: Page(db, day, saved).stories().map(it => Text(it.headline)) }
   })
 
   oldest = issues.last()?.day
@@ -75,7 +109,7 @@ export query archive(_visitor: User?, db: State, before: Date?) -> Archive by an
 }
 
 fn issue(db: State, day: Date) -> Issue? {
-  page = Page(day, try db.front_pages.get(day))
+  page = Page(db, day, try db.front_pages.get(day))
   Issue { page, earlier: day_before(db, day), later: day_after(db, day) }
 }
 
@@ -96,15 +130,42 @@ fn day_after(db: State, day: Date) -> Date? {
   db.front_pages.all().after(day).limit(1).keys().first()
 }
 
-spec fn is_as_published(page: Page, db: State) -> Bool {
+// ## What the claims mean
+// The code above uses none of these, so that one slip can't change both.
+
+// Each story that ran is in its own place, as its notes have left it.
+pub spec fn is_as_published(page: Page, db: State) -> Bool {
   db.front_pages.row(page.day) is some(saved)
-    and page.stories == saved.stories
     and page.withheld == saved.withheld
     and page.limits == saved.limits
+    and page.places.size == saved.stories.size
+    and every i, place in page.places {
+      is_as_noted(place, saved.stories[i], db.notes.row((page.day, i)) else [])
+    }
 }
 
-// A day begins somewhere on Earth at 10:00 UTC on the day before. The code doesn't use this, so
-// that one slip can't change both.
+spec fn is_as_noted(place: Place, published: Details, notes: [Note]) -> Bool {
+  match place {
+    :story(details, corrections) => details.topic == published.topic
+      and details.source == published.source
+      and corrections.size == notes.size
+      and (every i, notice in corrections { tells_of(notice, notes[i]) })
+      and if notes.is_empty() {
+        details == published
+      } else {
+        notes[notes.size - 1].amendment is :correction(words)
+          and details.headline == words.headline
+          and details.summary == words.summary
+          and details.link == words.link
+      }
+  }
+}
+
+spec fn tells_of(notice: Notice, note: Note) -> Bool {
+  notice.reason == note.reason and notice.at == note.at
+}
+
+// A day begins somewhere on Earth at 10:00 UTC on the day before.
 spec fn has_begun(day: Date, now: Moment) -> Bool {
   now.micros() >= day.start_of_day().micros() - 24h.micros() + 10h.micros()
 }

@@ -24,7 +24,9 @@ test "an editor previews the page and publishes it, and a visitor reads it" {
     editor = team.editor.open_tab(todays_board)
     editor.click("Preview and publish")
     editor.click("Publish this page")
-    expect editor.is_visible("This ends the voting, and the page can't be changed afterward.")
+    expect editor.is_visible(
+      "This ends the voting. Afterward, a story can only be corrected or retracted."
+    )
     editor.click("Publish")
     expect editor.address() == "/editions/2027-03-01"
 

@@ -1,5 +1,7 @@
-// Proves that what a visitor reads depends only on the published pages and the time. Nothing calls
-// this code. rules.stet proves what those hold: the selected stories' details, and the limits.
+// Proves that what a visitor reads depends only on the published pages, their notes and the time.
+// Nothing calls this code. rules.stet proves what a page holds: the details of the stories that
+// ran, how many were withheld, and the limits. paper.stet proves what's shown of a story that has
+// notes.
 import time { Date }
 import server/backend { Now, User }
 import ./paper { Archive, Issue }
@@ -23,8 +25,8 @@ fn outcome_of<E>(ask: fn() -> Reply fails E) -> Outcome<E> {
   :replied(ask() catch refusal { return :refused(refusal) })
 }
 
-// `other` may have any names, editions, stories and votes at all, and so may any table that's added
-// later. `fails nothing` makes sure that a refusal is compared too.
+// `other` may have any names, editions, stories, votes and signatures at all, and so may any table
+// that's added later. `fails nothing` makes sure that a refusal is compared too.
 pub fn visitors_see_only_published_pages(
   db: State,
   edit other: State,
@@ -35,6 +37,7 @@ pub fn visitors_see_only_published_pages(
   claim result
 
   other.front_pages = copy db.front_pages
+  other.notes = copy db.notes
   here = outcome_of(() => reply_to(visitor, db, now, request))
   there = outcome_of(() => reply_to(visitor, other, now, request))
   proof_only(identical(here, there))

@@ -11,7 +11,8 @@ import ./state { State }
 pub data Preview { page: Page, withheld: List<Details> }
 
 export query preview(user: User, db: State, day: Date) -> Preview {
-  Preview { page: Page(day, db.page_so_far(user, day)), withheld: db.withheld_so_far(user, day) }
+  page = Page(db, day, db.page_so_far(user, day))
+  Preview { page, withheld: db.withheld_so_far(user, day) }
 }
 
 // When this day's page would become the home page, if it were published now and had to wait. The
@@ -27,11 +28,7 @@ export mutation publish(user: User, edit db: State, edit tx: Tx, seen: Seen<Prev
   // What's saved is the page that the editor was looking at, and it isn't empty.
   spec shown = seen.value.page
   claim if succeeds {
-    db.front_pages.row(shown.day) is some(saved)
-      and saved.stories == shown.stories
-      and saved.withheld == shown.withheld
-      and saved.limits == shown.limits
-      and not saved.stories.is_empty()
+    paper.is_as_published(shown, db) and not shown.places.is_empty()
   }
 
   day = seen.value.page.day
@@ -39,7 +36,8 @@ export mutation publish(user: User, edit db: State, edit tx: Tx, seen: Seen<Prev
   if edition.stage is not :voting { fail calls.forbidden("Open voting before you publish.") }
 
   page = db.page_so_far(user, day)
-  seen.check_unchanged(Preview { page: Page(day, page), withheld: db.withheld_so_far(user, day) })
+  withheld = db.withheld_so_far(user, day)
+  seen.check_unchanged(Preview { page: Page(db, day, page), withheld })
   if page.stories.is_empty() and page.withheld > 0 {
     fail calls.forbidden("Every selected story is disputed, so there's nothing to publish.")
   }

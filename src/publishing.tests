@@ -11,7 +11,7 @@ import ./stories
 import ./editions
 
 fn published_headlines() -> List<Text> {
-  anonymous().send(Server.paper.on_day(today)).page.stories.map(story => Text(story.headline))
+  anonymous().send(Server.paper.on_day(today)).page.stories().map(story => Text(story.headline))
 }
 
 const busy_page: List<Text> = ["Budget passes", "Mayor resigns", "Comet sighted", "Museum reopens"]
@@ -74,7 +74,7 @@ test "an editor can't publish a page of their own choosing" with scenarios {
   play(() => {
     editor = busy_day().editor
     var forged = editor.send(Server.publishing.preview(today))
-    forged.page.stories.swap(0, 3)
+    forged.page.places.swap(0, 3)
     expect editor.send(Server.publishing.publish(Seen.of(forged))) fails e
       and e.code == "changed_elsewhere"
   })

@@ -64,3 +64,18 @@ pub data Vote { cast_for: Details? = none }
 // What visitors read. It's a copy, so it has nothing of the votes, the curators or the stories that
 // didn't run. `withheld` counts those that were selected, but were disputed when it was published.
 pub data FrontPage { stories: List<Details>, limits: Limits, withheld: Size = 0 }
+
+// The parts of a published story that can be corrected.
+pub data Words { headline: Headline, summary: Summary, link: Link? }
+
+pub fn Details.words(self) -> Words {
+  Words { headline: @headline, summary: @summary, link: @link }
+}
+
+// A correction has all of the story's words from then on, even if it changes none.
+pub type Amendment = correction(Words)
+
+// What an editor did to a story after it ran. A later note's id sorts after an earlier one's.
+pub data Note { id: Text, amendment: Amendment, reason: Grounds, at: Moment }
+
+pub const max_corrections = 20

@@ -2,13 +2,18 @@
 import calls { Seen }
 import time { Date }
 import server/backend { Tx, User }
-import ./records { Details, DisputeAction, DisputeStep, Grounds, Story }
+import ./paper { Page }
+import ./records {
+  Amendment, Details, DisputeAction, DisputeStep, Grounds, Note, Story, Words, max_corrections,
+}
 import ./spelling
 import ./state { State }
 
 // A story as an editor saw it. Its remedies are only ever added to, so their number says whether
 // they've changed.
 pub data Version { day: Date, id: Text, details: Details, remedy_count: Int }
+
+// ## Before publishing
 
 export mutation dispute(
   user: User,
@@ -18,7 +23,7 @@ export mutation dispute(
   reason: Grounds,
 ) {
   story = db.story_to_dispute(user, tx, seen.value.day, seen.value.id)
-  check_unchanged(seen, story)
+  check_unchanged(seen, story, [])
   if story.is_disputed() { fail calls.forbidden("This story is already disputed.") }
   check_reason(reason)
   add_step(edit db, tx, seen.value, story, :raise(reason))
@@ -26,7 +31,7 @@ export mutation dispute(
 
 export mutation lift_dispute(user: User, edit db: State, edit tx: Tx, seen: Seen<Version>) {
   story = db.story_to_dispute(user, tx, seen.value.day, seen.value.id)
-  check_unchanged(seen, story)
+  check_unchanged(seen, story, [])
   if not story.is_disputed() { fail calls.forbidden("This story isn't disputed.") }
   add_step(edit db, tx, seen.value, story, :lift)
 }
@@ -36,8 +41,60 @@ fn add_step(edit db: State, tx: Tx, version: Version, story: Story, action: Disp
   db.put_story(version.day, version.id, Story { ..story, disputes: story.disputes + [step] })
 }
 
-fn check_unchanged(seen: Seen<Version>, story: Story) {
-  current = Version { ..seen.value, details: story.details, remedy_count: story.disputes.size }
+// ## After publishing
+
+// To only add a note, pass the words that the story has now.
+export mutation correct(
+  user: User,
+  edit db: State,
+  edit tx: Tx,
+  seen: Seen<Version>,
+  words: Words,
+  reason: Grounds,
+) {
+  day = seen.value.day
+  (story, position) = db.story_to_amend(user, tx, day, seen.value.id)
+  notes = db.notes_on(day, position)
+  check_unchanged(seen, story, notes)
+  if notes.size >= max_corrections {
+    fail calls.forbidden(
+      "This story has had {max_corrections} corrections, which is all it can take."
+    )
+  }
+
+  check_headline(db, day, position, words.headline)
+  check_reason(reason)
+  add_note(edit db, edit tx, day, position, :correction(words), reason)
+}
+
+fn add_note(
+  edit db: State,
+  edit tx: Tx,
+  day: Date,
+  position: Int,
+  amendment: Amendment,
+  reason: Grounds,
+) {
+  note = Note { id: tx.new_id(), amendment, reason, at: tx.now }
+  db.add_note(tx, day, position, note)
+}
+
+// A headline that stays as it is always passes, since an earlier release checked for less.
+fn check_headline(db: State, day: Date, position: Int, headline: Str) {
+  var others = Page(db, day, db.front_pages.get(day) else panic("the story ran"))
+  if others.places.remove(position).details()?.headline == headline { return }
+  if spelling.looks_empty(headline) { fail calls.invalid("Enter a headline.", field: "headline") }
+  wanted = spelling.likeness(headline)
+  if others.stories().any(other => spelling.likeness(other.headline) == wanted) {
+    fail calls.invalid("Another story on that page has this headline.", field: "headline")
+  }
+}
+
+// ## What every remedy checks
+
+fn check_unchanged(seen: Seen<Version>, story: Story, notes: [Note]) {
+  remedy_count = story.disputes.size + notes.size
+  current = Version { ..seen.value, details: story.details, remedy_count }
   message = "This story or its remedies have changed since you saw them. Go back and look again."
   seen.check_unchanged(current, message: message)
 }

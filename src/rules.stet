@@ -10,7 +10,17 @@ pub State is saved_state.Stored {
 
   fn rules(before: State, after: State, edit tx: Tx) {
     // A new table won't compile until it's listed here, and then it needs a rule.
-    State { names, editions, front_pages, stories: _, votes: _, withdrawals: _ } = after
+    State {
+      names,
+      editions,
+      front_pages,
+      stories: _,
+      votes: _,
+      withdrawals: _,
+      notes: _,
+      signatures: _,
+    } = after
+
     is_editor = tx.role >= Role.editor.rank()
 
     only_own_name = names.all_changes(before.names, (member_id, _, _) => member_id == tx.user_id)
@@ -71,9 +81,18 @@ pub State is saved_state.Stored {
     kept_words = tx.keeps_rule("a vote records the words that it was cast for", true_votes)
     proved require kept_words
 
+    // A correction doesn't edit the saved page. Visitors read that through its notes.
     same_pages = front_pages.all_old_rows(before.front_pages, _ => false)
     kept_pages = tx.keeps_rule("a published page never changes", same_pages)
     proved require kept_pages
+
+    is_noted = notes_are_recorded(before, after, tx, is_editor)
+    kept_notes = tx.keeps_rule("only an editor adds a note, dated, signed and for good", is_noted)
+    proved require kept_notes
+
+    has_room = notes_have_room(before, after)
+    kept_room = tx.keeps_rule("a note is on a story that ran, and can still take it", has_room)
+    proved require kept_room
 
     is_result = pages_follow_votes(before, after)
     kept_results = tx.keeps_rule("what's published is the page that the votes gave", is_result)
@@ -297,4 +316,24 @@ fn is_within_limits(page: FrontPage) -> Bool {
   page.stories.size <= page.limits.slots
     and topics.all(topic => topics.count(it => it == topic) <= page.limits.per_topic)
     and sources.all(source => sources.count(it => it == source) <= page.limits.per_source)
+}
+
+// ## Corrections
+
+fn notes_are_recorded(before: State, after: State, tx: Tx, is_editor: Bool) -> Bool {
+  after.notes.all_changes(before.notes, (_, old_notes, new_notes) => {
+    notes = new_notes else return false
+    note = notes.last() else return false
+    is_editor
+      and notes == (old_notes else []) + [note]
+      and note.at == tx.now
+      and after.signatures.get(note.id) == tx.user_id
+  }) and after.signatures.all_old_rows(before.signatures, _ => false)
+}
+
+fn notes_have_room(before: State, after: State) -> Bool {
+  after.notes.all_changes(before.notes, ((day, position), _, new_notes) => {
+    page = before.front_pages.get(day) else return false
+    0 <= position < page.stories.size and (new_notes else []).size <= records.max_corrections
+  })
 }

@@ -14,7 +14,7 @@ import server/saved_state { Tx }
 import server/store
 import ./lineup { Candidate }
 import ./spelling
-import ./records { Details, Edition, FrontPage, Limits, Story, UserName, Vote }
+import ./records { Details, Edition, FrontPage, Limits, Note, Story, UserName, Vote }
 import ./roles { Role }
 
 // The newsroom's tables are private to this module, so a query can only get at them through
@@ -28,6 +28,11 @@ pub type State {
 
   // By day and voter, each time that disabling them took votes out of that edition.
   withdrawals: store.Table<(Date, Text), List<Moment>> = store.Table(),
+
+  // By day and position in its front page's stories, the earliest first. Visitors' queries read
+  // these, so who wrote each one is kept apart.
+  pub notes: store.Table<(Date, Int), List<Note>> = store.Table(),
+  signatures: store.Table<Text, Text> = store.Table(),  // the editor's id, by the note's
 }
 
 pub State is store.Tables
@@ -73,4 +78,9 @@ pub fn State.add_vote(edit self, tx: Tx, day: Date, story_id: Str, take vote: Vo
 
 pub fn State.remove_vote(edit self, tx: Tx, day: Date, story_id: Str) {
   @votes.remove((day, story_id, tx.user_id))
+}
+
+pub fn State.add_note(edit self, tx: Tx, day: Date, position: Int, note: Note) {
+  @notes.put((day, position), @notes_on(day, position) + [note])
+  @signatures.insert(note.id, tx.user_id)
 }

@@ -364,3 +364,49 @@ test "two spellings that were saved still have one share when the page is filled
   expect db.filled_page(today, Limits { slots: 3, per_topic: 1, per_source: 1 }).stories
     == [rates.details]
 }
+
+const correction = Note {
+  id: "second",
+  amendment: :correction(rates.details.words()),
+  reason: "A slip",
+  at: Moment.epoch(),
+}
+
+const earlier_correction = Note { ..correction, id: "first" }
+
+fn published_with(notes: List<Note>) -> State {
+  var sample = newsroom_at(:published)
+  sample.notes.put((today, 0), notes)
+  for note in notes { sample.signatures.put(note.id, "ed") }
+  sample
+}
+
+test "only an editor adds a note, dated, signed and for good" {
+  before = published_with([earlier_correction])
+  rule = "only an editor adds a note, dated, signed and for good"
+  (edie, ann) = (tx_of("edie"), tx_of("ann"))
+  expect broken_rule(before, "edie", db => db.add_note(edie, today, 0, correction)) == ""
+  expect broken_rule(before, each("ann", "edie"), db => db.add_note(ann, today, 0, correction))
+    == rule
+  backdated = Note { ..correction, at: Moment.epoch() - 1h }
+  expect broken_rule(before, "edie", db => db.add_note(edie, today, 0, backdated)) == rule
+  expect broken_rule(before, "edie", db => db.notes.remove((today, 0))) == rule
+  expect broken_rule(before, "edie", db => db.signatures.put("first", "edie")) == rule
+  expect broken_rule(before, "edie", db => {
+    db.notes.remove((today, 0))
+    db.add_note(edie, today, 0, correction)
+  }) == rule
+}
+
+fn rule_against_note(before: State, position: Int, note: Note) -> Text {
+  broken_rule(before, "edie", db => db.add_note(tx_of("edie"), today, position, note))
+}
+
+test "a note is on a story that ran, and can still take it" {
+  rule = "a note is on a story that ran, and can still take it"
+  expect rule_against_note(newsroom_at(:voting), 0, correction) == rule
+  expect rule_against_note(newsroom_at(:published), each(-1, 1), correction) == rule
+  expect rule_against_note(published_with(List.filled(19, earlier_correction)), 0, correction) == ""
+  full = published_with(List.filled(20, earlier_correction))
+  expect rule_against_note(full, 0, correction) == rule
+}

@@ -243,7 +243,7 @@ fn check_step(edit model: Model, edit people: List<TestClient>, step: Step, head
     })
 
   published = anonymous().send(Server.paper.latest())
-  expect published.map(issue => issue.page.stories.map(it => Text(it.headline)))
+  expect published.map(issue => issue.page.stories().map(it => Text(it.headline)))
     == if model.stage is :published { some(model.page()) } else { none }
 }
 

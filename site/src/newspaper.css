@@ -37,6 +37,11 @@ article a:hover { text-decoration: underline; text-decoration-thickness: 1px }
 .standfirst { font: 1.0625rem/1.5 var(--font-heading) }
 .credit { display: flex; align-items: center; gap: .25rem; color: var(--muted-foreground); font-size: .8125rem }
 
+.corrections { display: grid; gap: .375rem; padding: .625rem 0 0; border-top: 1px solid var(--border); list-style: none }
+.corrections li { margin: 0 }
+.note { margin: 0; font: italic .9375rem/1.45 var(--font-heading); overflow-wrap: anywhere }
+.note strong { font-style: normal; font-weight: 700 }
+
 .top article:first-child h2 { font-size: clamp(2rem, 5vw, 3.5rem); line-height: 1.06; letter-spacing: -.02em }
 .top article:first-child .standfirst { font-size: clamp(1.125rem, 2vw, 1.375rem) }
 

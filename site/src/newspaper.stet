@@ -3,8 +3,9 @@ import icons { Icon }
 import locale
 import ../../share/links
 import ../../share/masthead
-import ../../src/paper { Page }
+import ../../src/paper { Notice, Page, Place }
 import ../../src/records { Details }
+import ./layout { Time }
 import ./wording { limits_phrase }
 
 pub view Masthead(children: view()) {
@@ -19,18 +20,18 @@ pub view Masthead(children: view()) {
 const top_size = 3
 
 pub view Newspaper(page: Page) {
-  live top = min(top_size, page.stories.size)
+  live top = min(top_size, page.places.size)
 
   <Masthead>
     <time>{locale.date(page.day, :full)}</time>
-    <span>{reach(page.stories)}</span>
+    <span>{reach(page.places)}</span>
   </Masthead>
   <div class="top">
-    for i, story in page.stories[..@top] key i { <Article story={story}/> }
+    for i, place in page.places[..@top] key i { <PlaceOnPage place={place}/> }
   </div>
-  if page.stories.size > @top {
+  if page.places.size > @top {
     <div class="rest">
-      for i, story in page.stories[@top..] key i { <Article story={story}/> }
+      for i, place in page.places[@top..] key i { <PlaceOnPage place={place}/> }
     </div>
   }
   <p class="colophon">
@@ -41,13 +42,20 @@ pub view Newspaper(page: Page) {
   }
 }
 
-fn reach(stories: [Details]) -> Text {
+fn reach(places: [Place]) -> Text {
+  stories = places.filter_map(place => if place is :story(story, _) { some(story) } else { none })
   topics = Set.of(stories.map(story => Text(story.topic))).size.with_noun("topic", "topics")
   sources = Set.of(stories.map(story => Text(story.source))).size.with_noun("source", "sources")
   "{stories.size.with_noun("story", "stories")} · {topics} · {sources}"
 }
 
-view Article(story: Details) {
+view PlaceOnPage(place: Place) {
+  match place {
+    :story(story, corrections) => <Article story={story} corrections={corrections}/>
+  }
+}
+
+view Article(story: Details, corrections: List<Notice>) {
   live address = links.web_address(story.link else "")
 
   <article>
@@ -64,5 +72,19 @@ view Article(story: Details) {
       {story.source}
       if @address is not none { <Icon name={icons.arrow_up_right}/> }
     </p>
+    if not corrections.is_empty() {
+      <ol class="corrections" aria-label="Corrections">
+        for i, notice in corrections key i {
+          <li><PrintedNote kind="Correction" notice={notice}/></li>
+        }
+      </ol>
+    }
   </article>
+}
+
+pub view PrintedNote(kind: Str, notice: Notice) {
+  <p class="note">
+    <strong>"{kind}, " <Time at={notice.at}/> ": "</strong>
+    <bdi>{notice.reason}</bdi>
+  </p>
 }

@@ -45,7 +45,7 @@ view PreviewScreen(day: Date) at "/desk/{day}/preview" in Newsroom {
         "Visitors can't see this yet, and votes can still change it."
       }
     </p>
-    if @board.may_manage and @board.stage is :voting and not @page.stories.is_empty() {
+    if @board.may_manage and @board.stage is :voting and not @page.places.is_empty() {
       <button class="primary" on.click={publish()}>
         <Icon name={icons.send}/>"Publish this page"
       </button>
@@ -54,7 +54,7 @@ view PreviewScreen(day: Date) at "/desk/{day}/preview" in Newsroom {
   if @board.stage is not :published and not @preview.withheld.is_empty() {
     <p class="alert warning withholding">
       {withholding(@preview.withheld)}
-      if @page.stories.is_empty() { " That leaves no story, so this page can't be published." }
+      if @page.places.is_empty() { " That leaves no story, so this page can't be published." }
     </p>
   }
   <div class="card sheet"><Newspaper page={@page}/></div>
@@ -68,9 +68,9 @@ fn withholding(stories: [Details]) -> Text {
 
 fn consequences(board: Board, preview: Preview, waits_until: Moment?) -> Text {
   page = preview.page
-  var detail = "This ends the voting, and the page can't be changed afterward."
+  var detail = "This ends the voting. Afterward, a story can only be corrected or retracted."
   if not preview.withheld.is_empty() { detail.add(" {withholding(preview.withheld)}") }
-  empty_slots = page.limits.slots - page.stories.size
+  empty_slots = page.limits.slots - page.places.size
   if empty_slots > 0 { detail.add(" It leaves {slots_phrase(empty_slots)} empty.") }
   if board.voter_count == 0 { detail.add(" Nobody has voted yet.") }
   if waits_until is some(beginning) {

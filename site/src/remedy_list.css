@@ -5,4 +5,6 @@ li, p { margin: 0 }
 
 .remedy-status { flex: none }
 .signature { color: var(--muted-foreground); font-size: .8125rem }
+.new-words span { color: var(--muted-foreground) }
+.new-words bdi { font: 600 1em var(--font-heading) }
 .outcome { color: var(--primary-text) }

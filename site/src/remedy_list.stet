@@ -1,6 +1,6 @@
 // What editors have done about a story, as every curator sees it.
 import ../../src/board { Board, BoardStory }
-import ../../src/history { Remedy, Status }
+import ../../src/history { Remedy, Rewording, Status }
 import ./layout { Time }
 
 pub view StatusBadge(status: Status?) {
@@ -8,6 +8,7 @@ pub view StatusBadge(status: Status?) {
     none => {}
     some(:disputed) => <span class="badge warning remedy-status">"Disputed"</span>
     some(:withheld) => <span class="badge danger remedy-status">"Withheld"</span>
+    some(:corrected) => <span class="badge warning remedy-status">"Corrected"</span>
   }
 }
 
@@ -34,6 +35,10 @@ view Entry(remedy: Remedy) {
     match remedy.action {
       :disputed(reason) => <Signed remedy={remedy} deed="disputed this" reason={reason}/>
       :lifted => <Signed remedy={remedy} deed="lifted the dispute"/>
+      :corrected(reason, rewordings) => {
+        <Signed remedy={remedy} deed="corrected this" reason={reason}/>
+        for rewording in rewordings { <NewWords rewording={rewording}/> }
+      }
     }
   </li>
 }
@@ -41,4 +46,15 @@ view Entry(remedy: Remedy) {
 view Signed(remedy: Remedy, deed: Str, reason: Str = "") {
   <p class="signature"><bdi>{remedy.editor}</bdi> " {deed} on " <Time at={remedy.at}/> "."</p>
   if not reason.is_empty() { <p class="grounds">{reason}</p> }
+}
+
+view NewWords(rewording: Rewording) {
+  <p class="new-words">
+    if rewording.text.is_blank() {
+      <span>"The {rewording.part.name} was removed."</span>
+    } else {
+      <span>"New {rewording.part.name}: "</span>
+      <bdi>{rewording.text}</bdi>
+    }
+  </p>
 }

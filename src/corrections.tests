@@ -1,0 +1,120 @@
+// Correcting a story that ran.
+import test_tabs { css, open_tab }
+import server/scenarios { anonymous, kill, start, wait }
+import ./main { play }
+import ./newsroom {
+  Team, correct, dispute, lift_dispute, mayor_day, publish, published_mayor_day, remedies_of,
+  second_editor, sent_to_visitors, today, todays_board, version_of,
+}
+import ./paper { Page }
+import ./remedies
+
+with scenarios, test_tabs
+
+fn todays_page() -> Page { anonymous().send(Server.paper.on_day(today)).page }
+fn headlines() -> List<Text> { todays_page().stories().map(it => Text(it.headline)) }
+
+test "visitors get only the new words, with each note, and the board keeps the old" {
+  play(() => {
+    Team { edie, ann, .. } = published_mayor_day()
+    correct(edie, "Rates rise", "Rates hold", "We misread the decision")
+    wait(1m)
+    correct(edie, "Rates rise", "Rates hold", "The figures are for February")
+    if each(false, true) {
+      kill()
+      start([])
+    }
+
+    visitor = open_tab("/", browser: "visitor")
+    expect visitor.texts(css("article h2")) == ["Mayor arrested", "Rates hold", "Cup final"]
+    expect visitor.texts(css("article:nth-child(2) .note")) == [
+      "Correction, March 1, 2027 at 9:00 AM: We misread the decision",
+      "Correction, March 1, 2027 at 9:01 AM: The figures are for February",
+    ]
+    expect visitor.count(css(".note")) == 2
+    expect sent_to_visitors(["Rates rise", "Edie", "Rates hold"]) == ["Rates hold"]
+
+    board = ann.open_tab(todays_board)
+    expect board.texts(css(".story:nth-child(3) h3")) == ["Rates rise"]
+    expect board.texts(css(".story:nth-child(3) .tally")) == ["2"]
+    expect board.texts(css(".story:nth-child(3) .remedies p")) == [
+      "Edie corrected this on March 1, 2027 at 9:00 AM.",
+      "We misread the decision",
+      "New headline: Rates hold",
+      "Edie corrected this on March 1, 2027 at 9:01 AM.",
+      "The figures are for February",
+    ]
+  })
+}
+
+test "a correction is refused, and leaves no note, unless an editor makes it of a story that ran" {
+  play(() => {
+    Team { edie, ann, .. } = mayor_day()
+    expect correct(edie, "Cup final", "Cup off", "Rain") fails e and e.kind is :forbidden
+    publish(edie)
+    (page, seen) = (todays_page(), version_of(ann, "Cup final"))
+    expect correct(ann, "Cup final", "Cup off", "Rain") fails e and e.kind is :forbidden
+    expect anonymous()
+        .send(Server.remedies.correct(seen, seen.value.details.words(), "Rain")) fails e
+      and e.kind is :signed_out
+    expect correct(edie, "Budget passes", "Budget fails", "It failed") fails e
+      and e.message == "Only a story that ran can be corrected or retracted."
+    expect correct(edie, "Cup final", "RATES RISE", "Rain") fails e
+      and e.message == "Another story on that page has this headline."
+    expect correct(edie, "Cup final", "\u{2800}", "Rain") fails e
+      and e.message == "Enter a headline."
+    expect correct(edie, "Cup final", "Cup off", "\u{2800}") fails e
+      and e.message == "Enter a reason."
+    expect todays_page() == page and remedies_of(edie, "Cup final").is_empty()
+  })
+}
+
+test "a new headline is compared with those that visitors can read now" {
+  play(() => {
+    edie = published_mayor_day().edie
+    correct(edie, "Rates rise", "Rates hold", "We misread it")
+    expect correct(edie, "Cup final", "rates  hold", "Oops") fails e and e.kind is :invalid
+    correct(edie, "Rates rise", "RATES HOLD", "Louder")
+    correct(edie, "Cup final", "Rates rise", "Oops")
+    correct(edie, "Mayor arrested", "Budget passes", "Oops")
+    correct(edie, "Rates rise", "Rates fall", "We misread it again")
+    expect headlines() == ["Budget passes", "Rates fall", "Rates rise"]
+  })
+}
+
+test "a correction goes to its own story after a withheld one, which can't be corrected" {
+  play(() => {
+    edie = mayor_day().edie
+    for headline in ["Mayor arrested", "Rates rise"] { dispute(edie, headline, "Untrue") }
+    lift_dispute(edie, "Rates rise")
+    publish(edie)
+    expect correct(edie, "Mayor arrested", "Mayor free", "Untrue") fails e and e.kind is :forbidden
+    correct(edie, "Rates rise", "Rates hold", "We misread it")
+    expect headlines() == ["Rates hold", "Cup final"]
+    expect remedies_of(edie, "Rates rise").size == 3 and remedies_of(edie, "Cup final").is_empty()
+  })
+}
+
+test "a correction is refused if another has come since the editor saw the story" {
+  play(() => {
+    (edie, ed) = (published_mayor_day().edie, second_editor())
+    seen = version_of(edie, "Cup final")
+    correct(ed, "Cup final", "Cup final", "It went to penalties")
+    expect edie.send(Server.remedies.correct(seen, seen.value.details.words(), "Rain")) fails e
+      and e.code == "changed_elsewhere"
+    expect remedies_of(edie, "Cup final") == [("Ed", :corrected("It went to penalties", []))]
+  })
+}
+
+test "a story takes 20 corrections" {
+  play(() => {
+    edie = published_mayor_day().edie
+    for number in 1..=20 {
+      correct(edie, "Cup final", "Cup final {number}", "Slip {number}")
+    }
+
+    expect correct(edie, "Cup final", "Cup final 21", "Slip 21") fails e
+      and e.message == "This story has had 20 corrections, which is all it can take."
+    expect headlines()[2] == "Cup final 20"
+  })
+}
