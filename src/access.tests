@@ -6,8 +6,8 @@ import server/two_worlds
 import ./account { joined, signed_in }
 import ./main { play }
 import ./newsroom {
-  correct, curator, dispute, enter, lift_dispute, march, open_voting, publish, reword, seen_story,
-  start_today, story, today, usual_limits, vote,
+  correct, curator, dispute, enter, lift_dispute, march, open_voting, publish, retract, reword,
+  seen_story, start_today, story, today, usual_limits, vote,
 }
 import ./records { Limits }
 import ./people { invited }
@@ -159,6 +159,7 @@ fn run_an_edition(editor: TestClient, day: Date) {
   open_voting(editor, day: day)
   publish(editor, day: day)
   correct(editor, "Rates rise", "Rates hold", "We misread it", day: day)
+  retract(editor, "Rates rise", "We couldn't confirm it", day: day)
 }
 
 fn publish_one_story(editor: TestClient, day: Date) {

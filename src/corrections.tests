@@ -4,7 +4,7 @@ import server/scenarios { anonymous, kill, start, wait }
 import ./main { play }
 import ./newsroom {
   Team, correct, dispute, lift_dispute, mayor_day, publish, published_mayor_day, remedies_of,
-  second_editor, sent_to_visitors, today, todays_board, version_of,
+  retract, second_editor, sent_to_visitors, today, todays_board, version_of,
 }
 import ./paper { Page }
 import ./remedies
@@ -106,7 +106,7 @@ test "a correction is refused if another has come since the editor saw the story
   })
 }
 
-test "a story takes 20 corrections" {
+test "a story takes 20 corrections, and can still be retracted" {
   play(() => {
     edie = published_mayor_day().edie
     for number in 1..=20 {
@@ -116,5 +116,7 @@ test "a story takes 20 corrections" {
     expect correct(edie, "Cup final", "Cup final 21", "Slip 21") fails e
       and e.message == "This story has had 20 corrections, which is all it can take."
     expect headlines()[2] == "Cup final 20"
+    retract(edie, "Cup final", "We give up")
+    expect headlines() == ["Mayor arrested", "Rates rise"]
   })
 }

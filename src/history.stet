@@ -14,11 +14,12 @@ pub type Action =
   | disputed(reason: Text)
   | lifted
   | corrected(reason: Text, rewordings: List<Rewording>)
+  | retracted(reason: Text)
 
 pub data Remedy { action: Action, editor: Text, at: Moment }
 
 // What its remedies have made of a story.
-pub type Status = disputed | withheld | corrected
+pub type Status = disputed | withheld | corrected | retracted
 
 // What the person who is looking may do next.
 pub type Offer = dispute | lift
@@ -65,6 +66,10 @@ fn History.add_note(edit self, note: Note, editor: Str, published: Words) {
       @status = :corrected
       @corrected_words = words
       :corrected(note.reason, changed)
+    }
+    :retraction => {
+      @status = :retracted
+      :retracted(note.reason)
     }
   }
 

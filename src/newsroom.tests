@@ -160,6 +160,10 @@ pub fn correct(
   editor.send(Server.remedies.correct(seen, words, reason))
 }
 
+pub fn retract(editor: TestClient, headline: Str, reason: Grounds, day: Date = today) {
+  editor.send(Server.remedies.retract(version_of(editor, headline, day: day), reason))
+}
+
 // Each remedy that the board shows, with its editor's name.
 pub fn remedies_of(person: TestClient, headline: Str) -> List<(Text, history.Action)> {
   on_board(person, headline).history.remedies.map(it => (it.editor, it.action))

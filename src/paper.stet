@@ -2,7 +2,7 @@
 import calls
 import time { Date }
 import server/backend { Now, User }
-import ./records { Details, FrontPage, Limits, Note }
+import ./records { Details, FrontPage, Limits, Note, retraction_among }
 import ./schedule
 import ./state { State }
 
@@ -10,7 +10,7 @@ import ./state { State }
 pub data Notice { reason: Text, at: Moment }
 
 // A story's corrections are in the order that they were written.
-pub type Place = story(details: Details, corrections: List<Notice>)
+pub type Place = story(details: Details, corrections: List<Notice>) | retracted(Notice)
 
 // All that a visitor is shown of an edition.
 pub data Page { day: Date, places: List<Place>, withheld: Int, limits: Limits }
@@ -27,13 +27,14 @@ pub fn Page.new(db: State, day: Date, saved: FrontPage) -> Page {
 pub fn Place.new(published: Details, notes: [Note]) -> Place {
   claim is_as_noted(result, published, notes)
 
-  last = notes.last() else return :story(published, [])
-  match last.amendment {
-    :correction(words) => :story(
-      Details { ..published, headline: words.headline, summary: words.summary, link: words.link },
-      notes.map(note => notice_of(note)),
-    )
+  if retraction_among(notes) is some(note) { return :retracted(notice_of(note)) }
+  details = if notes.last()?.amendment is some(:correction(words)) {
+    Details { ..published, headline: words.headline, summary: words.summary, link: words.link }
+  } else {
+    copy published
   }
+
+  :story(details, notes.map(note => notice_of(note)))
 }
 
 fn notice_of(note: Note) -> Notice { Notice { reason: note.reason, at: note.at } }
@@ -41,6 +42,7 @@ fn notice_of(note: Note) -> Notice { Notice { reason: note.reason, at: note.at }
 pub fn Place.details(self) -> Details? {
   match self {
     :story(details, _) => details
+    :retracted(_) => none
   }
 }
 
@@ -146,7 +148,11 @@ pub spec fn is_as_published(page: Page, db: State) -> Bool {
 
 spec fn is_as_noted(place: Place, published: Details, notes: [Note]) -> Bool {
   match place {
-    :story(details, corrections) => details.topic == published.topic
+    :retracted(notice) => any note in notes {
+      note.amendment is :retraction and tells_of(notice, note)
+    }
+    :story(details, corrections) => (every note in notes { note.amendment is not :retraction })
+      and details.topic == published.topic
       and details.source == published.source
       and corrections.size == notes.size
       and (every i, notice in corrections { tells_of(notice, notes[i]) })

@@ -73,9 +73,13 @@ pub fn Details.words(self) -> Words {
 }
 
 // A correction has all of the story's words from then on, even if it changes none.
-pub type Amendment = correction(Words)
+pub type Amendment = correction(Words) | retraction
 
 // What an editor did to a story after it ran. A later note's id sorts after an earlier one's.
 pub data Note { id: Text, amendment: Amendment, reason: Grounds, at: Moment }
 
 pub const max_corrections = 20
+
+pub fn retraction_among(notes: [Note]) -> Note? {
+  notes.first_where(note => note.amendment is :retraction)
+}

@@ -56,6 +56,7 @@ export mutation correct(
   (story, position) = db.story_to_amend(user, tx, day, seen.value.id)
   notes = db.notes_on(day, position)
   check_unchanged(seen, story, notes)
+  check_not_retracted(notes)
   if notes.size >= max_corrections {
     fail calls.forbidden(
       "This story has had {max_corrections} corrections, which is all it can take."
@@ -65,6 +66,28 @@ export mutation correct(
   check_headline(db, day, position, words.headline)
   check_reason(reason)
   add_note(edit db, edit tx, day, position, :correction(words), reason)
+}
+
+export mutation retract(
+  user: User,
+  edit db: State,
+  edit tx: Tx,
+  seen: Seen<Version>,
+  reason: Grounds,
+) {
+  day = seen.value.day
+  (story, position) = db.story_to_amend(user, tx, day, seen.value.id)
+  notes = db.notes_on(day, position)
+  check_unchanged(seen, story, notes)
+  check_not_retracted(notes)
+  check_reason(reason)
+  add_note(edit db, edit tx, day, position, :retraction, reason)
+}
+
+fn check_not_retracted(notes: [Note]) {
+  if records.retraction_among(notes) is not none {
+    fail calls.forbidden("This story has been retracted, which is final.")
+  }
 }
 
 fn add_note(

@@ -318,7 +318,7 @@ fn is_within_limits(page: FrontPage) -> Bool {
     and sources.all(source => sources.count(it => it == source) <= page.limits.per_source)
 }
 
-// ## Corrections
+// ## Corrections and retractions
 
 fn notes_are_recorded(before: State, after: State, tx: Tx, is_editor: Bool) -> Bool {
   after.notes.all_changes(before.notes, (_, old_notes, new_notes) => {
@@ -332,8 +332,11 @@ fn notes_are_recorded(before: State, after: State, tx: Tx, is_editor: Bool) -> B
 }
 
 fn notes_have_room(before: State, after: State) -> Bool {
-  after.notes.all_changes(before.notes, ((day, position), _, new_notes) => {
+  after.notes.all_changes(before.notes, ((day, position), old_notes, new_notes) => {
     page = before.front_pages.get(day) else return false
-    0 <= position < page.stories.size and (new_notes else []).size <= records.max_corrections
+    0 <= position < page.stories.size
+      and (old_notes else []).all(note => note.amendment is not :retraction)
+      and ((new_notes else []).size <= records.max_corrections
+        or (new_notes else []).last()?.amendment is some(:retraction))
   })
 }

@@ -409,4 +409,9 @@ test "a note is on a story that ran, and can still take it" {
   expect rule_against_note(published_with(List.filled(19, earlier_correction)), 0, correction) == ""
   full = published_with(List.filled(20, earlier_correction))
   expect rule_against_note(full, 0, correction) == rule
+
+  retraction = Note { ..correction, amendment: :retraction }
+  expect rule_against_note(full, 0, retraction) == ""
+  retracted = published_with([Note { ..retraction, id: "first" }])
+  expect rule_against_note(retracted, 0, each(correction, retraction)) == rule
 }

@@ -39,6 +39,8 @@ article a:hover { text-decoration: underline; text-decoration-thickness: 1px }
 
 .corrections { display: grid; gap: .375rem; padding: .625rem 0 0; border-top: 1px solid var(--border); list-style: none }
 .corrections li { margin: 0 }
+.retraction { display: grid; gap: .5rem; padding: 1rem; border: 1px solid var(--foreground) }
+.retraction-title { margin: 0; font: 700 1.25rem/1.2 var(--font-heading) }
 .note { margin: 0; font: italic .9375rem/1.45 var(--font-heading); overflow-wrap: anywhere }
 .note strong { font-style: normal; font-weight: 700 }
 

@@ -52,6 +52,12 @@ fn reach(places: [Place]) -> Text {
 view PlaceOnPage(place: Place) {
   match place {
     :story(story, corrections) => <Article story={story} corrections={corrections}/>
+    :retracted(notice) => <article>
+      <div class="retraction">
+        <p class="retraction-title">"This story was retracted"</p>
+        <PrintedNote kind="Retraction" notice={notice}/>
+      </div>
+    </article>
   }
 }
 

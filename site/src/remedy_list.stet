@@ -9,6 +9,7 @@ pub view StatusBadge(status: Status?) {
     some(:disputed) => <span class="badge warning remedy-status">"Disputed"</span>
     some(:withheld) => <span class="badge danger remedy-status">"Withheld"</span>
     some(:corrected) => <span class="badge warning remedy-status">"Corrected"</span>
+    some(:retracted) => <span class="badge danger remedy-status">"Retracted"</span>
   }
 }
 
@@ -39,6 +40,7 @@ view Entry(remedy: Remedy) {
         <Signed remedy={remedy} deed="corrected this" reason={reason}/>
         for rewording in rewordings { <NewWords rewording={rewording}/> }
       }
+      :retracted(reason) => <Signed remedy={remedy} deed="retracted this" reason={reason}/>
     }
   </li>
 }
