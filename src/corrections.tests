@@ -4,9 +4,10 @@ import server/scenarios { anonymous, kill, start, wait }
 import ./main { play }
 import ./newsroom {
   Team, correct, dispute, lift_dispute, mayor_day, publish, published_mayor_day, remedies_of,
-  retract, second_editor, sent_to_visitors, today, todays_board, version_of,
+  retract, second_editor, on_board, sent_to_visitors, story, today, todays_board, version_of,
 }
 import ./paper { Page }
+import ./records { Details, Words }
 import ./remedies
 
 with scenarios, test_tabs
@@ -116,7 +117,87 @@ test "a story takes 20 corrections, and can still be retracted" {
     expect correct(edie, "Cup final", "Cup final 21", "Slip 21") fails e
       and e.message == "This story has had 20 corrections, which is all it can take."
     expect headlines()[2] == "Cup final 20"
+    expect on_board(edie, "Cup final").history.offers == [:retract]
     retract(edie, "Cup final", "We give up")
     expect headlines() == ["Mayor arrested", "Rates rise"]
+  })
+}
+
+// ## Through the page
+
+test "an editor corrects a story's words, and the next form begins with those" {
+  play(() => {
+    tab = published_mayor_day().edie.open_tab(todays_board)
+    expect not tab.is_visible("Correct Budget passes") and not tab.is_visible("Dispute")
+    tab.click("Correct Cup final")
+    expect tab.has_text(css("dialog"), "Visitors will read this, with its time but not your name.")
+    tab.type("Reason", "We had the wrong match")
+    tab.type("Link (optional)", "javascript:alert(1)")
+    tab.click("Publish correction")
+    expect tab.is_visible("Enter a web address that begins with https://.")
+    tab.type("Link (optional)", "https://example.com/cup")
+    tab.type("Headline", "RATES RISE")
+    tab.click("Publish correction")
+    expect tab.is_visible("Another story on that page has this headline.")
+    tab.type("Headline", "Cup replay")
+    tab.type("Summary (optional)", "It's on Friday.")
+    tab.click("Publish correction")
+    replay = Details {
+      ..story("Cup replay", "Sport", "Post"),
+      summary: "It's on Friday.",
+      link: "https://example.com/cup",
+    }
+
+    expect todays_page().stories()[2] == replay
+
+    tab.click("Correct Cup final")
+    tab.type("Link (optional)", "")
+    tab.type("Reason", "The link is dead")
+    tab.click("Publish correction")
+    expect todays_page().stories()[2] == Details { ..replay, link: none }
+    expect tab.texts(css(".new-words")) == [
+      "New headline: Cup replay", "New summary: It's on Friday.",
+      "New link: https://example.com/cup", "The link was removed.",
+    ]
+
+    tab.visit("{todays_board}/preview")
+    expect tab.texts(css("article h2")) == ["Mayor arrested", "Rates rise", "Cup replay"]
+  })
+}
+
+test "a form that was opened before another editor's note is refused, until it's opened again" {
+  play(() => {
+    (edie, ed) = (published_mayor_day().edie, second_editor())
+    (open, send) =
+      each(("Correct Cup final", "Publish correction"), ("Retract Cup final", "Retract for good"))
+    tab = edie.open_tab(todays_board)
+    tab.click(open)
+    tab.type("Reason", "Rain")
+    correct(ed, "Cup final", "Cup final", "It went to penalties")
+    for _ in 0..2 {
+      wait(2s)
+      tab.click(send)
+      expect tab.has_text(css("dialog"), "have changed since you saw them")
+    }
+
+    expect remedies_of(edie, "Cup final").size == 1
+    tab.click("Cancel")
+    tab.click(open)
+    tab.type("Reason", "Rain")
+    tab.click(send)
+    expect remedies_of(edie, "Cup final").size == 2
+  })
+}
+
+test "a link that isn't a web address is refused by the server too" {
+  play(() => {
+    edie = published_mayor_day().edie
+    seen = version_of(edie, "Cup final")
+    words = Words { ..seen.value.details.words(), link: "https://example.com" }
+    call = Server.remedies.correct(seen, words, "A new link")
+    forged = call.body.replace("https://example.com", "javascript:alert(1)")
+    expect edie.post(call.path, forged).status() == 400
+    expect remedies_of(edie, "Cup final").is_empty()
+    expect edie.post(call.path, call.body).status() == 200
   })
 }

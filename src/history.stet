@@ -2,7 +2,7 @@
 import time { Date }
 import server/backend { User }
 import ./account
-import ./records { Note, Story, Words }
+import ./records { Note, Story, Words, max_corrections }
 import ./state { State }
 
 pub type Part = headline | summary | link
@@ -22,7 +22,7 @@ pub data Remedy { action: Action, editor: Text, at: Moment }
 pub type Status = disputed | withheld | corrected | retracted
 
 // What the person who is looking may do next.
-pub type Offer = dispute | lift
+pub type Offer = dispute | lift | correct | retract
 
 pub data History {
   remedies: List<Remedy>,  // in the order that they were made
@@ -39,8 +39,13 @@ pub fn of(db: State, user: User, day: Date, story: Story, is_selected: Bool) -> 
   } else if story.is_disputed() {
     history.status = if is_selected { :withheld } else { :disputed }
   } else if db.position_of(day, story) is some(position) {
-    for note in db.notes_on(day, position) {
+    notes = db.notes_on(day, position)
+    for note in notes {
       history.add_note(note, account.name_of(db, db.signature(user, note)), story.details.words())
+    }
+
+    if history.status != :retracted {
+      history.offers = if notes.size < max_corrections { [:correct, :retract] } else { [:retract] }
     }
   }
 

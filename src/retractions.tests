@@ -131,3 +131,23 @@ test "a retraction is saved with its record or not at all, if the server or its 
     expect remedies_of(edie, "Cup final") == [("Edie", :retracted("Untrue"))]
   })
 }
+
+test "an editor is asked before retracting a story, and told who will read the reason" {
+  play(() => {
+    edie = published_mayor_day().edie
+    correct(edie, "Mayor arrested", "Mayor questioned", "Nobody was arrested")
+    tab = edie.open_tab(todays_board)
+    for (answer, status) in [("Cancel", "Corrected"), ("Retract for good", "Retracted")] {
+      tab.click("Retract Mayor arrested")
+      expect tab.is_visible("Retract “Mayor questioned”?")
+      expect ["This is final.", "Visitors will read this"].all(
+        it => tab.has_text(css("dialog"), it)
+      )
+      tab.type("Reason", "We couldn't confirm it")
+      tab.click(answer)
+      expect tab.texts(css(".story .remedy-status")) == [status]
+    }
+
+    expect tab.count(css(".story:first-child button")) == 0
+  })
+}

@@ -1,28 +1,36 @@
-// How an editor disputes a story, or lifts that.
+// How an editor disputes, corrects or retracts a story.
 import calls { Seen }
 import time { Date }
 import widgets/dialog
 import ../../src/board { BoardStory }
-import ../../src/history { Offer }
+import ../../src/records { Words }
 import ../../src/remedies { Version }
+import ./layout { Field }
+
+pub table RemedyForm | label: Str {
+  dispute            | "Dispute"
+  correct            | "Correct"
+  retract            | "Retract"
+}
+
+const public_hint =
+  "Visitors will read this, with its time but not your name. It can't be edited afterward."
 
 fn version_of(day: Date, story: BoardStory) -> Version {
   Version { day, id: story.id, details: story.details, remedy_count: story.history.remedies.size }
 }
 
-// `on.open` is given a remedy that needs a form.
-pub view RemedyButtons(day: Date, story: BoardStory, on.open: Offer) {
+pub view RemedyButtons(day: Date, story: BoardStory, on.open: RemedyForm) {
   live decision = calls.deciding_on(version_of(day, story))
-  live headline = story.details.headline
 
   for offer in story.history.offers {
     match offer {
-      :dispute => <button class="link" aria-label="Dispute {@headline}" on.click={on.open(offer)}>
-        "Dispute"
-      </button>
+      :dispute => <OpenButton kind={:dispute} story={story} on.click={on.open(:dispute)}/>
+      :correct => <OpenButton kind={:correct} story={story} on.click={on.open(:correct)}/>
+      :retract => <OpenButton kind={:retract} story={story} on.click={on.open(:retract)}/>
       :lift => <button
         class="link"
-        aria-label="Lift the dispute of {@headline}"
+        aria-label="Lift the dispute of {story.details.headline}"
         on.click={await Server.remedies.lift_dispute(@decision.seen)}
       >
         "Lift the dispute"
@@ -31,36 +39,108 @@ pub view RemedyButtons(day: Date, story: BoardStory, on.open: Offer) {
   }
 }
 
-pub view RemedyDialog(day: Date, story: BoardStory, on.close) {
+view OpenButton(kind: RemedyForm, story: BoardStory, ...button) {
+  <button class="link" aria-label="{kind.label} {story.details.headline}" ...>{kind.label}</button>
+}
+
+pub view RemedyDialog(kind: RemedyForm, day: Date, story: BoardStory, on.close) {
   // The dialog covers the board, so the editor hasn't seen a change that comes while it's open.
   var opened = story
   live seen = Seen.of(version_of(day, @opened))
+  live words = latest_words(@opened)
 
-  <dialog.Dialog class="wide-dialog" aria-label="Dispute story" on.close={on.close()}>
-    <form
-      key={story.id}
-      on.submit={
-        await Server.remedies.dispute(@seen, form)
-        await on.close()
-      }
-    >
-      <h2>"Dispute “{@opened.details.headline}”"</h2>
-      <p>
-        "Its votes stay, and its voters are asked to think again. If it has a slot at publishing and is still disputed, it will be withheld."
-      </p>
-      <ReasonField hint="Curators will read this, with your name. Visitors won't."/>
-      <footer>
-        <button type="button" on.click={on.close()}>"Cancel"</button>
-        <button class="primary">"Dispute story"</button>
-      </footer>
-    </form>
+  <dialog.Dialog class="wide-dialog" aria-label="{kind.label} story" on.close={on.close()}>
+    match kind {
+      :dispute => <DisputeForm seen={@seen} headline={@words.headline} on.close={on.close()}/>
+      :correct => <CorrectionForm seen={@seen} words={@words} on.close={on.close()}/>
+      :retract => <RetractionForm seen={@seen} headline={@words.headline} on.close={on.close()}/>
+    }
   </dialog.Dialog>
+}
+
+fn latest_words(story: BoardStory) -> Words {
+  details = story.details
+  story.history.corrected_words
+    else Words { headline: details.headline, summary: details.summary, link: details.link }
+}
+
+view DisputeForm(seen: Seen<Version>, headline: Str, on.close) {
+  <form
+    key={seen.value.id}
+    on.submit={
+      await Server.remedies.dispute(seen, form)
+      await on.close()
+    }
+  >
+    <h2>"Dispute “{headline}”"</h2>
+    <p>
+      "Its votes stay, and its voters are asked to think again. If it has a slot at publishing and is still disputed, it will be withheld."
+    </p>
+    <ReasonField hint="Curators will read this, with your name. Visitors won't."/>
+    <footer>
+      <button type="button" on.click={on.close()}>"Cancel"</button>
+      <button class="primary">"Dispute story"</button>
+    </footer>
+  </form>
+}
+
+view CorrectionForm(seen: Seen<Version>, words: Words, on.close) {
+  <form
+    key={seen.value.id}
+    on.submit={
+      await Server.remedies.correct(seen, form)
+      await on.close()
+    }
+  >
+    <h2>"Correct story"</h2>
+    <p>"Visitors will get only the new words. To just add a note, leave them as they are."</p>
+    <Field label="Headline" name="headline" value={words.headline} required autocomplete="off"/>
+    <div>
+      <label>
+        "Summary (optional)" <textarea name="summary" rows="3" value={words.summary}></textarea>
+      </label>
+    </div>
+    <Field
+      label="Link (optional)"
+      name="link"
+      inputmode="url"
+      placeholder="https://"
+      value={words.link}
+    />
+    <ReasonField hint={public_hint}/>
+    <footer>
+      <button type="button" on.click={on.close()}>"Cancel"</button>
+      <button class="primary">"Publish correction"</button>
+    </footer>
+  </form>
+}
+
+view RetractionForm(seen: Seen<Version>, headline: Str, on.close) {
+  <form
+    key={seen.value.id}
+    on.submit={
+      await Server.remedies.retract(seen, form)
+      await on.close()
+    }
+  >
+    <h2>"Retract “{headline}”?"</h2>
+    <p>
+      <strong>"This is final. "</strong>
+      "Visitors will get only a notice in its place, without its words, topic, source or corrections."
+    </p>
+    <ReasonField hint={public_hint}/>
+    <footer>
+      <button type="button" on.click={on.close()}>"Cancel"</button>
+      <button class="danger">"Retract for good"</button>
+    </footer>
+  </form>
 }
 
 view ReasonField(hint: Str) {
   <div>
     <label>
-      "Reason" <textarea name="reason" rows="3" required aria-describedby="reason-hint"></textarea>
+      "Reason"
+      <textarea name="reason" rows="3" required aria-describedby="reason-hint"></textarea>
     </label>
   </div>
   <p class="hint" id="reason-hint">{hint}</p>

@@ -6,11 +6,10 @@ import widgets/dialog
 import widgets/relative_time { RelativeTime }
 import ../../share/links
 import ../../src/board { Board, BoardStory, Standing, Wording }
-import ../../src/history { Offer }
 import ../../src/records { Details }
 import ../../src/stories { SeenStory }
 import ./explanation { CrowdedOut }
-import ./remedy_forms { RemedyButtons, RemedyDialog }
+import ./remedy_forms { RemedyButtons, RemedyDialog, RemedyForm }
 import ./remedy_list { RemedyList, StatusBadge }
 import ./story_forms { EditStoryDialog }
 import ./topics { TopicBadge }
@@ -21,7 +20,7 @@ pub view StoryRow(board: Board, story: BoardStory, ...li) {
   live seen = SeenStory { day: board.day, id: story.id, details: story.details }
   live is_ranked = board.stage is not :gathering
   var is_editing = false
-  var remedy: Offer? = none
+  var remedy: RemedyForm? = none
 
   <li
     id="story-{story.id}"
@@ -63,8 +62,8 @@ pub view StoryRow(board: Board, story: BoardStory, ...li) {
     if @is_editing {
       <EditStoryDialog day={board.day} story={story} on.close={@is_editing = false}/>
     }
-    if @remedy is not none {
-      <RemedyDialog day={board.day} story={story} on.close={@remedy = none}/>
+    if @remedy is some(kind) {
+      <RemedyDialog kind={kind} day={board.day} story={story} on.close={@remedy = none}/>
     }
   </li>
 }
