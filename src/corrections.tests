@@ -3,8 +3,9 @@ import test_tabs { css, open_tab }
 import server/scenarios { anonymous, kill, start, wait }
 import ./main { play }
 import ./newsroom {
-  Team, correct, dispute, lift_dispute, mayor_day, publish, published_mayor_day, remedies_of,
-  retract, second_editor, on_board, sent_to_visitors, story, today, todays_board, version_of,
+  Team, correct, desk_lead, dispute, lift_dispute, mayor_day, publish, published_mayor_day,
+  remedies_of, retract, second_editor, on_board, sent_to_visitors, story, today, todays_board,
+  version_of,
 }
 import ./paper { Page }
 import ./records { Details, Words }
@@ -34,6 +35,10 @@ test "visitors get only the new words, with each note, and the board keeps the o
     ]
     expect visitor.count(css(".note")) == 2
     expect sent_to_visitors(["Rates rise", "Edie", "Rates hold"]) == ["Rates hold"]
+
+    visitor.click("Archive")
+    expect visitor.texts(css(".archived li")) == ["Mayor arrested", "Rates hold", "Cup final"]
+    expect visitor.texts(css(".amended")) == ["2 corrections"]
 
     board = ann.open_tab(todays_board)
     expect board.texts(css(".story:nth-child(3) h3")) == ["Rates rise"]
@@ -91,7 +96,7 @@ test "a correction goes to its own story after a withheld one, which can't be co
     publish(edie)
     expect correct(edie, "Mayor arrested", "Mayor free", "Untrue") fails e and e.kind is :forbidden
     correct(edie, "Rates rise", "Rates hold", "We misread it")
-    expect headlines() == ["Rates hold", "Cup final"]
+    expect headlines() == ["Rates hold", "Cup final"] and desk_lead(edie) == "Rates hold"
     expect remedies_of(edie, "Rates rise").size == 3 and remedies_of(edie, "Cup final").is_empty()
   })
 }

@@ -3,11 +3,12 @@ import calls { Edit, Seen }
 import fields
 import time { Date }
 import server/backend { Now, Tx, User }
+import ./paper
 import ./records { Edition, Limits, Stage }
 import ./schedule
 import ./state { State }
 
-// `lead` is the first headline on the page, once that's published.
+// `lead` is the first headline that visitors can read on the page, or "" if there's none.
 pub data ListedEdition { key day: Date, stage: Stage, limits: Limits, story_count: Int, lead: Text }
 
 pub ListedEdition is fields.Fields
@@ -22,7 +23,7 @@ export query list(user: User, db: State) -> List<ListedEdition> {
     stage: edition.stage,
     limits: edition.limits,
     story_count: db.story_count(user, day),
-    lead: db.front_pages.read(day, page => Text(page.stories.first()?.headline else "")) else "",
+    lead: paper.lead(db, day) else "",
   })
 }
 

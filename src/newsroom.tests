@@ -164,6 +164,8 @@ pub fn retract(editor: TestClient, headline: Str, reason: Grounds, day: Date = t
   editor.send(Server.remedies.retract(version_of(editor, headline, day: day), reason))
 }
 
+pub fn desk_lead(person: TestClient) -> Text { copy person.send(Server.editions.list())[0].lead }
+
 // Each remedy that the board shows, with its editor's name.
 pub fn remedies_of(person: TestClient, headline: Str) -> List<(Text, history.Action)> {
   on_board(person, headline).history.remedies.map(it => (it.editor, it.action))

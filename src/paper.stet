@@ -52,7 +52,22 @@ pub fn Page.stories(self) -> List<Details> { @places.filter_map(place => place.d
 // A published page, with the days of those on either side of it.
 pub data Issue { page: Page, earlier: Date?, later: Date? }
 
-pub data ArchivedIssue { key day: Date, headlines: List<Text> }
+// It counts the corrections and retractions that visitors can read.
+pub data ArchivedIssue { key day: Date, headlines: List<Text>, corrections: Int, retractions: Int }
+
+// This takes a Page, so the archive can't give away what that doesn't.
+fn ArchivedIssue.new(page: Page) -> ArchivedIssue {
+  ArchivedIssue {
+    day: page.day,
+    headlines: page.stories().map(story => Text(story.headline)),
+    corrections: page.places.sum(place => if place is :story(_, notices) {
+      notices.size
+    } else {
+      0
+    }),
+    retractions: page.places.count(place => place is :retracted(_)),
+  }
+}
 
 // `next` is what to pass as `before` for the issues that come after these, if there are any.
 pub data Archive { issues: List<ArchivedIssue>, next: Date? }
@@ -101,13 +116,23 @@ export query on_day(_visitor: User?, db: State, day: Date) -> Issue by anyone {
 // The latest day comes first.
 export query archive(_visitor: User?, db: State, before: Date?) -> Archive by anyone {
   rows = db.front_pages.all().before(before).reversed().limit(archive_page_size).to_list()
-  issues = rows.map(((day, saved)) => {
-    ArchivedIssue { day, headlines: Page(db, day, saved).stories().map(it => Text(it.headline)) }
-  })
-
+  issues = rows.map(((day, saved)) => ArchivedIssue(Page(db, day, saved)))
   oldest = issues.last()?.day
   has_more = oldest is some(day) and day_before(db, day) is not none
   Archive { issues, next: if has_more { oldest } else { none } }
+}
+
+// The first headline that visitors can read on a day's page.
+pub fn lead(db: State, day: Date) -> Text? {
+  try db.front_pages.read(day, page => {
+    for position, published in page.stories {
+      if Place(published, db.notes_on(day, position)) is :story(story, _) {
+        return some(Text(story.headline))
+      }
+    }
+
+    none
+  })
 }
 
 fn issue(db: State, day: Date) -> Issue? {

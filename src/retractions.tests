@@ -4,8 +4,8 @@ import test_tabs { css, open_tab }
 import server/scenarios { anonymous, wait }
 import ./main { play }
 import ./newsroom {
-  Team, correct, dispute, mayor_day, on_board, publish, published_mayor_day, remedies_of, retract,
-  second_editor, sent_to_visitors, today, todays_board, version_of,
+  Team, correct, desk_lead, dispute, mayor_day, on_board, publish, published_mayor_day, remedies_of,
+  retract, second_editor, sent_to_visitors, today, todays_board, version_of,
 }
 import ./paper { Page }
 import ./remedies
@@ -30,6 +30,11 @@ test "a retracted story's place has only its notice, and the board has everythin
     expect visitor.is_visible("2 stories · 2 topics · 2 sources")
     secrets: [Str] = ["Mayor", "arrested", "Politics", "Blog", "Budget", "Edie"]
     expect sent_to_visitors(secrets + ["confirm"]) == ["confirm"]
+
+    visitor.click("Archive")
+    expect visitor.texts(css(".archived li")) == ["Rates rise", "Cup final"]
+    expect visitor.texts(css(".amended")) == ["1 retraction"]
+    expect ann.open_tab("/desk").is_visible("Rates rise")
 
     board = ann.open_tab(todays_board)
     expect board.texts(css(".story .remedy-status")) == ["Retracted"]
@@ -61,6 +66,9 @@ test "a page that loses every story is still the home page" {
     expect visitor.is_visible("Monday, March 1, 2027")
     expect visitor.count(css(".retraction")) == 3 and visitor.count(css("article h2")) == 0
     expect visitor.is_visible("0 stories · 0 topics · 0 sources")
+    visitor.click("Archive")
+    expect visitor.is_visible("Monday, March 1, 2027") and visitor.count(css(".archived li")) == 0
+    expect visitor.texts(css(".amended")) == ["3 retractions"] and desk_lead(edie) == ""
   })
 }
 

@@ -27,6 +27,9 @@ test "a disputed story is withheld for good, and visitors get only the count" {
     expect visitor.is_visible("An editor withheld 1 story.")
     secrets: [Str] = ["Mayor", "Politics", "Blog", "Police", "Budget", "Comet", "Edie"]
     expect sent_to_visitors(secrets + ["Rates"]) == ["Rates"]
+    visitor.click("Archive")
+    expect visitor.texts(css(".archived li")) == ["Rates rise", "Cup final"]
+    expect visitor.count(css(".amended")) == 0
 
     mayor = on_board(edie, "Mayor arrested")
     expect mayor.standing == :selected(1) and mayor.history.status == :withheld

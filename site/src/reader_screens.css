@@ -10,6 +10,7 @@ nav a:hover { color: var(--primary-text) }
 .archived h2 { margin: .25rem 0 0; font-size: 1rem }
 .archived ul { margin: 0; padding: 0; list-style: none; font: 1.0625rem/1.4 var(--font-heading); overflow-wrap: anywhere }
 .archived li:first-child { margin-bottom: .375rem; font-size: 1.5rem; font-weight: 700; line-height: 1.2 }
+.amended { margin: .25rem 0 0; color: var(--primary-text); font: italic .9375rem var(--font-heading) }
 
 @media (min-width: 48rem) {
   .archived { grid-template-columns: 16rem 1fr }

@@ -3,7 +3,7 @@ import icons { Icon }
 import locale
 import time { Date }
 import ../../share/masthead
-import ../../src/paper { Issue }
+import ../../src/paper { ArchivedIssue, Issue }
 import ./layout { Layout }
 import ./newspaper { Masthead, Newspaper }
 
@@ -58,7 +58,10 @@ view ArchiveScreen(before: Date? = none) at "/archive" in ReaderLayout {
   if @archive.issues.is_empty() { <p class="empty">"There are no editions here yet."</p> }
   for issue in @archive.issues {
     <article class="archived">
-      <h2><a href="/editions/{issue.day}">{locale.date(issue.day, :full)}</a></h2>
+      <div>
+        <h2><a href="/editions/{issue.day}">{locale.date(issue.day, :full)}</a></h2>
+        if issue.corrections + issue.retractions > 0 { <p class="amended">{amendments(issue)}</p> }
+      </div>
       <ul>
         for i, headline in issue.headlines key i { <li>{headline}</li> }
       </ul>
@@ -74,4 +77,13 @@ view ArchiveScreen(before: Date? = none) at "/archive" in ReaderLayout {
       </a>
     }
   </nav>
+}
+
+fn amendments(issue: ArchivedIssue) -> Text {
+  counts = [
+    (issue.corrections, issue.corrections.with_noun("correction", "corrections")),
+    (issue.retractions, issue.retractions.with_noun("retraction", "retractions")),
+  ]
+
+  counts.filter(it => it.0 > 0).map(it => it.1).join(" · ")
 }
