@@ -39,6 +39,10 @@ test "visitors get only the new words, with each note, and the board keeps the o
     visitor.click("Archive")
     expect visitor.texts(css(".archived li")) == ["Mayor arrested", "Rates hold", "Cup final"]
     expect visitor.texts(css(".amended")) == ["2 corrections"]
+    visitor.click("Corrections")
+    expect visitor.texts(css(".note bdi"))
+      == ["The figures are for February", "We misread the decision"]
+    expect visitor.texts(css(".listed-note h3")) == ["Rates hold", "Rates hold"]
 
     board = ann.open_tab(todays_board)
     expect board.texts(css(".story:nth-child(3) h3")) == ["Rates rise"]

@@ -177,6 +177,7 @@ pub fn sent_to_visitors(words: [Str]) -> List<Text> {
     anonymous().post_call(Server.paper.latest()),
     anonymous().post_call(Server.paper.on_day(today)),
     anonymous().post_call(Server.paper.archive(none)),
+    anonymous().post_call(Server.paper.corrections(none)),
   ]
 
   expect replies.all(reply => reply.status() == 200)

@@ -74,6 +74,16 @@ pub data Archive { issues: List<ArchivedIssue>, next: Date? }
 
 const archive_page_size = 14
 
+// A correction comes with the headline that its story has now.
+pub type NoteKind = correction(headline: Text) | retraction
+
+pub data ListedNote { day: Date, kind: NoteKind, notice: Notice }
+
+// `next` is what to pass as `before` for the notes that come after these, if there are any.
+pub data Corrections { notes: List<ListedNote>, next: Text? }
+
+const corrections_page_size = 20
+
 // The home page.
 export query latest(_visitor: User?, db: State, now: Now) -> Issue? by anyone {
   claim succeeds
@@ -120,6 +130,35 @@ export query archive(_visitor: User?, db: State, before: Date?) -> Archive by an
   oldest = issues.last()?.day
   has_more = oldest is some(day) and day_before(db, day) is not none
   Archive { issues, next: if has_more { oldest } else { none } }
+}
+
+// The corrections and retractions that visitors can read. The latest to be written comes first.
+export query corrections(_visitor: User?, db: State, before: Text?) -> Corrections by anyone {
+  claim if succeeds {
+    every listed in result.notes { is_readable(listed, db) }
+  }
+
+  earlier = db.notes.all_by(it => it.readable).before(before).reversed()
+  rows = earlier.limit(corrections_page_size + 1).map(row => (row.key(), row.walk_key()))
+  shown = rows[..min(rows.size, corrections_page_size)]
+  Corrections {
+    notes: shown.map((((day, position), id)) => listed_note(db, day, position, id)),
+    next: if rows.size > shown.size { shown.last()?.1 } else { none },
+  }
+}
+
+fn listed_note(db: State, day: Date, position: Int, id: Str) -> ListedNote {
+  claim is_readable(result, db)
+
+  notes = db.notes_on(day, position)
+  place = db.front_pages.read(day, page => Place(page.stories[position], notes))
+  match place else panic("a note is on a story that ran") {
+    :retracted(notice) => ListedNote { day, kind: :retraction, notice }
+    :story(story, _) => {
+      note = notes.first_where(it => it.id == id) else panic("the index has this row's ids")
+      ListedNote { day, kind: :correction(story.headline), notice: notice_of(note) }
+    }
+  }
 }
 
 // The first headline that visitors can read on a day's page.
@@ -189,6 +228,22 @@ spec fn is_as_noted(place: Place, published: Details, notes: [Note]) -> Bool {
           and details.summary == words.summary
           and details.link == words.link
       }
+  }
+}
+
+// It's a notice that's on its day's page, with the headline that's above it there.
+spec fn is_readable(listed: ListedNote, db: State) -> Bool {
+  db.front_pages.row(listed.day) is some(saved) and any i in 0..saved.stories.size {
+    notes = db.notes.row((listed.day, i)) else []
+    match listed.kind {
+      :retraction => any note in notes {
+        note.amendment is :retraction and tells_of(listed.notice, note)
+      }
+      :correction(headline) => (every note in notes { note.amendment is not :retraction })
+        and (any note in notes { tells_of(listed.notice, note) })
+        and notes.last()?.amendment is some(:correction(words))
+        and headline == words.headline
+    }
   }
 }
 

@@ -1,12 +1,14 @@
 import test_tabs { css, open_tab }
 import time
-import server/scenarios { TestClient, anonymous, becomes_true, checkpoint, move_clock, wait }
+import server/scenarios {
+  TestClient, anonymous, becomes_true, checkpoint, kill, move_clock, start, wait,
+}
 import ./account { signed_in }
 import ./editions
 import ./main { play }
 import ./newsroom {
-  busy_day, enter, id_of, march, open_voting, publish, start_today, story, todays_board,
-  usual_limits, vote,
+  busy_day, correct, enter, id_of, march, open_voting, publish, retract, start_today, story,
+  todays_board, usual_limits, vote,
 }
 import ./publishing
 import ./stories
@@ -205,5 +207,50 @@ test "the archive's second page starts where the first one ends" {
     tab.click("Older editions")
     expect tab.texts(css(".archived li")) == ["News of March 1"]
     expect not tab.is_visible("Older editions")
+  })
+}
+
+test "the Corrections page has the latest written first, 20 at a time, whatever the clock said" {
+  play(() => {
+    editor = signed_in("admin")
+    for day in [1, 2] { publish_one_story(editor, day) }
+    wait(24h)
+    for number in 1..=20 {
+      correct(editor, "News of March 2", "News {number}", "Slip {number}", day: march(2))
+    }
+
+    tab = open_tab("/corrections", browser: "visitor")
+    expect tab.count(css(".note")) == 20 and not tab.is_visible("Older corrections")
+    kill()
+    move_clock(-1h)
+    start([])
+    correct(editor, "News of March 1", "Old news", "Yesterday's slip", day: march(1))
+    expect home_day() == march(2)
+
+    tab.reload()
+    expect tab.texts(css(".note bdi"))
+      == ["Yesterday's slip"] + List.filled_by(19, i => "Slip {20 - i}")
+    expect tab.attribute("Edition of March 1, 2027", "href") == "/editions/2027-03-01"
+    tab.click("Older corrections")
+    expect tab.texts(css(".note bdi")) == ["Slip 1"] and not tab.is_visible("Older corrections")
+    tab.click("Edition of March 2, 2027")
+    expect tab.texts(css("article h2")) == ["News 20"]
+
+    // The corrections that go with a story leave no gap, and no further page.
+    retract(editor, "News of March 2", "Untrue", day: march(2))
+    tab.click("Corrections")
+    expect tab.texts(css(".note bdi")) == ["Untrue", "Yesterday's slip"]
+    expect not tab.is_visible("Older corrections")
+  })
+}
+
+test "the Corrections page takes any cursor" {
+  play(() => {
+    editor = signed_in("admin")
+    publish_one_story(editor, 1)
+    retract(editor, "News of March 1", "Untrue")
+    for (cursor, count) in [("", 0), ("\u{0}", 0), ("語", 1), ("z".repeat(10_000), 1)] {
+      expect anonymous().send(Server.paper.corrections(cursor)).notes.size == count
+    }
   })
 }

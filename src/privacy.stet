@@ -4,13 +4,13 @@
 // notes.
 import time { Date }
 import server/backend { Now, User }
-import ./paper { Archive, Issue }
+import ./paper { Archive, Corrections, Issue }
 import ./state { State }
 
 // Every query that a visitor may call, with its arguments. Add a case for each new one.
-pub type Request = latest | on_day(Date) | archive(before: Date?)
+pub type Request = latest | on_day(Date) | archive(before: Date?) | corrections(before: Text?)
 
-type Reply = issue(Issue?) | archive(Archive)
+type Reply = issue(Issue?) | archive(Archive) | corrections(Corrections)
 type Outcome<E> = replied(Reply) | refused(E)
 
 fn reply_to(visitor: User?, db: State, now: Now, request: Request) -> Reply {
@@ -18,6 +18,7 @@ fn reply_to(visitor: User?, db: State, now: Now, request: Request) -> Reply {
     :latest => :issue(paper.latest(visitor, db, now))
     :on_day(day) => :issue(paper.on_day(visitor, db, day))
     :archive(before) => :archive(paper.archive(visitor, db, before))
+    :corrections(before) => :corrections(paper.corrections(visitor, db, before))
   }
 }
 

@@ -34,6 +34,9 @@ test "a retracted story's place has only its notice, and the board has everythin
     visitor.click("Archive")
     expect visitor.texts(css(".archived li")) == ["Rates rise", "Cup final"]
     expect visitor.texts(css(".amended")) == ["1 retraction"]
+    visitor.click("Corrections")
+    expect visitor.texts(css(".note"))
+      == ["Retraction, March 1, 2027 at 9:01 AM: We couldn't confirm our lead story"]
     expect ann.open_tab("/desk").is_visible("Rates rise")
 
     board = ann.open_tab(todays_board)

@@ -31,11 +31,21 @@ pub type State {
 
   // By day and position in its front page's stories, the earliest first. Visitors' queries read
   // these, so who wrote each one is kept apart.
-  pub notes: store.Table<(Date, Int), List<Note>> = store.Table(),
+  pub notes: store.Table<(Date, Int), List<Note>, store.InMemory, NoteIndexes> = store.Table(),
   signatures: store.Table<Text, Text> = store.Table(),  // the editor's id, by the note's
 }
 
 pub State is store.Tables
+
+// The ids of the notes that visitors can read, which puts those in the order they were written.
+pub data NoteIndexes { readable: store.Index<Text> }
+
+pub NoteIndexes is store.Indexes<(Date, Int), List<Note>> {
+  fn add_keys(edit self, _key: (Date, Int), notes: List<Note>) {
+    if records.retraction_among(notes) is some(retraction) { return @readable.add(retraction.id) }
+    for note in notes { @readable.add(note.id) }
+  }
+}
 
 pub const database = saved_state.Database<State>.new()
 

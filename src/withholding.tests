@@ -30,6 +30,8 @@ test "a disputed story is withheld for good, and visitors get only the count" {
     visitor.click("Archive")
     expect visitor.texts(css(".archived li")) == ["Rates rise", "Cup final"]
     expect visitor.count(css(".amended")) == 0
+    visitor.click("Corrections")
+    expect visitor.is_visible("There are no corrections or retractions here.")
 
     mayor = on_board(edie, "Mayor arrested")
     expect mayor.standing == :selected(1) and mayor.history.status == :withheld

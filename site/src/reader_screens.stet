@@ -1,17 +1,18 @@
-// What visitors see: the latest front page, any earlier one, and the archive.
+// What visitors see: the latest front page, any earlier one, the archive and the corrections.
 import icons { Icon }
 import locale
 import time { Date }
 import ../../share/masthead
 import ../../src/paper { ArchivedIssue, Issue }
 import ./layout { Layout }
-import ./newspaper { Masthead, Newspaper }
+import ./newspaper { Masthead, Newspaper, PrintedNote }
 
 view ReaderLayout(children: view()) in Layout {
   <div class="reader">
     <nav aria-label="Site">
       <a href="/">"Latest"</a>
       <a href="/archive">"Archive"</a>
+      <a href="/corrections">"Corrections"</a>
       <a class="end" href="/desk">"Newsroom"</a>
     </nav>
     <main>children()</main>
@@ -86,4 +87,41 @@ fn amendments(issue: ArchivedIssue) -> Text {
   ]
 
   counts.filter(it => it.0 > 0).map(it => it.1).join(" · ")
+}
+
+view CorrectionsScreen(before: Text? = none) at "/corrections" in ReaderLayout {
+  live corrections = await Server.paper.corrections(before)
+
+  <title>"{masthead.name} corrections"</title>
+  <Masthead><span>"Corrections and retractions"</span></Masthead>
+  if @corrections.notes.is_empty() {
+    <p class="empty">"There are no corrections or retractions here."</p>
+  }
+  for i, listed in @corrections.notes key i {
+    <article class="archived listed-note">
+      <h2><a href="/editions/{listed.day}">"Edition of {locale.date(listed.day, :long)}"</a></h2>
+      <div>
+        match listed.kind {
+          :correction(headline) => {
+            <h3>{headline}</h3>
+            <PrintedNote kind="Correction" notice={listed.notice}/>
+          }
+          :retraction => {
+            <h3>"A story was retracted"</h3>
+            <PrintedNote kind="Retraction" notice={listed.notice}/>
+          }
+        }
+      </div>
+    </article>
+  }
+  <nav aria-label="More corrections">
+    if before is not none {
+      <a href="/corrections"><Icon name={icons.arrow_left}/>"Newest corrections"</a>
+    }
+    if @corrections.next is some(next) {
+      <a class="end" href="/corrections?before={next}">
+        "Older corrections"<Icon name={icons.arrow_right}/>
+      </a>
+    }
+  </nav>
 }
