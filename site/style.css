@@ -12,6 +12,7 @@
 .account-link { display: flex; align-items: center; gap: .5rem; color: inherit; text-decoration: none }
 .wide-dialog { width: 36rem }
 .short-form { max-width: 28rem }
+dialog { overflow-wrap: anywhere }
 
 .field-row {
   display: grid;

@@ -4,8 +4,9 @@ import test_tabs { css, open_tab }
 import server/scenarios { anonymous, wait }
 import ./main { play }
 import ./newsroom {
-  Team, correct, desk_lead, dispute, mayor_day, on_board, publish, published_mayor_day, remedies_of,
-  retract, second_editor, sent_to_visitors, today, todays_board, version_of,
+  Team, correct, desk_lead, dispute, id_of, reword, mayor_day, on_board, publish,
+  published_mayor_day, remedies_of, retract, second_editor, sent_to_visitors, today, todays_board,
+  version_of,
 }
 import ./paper { Page }
 import ./remedies
@@ -160,5 +161,30 @@ test "an editor is asked before retracting a story, and told who will read the r
     }
 
     expect tab.count(css(".story:first-child button")) == 0
+  })
+}
+
+test "the longest remedies fit a phone, on every screen" {
+  set_time_limit(2m)
+  play(() => {
+    edie = mayor_day().edie
+    (long, reason) = ("W".repeat(160), "M".repeat(300))
+    reword(edie, id_of(edie, "Cup final"), details => { details.headline = long })
+    dispute(edie, long, reason)
+    tab = edie.open_tab("{todays_board}/preview")
+    tab.resize(360, 800)
+    tab.click("Publish this page")
+    expect ["html", "dialog"].all(it => not tab.overflows_horizontally(css(it)))
+    tab.click("Publish")
+
+    correct(edie, "Rates rise", long, reason)
+    retract(edie, "Mayor arrested", reason)
+    for address in ["/", "/archive", "/corrections", "/desk", todays_board] {
+      tab.visit(address)
+      expect tab.screen().contains(long) and not tab.overflows_horizontally(css("html"))
+    }
+
+    tab.click("Retract Rates rise")
+    expect not tab.overflows_horizontally(css("dialog"))
   })
 }

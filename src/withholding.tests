@@ -38,6 +38,7 @@ test "a disputed story is withheld for good, and visitors get only the count" {
     board = edie.open_tab(todays_board)
     expect board.texts(css(".story:first-child .remedy-status")) == ["Withheld"]
     expect board.texts(css(".miniature li:first-child .remedy-status")) == ["Withheld"]
+    expect board.is_visible("What was selected") and not board.is_visible("What ran")
     expect board.count(css(".story:first-child button")) == 0
     expect lift_dispute(edie, "Mayor arrested") fails e and e.kind is :forbidden
     expect dispute(edie, "Cup final", "Too late") fails e and e.kind is :forbidden

@@ -42,7 +42,13 @@ pub view PagePanel(board: Board, marked: List<Int>) {
   <section class="card panel page-panel">
     <header>
       <h2>
-        if board.stage is :published { "What ran" } else { "The page so far" }
+        if board.stage is not :published {
+          "The page so far"
+        } else if @page.any(story => story.history.status is some(:withheld)) {
+          "What was selected"
+        } else {
+          "What ran"
+        }
       </h2>
       <span class="muted">"{@page.size} of {slots_phrase(board.limits.slots)}"</span>
     </header>

@@ -3,7 +3,7 @@
 ol { margin: 0; padding: 0; list-style: none }
 li, p { margin: 0 }
 
-.remedy-status { flex: none }
+.remedy-status { flex: none; border: 1px solid; font-weight: 600 }
 .signature { color: var(--muted-foreground); font-size: .8125rem }
 .new-words span { color: var(--muted-foreground) }
 .new-words bdi { font: 600 1em var(--font-heading) }
