@@ -1,15 +1,15 @@
 import calls { Edit }
 import time { Date }
 import server/access_test { Customer }
-import server/scenarios { TestClient, anonymous }
+import server/scenarios { Reply, TestClient, anonymous }
 import server/two_worlds
 import ./account { joined, signed_in }
 import ./main { play }
 import ./newsroom {
-  correct, curator, dispute, enter, lift_dispute, march, open_voting, publish, retract, reword,
-  seen_story, start_today, story, today, usual_limits, vote,
+  board_for, correct, curator, dispute, enter, lift_dispute, march, open_voting, publish, retract,
+  reword, second_editor, seen_story, start_today, story, today, usual_limits, vote,
 }
-import ./records { Limits }
+import ./records { Details, Limits }
 import ./people { invited }
 import ./editions
 import ./stories
@@ -104,6 +104,42 @@ test "a visitor learns nothing of the curators, or of editions that aren't publi
 
     publish(editor)
   })
+}
+
+// The worlds differ in everything that's said of a story but its notice.
+test "a visitor learns nothing of a withheld or a retracted story" with scenarios {
+  set_time_limit(5m)
+  is_withheld = each(true, false)
+  two_worlds.run(play, worlds => {
+    (edie, ed) = (start_today(), second_editor())
+    open_voting(edie)
+    _ = worlds.secretly_either(
+      owner: edie,
+      outsiders: [anonymous()],
+      () => run_ill_fated(edie, story("Mayor arrested", "Politics", "Blog"), is_withheld, 0),
+      () => run_ill_fated(ed, story("Comet sighted", "Science", "Wire"), is_withheld, 2),
+    )
+
+    // The notice shows its time, so the same client has to send this in both worlds.
+    if not is_withheld {
+      retract(edie, board_for(edie).stories[0].details.headline, "Untrue")
+    }
+  })
+}
+
+// Publishes a story ahead of another, and either withholds it or corrects it some number of times.
+fn run_ill_fated(editor: TestClient, lost: Details, is_withheld: Bool, corrections: Int) -> Reply {
+  reply = editor.post_call(Server.stories.add(today, lost))
+  _ = enter(editor, "Rates rise", "Economy", "Post")
+  if is_withheld { dispute(editor, lost.headline, "Not so: {lost.topic}") }
+  publish(editor)
+  if not is_withheld {
+    for _ in 0..corrections {
+      correct(editor, lost.headline, "Plane sighted", "It was a plane")
+    }
+  }
+
+  reply
 }
 
 // List what a lower role may use after `except`, so that a route that's added later is refused too.

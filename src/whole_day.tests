@@ -5,8 +5,11 @@ import server/scenarios { TestClient, anonymous, kill, move_clock, start }
 import ./board { Explanation, Reason, Standing }
 import ./editions { Plan }
 import ./main { play }
-import ./newsroom { board_for, curator, publish, start_today, story, today }
-import ./paper
+import ./newsroom {
+  board_for, correct, curator, desk_lead, dispute, lift_dispute, publish, retract, start_today,
+  story, today,
+}
+import ./paper { Page }
 import ./people { disable, enable }
 import ./records { Details, Limits, Stage }
 import ./stories { SeenStory }
@@ -30,6 +33,10 @@ type Step =
   | publish(Person)
   | disable(Person, other: Person)
   | enable(Person, other: Person)
+  | dispute(Person, Pick)
+  | lift(Person, Pick)
+  | correct(Person, Pick, headline: Name)
+  | retract(Person, Pick)
   | restart_earlier
 
 type Steps = List<Step> where it.size <= 12
@@ -44,6 +51,10 @@ data ModelStory {
   source: Name,
   voters: List<Person> = [],
   is_locked: Bool = false,
+  is_disputed: Bool = false,
+  corrected_to: Name? = none,
+  is_retracted: Bool = false,
+  remedy_count: Int = 0,
 }
 
 // The stories are in the order that they were entered.
@@ -53,6 +64,9 @@ data Model {
   stories: List<ModelStory> = [],
   disabled: List<Person> = [],
   withdrawals: List<Person> = [],
+
+  // The story's id and the reason, for each note that visitors can read, the earliest first.
+  notes: List<(Text, Text)> = [],
 }
 
 fn Model.at(self, pick: Pick) -> Int { pick % @stories.size }
@@ -69,6 +83,10 @@ fn Model.is_shut_out(self, step: Step) -> Bool {
       | :remove(person, _)
       | :vote(person, _)
       | :take_back(person, _)
+      | :dispute(person, _)
+      | :lift(person, _)
+      | :correct(person, _, _)
+      | :retract(person, _)
       | :disable(person, _)
       | :enable(person, _)
       | :open_voting(person)
@@ -89,7 +107,14 @@ fn Model.allows(self, step: Step) -> Bool {
     :remove(person, pick) => @may_change(person, pick) and @stories[@at(pick)].voters.is_empty()
     :vote(_, _) | :take_back(_, _) => @stage is :voting
     :set_limits(person, _, _, _) | :open_voting(person) => person is :edie and @stage is :gathering
-    :publish(person) => person is :edie and @stage is :voting and not @stories.is_empty()
+    :publish(person) => person is :edie and @stage is :voting and not @running().is_empty()
+    :dispute(person, pick) | :lift(person, pick) => person is :edie
+      and @stage is not :published
+      and @stories[@at(pick)].is_disputed == (step is :lift(_, _))
+    :correct(person, pick, headline) => @may_amend(person, pick)
+      and @reasons(@stories[@at(pick)].id).size < 20
+      and @readable().all(it => it.id == @stories[@at(pick)].id or it.corrected_to != headline)
+    :retract(person, pick) => @may_amend(person, pick)
     :disable(person, other) | :enable(person, other) => person is :edie and other is not :edie
     :restart_earlier => true
   }
@@ -134,6 +159,24 @@ fn Model.page(self, favored: Str = "", extra_votes: Int = 0) -> List<Text> {
   outcomes.filter(it => it.1.is_empty()).map(it => it.0.headline)
 }
 
+// The stories that run, or would if it were published now.
+fn Model.running(self) -> List<ModelStory> {
+  @standings().filter(it => it.1.is_empty() and not it.0.is_disputed).map(it => it.0)
+}
+
+fn Model.readable(self) -> List<ModelStory> { @running().filter(it => not it.is_retracted) }
+fn Model.reasons(self, id: Str) -> List<Text> { @notes.filter(it => it.0 == id).map(it => it.1) }
+
+fn Model.may_amend(self, person: Person, pick: Pick) -> Bool {
+  person is :edie and @stage is :published and @readable().has(@stories[@at(pick)])
+}
+
+// It's none once the story is retracted.
+fn ModelStory.public_headline(self) -> Text? {
+  if @is_retracted { return none }
+  @corrected_to.map(it => Text(it.name)) else @headline
+}
+
 // Tries one more vote at a time.
 fn Model.standing(self, shown: ModelStory, reasons: [Reason]) -> Standing {
   if @page().find(shown.headline) is some(at) { return :selected(at + 1) }
@@ -147,6 +190,7 @@ fn Model.standing(self, shown: ModelStory, reasons: [Reason]) -> Standing {
 
 // ## Playing a step on both
 
+// `headline` is unique to the step, so it also serves as a reason.
 fn play_step(edit model: Model, edit people: List<TestClient>, step: Step, headline: Str) {
   match step {
     :enter(author, topic, source, is_shouted) => {
@@ -205,6 +249,32 @@ fn play_step(edit model: Model, edit people: List<TestClient>, step: Step, headl
       people[Int(other)] = enable(people[Int(person)], other.name)
       model.disabled.retain(it => it != other)
     }
+    :dispute(person, pick) | :lift(person, pick) => {
+      edit saved = model.stories[model.at(pick)]
+      if step is :lift(_, _) {
+        lift_dispute(people[Int(person)], saved.headline)
+      } else {
+        dispute(people[Int(person)], saved.headline, headline)
+      }
+
+      saved.is_disputed = not saved.is_disputed
+      saved.remedy_count += 1
+    }
+    :correct(person, pick, new_headline) => {
+      edit saved = model.stories[model.at(pick)]
+      correct(people[Int(person)], saved.headline, new_headline.name, headline)
+      saved.corrected_to = new_headline
+      saved.remedy_count += 1
+      model.notes.push((saved.id, headline))
+    }
+    :retract(person, pick) => {
+      edit saved = model.stories[model.at(pick)]
+      retract(people[Int(person)], saved.headline, headline)
+      saved.is_retracted = true
+      saved.remedy_count += 1
+      model.notes.retain(it => it.0 != saved.id)
+      model.notes.push((saved.id, headline))
+    }
     :restart_earlier => {
       kill()
       move_clock(-10m)
@@ -217,6 +287,7 @@ fn seen(people: [TestClient], id: Str) -> Seen<SeenStory> { newsroom.seen_story(
 
 fn check_step(edit model: Model, edit people: List<TestClient>, step: Step, headline: Str) {
   needs_story = step is :relabel(_, _, _, _) | :remove(_, _) | :vote(_, _) | :take_back(_, _)
+    or step is :dispute(_, _) | :lift(_, _) | :correct(_, _, _) | :retract(_, _)
   if needs_story and model.stories.is_empty() { return }
   if model.allows(step) {
     play_step(edit model, edit people, step, headline)
@@ -242,14 +313,35 @@ fn check_step(edit model: Model, edit people: List<TestClient>, step: Step, head
       (it.id, it.voters.size, it.is_locked, model.standing(it, reasons))
     })
 
+  expect board.stories.map(it => (Text(it.details.headline), it.history.remedies.size))
+    == model.standings().map(((it, _)) => (it.headline, it.remedy_count))
+
   published = anonymous().send(Server.paper.latest())
-  expect published.map(issue => issue.page.stories().map(it => Text(it.headline)))
-    == if model.stage is :published { some(model.page()) } else { none }
+  expect (published is not none) == (model.stage is :published)
+  if published is some(issue) { check_published(model, issue.page, people[0]) }
+}
+
+fn check_published(model: Model, page: Page, editor: TestClient) {
+  places: List<(Text?, List<Text>)> = page.places.map(place => match place {
+    :story(details, corrections) => (some(Text(details.headline)), corrections.map(it => it.reason))
+    :retracted(notice) => (none, [notice.reason])
+  })
+
+  expect places == model.running().map(it => (it.public_headline(), model.reasons(it.id)))
+  expect page.withheld == model.page().size - model.running().size
+
+  headlines = model.running().filter_map(it => it.public_headline())
+  expect desk_lead(editor) == (headlines.first() else "")
+  archived = copy anonymous().send(Server.paper.archive(none)).issues[0]
+  expect archived.headlines == headlines
+  expect archived.corrections + archived.retractions == model.notes.size
+  expect anonymous().send(Server.paper.corrections(none)).notes.map(it => it.notice.reason)
+    == model.notes.reversed().map(it => it.1)
 }
 
 // Steps that are all drawn at random seldom crowd a page, so each day also gets some stories and
 // some votes, and goes through every stage. One voter is disabled before it's published, and
-// another afterward.
+// another afterward. One story is disputed, and several are corrected or retracted.
 test "a whole day goes as the plain model says" (
   caps: (Cap, Cap, Cap),
   entries: [(Person, Name, Name, Bool); 5],
@@ -258,6 +350,8 @@ test "a whole day goes as the plain model says" (
   voting: Steps,
   afterward: Steps,
   last_picks: (Pick, Pick),
+  disputed: Pick,
+  amendments: [(Pick, Name?); 7],
 ) with scenarios {
   set_time_limit(5m)
   var steps = entries.map(
@@ -266,7 +360,13 @@ test "a whole day goes as the plain model says" (
   steps += gathering + [Step.enable(:edie, :ann), Step.enable(:edie, :bo), Step.open_voting(:edie)]
   steps += ballots.map(((voter, pick)) => Step.vote(voter, pick))
   steps += voting + [Step.vote(:ann, last_picks.0), Step.vote(:bo, last_picks.1)]
-  steps += [Step.disable(:edie, :ann), Step.enable(:edie, :ann), Step.publish(:edie)]
+  steps += [Step.disable(:edie, :ann), Step.enable(:edie, :ann)]
+  steps += [Step.dispute(:edie, disputed), Step.publish(:edie)]
+  steps += amendments.map(((pick, headline)) => match headline {
+    some(name) => Step.correct(:edie, pick, name)
+    none => Step.retract(:edie, pick)
+  })
+
   steps += afterward + [Step.disable(:edie, :bo)]
   play(() => {
     var model = Model { limits: Limits { slots: caps.0, per_topic: caps.1, per_source: caps.2 } }
