@@ -1,39 +1,15 @@
 #!/usr/bin/env python3
-"""Runs the largest edition through the built server: 200 stories, each as long as it may be."""
-import contextlib
+"""Runs the largest edition through the built server: 200 stories, each as long as it may be,
+and a page that has every correction that it can take."""
 import datetime
-import http.cookiejar
-import json
-import os
-import subprocess
 import time
-import urllib.request
 
-URL = os.environ["URL"]
-ADMIN = {"email": "admin@example.com", "password": "a-long-password"}
+from built_server import ADMIN, call, server_that_adds, signed_in, stories_on, version, visitor
+
 LEAVER = {"email": "leaver@example.com", "password": "another-password"}
 DAY = datetime.datetime.now(datetime.timezone.utc).date().isoformat()
 LIMITS = {"slots": 30, "per_topic": 3, "per_source": 30}
-
-admin = urllib.request.build_opener(urllib.request.HTTPCookieProcessor(http.cookiejar.CookieJar()))
-leaver = urllib.request.build_opener(urllib.request.HTTPCookieProcessor(http.cookiejar.CookieJar()))
-visitor = urllib.request.build_opener()
-
-
-def call(client, name, **arguments):
-    headers = {"content-type": "application/json", "origin": URL}
-    request = urllib.request.Request(f"{URL}/_calls/{name}", json.dumps(arguments).encode(), headers)
-    with client.open(request, timeout=30) as reply:
-        return json.loads(reply.read() or "null")
-
-
-def wait_for_server():
-    for _ in range(300):
-        try:
-            return visitor.open(f"{URL}/healthz", timeout=5).close()
-        except OSError:
-            time.sleep(0.1)
-    raise SystemExit("the server didn't start")
+REASON = "語" * 300
 
 
 def longest_story(number):
@@ -47,9 +23,15 @@ def longest_story(number):
     }
 
 
+def timed(client, name, **arguments):
+    started = time.monotonic()
+    reply = call(client, name, **arguments)
+    print(f"{name} took {time.monotonic() - started:.3f} s")
+    return reply
+
+
 def run_edition():
-    call(admin, "account/sign_in", **ADMIN)
-    call(leaver, "account/sign_in", **LEAVER)
+    admin, leaver = signed_in(ADMIN), signed_in(LEAVER)
     call(admin, "editions/start", day=DAY, limits=LIMITS)
     call(admin, "editions/open_voting", seen={"day": DAY, "limits": LIMITS})
     for number in range(200):
@@ -61,29 +43,47 @@ def run_edition():
     leaver_id = next(it["id"] for it in call(admin, "people/list") if it["email"] == LEAVER["email"])
     call(admin, "people/set_disabled", id=leaver_id, is_disabled=True)
 
-    started = time.monotonic()
-    board = call(admin, "board/show", day=DAY)
-    print(f"the board took {time.monotonic() - started:.3f} s")
+    board = timed(admin, "board/show", day=DAY)
     assert [len(story["voters"]) for story in board["stories"]] == [1] * 50 + [0] * 150
     assert [withdrawal["voter"] for withdrawal in board["withdrawals"]] == ["Admin"]
-    call(admin, "publishing/publish", seen=call(admin, "publishing/preview", day=DAY))
+
+    # Every story is disputed, and that's lifted for those that have a slot.
+    selected = [story for story in board["stories"] if "selected" in story["standing"]]
+    for story in board["stories"]:
+        call(admin, "remedies/dispute", seen=version(DAY, story, 0), reason=REASON)
+    assert len(timed(admin, "publishing/preview", day=DAY)["withheld"]) == 30
+    for story in selected:
+        call(admin, "remedies/lift_dispute", seen=version(DAY, story, 1))
+    timed(admin, "publishing/publish", seen=call(admin, "publishing/preview", day=DAY))
 
     # The first three of each topic that has votes come first, and then of the earliest topics.
     firsts = [150, 160, 170, 180, 190, 0, 10, 20, 30, 40]
     expected = [longest_story(first + offset) for first in firsts for offset in range(3)]
-    assert call(visitor, "paper/latest")["page"]["stories"] == expected
+    assert stories_on(call(visitor, "paper/latest")) == expected
+    amend_edition(admin, selected)
 
 
-@contextlib.contextmanager
-def server_that_adds(account):
-    settings = {"ADMIN_EMAIL": account["email"], "ADMIN_PASSWORD": account["password"]}
-    server = subprocess.Popen([os.environ["PROGRAM"]], env=os.environ | settings)
-    try:
-        wait_for_server()
-        yield
-    finally:
-        server.terminate()
-        server.wait()
+def amend_edition(admin, selected):
+    """Corrects every story 20 times, and then retracts the lead."""
+    for turn in range(20):
+        for slot, story in enumerate(selected):
+            new = longest_story(1000 + turn * 30 + slot)
+            words = {"headline": new["headline"], "summary": "新" * 400, "link": new["link"]}
+            send = timed if (turn, slot) == (19, 29) else call
+            send(admin, "remedies/correct", seen=version(DAY, story, 2 + turn), words=words, reason=REASON)
+    timed(admin, "remedies/retract", seen=version(DAY, selected[0], 22), reason=REASON)
+
+    headlines = [longest_story(1570 + slot)["headline"] for slot in range(1, 30)]
+    assert [story["headline"] for story in stories_on(timed(visitor, "paper/latest"))] == headlines
+    assert timed(admin, "editions/list")[0]["lead"] == headlines[0]
+    [archived] = timed(visitor, "paper/archive")["issues"]
+    assert (archived["corrections"], archived["retractions"]) == (29 * 20, 1)
+    assert len(timed(admin, "board/show", day=DAY)["stories"][0]["history"]["remedies"]) == 23
+
+    pages = [timed(visitor, "paper/corrections")]
+    while pages[-1].get("next"):
+        pages.append(call(visitor, "paper/corrections", before=pages[-1]["next"]))
+    assert [len(page["notes"]) for page in pages] == [20] * 29 + [1]
 
 
 # Each start adds an admin, which needs no mail.
