@@ -46,6 +46,8 @@ view OpenButton(kind: RemedyForm, story: BoardStory, ...button) {
 pub view RemedyDialog(kind: RemedyForm, day: Date, story: BoardStory, on.close) {
   // The dialog covers the board, so the editor hasn't seen a change that comes while it's open.
   var opened = story
+
+  // allow(unchecked-edit): no refresh changes `opened`, so the server refuses every stale press.
   live seen = Seen.of(version_of(day, @opened))
   live words = latest_words(@opened)
 
