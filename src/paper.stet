@@ -16,8 +16,9 @@ pub type Place = story(details: Details, corrections: List<Notice>) | retracted(
 pub data Page { day: Date, places: List<Place>, withheld: Int, limits: Limits }
 
 pub fn Page.new(db: State, day: Date, saved: FrontPage) -> Page {
+  notes = db.notes  // The privacy proof can't follow a closure that has all of `db`.
   places = List.filled_by(saved.stories.size, position => {
-    Place(saved.stories[position], db.notes_on(day, position))
+    Place(saved.stories[position], notes.get((day, position)) else [])
   })
 
   Page { day, places, withheld: saved.withheld, limits: saved.limits }
@@ -125,6 +126,12 @@ export query on_day(_visitor: User?, db: State, day: Date) -> Issue by anyone {
 
 // The latest day comes first.
 export query archive(_visitor: User?, db: State, before: Date?) -> Archive by anyone {
+  claim if succeeds {
+    every listed in result.issues {
+      every headline in listed.headlines { is_on_page(headline, listed.day, db) }
+    }
+  }
+
   rows = db.front_pages.all().before(before).reversed().limit(archive_page_size).to_list()
   issues = rows.map(((day, saved)) => ArchivedIssue(Page(db, day, saved)))
   oldest = issues.last()?.day
@@ -228,6 +235,15 @@ spec fn is_as_noted(place: Place, published: Details, notes: [Note]) -> Bool {
           and details.summary == words.summary
           and details.link == words.link
       }
+  }
+}
+
+// It's the latest headline of a story that ran that day, and hasn't been retracted.
+spec fn is_on_page(headline: Str, day: Date, db: State) -> Bool {
+  any page: Page {
+    page.day == day
+      and is_as_published(page, db)
+      and any place in page.places { place is :story(details, _) and details.headline == headline }
   }
 }
 

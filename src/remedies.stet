@@ -22,6 +22,8 @@ export mutation dispute(
   seen: Seen<Version>,
   reason: Grounds,
 ) {
+  claim if succeeds { adds_step(db, old db, seen.value, :raise(reason)) }
+
   story = db.story_to_dispute(user, tx, seen.value.day, seen.value.id)
   check_unchanged(seen, story, [])
   if story.is_disputed() { fail calls.forbidden("This story is already disputed.") }
@@ -30,6 +32,8 @@ export mutation dispute(
 }
 
 export mutation lift_dispute(user: User, edit db: State, edit tx: Tx, seen: Seen<Version>) {
+  claim if succeeds { adds_step(db, old db, seen.value, :lift) }
+
   story = db.story_to_dispute(user, tx, seen.value.day, seen.value.id)
   check_unchanged(seen, story, [])
   if not story.is_disputed() { fail calls.forbidden("This story isn't disputed.") }
@@ -52,6 +56,10 @@ export mutation correct(
   words: Words,
   reason: Grounds,
 ) {
+  claim if succeeds {
+    adds_note(db, old db, seen.value, :correction(words), reason)
+  }
+
   day = seen.value.day
   (story, position) = db.story_to_amend(user, tx, day, seen.value.id)
   notes = db.notes_on(day, position)
@@ -75,6 +83,8 @@ export mutation retract(
   seen: Seen<Version>,
   reason: Grounds,
 ) {
+  claim if succeeds { adds_note(db, old db, seen.value, :retraction, reason) }
+
   day = seen.value.day
   (story, position) = db.story_to_amend(user, tx, day, seen.value.id)
   notes = db.notes_on(day, position)
@@ -124,4 +134,43 @@ fn check_unchanged(seen: Seen<Version>, story: Story, notes: [Note]) {
 
 fn check_reason(reason: Grounds) {
   if spelling.looks_empty(reason) { fail calls.invalid("Enter a reason.", field: "reason") }
+}
+
+// ## What the claims mean
+// The code above uses none of these, so that one slip can't change both.
+
+// The story was as the editor saw it, and all that has changed is that it has this step.
+spec fn adds_step(db: State, before: State, seen: Version, action: DisputeAction) -> Bool {
+  db.differs_only_in_disputes(before, seen.day, seen.id)
+    and before.saved_story(seen.day, seen.id) is some(was)
+    and was.details == seen.details
+    and was.disputes.size == seen.remedy_count
+    and db.saved_story(seen.day, seen.id) is some(story)
+    and story.disputes.size == was.disputes.size + 1
+    and story.disputes.last()?.action == action
+}
+
+// The story was as the editor saw it, and all that has changed is that its place on the page has
+// this note.
+spec fn adds_note(
+  db: State,
+  before: State,
+  seen: Version,
+  amendment: Amendment,
+  reason: Grounds,
+) -> Bool {
+  db.differs_only_in_notes(before)
+    and before.saved_story(seen.day, seen.id) is some(story)
+    and story.details == seen.details
+    and db.front_pages.row(seen.day) is some(page)
+    and any position in 0..page.stories.size {
+      earlier = before.notes.row((seen.day, position)) else []
+      page.stories[position] == seen.details
+        and story.disputes.size + earlier.size == seen.remedy_count
+        and db.notes.differs_only_at(before.notes, (seen.day, position))
+        and db.notes.row((seen.day, position)) is some(notes)
+        and notes.size == earlier.size + 1
+        and notes.last()?.amendment == amendment
+        and notes.last()?.reason == reason
+    }
 }

@@ -67,6 +67,20 @@ pub spec fn State.has_vote(self, day: Date, story_id: Text, voter_id: Text) -> B
   @votes.row((day, story_id, voter_id)) is not none
 }
 
+// Only the notes and their signatures differ, so no vote, story or saved page does.
+pub spec fn State.differs_only_in_notes(self, before: State) -> Bool {
+  identical(self, State { ..before, notes: @notes, signatures: @signatures })
+}
+
+// Only that story's disputes differ, so no vote, lock or word does.
+pub spec fn State.differs_only_in_disputes(self, before: State, day: Date, id: Text) -> Bool {
+  identical(self, State { ..before, stories: @stories })
+    and @stories.differs_only_at(before.stories, (day, id))
+    and before.saved_story(day, id) is some(was)
+    and @saved_story(day, id) is some(story)
+    and story == Story { ..was, disputes: story.disputes }
+}
+
 // These check nothing. The mutations give the refusals, and the rules stop one that forgets to.
 
 pub fn State.put_edition(edit self, day: Date, edition: Edition) { @editions.put(day, edition) }

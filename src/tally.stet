@@ -60,6 +60,8 @@ fn State.filled_page(self, day: Date, limits: Limits) -> FrontPage {
 
   selected = @selection(day, limits)
   stories = selected.filter(story => not story.is_disputed()).map(story => story.details)
+  prove stories == selected.filter(it => not has_open_dispute(it)).map(it => it.details)
+  prove selected.size - stories.size == selected.count(it => has_open_dispute(it))
   FrontPage { stories, limits, withheld: selected.size - stories.size }
 }
 
