@@ -18,7 +18,7 @@ pub fn State.edition(self, _curator: User, day: Date) -> Edition {
   @editions.get(day) else fail calls.not_found("There's no edition for that day.")
 }
 
-// Returns an edition that hasn't been published, since nothing changes after that.
+// Returns an edition that hasn't been published, since only its notes change after that.
 pub fn State.open_edition(self, curator: User, day: Date) -> Edition {
   edition = @edition(curator, day)
   if edition.stage is :published {
