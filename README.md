@@ -1,6 +1,6 @@
 # The Daily Balance
 
-A balanced front page for a news digest. Curators enter the day's stories and vote for those they'd run. The app fills the page in order of support, under the editor's limits on slots, topics and sources. For each story that it skips, it shows which selected stories crowded it out, and how many more votes it needs. The editor publishes the page, and anyone can read it. NOTES.md has the rules.
+A balanced front page for a news digest. Curators enter the day's stories and vote for those they'd run. The app fills the page in order of support, under the editor's limits on slots, topics and sources. For each story that it skips, it shows which selected stories crowded it out, and how many more votes it needs. The editor publishes the page, and anyone can read it. An editor can also dispute a story before publishing, and correct or retract it afterward, all on the record. NOTES.md has the rules.
 
 ## Starting it
 It needs Stet, and Node 22.15 or later.
@@ -11,26 +11,36 @@ Open http://127.0.0.1:8081, choose Newsroom, and sign in with those details. Sta
 
 Nobody can join without an invitation, since every account can vote. Editors are trusted to invite each person only once. Admins give out roles, and can demote or disable each other. Disabling someone withdraws their votes from every unpublished edition, and each board that lost any says so.
 
+## When a story is wrong
+An editor finds these beside each story on its board. Each takes a reason.
+- **Dispute** it before publishing. The votes still fill the page, but if the story has a slot and nobody has lifted the dispute, it's withheld. Visitors are told only how many were.
+- **Correct** its headline, summary or link afterward, or just add a note. Visitors get the new words, with the reason and the time.
+- **Retract** it, which is final. Its place then has only the reason and the time.
+
+Visitors find those notes on the Corrections page too, and never see who wrote one. A reason is shown as it was typed and can't be edited, so don't repeat a libel in it. Only retracting the story takes a correction's reason down, and nothing takes down a retraction's.
+
 ## Two limits
 - **The app can't know your time zone.** An edition that's published early takes over the home page when its day begins anywhere on Earth, which is at 10:00 UTC on the day before. That's 10:00 in London and 05:00 in New York, in winter. So if you publish tomorrow's edition after that hour, it replaces today's at once.
 - **Look-alike letters from another alphabet get past the check on names.** A name that another account has is refused, by the test that sources use. But "Edie" with a Cyrillic first letter counts as a different name. Editors can tell such accounts apart by their addresses, in People.
 
 ## What's proved, and what's tested
-Proved of filling a page, for any stories and limits (src/lineup.stet):
+Proved of filling a page, for any stories and limits, and before any story is withheld (src/lineup.stet):
 - The page is in order of votes, with the earliest first on a tie, and is within all three limits. A story runs exactly if those ahead of it left room, and only one page fits that rule.
 - Every story either runs or is skipped. A skipped one names each limit that the stories ahead of it had filled, and no other, with exactly the stories that filled it.
 - "Needs 2 more votes" is exact. If no other vote changes, the story runs with that many more, and not with fewer. That may be more votes than there are people left to cast them.
 - The favorite always leads, and no story loses its slot to one of the same topic and source that has fewer votes.
 
 Proved of what the server sends and saves, for any saved rows:
-- The page is filled from all of the day's stories, each with its saved votes, topic and source. It has the selected stories' saved words, in order (src/tally.stet).
+- The page is filled from all of the day's stories, each with its saved votes, topic and source. It has the selected stories' saved words, in order, but only a count of those that are disputed (src/tally.stet).
 - The board has each story once, in order of support, with its number of votes. Its slot is true, or else its reasons, their slots and the votes that it needs are, as above (src/board.stet).
 - A curator's vote is accepted exactly when voting is open and the story is as they saw it, and they can take it back for as long as voting is open (src/votes.stet).
 - Disabling someone takes all of their votes out of every unpublished edition, and records that in exactly the editions that had any. No other vote changes, and enabling someone changes none (src/people.stet, src/withdrawal.stet).
 - A name counts as taken exactly when another account has it and the person doesn't (src/account.stet).
 - The limits that lock, and the page that's published, are the ones that the editor was looking at (src/editions.stet, src/publishing.stet).
-- A visitor gets a day's page as it was published, and the home page is the latest one whose day has begun, or the earliest if none has (src/paper.stet).
-- The home page, a day's page and the archive depend only on the published pages and the time, and so do their refusals. So they give away no vote, name, unpublished edition or skipped story, beyond what a page's own stories and order show (src/privacy.stet).
+- A remedy is accepted only if the story's words and remedies are as the editor saw them. It adds that one dispute, lifting or note, and changes no vote, lock, saved word or other story (src/remedies.stet).
+- A visitor gets each story that ran in its own place. It's as it was published, or it has its latest correction's words with every correction's reason and time, or it's only a retraction's reason and time. The home page is the latest one whose day has begun, or the earliest if none has (src/paper.stet).
+- The archive lists no headline, and the Corrections page no note or headline, that a visitor can't read on that day's page (src/paper.stet).
+- The home page, a day's page, the archive and the Corrections page depend only on the published pages, their notes and the time, and so do their refusals. So they give away no vote, name, dispute, unpublished edition, skipped or withheld story, or note's author, beyond what a page's own stories, order, count of withheld stories and notes show (src/privacy.stet).
 
 Proved of every mutation, and checked again on each write (src/rules.stet):
 - Nobody takes a name that someone else has. Accounts that an earlier release let share one keep it.
@@ -39,23 +49,26 @@ Proved of every mutation, and checked again on each write (src/rules.stet):
 - A story's first vote locks its topic and source for good, as they stood before that change. Nothing else locks it, and what's recorded then is what the story said.
 - Only a voter casts or takes back their own vote, and only while voting is open. Each vote records the words that it was cast for.
 - The one exception is that an editor may withdraw a disabled person's vote from an unpublished edition. That's recorded, and the record is never removed. That the person is disabled isn't proved, but is checked on every call.
-- What's published is the page that the rule gives for the saved stories and votes, and it's within its limits. After that, the page, the stories and the votes never change.
+- Only an editor disputes a story or lifts that, and only before publishing. Each step has their id and the time, and stays for as long as the story does.
+- What's published is the page that the rule gives for the saved stories and votes, less those that are disputed, and it's within its limits. After that, the saved page, the stories and the votes never change.
+- Only an editor adds a note, and only to a story that ran. It has their id and the time, and is never edited or removed. A story takes at most 20 corrections, and nothing after a retraction.
 
 Where the proofs stop:
 - "Earliest" means the id that sorts first. That a new story's id sorts after the others is checked on each write, and tested with the clock set back across a restart.
 - The limits count the topics and sources that were saved. It's only tested that a story is saved as it was typed, and that two spellings of a name are recognized as one, whether it's a topic's, a source's or a person's (src/spelling.stet). "BBC" and "BBC News" are two sources.
 - They take on trust the store's own code, and that sign-in gives the right user and role. They say nothing of a call that panics. Rows that another release saved are only checked against the invariants in src/rules.stet, at a start.
-- They end at the server's reply, so every screen is only tested. So are the board's stage, names, buttons, earlier wordings, count of voters and notices of withdrawn votes, the preview and its warning that an edition will wait, and what the archive lists.
-- The privacy proof covers the three queries that it lists, and not how long a reply takes. Signing in and every other route are tested, in pairs of worlds that differ in votes, stories, names and unpublished editions.
+- They end at the server's reply, so every screen is only tested. So are the board's stage, names, buttons, earlier wordings, count of voters, notices of withdrawn votes and lists of remedies, the preview, the stories that it names as withheld and its warning that an edition will wait, and the Desk's lead.
+- It's only tested that the archive and the Corrections page leave nothing out, and are in order, and that the archive's marks are right. The link to older corrections has the id of the last note shown, which is made from the server's clock and a counter.
+- The privacy proof covers the four queries that it lists, and not how long a reply takes. Signing in and every other route are tested, in pairs of worlds that differ in votes, stories, names, unpublished editions, and withheld or retracted stories.
 
-Also only tested: that people can do the rest of what they should, such as open a board, publish, disable someone or add an admin, that an edit or a removal from an out-of-date screen is refused, which days can be chosen, and accounts. src/whole_day.tests plays generated days on the server and on a plain model, and compares every refusal, board and page. The tests include races, lost replies, crashes and a failing disk. `stet test --scripts` also runs a 200-story edition through the built server.
+Also only tested: that people can do the rest of what they should, such as open a board, publish, dispute, correct or retract a story, disable someone or add an admin, that a reason can be seen and a corrected headline isn't a repeat, that an edit or a removal from an out-of-date screen is refused, which days can be chosen, and accounts. src/whole_day.tests plays generated days on the server and on a plain model, and compares every refusal, board and page. The tests include races, lost replies, crashes and a failing disk. `stet test --scripts` also runs a 200-story edition with 600 corrections through the built server, and corrects editions that the release before remedies saved in test/earlier_data.
 
 ## Finding your way
-- src/ is the server. Start with lineup.stet, which fills a page. records.stet and state.stet have what's saved, tally.stet counts the votes, withdrawal.stet takes out a disabled person's, rules.stet has the rules, and access.stet says who may see and do what. privacy.stet and the _lemmas files are only proofs. Most of the other files export what the screens call.
+- src/ is the server. Start with lineup.stet, which fills a page. records.stet and state.stet have what's saved, tally.stet counts the votes, withdrawal.stet takes out a disabled person's, remedies.stet disputes, corrects and retracts, history.stet shows that to curators, paper.stet works out what visitors read, rules.stet has the rules, and access.stet says who may see and do what. privacy.stet and the _lemmas files are only proofs. Most of the other files export what the screens call.
 - site/src/ is the page, which starts in app.stet.
 - The .tests files are the tests. Run `stet test` and `stet prove`, and `stet accept` after changing a saved type.
 
-The page uses Stet's look, icons, avatar, data table, dialogs, toasts, tabs, menus, combobox and relative times. The stories on a board aren't in a data table, since they're a ranked list with explanations, and sorting by a column would hide why each was skipped. The archive isn't either, since it's meant to read as a newspaper does.
+The page uses Stet's look, icons, avatar, data table, dialogs, toasts, tabs, menus, combobox and relative times. The stories on a board aren't in a data table, since they're a ranked list with explanations, and sorting by a column would hide why each was skipped. The archive and the Corrections page aren't either, since they're meant to read as a newspaper does. Remedies and withdrawn votes have a date and a time in place of a relative one, since they're a record and are read in a sentence.
 
 ## Putting it online
 Stet's pages are experimental, and `stet doc KNOWN.pages` lists their known bugs.
