@@ -64,6 +64,7 @@ The remedies, which are to dispute, correct or retract a story:
 - A story has one dispute at a time, at either stage before publishing, and can be disputed again once that's lifted. A dispute survives an edit, and goes with its story if that's removed.
 - The board asks a disputed story's voters to think again, until it's published.
 - The preview and the question before publishing name each story that will be withheld. Publishing is refused if those have changed since, even if the rest of the page hasn't.
+- Editions that an earlier release published can be corrected and retracted too.
 - A correction changes a headline, a summary or a link, or only adds a note. A new headline can't be the same as another that visitors can read on that page, so it may be one that was skipped, withheld, retracted or corrected away.
 - A story's corrections are under it, oldest first, each with its reason and time. A retracted story's place has only when and why. A page that loses every story is still that day's page.
 - The archive, the Desk's lead, a published edition's preview and a page's counts follow corrections, and leave out withheld and retracted stories. The archive says how many corrections and retractions each edition shows.

@@ -68,7 +68,7 @@ Also only tested: that people can do the rest of what they should, such as open 
 - site/src/ is the page, which starts in app.stet.
 - The .tests files are the tests. Run `stet test` and `stet prove`, and `stet accept` after changing a saved type.
 
-The page uses Stet's look, icons, avatar, data table, dialogs, toasts, tabs, menus, combobox and relative times. The stories on a board aren't in a data table, since they're a ranked list with explanations, and sorting by a column would hide why each was skipped. The archive and the Corrections page aren't either, since they're meant to read as a newspaper does. Remedies and withdrawn votes have a date and a time in place of a relative one, since they're a record and are read in a sentence.
+The page uses Stet's look, icons, avatar, data table, dialogs, toasts, tabs, menus, combobox and relative times. The stories on a board aren't in a data table, since they're a ranked list with explanations, and sorting by a column would hide why each was skipped. The archive and the Corrections page aren't either, since they're meant to read as a newspaper does. Remedies and withdrawn votes have a date and a time in place of a relative one, since they're a record and are read in a sentence. A correction's new words aren't in a diff view, since they're a line or two under the story's own, and each should read whole.
 
 ## Putting it online
 Stet's pages are experimental, and `stet doc KNOWN.pages` lists their known bugs.
