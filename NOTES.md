@@ -1,7 +1,7 @@
 # Notes
 
 ## Open questions
-None.
+- **May a correction take a source over its limit?** The ticket on sources doesn't say, and a page never has more of one source than the limit, so that correction is refused. The wrong name then stays, and the editor can only add a note or retract a story. If it were allowed, a page could show three stories from one source above its own line that says "at most 2".
 
 ## Rules that always hold
 Who may do what:
@@ -14,7 +14,7 @@ Who may do what:
 Filling the page:
 - Stories are taken by votes, and the one that was entered first wins a tie, whatever the server's clock said.
 - A story is skipped only when the page is full, or its topic or its source has all the slots that it may take. So a story with no votes runs if there's room, and an editor has no veto but the remedies below.
-- The page never has more stories than slots, or more of one topic or one source than the limit.
+- The page never has more stories than slots, or more of one topic or one source than the limit. That holds after a correction too.
 - Every skipped story is explained by the selected stories that crowded it out.
 - What's published is the page that the votes gave, less the stories that are disputed then, and the one that the editor was looking at.
 
@@ -25,7 +25,7 @@ The home page:
 Keeping the vote fair:
 - An edition goes from gathering stories, to voting, to published, and never back.
 - The limits lock when voting opens.
-- A story's topic and source lock at its first vote, for editors too, and stay locked if that vote is taken back or withdrawn.
+- A story's topic and source lock on the board at its first vote, for editors too, and stay locked if that vote is taken back or withdrawn.
 - Only a vote locks a story, and what's recorded then is what the story said.
 - A curator has one vote for each story. Only they can cast it or take it back, and only while voting is open.
 - Disabling someone withdraws their votes from every unpublished edition, in the same step. A vote goes in no other way than these two, and never from a published edition.
@@ -35,12 +35,12 @@ Keeping the vote fair:
 - Nothing about an edition changes once it's published, except by a correction or a retraction.
 
 The remedies, which are to dispute, correct or retract a story:
-- No remedy changes a vote, puts a story on the page or reorders it. A dispute changes no lock, slot or explanation either.
+- No remedy changes a vote, puts a story on the page or reorders it. None changes a lock, a slot, an explanation or another story either.
 - A selected story that's still disputed at publishing is withheld for good. Nothing takes its slot, and the others close up. A page isn't published with all of its stories withheld.
-- Only a story that ran can be corrected or retracted. It keeps its topic and source, takes up to 20 corrections, and takes nothing more once it's retracted.
+- Only a story that ran can be corrected or retracted. It keeps its topic, takes up to 20 corrections, and takes nothing more once it's retracted.
 - No published story changes without a dated note that visitors can read, and the newsroom's record of that change is never edited or removed.
 - Curators see who disputed a story, when and why, and who lifted that, for as long as the story is there.
-- Visitors get nothing of a withheld story but the count, and nothing more of a retracted one but its notice. They get only a corrected story's latest words, and never see who acted.
+- Visitors get nothing of a withheld story but the count, and nothing more of a retracted one but its notice. They get only a corrected story's latest words and source, and never see who acted.
 
 ## Other rules
 - There's one edition for each day. It can be started up to a week ahead, but not for a day that has ended everywhere on Earth. One that's running late can still be voted on and published.
@@ -65,8 +65,11 @@ The remedies, which are to dispute, correct or retract a story:
 - The board asks a disputed story's voters to think again, until it's published.
 - The preview and the question before publishing name each story that will be withheld. Publishing is refused if those have changed since, even if the rest of the page hasn't.
 - Editions that an earlier release published can be corrected and retracted too.
-- A correction changes a headline, a summary or a link, or only adds a note. A new headline can't be the same as another that visitors can read on that page, so it may be one that was skipped, withheld, retracted or corrected away.
-- A story's corrections are under it, oldest first, each with its reason and time. A retracted story's place has only when and why. A page that loses every story is still that day's page.
+- A correction changes any of a headline, a source, a summary and a link, or only adds a note. A new headline can't be the same as another that visitors can read on that page, so it may be one that was skipped, withheld, retracted or corrected away.
+- A new source is checked and tidied like a new story's. It takes the spelling of another story that visitors can read on that page, or else it's as typed. So two stories that share a source can't respell it one at a time.
+- A new source is refused if the other stories that visitors can read on that page already fill its limit. A source that's left as it is always passes, and keeps its spelling.
+- A correction that an earlier release saved leaves its story's source as it was published.
+- A story's corrections are under it, oldest first, each with its reason and time. A retracted story's place says once that it was retracted, with only when and why, and so does the Corrections page. A page that loses every story is still that day's page.
 - The archive, the Desk's lead, a published edition's preview and a page's counts follow corrections, and leave out withheld and retracted stories. The archive says how many corrections and retractions each edition shows.
 - The Corrections page lists those that visitors can read, the latest written first, whatever the server's clock said, and 20 at a time. A correction is listed under its story's present headline.
-- A published board keeps its words, votes and explanations. It shows each remedy with its time, its reason, any new words and the name that its editor has now.
+- A published board keeps its words, sources, votes, Balance panel and explanations. It shows each remedy with its time, its reason, any new words or source, and the name that its editor has now.
