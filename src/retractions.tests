@@ -25,7 +25,7 @@ test "a retracted story's place has only its notice, and the board has everythin
     visitor = open_tab("/", browser: "visitor")
     expect visitor.texts(css("article:first-child p")) == [
       "This story was retracted",
-      "Retraction, March 1, 2027 at 9:01 AM: We couldn't confirm our lead story",
+      "March 1, 2027 at 9:01 AM: We couldn't confirm our lead story",
     ]
     expect visitor.texts(css("article h2")) == ["Rates rise", "Cup final"]
     expect visitor.is_visible("2 stories · 2 topics · 2 sources")
@@ -36,8 +36,9 @@ test "a retracted story's place has only its notice, and the board has everythin
     expect visitor.texts(css(".archived li")) == ["Rates rise", "Cup final"]
     expect visitor.texts(css(".amended")) == ["1 retraction"]
     visitor.click("Corrections")
+    expect visitor.texts(css(".listed-note h3")) == ["A story was retracted"]
     expect visitor.texts(css(".note"))
-      == ["Retraction, March 1, 2027 at 9:01 AM: We couldn't confirm our lead story"]
+      == ["March 1, 2027 at 9:01 AM: We couldn't confirm our lead story"]
     expect ann.open_tab("/desk").is_visible("Rates rise")
 
     board = ann.open_tab(todays_board)

@@ -55,7 +55,7 @@ view PlaceOnPage(place: Place) {
     :retracted(notice) => <article>
       <div class="retraction">
         <p class="retraction-title">"This story was retracted"</p>
-        <PrintedNote kind="Retraction" notice={notice}/>
+        <PrintedNote notice={notice}/>
       </div>
     </article>
   }
@@ -88,9 +88,13 @@ view Article(story: Details, corrections: List<Notice>) {
   </article>
 }
 
-pub view PrintedNote(kind: Str, notice: Notice) {
+// Leave `kind` out under a title that already says what the note is.
+pub view PrintedNote(notice: Notice, kind: Str? = none) {
   <p class="note">
-    <strong>"{kind}, " <Time at={notice.at}/> ": "</strong>
+    <strong>
+      if kind is some(name) { "{name}, " }
+      <Time at={notice.at}/> ": "
+    </strong>
     <bdi>{notice.reason}</bdi>
   </p>
 }

@@ -108,7 +108,7 @@ view CorrectionsScreen(before: Text? = none) at "/corrections" in ReaderLayout {
           }
           :retraction => {
             <h3>"A story was retracted"</h3>
-            <PrintedNote kind="Retraction" notice={listed.notice}/>
+            <PrintedNote notice={listed.notice}/>
           }
         }
       </div>
