@@ -6,8 +6,9 @@ import server/two_worlds
 import ./account { joined, signed_in }
 import ./main { play }
 import ./newsroom {
-  board_for, correct, curator, dispute, enter, lift_dispute, march, open_voting, publish, retract,
-  reword, second_editor, seen_story, start_today, story, today, usual_limits, vote,
+  board_for, correct, correct_source, curator, dispute, enter, lift_dispute, march, open_voting,
+  publish, retract, reword, second_editor, seen_story, start_today, story, today, usual_limits,
+  vote,
 }
 import ./records { Details, Limits }
 import ./people { invited }
@@ -136,6 +137,7 @@ fn run_ill_fated(editor: TestClient, lost: Details, is_withheld: Bool, correctio
   if not is_withheld {
     for _ in 0..corrections {
       correct(editor, lost.headline, "Plane sighted", "It was a plane")
+      correct_source(editor, lost.headline, "Gazette", "It was their plane")
     }
   }
 

@@ -5,7 +5,7 @@ import ./account
 import ./records { Note, Story, Words, max_corrections }
 import ./state { State }
 
-pub type Part = headline | summary | link
+pub type Part = headline | source | summary | link
 
 // A part that a correction changed, and what it says from then on, which is "" if it was removed.
 pub data Rewording { key part: Part, text: Text }
@@ -66,7 +66,8 @@ fn disputes(db: State, story: Story) -> List<Remedy> {
 
 fn History.add_note(edit self, note: Note, editor: Str, published: Words) {
   action: Action = match note.amendment {
-    :correction(words) => {
+    :correction(saved) => {
+      words = Words { ..saved, source: saved.source else published.source }
       changed = rewordings(@corrected_words else published, words)
       @status = :corrected
       @corrected_words = words
@@ -89,6 +90,7 @@ fn rewordings(before: Words, after: Words) -> List<Rewording> {
 fn text_of(words: Words, part: Part) -> Text {
   match part {
     :headline => words.headline
+    :source => words.source else ""
     :summary => words.summary
     :link => words.link else ""
   }

@@ -8,7 +8,7 @@ import ./history
 import ./paper
 import ./people { invited }
 import ./publishing
-import ./records { Details, Grounds, Headline, Limits, Words }
+import ./records { Details, Grounds, Headline, Label, Limits, Words }
 import ./remedies { Version }
 import ./stories { SeenStory }
 import ./votes
@@ -147,6 +147,11 @@ pub fn lift_dispute(editor: TestClient, headline: Str, day: Date = today) {
   editor.send(Server.remedies.lift_dispute(version_of(editor, headline, day: day)))
 }
 
+fn latest_words(person: TestClient, headline: Str, day: Date = today) -> Words {
+  shown = on_board(person, headline, day: day)
+  shown.history.corrected_words else shown.details.words()
+}
+
 // Changes only the headline.
 pub fn correct(
   editor: TestClient,
@@ -156,8 +161,14 @@ pub fn correct(
   day: Date = today,
 ) {
   seen = version_of(editor, headline, day: day)
-  words = Words { ..seen.value.details.words(), headline: to }
+  words = Words { ..latest_words(editor, headline, day: day), headline: to }
   editor.send(Server.remedies.correct(seen, words, reason))
+}
+
+// Changes only the source.
+pub fn correct_source(editor: TestClient, headline: Str, to: Label?, reason: Grounds) {
+  words = Words { ..latest_words(editor, headline), source: to }
+  editor.send(Server.remedies.correct(version_of(editor, headline), words, reason))
 }
 
 pub fn retract(editor: TestClient, headline: Str, reason: Grounds, day: Date = today) {

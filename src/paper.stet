@@ -2,7 +2,7 @@
 import calls
 import time { Date }
 import server/backend { Now, User }
-import ./records { Details, FrontPage, Limits, Note, retraction_among }
+import ./records { Details, FrontPage, Limits, Note, Words, retraction_among }
 import ./schedule
 import ./state { State }
 
@@ -30,7 +30,8 @@ pub fn Place.new(published: Details, notes: [Note]) -> Place {
 
   if retraction_among(notes) is some(note) { return :retracted(notice_of(note)) }
   details = if notes.last()?.amendment is some(:correction(words)) {
-    Details { ..published, headline: words.headline, summary: words.summary, link: words.link }
+    Words { headline, summary, link, source } = words
+    Details { ..published, headline, summary, link, source: source else published.source }
   } else {
     copy published
   }
@@ -224,7 +225,6 @@ spec fn is_as_noted(place: Place, published: Details, notes: [Note]) -> Bool {
     }
     :story(details, corrections) => (every note in notes { note.amendment is not :retraction })
       and details.topic == published.topic
-      and details.source == published.source
       and corrections.size == notes.size
       and (every i, notice in corrections { tells_of(notice, notes[i]) })
       and if notes.is_empty() {
@@ -234,6 +234,7 @@ spec fn is_as_noted(place: Place, published: Details, notes: [Note]) -> Bool {
           and details.headline == words.headline
           and details.summary == words.summary
           and details.link == words.link
+          and details.source == (words.source else published.source)
       }
   }
 }

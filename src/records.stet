@@ -65,11 +65,12 @@ pub data Vote { cast_for: Details? = none }
 // didn't run. `withheld` counts those that were selected, but were disputed when it was published.
 pub data FrontPage { stories: List<Details>, limits: Limits, withheld: Size = 0 }
 
-// The parts of a published story that can be corrected.
-pub data Words { headline: Headline, summary: Summary, link: Link? }
+// The parts of a published story that can be corrected. The source is none if an earlier release
+// saved the correction, which leaves it as it was published.
+pub data Words { headline: Headline, summary: Summary, link: Link?, source: Label? = none }
 
 pub fn Details.words(self) -> Words {
-  Words { headline: @headline, summary: @summary, link: @link }
+  Words { headline: @headline, summary: @summary, link: @link, source: @source }
 }
 
 // A correction has all of the story's words from then on, even if it changes none.

@@ -4,10 +4,12 @@ import time { Date }
 import server/backend { Tx, User }
 import ./paper { Page }
 import ./records {
-  Amendment, Details, DisputeAction, DisputeStep, Grounds, Note, Story, Words, max_corrections,
+  Amendment, Details, DisputeAction, DisputeStep, Grounds, Label, Note, Story, Words,
+  max_corrections,
 }
 import ./spelling
 import ./state { State }
+import ./stories
 
 // A story as an editor saw it. Its remedies are only ever added to, so their number says whether
 // they've changed.
@@ -57,7 +59,9 @@ export mutation correct(
   reason: Grounds,
 ) {
   claim if succeeds {
-    adds_note(db, old db, seen.value, :correction(words), reason)
+    any source: Label {
+      adds_note(db, old db, seen.value, :correction(Words { ..words, source }), reason)
+    }
   }
 
   day = seen.value.day
@@ -71,9 +75,13 @@ export mutation correct(
     )
   }
 
-  check_headline(db, day, position, words.headline)
+  var page = Page(db, day, db.front_pages.get(day) else panic("the story ran"))
+  current = page.places.remove(position).details() else panic("it hasn't been retracted")
+  others = page.stories()
+  check_headline(current, others, words.headline)
+  source = corrected_source(current, others, words.source)
   check_reason(reason)
-  add_note(edit db, edit tx, day, position, :correction(words), reason)
+  add_note(edit db, edit tx, day, position, :correction(Words { ..words, source }), reason)
 }
 
 export mutation retract(
@@ -113,14 +121,19 @@ fn add_note(
 }
 
 // A headline that stays as it is always passes, since an earlier release checked for less.
-fn check_headline(db: State, day: Date, position: Int, headline: Str) {
-  var others = Page(db, day, db.front_pages.get(day) else panic("the story ran"))
-  if others.places.remove(position).details()?.headline == headline { return }
+fn check_headline(current: Details, others: [Details], headline: Str) {
+  if headline == current.headline { return }
   if spelling.looks_empty(headline) { fail calls.invalid("Enter a headline.", field: "headline") }
   wanted = spelling.likeness(headline)
-  if others.stories().any(other => spelling.likeness(other.headline) == wanted) {
+  if others.any(other => spelling.likeness(other.headline) == wanted) {
     fail calls.invalid("Another story on that page has this headline.", field: "headline")
   }
+}
+
+// A source that's left as it is keeps its spelling, even one that only an earlier release allowed.
+fn corrected_source(current: Details, others: [Details], typed: Label?) -> Label {
+  if typed == current.source { return current.source }
+  stories.known_source(others, typed)
 }
 
 // ## What every remedy checks

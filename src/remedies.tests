@@ -1,13 +1,15 @@
-// Most of the remedies' tests are scenes, in disputes.tests, withholding.tests, corrections.tests
-// and retractions.tests.
-import ./newsroom { story, today, usual_limits }
-import ./records { FrontPage }
-import ./state
+// Most of the remedies' tests are scenes, in disputes.tests, withholding.tests, corrections.tests,
+// corrected_sources.tests and retractions.tests.
+import ./newsroom { story }
 
 test "a story can keep a headline that an earlier release let it share with another" {
-  stories: List<Details> = [story("It's on", "Sport", "Post"), story("It’s on", "Local", "Wire")]
-  var db = state.empty()
-  db.front_pages.put(today, FrontPage { stories, limits: usual_limits })
-  check_headline(db, today, 0, "It's on")
-  expect check_headline(db, today, 0, "IT'S ON") fails e and e.kind is :invalid
+  (current, other) = (story("It's on", "Sport", "Post"), story("It’s on", "Local", "Wire"))
+  check_headline(current, [other], "It's on")
+  expect check_headline(current, [other], "IT'S ON") fails e and e.kind is :invalid
+}
+
+test "a story can keep a source that only an earlier release would have saved" {
+  current = story("Rates rise", "Economy", each("Barron’s", "\u{2800}", "Po\u{202e}st"))
+  other = story("Rents fall", "Housing", "Barron's")
+  expect corrected_source(current, [other], current.source) == current.source
 }

@@ -91,12 +91,20 @@ fn check_headline(others: [Details], headline: Str) {
 // Gives the topic and the source the spellings that the edition's other stories have.
 fn with_known_labels(others: [Details], typed: Details) -> Details {
   if spelling.looks_empty(typed.topic) { fail calls.invalid("Enter a topic.", field: "topic") }
-  if spelling.looks_empty(typed.source) { fail calls.invalid("Enter a source.", field: "source") }
   Details {
     ..typed,
     topic: known_label(typed.topic, others.map(other => other.topic)),
-    source: known_label(typed.source, others.map(other => other.source)),
+    source: known_source(others, typed.source),
   }
+}
+
+// A correction's source is checked and spelled by this too.
+pub fn known_source(others: [Details], typed: Label?) -> Label {
+  if typed is some(source) and not spelling.looks_empty(source) {
+    return known_label(source, others.map(other => other.source))
+  }
+
+  fail calls.invalid("Enter a source.", field: "source")
 }
 
 // Refuses another topic or source. Another spelling is the same one, and keeps the saved spelling.

@@ -28,8 +28,9 @@ def seen(editor, day, headline):
 
 
 def correct(editor, day, headline, to, reason):
-    words = {"headline": to, "summary": ""}
-    call(editor, "remedies/correct", seen=seen(editor, day, headline), words=words, reason=reason)
+    story = seen(editor, day, headline)
+    words = {"headline": to, "summary": "", "source": story["details"]["source"]}
+    call(editor, "remedies/correct", seen=story, words=words, reason=reason)
 
 
 shutil.copytree(os.path.join(os.path.dirname(__file__), "earlier_data"), "data")

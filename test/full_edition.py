@@ -68,14 +68,16 @@ def amend_edition(admin, selected):
     for turn in range(20):
         for slot, story in enumerate(selected):
             new = longest_story(1000 + turn * 30 + slot)
-            words = {"headline": new["headline"], "summary": "新" * 400, "link": new["link"]}
+            words = {part: new[part] for part in ["headline", "source", "link"]} | {"summary": "新" * 400}
             send = timed if (turn, slot) == (19, 29) else call
             send(admin, "remedies/correct", seen=version(DAY, story, 2 + turn), words=words, reason=REASON)
     timed(admin, "remedies/retract", seen=version(DAY, selected[0], 22), reason=REASON)
 
-    headlines = [longest_story(1570 + slot)["headline"] for slot in range(1, 30)]
-    assert [story["headline"] for story in stories_on(timed(visitor, "paper/latest"))] == headlines
-    assert timed(admin, "editions/list")[0]["lead"] == headlines[0]
+    expected = [longest_story(1570 + slot) for slot in range(1, 30)]
+    shown = stories_on(timed(visitor, "paper/latest"))
+    for part in ["headline", "source"]:
+        assert [story[part] for story in shown] == [story[part] for story in expected]
+    assert timed(admin, "editions/list")[0]["lead"] == expected[0]["headline"]
     [archived] = timed(visitor, "paper/archive")["issues"]
     assert (archived["corrections"], archived["retractions"]) == (29 * 20, 1)
     assert len(timed(admin, "board/show", day=DAY)["stories"][0]["history"]["remedies"]) == 23

@@ -3,7 +3,7 @@ import calls { Seen }
 import time { Date }
 import widgets/dialog
 import ../../src/board { BoardStory }
-import ../../src/records { Words }
+import ../../src/records { Details, Words }
 import ../../src/remedies { Version }
 import ./layout { Field }
 
@@ -61,9 +61,8 @@ pub view RemedyDialog(kind: RemedyForm, day: Date, story: BoardStory, on.close) 
 }
 
 fn latest_words(story: BoardStory) -> Words {
-  details = story.details
-  story.history.corrected_words
-    else Words { headline: details.headline, summary: details.summary, link: details.link }
+  Details { headline, summary, link, source, .. } = story.details
+  story.history.corrected_words else Words { headline, summary, link, source }
 }
 
 view DisputeForm(seen: Seen<Version>, headline: Str, on.close) {
@@ -97,6 +96,7 @@ view CorrectionForm(seen: Seen<Version>, words: Words, on.close) {
     <h2>"Correct story"</h2>
     <p>"Visitors will get only the new words. To just add a note, leave them as they are."</p>
     <Field label="Headline" name="headline" value={words.headline} required autocomplete="off"/>
+    <Field label="Source" name="source" value={words.source} required autocomplete="off"/>
     <div>
       <label>
         "Summary (optional)" <textarea name="summary" rows="3" value={words.summary}></textarea>

@@ -1,0 +1,215 @@
+// Correcting the source of a story that ran.
+import test_tabs { css, open_tab }
+import server/scenarios { anonymous, kill, start, wait }
+import ./board { Board }
+import ./history { History }
+import ./main { play }
+import ./newsroom {
+  Team, board_for, correct, correct_source, published_mayor_day, remedies_of, retract,
+  second_editor, on_board, sent_to_visitors, today, todays_board, version_of,
+}
+import ./paper { Page }
+import ./records { Words }
+import ./remedies
+
+with scenarios, test_tabs
+
+const wrong_outlet = "We credited the wrong outlet"
+
+fn todays_page() -> Page { anonymous().send(Server.paper.on_day(today)).page }
+fn sources() -> List<Text> { todays_page().stories().map(it => Text(it.source)) }
+
+fn without_remedies(take board: Board) -> Board {
+  for edit story in board.stories { story.history = History { remedies: [] } }
+  board
+}
+
+test "visitors get only the new source, with its note, and the board keeps the old" {
+  play(() => {
+    Team { edie, ann, .. } = published_mayor_day()
+    (page, as_voted) = (todays_page(), board_for(ann))
+    correct_source(edie, "Mayor arrested", " City  Herald ", wrong_outlet)
+    if each(false, true) {
+      kill()
+      start([])
+    }
+
+    visitor = open_tab("/", browser: "visitor")
+    expect visitor.texts(css("article h2")) == ["Mayor arrested", "Rates rise", "Cup final"]
+    expect visitor.texts(css(".credit")) == ["City Herald", "Wire", "Post"]
+    note = "Correction, March 1, 2027 at 9:00 AM: {wrong_outlet}"
+    expect visitor.texts(css("article:first-child .note")) == [note]
+    expect visitor.is_visible("3 stories · 3 topics · 3 sources")
+    expect sources()[0] == "City Herald" and todays_page().places[1..] == page.places[1..]
+    expect sent_to_visitors(["Blog", "Edie", "City Herald"]) == ["City Herald"]
+    visitor.click("Corrections")
+    expect visitor.texts(css(".note")) == [note]
+    visitor.click("Archive")
+    expect visitor.texts(css(".amended")) == ["1 correction"]
+
+    expect without_remedies(board_for(ann)) == as_voted
+    board = ann.open_tab(todays_board)
+    expect board.has_text(css(".story:first-child"), "Blog")
+    expect board.texts(css(".story:first-child .tally")) == ["3"]
+    expect board.texts(css(".story:first-child .remedies p")) == [
+      "Edie corrected this on March 1, 2027 at 9:00 AM.",
+      wrong_outlet,
+      "New source: City Herald",
+    ]
+  })
+}
+
+test "one correction changes a headline and a source, which takes another story's spelling" {
+  play(() => {
+    tab = published_mayor_day().edie.open_tab(todays_board)
+    tab.click("Correct Cup final")
+    expect tab.value("Source") == "Post"
+    tab.type("Headline", "Cup final replayed")
+    tab.type("Source", "WIRE")
+    tab.type("Reason", wrong_outlet)
+    tab.click("Publish correction")
+    expect tab.texts(css(".new-words")) == ["New headline: Cup final replayed", "New source: Wire"]
+    expect tab.texts(css("[aria-label=Sources] .name")) == ["Blog", "Wire", "Post"]
+    expect tab.texts(css("[aria-label=Sources] .number")) == ["1 of 2", "1 of 2", "1 of 2"]
+
+    visitor = open_tab("/", browser: "visitor")
+    expect visitor.texts(css("article h2"))[2] == "Cup final replayed"
+    expect visitor.texts(css(".credit")) == ["Blog", "Wire", "Wire"]
+    expect visitor.count(css("article:nth-child(3) .note")) == 1
+    expect visitor.is_visible("3 stories · 3 topics · 2 sources")
+  })
+}
+
+test "a source is spelled as typed, unless visitors can read it under another story" {
+  play(() => {
+    edie = published_mayor_day().edie
+    correct_source(edie, "Cup final", "POST", "It's in capitals")
+    expect sources() == ["Blog", "Wire", "POST"]
+    expect on_board(edie, "Comet sighted").details.source == "Post"
+
+    correct_source(edie, "Rates rise", "post", wrong_outlet)
+    expect sources() == ["Blog", "POST", "POST"]
+    correct_source(edie, "Cup final", "WIRE", wrong_outlet)
+    retract(edie, "Mayor arrested", "Untrue")
+    correct_source(edie, "Rates rise", "blog", wrong_outlet)
+    expect sources() == ["blog", "WIRE"]
+  })
+}
+
+test "the next form begins with the new source and keeps it, until it's corrected back" {
+  play(() => {
+    tab = published_mayor_day().edie.open_tab(todays_board)
+    for (begins_with, field, typed, source) in [
+      ("Blog", "Source", "Herald", "Herald"),
+      ("Herald", "Headline", "Mayor questioned", "Herald"),
+      ("Herald", "Source", "Blog", "Blog"),
+    ] {
+      tab.click("Correct Mayor arrested")
+      expect tab.value("Source") == begins_with
+      tab.type(field, typed)
+      tab.type("Reason", "A slip")
+      tab.click("Publish correction")
+      expect sources()[0] == source
+    }
+
+    expect [1, 2, 3].map(it => tab.texts(css(".remedies li:nth-child({it}) .new-words")).join("; "))
+      == ["New source: Herald", "New headline: Mayor questioned", "New source: Blog"]
+    visitor = open_tab("/", browser: "visitor")
+    expect visitor.texts(css("article:first-child h2")) == ["Mayor questioned"]
+    expect visitor.count(css("article:first-child .note")) == 3
+    expect sent_to_visitors(["Herald", "Blog"]) == ["Blog"]
+  })
+}
+
+test "a new source is refused, and leaves no note, unless an editor gives it to a story that ran" {
+  play(() => {
+    Team { edie, ann, .. } = published_mayor_day()
+    (page, board) = (todays_page(), board_for(edie))
+    expect correct_source(edie, "Cup final", none, wrong_outlet) fails e
+      and e.message == "Enter a source."
+    expect correct_source(edie, "Cup final", "\u{2800}", wrong_outlet) fails e
+      and e.message == "Enter a source."
+    expect correct_source(ann, "Cup final", "Herald", wrong_outlet) fails e and e.kind is :forbidden
+    expect correct_source(edie, "Budget passes", "Herald", wrong_outlet) fails e
+      and e.message == "Only a story that ran can be corrected or retracted."
+
+    words = Words { ..page.stories()[2].words(), source: "Herald" }
+    call = Server.remedies.correct(version_of(edie, "Cup final"), words, wrong_outlet)
+    for forged in ["", "  ", "\u{200b}", "H".repeat(41)] {
+      expect edie.post(call.path, call.body.replace("Herald", forged)).status() == 400
+    }
+
+    expect edie.post(call.path, call.body.replace(wrong_outlet, "")).status() == 400
+    expect todays_page() == page and board_for(edie) == board
+    expect edie.post(call.path, call.body.replace("Herald", "H".repeat(40))).status() == 200
+  })
+}
+
+test "the form says what's wrong with a source" {
+  play(() => {
+    edie = published_mayor_day().edie
+    tab = edie.open_tab(todays_board)
+    tab.click("Correct Cup final")
+    tab.type("Reason", wrong_outlet)
+    for (typed, message) in [
+      ("H".repeat(41), "Enter up to 40 characters."),
+      ("\u{2800}", "Enter a source."),
+      ("\u{200b}", "Enter up to 40 characters."),
+      ("  ", "Enter a source."),
+    ] {
+      tab.type("Source", typed)
+      tab.click("Publish correction")
+      expect tab.is_visible(message)
+    }
+
+    expect remedies_of(edie, "Cup final").is_empty()
+  })
+}
+
+test "a form that was opened before another editor corrected the source is refused" {
+  play(() => {
+    (edie, ed) = (published_mayor_day().edie, second_editor())
+    tab = edie.open_tab(todays_board)
+    tab.click("Correct Cup final")
+    tab.type(each("Source", "Headline"), "Gazette")
+    tab.type("Reason", wrong_outlet)
+    correct_source(ed, "Cup final", "Herald", wrong_outlet)
+    wait(2s)
+    tab.click("Publish correction")
+    expect tab.has_text(css("dialog"), "have changed since you saw them")
+    expect sources()[2] == "Herald" and remedies_of(edie, "Cup final").size == 1
+
+    tab.click("Cancel")
+    tab.click("Correct Cup final")
+    expect tab.value("Source") == "Herald"
+  })
+}
+
+test "a new source counts toward a story's 20 corrections" {
+  play(() => {
+    edie = published_mayor_day().edie
+    for number in 1..=10 {
+      correct(edie, "Cup final", "Cup final {number}", "A slip")
+      correct_source(edie, "Cup final", "Post {number}", wrong_outlet)
+    }
+
+    expect correct_source(edie, "Cup final", "Herald", wrong_outlet) fails e
+      and e.message == "This story has had 20 corrections, which is all it can take."
+    expect sources()[2] == "Post 10"
+  })
+}
+
+test "a retraction takes down the new source with the old, and is said once" {
+  play(() => {
+    edie = published_mayor_day().edie
+    correct_source(edie, "Mayor arrested", "Herald", wrong_outlet)
+    retract(edie, "Mayor arrested", "We couldn't confirm our lead story")
+    visitor = open_tab("/", browser: "visitor")
+    expect visitor.is_visible("2 stories · 2 topics · 2 sources")
+    notice = "March 1, 2027 at 9:00 AM: We couldn't confirm our lead story"
+    expect visitor.texts(css("article:first-child p")) == ["This story was retracted", notice]
+    visitor.click("Corrections")
+    expect visitor.texts(css(".listed-note div > *")) == ["A story was retracted", notice]
+    expect sent_to_visitors(["Herald", "Blog", "Wire"]) == ["Wire"]
+  })
+}
