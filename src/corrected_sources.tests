@@ -1,4 +1,5 @@
 // Correcting the source of a story that ran.
+import tasks
 import test_tabs { css, open_tab }
 import server/scenarios { anonymous, kill, start, wait }
 import ./board { Board }
@@ -211,5 +212,58 @@ test "a retraction takes down the new source with the old, and is said once" {
     visitor.click("Corrections")
     expect visitor.texts(css(".listed-note div > *")) == ["A story was retracted", notice]
     expect sent_to_visitors(["Herald", "Blog", "Wire"]) == ["Wire"]
+  })
+}
+
+// ## The limit on a source
+
+const source_is_full =
+  "That source has all the slots that it may take on this page. You can add a note instead."
+
+test "a correction can't take a source over its limit, until another story leaves room" {
+  play(() => {
+    edie = published_mayor_day().edie
+    correct_source(edie, "Cup final", "Wire", wrong_outlet)
+    tab = edie.open_tab(todays_board)
+    tab.click("Correct Mayor arrested")
+    tab.type("Source", " wire")
+    tab.type("Reason", wrong_outlet)
+    tab.click("Publish correction")
+    expect tab.is_visible(source_is_full)
+    expect sources() == ["Blog", "Wire", "Wire"] and remedies_of(edie, "Mayor arrested").is_empty()
+
+    // A story doesn't crowd itself out.
+    correct(edie, "Cup final", "Cup replay", "A slip")
+    correct_source(edie, "Cup final", "WIRE", "It's in capitals")
+    expect sources() == ["Blog", "Wire", "Wire"]
+
+    if each(false, true) {
+      retract(edie, "Rates rise", "Untrue")
+    } else {
+      correct_source(edie, "Rates rise", "Gazette", wrong_outlet)
+    }
+
+    tab.click("Publish correction")
+    expect sources()[0] == "Wire"
+  })
+}
+
+test "if two corrections race for a source's last slot, exactly one of them is saved" {
+  play(() => {
+    (edie, ed) = (published_mayor_day().edie, second_editor())
+    calls = [(copy edie, "Mayor arrested"), (ed, "Cup final")].map(((editor, headline)) => {
+      seen = version_of(editor, headline)
+      words = Words { ..seen.value.details.words(), source: "Wire" }
+      editor.new_call(Server.remedies.correct(seen, words, wrong_outlet))
+    })
+
+    simulate(only: [], () => {
+      replies = tasks.map_index(2, i => calls[i].send())
+      if replies[0].status() == 200 {
+        expect replies[1].contains(source_is_full) and sources() == ["Wire", "Wire", "Post"]
+      } else {
+        expect replies[0].contains(source_is_full) and sources() == ["Blog", "Wire", "Wire"]
+      }
+    })
   })
 }

@@ -79,7 +79,7 @@ export mutation correct(
   current = page.places.remove(position).details() else panic("it hasn't been retracted")
   others = page.stories()
   check_headline(current, others, words.headline)
-  source = corrected_source(current, others, words.source)
+  source = corrected_source(current, others, words.source, page.limits.per_source)
   check_reason(reason)
   add_note(edit db, edit tx, day, position, :correction(Words { ..words, source }), reason)
 }
@@ -131,9 +131,18 @@ fn check_headline(current: Details, others: [Details], headline: Str) {
 }
 
 // A source that's left as it is keeps its spelling, even one that only an earlier release allowed.
-fn corrected_source(current: Details, others: [Details], typed: Label?) -> Label {
+fn corrected_source(current: Details, others: [Details], typed: Label?, limit: Int) -> Label {
   if typed == current.source { return current.source }
-  stories.known_source(others, typed)
+  source = stories.known_source(others, typed)
+  wanted = spelling.key(source)
+  if others.count(other => spelling.key(other.source) == wanted) >= limit {
+    fail calls.invalid(
+      "That source has all the slots that it may take on this page. You can add a note instead.",
+      field: "source",
+    )
+  }
+
+  source
 }
 
 // ## What every remedy checks

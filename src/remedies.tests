@@ -11,5 +11,5 @@ test "a story can keep a headline that an earlier release let it share with anot
 test "a story can keep a source that only an earlier release would have saved" {
   current = story("Rates rise", "Economy", each("Barron’s", "\u{2800}", "Po\u{202e}st"))
   other = story("Rents fall", "Housing", "Barron's")
-  expect corrected_source(current, [other], current.source) == current.source
+  expect corrected_source(current, [other], current.source, 1) == current.source
 }

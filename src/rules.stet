@@ -94,6 +94,8 @@ pub State is saved_state.Stored {
     kept_room = tx.keeps_rule("a note is on a story that ran, and can still take it", has_room)
     proved require kept_room
 
+    tx.guard_rule("a note leaves its page within its limits", notes_keep_limits(before, after))
+
     is_result = pages_follow_votes(before, after)
     kept_results = tx.keeps_rule("what's published is the page that the votes gave", is_result)
     proved require kept_results
@@ -338,5 +340,13 @@ fn notes_have_room(before: State, after: State) -> Bool {
       and (old_notes else []).all(note => note.amendment is not :retraction)
       and ((new_notes else []).size <= records.max_corrections
         or (new_notes else []).last()?.amendment is some(:retraction))
+  })
+}
+
+// A correction can change a source, so this looks at the page that visitors read.
+fn notes_keep_limits(before: State, after: State) -> Bool {
+  after.notes.all_changes(before.notes, ((day, _), _, _) => {
+    saved = after.front_pages.get(day) else return false
+    is_within_limits(FrontPage { ..saved, stories: Page(after, day, saved).stories() })
   })
 }

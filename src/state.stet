@@ -13,6 +13,7 @@ import server/members
 import server/saved_state { Tx }
 import server/store
 import ./lineup { Candidate }
+import ./paper { Page }
 import ./spelling
 import ./records { Details, Edition, FrontPage, Limits, Note, Story, UserName, Vote }
 import ./roles { Role }

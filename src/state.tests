@@ -1,7 +1,7 @@
 // These tests break each rule on purpose. The mutations never do, so nothing else would notice if a
 // rule were weakened or removed.
 import ./newsroom { march, story, today, usual_limits }
-import ./records { DisputeStep, Stage }
+import ./records { DisputeStep, Label, Stage, Words }
 
 const rates = Story {
   details: story("Rates rise", "Economy", "Post"),
@@ -414,4 +414,25 @@ test "a note is on a story that ran, and can still take it" {
   expect rule_against_note(full, 0, retraction) == ""
   retracted = published_with([Note { ..retraction, id: "first" }])
   expect rule_against_note(retracted, 0, each(correction, retraction)) == rule
+}
+
+fn crediting(source: Label) -> Note {
+  Note { ..correction, amendment: :correction(Words { ..rates.details.words(), source }) }
+}
+
+test "a note leaves its page within its limits" {
+  rule = "a note leaves its page within its limits"
+  var before = newsroom_at(:published)
+  before.front_pages.put(today, FrontPage {
+    stories: [rates.details, story("Rents fall", "Housing", "Wire")],
+    limits: Limits { ..usual_limits, per_source: 1 },
+  })
+
+  expect rule_against_note(before, 0, crediting("Herald")) == ""
+  expect rule_against_note(before, 0, crediting("WIRE")) == rule
+  before.notes.put((today, 1), [Note { ..crediting("Herald"), id: "first" }])
+  expect rule_against_note(before, 0, crediting("Herald")) == rule
+  expect rule_against_note(before, 0, crediting("Wire")) == ""
+  before.notes.put((today, 1), [Note { ..earlier_correction, amendment: :retraction }])
+  expect rule_against_note(before, 0, crediting("Wire")) == ""
 }
