@@ -6,8 +6,8 @@ import ./board { Explanation, Reason, Standing }
 import ./editions { Plan }
 import ./main { play }
 import ./newsroom {
-  board_for, correct, curator, desk_lead, dispute, lift_dispute, publish, retract, start_today,
-  story, today,
+  board_for, correct, correct_source, curator, desk_lead, dispute, lift_dispute, publish, retract,
+  start_today, story, today,
 }
 import ./paper { Page }
 import ./people { disable, enable }
@@ -36,6 +36,7 @@ type Step =
   | dispute(Person, Pick)
   | lift(Person, Pick)
   | correct(Person, Pick, headline: Name)
+  | credit(Person, Pick, source: Name, is_shouted: Bool)
   | retract(Person, Pick)
   | restart_earlier
 
@@ -49,6 +50,7 @@ data ModelStory {
   author: Person,
   topic: Name,
   source: Name,
+  credit: Text,  // the source as visitors read it, or would
   voters: List<Person> = [],
   is_locked: Bool = false,
   is_disputed: Bool = false,
@@ -86,6 +88,7 @@ fn Model.is_shut_out(self, step: Step) -> Bool {
       | :dispute(person, _)
       | :lift(person, _)
       | :correct(person, _, _)
+      | :credit(person, _, _, _)
       | :retract(person, _)
       | :disable(person, _)
       | :enable(person, _)
@@ -114,6 +117,9 @@ fn Model.allows(self, step: Step) -> Bool {
     :correct(person, pick, headline) => @may_amend(person, pick)
       and @reasons(@stories[@at(pick)].id).size < 20
       and @readable().all(it => it.id == @stories[@at(pick)].id or it.corrected_to != headline)
+    :credit(person, pick, source, _) => @may_amend(person, pick)
+      and @reasons(@stories[@at(pick)].id).size < 20
+      and @beside(pick).count(it => it.credit.lower_ascii() == source.name) < @limits.per_source
     :retract(person, pick) => @may_amend(person, pick)
     :disable(person, other) | :enable(person, other) => person is :edie and other is not :edie
     :restart_earlier => true
@@ -167,6 +173,15 @@ fn Model.running(self) -> List<ModelStory> {
 fn Model.readable(self) -> List<ModelStory> { @running().filter(it => not it.is_retracted) }
 fn Model.reasons(self, id: Str) -> List<Text> { @notes.filter(it => it.0 == id).map(it => it.1) }
 
+// The other stories that visitors can read.
+fn Model.beside(self, pick: Pick) -> List<ModelStory> {
+  @readable().filter(it => it.id != @stories[@at(pick)].id)
+}
+
+fn spelled_among(others: [ModelStory], typed: Str) -> Text {
+  others.first_where(it => it.credit.equals_no_case_ascii(typed.trim()))?.credit else typed.trim()
+}
+
 fn Model.may_amend(self, person: Person, pick: Pick) -> Bool {
   person is :edie and @stage is :published and @readable().has(@stories[@at(pick)])
 }
@@ -190,15 +205,21 @@ fn Model.standing(self, shown: ModelStory, reasons: [Reason]) -> Standing {
 
 // ## Playing a step on both
 
+fn as_typed(source: Name, is_shouted: Bool) -> Text {
+  if is_shouted { " {source.name.upper_ascii()}" } else { source.name }
+}
+
 // `headline` is unique to the step, so it also serves as a reason.
 fn play_step(edit model: Model, edit people: List<TestClient>, step: Step, headline: Str) {
   match step {
     :enter(author, topic, source, is_shouted) => {
-      typed = if is_shouted { " {source.name.upper_ascii()}" } else { Text(source.name) }
+      typed = as_typed(source, is_shouted)
       id = people[Int(author)].send(Server.stories.add(today, story(headline, topic.name, typed)))
-      model.stories.push(ModelStory { id, headline, author, topic, source })
+      credit = spelled_among(model.stories, typed)
+      model.stories.push(ModelStory { id, headline, author, topic, source, credit })
     }
     :relabel(person, pick, topic, source) => {
+      others = model.stories.filter(it => it.id != model.stories[model.at(pick)].id)
       edit saved = model.stories[model.at(pick)]
       change = Edit.of(
         seen(people, saved.id).value.details,
@@ -206,6 +227,7 @@ fn play_step(edit model: Model, edit people: List<TestClient>, step: Step, headl
       )
       _ = people[Int(person)].send(Server.stories.update(today, saved.id, change))
       (saved.topic, saved.source) = (topic, source)
+      if not saved.is_locked { saved.credit = spelled_among(others, source.name) }
     }
     :remove(person, pick) => {
       people[Int(person)].send(
@@ -267,6 +289,15 @@ fn play_step(edit model: Model, edit people: List<TestClient>, step: Step, headl
       saved.remedy_count += 1
       model.notes.push((saved.id, headline))
     }
+    :credit(person, pick, source, is_shouted) => {
+      typed = as_typed(source, is_shouted)
+      credit = spelled_among(model.beside(pick), typed)
+      edit saved = model.stories[model.at(pick)]
+      correct_source(people[Int(person)], saved.headline, typed, headline)
+      saved.credit = credit
+      saved.remedy_count += 1
+      model.notes.push((saved.id, headline))
+    }
     :retract(person, pick) => {
       edit saved = model.stories[model.at(pick)]
       retract(people[Int(person)], saved.headline, headline)
@@ -287,7 +318,11 @@ fn seen(people: [TestClient], id: Str) -> Seen<SeenStory> { newsroom.seen_story(
 
 fn check_step(edit model: Model, edit people: List<TestClient>, step: Step, headline: Str) {
   needs_story = step is :relabel(_, _, _, _) | :remove(_, _) | :vote(_, _) | :take_back(_, _)
-    or step is :dispute(_, _) | :lift(_, _) | :correct(_, _, _) | :retract(_, _)
+    or step is :dispute(_, _)
+      | :lift(_, _)
+      | :correct(_, _, _)
+      | :credit(_, _, _, _)
+      | :retract(_, _)
   if needs_story and model.stories.is_empty() { return }
   if model.allows(step) {
     play_step(edit model, edit people, step, headline)
@@ -315,6 +350,8 @@ fn check_step(edit model: Model, edit people: List<TestClient>, step: Step, head
 
   expect board.stories.map(it => (Text(it.details.headline), it.history.remedies.size))
     == model.standings().map(((it, _)) => (it.headline, it.remedy_count))
+  expect board.stories.map(it => it.details.source.lower_ascii())
+    == model.standings().map(((it, _)) => Text(it.source.name))
 
   published = anonymous().send(Server.paper.latest())
   expect (published is not none) == (model.stage is :published)
@@ -328,6 +365,7 @@ fn check_published(model: Model, page: Page, editor: TestClient) {
   })
 
   expect places == model.running().map(it => (it.public_headline(), model.reasons(it.id)))
+  expect page.stories().map(it => Text(it.source)) == model.readable().map(it => it.credit)
   expect page.withheld == model.page().size - model.running().size
 
   headlines = model.running().filter_map(it => it.public_headline())
@@ -351,6 +389,7 @@ test "a whole day goes as the plain model says" (
   afterward: Steps,
   last_picks: (Pick, Pick),
   disputed: Pick,
+  credits: [(Pick, Name, Bool); 7],
   amendments: [(Pick, Name?); 7],
 ) with scenarios {
   set_time_limit(5m)
@@ -362,10 +401,14 @@ test "a whole day goes as the plain model says" (
   steps += voting + [Step.vote(:ann, last_picks.0), Step.vote(:bo, last_picks.1)]
   steps += [Step.disable(:edie, :ann), Step.enable(:edie, :ann)]
   steps += [Step.dispute(:edie, disputed), Step.publish(:edie)]
-  steps += amendments.map(((pick, headline)) => match headline {
-    some(name) => Step.correct(:edie, pick, name)
-    none => Step.retract(:edie, pick)
-  })
+  for i, (pick, headline) in amendments {
+    (credited, source, is_shouted) = credits[i]
+    steps.push(:credit(:edie, credited, source, is_shouted))
+    steps.push(match headline {
+      some(name) => Step.correct(:edie, pick, name)
+      none => Step.retract(:edie, pick)
+    })
+  }
 
   steps += afterward + [Step.disable(:edie, :bo)]
   play(() => {
