@@ -28,6 +28,16 @@ pub fn Page.new(db: State, day: Date, saved: FrontPage) -> Page {
 pub fn Place.new(published: Details, notes: [Note]) -> Place {
   claim is_as_noted(result, published, notes)
 
+  // Nobody gets a story's credit unless visitors are shown the note that gave it to them.
+  claim if result is :story(shown, notices) and shown.source != published.source {
+    any i, note in notes {
+      note.amendment is :correction(words)
+        and words.source == shown.source
+        and i < notices.size
+        and tells_of(notices[i], note)
+    }
+  }
+
   if retraction_among(notes) is some(note) { return :retracted(notice_of(note)) }
   details = if notes.last()?.amendment is some(:correction(words)) {
     Words { headline, summary, link, source } = words

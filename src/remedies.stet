@@ -61,6 +61,8 @@ export mutation correct(
   claim if succeeds {
     any source: Label {
       adds_note(db, old db, seen.value, :correction(Words { ..words, source }), reason)
+        and words.source is some(typed)
+        and is_spelling_of(source, typed)
     }
   }
 
@@ -132,6 +134,9 @@ fn check_headline(current: Details, others: [Details], headline: Str) {
 
 // A source that's left as it is keeps its spelling, even one that only an earlier release allowed.
 fn corrected_source(current: Details, others: [Details], typed: Label?, limit: Int) -> Label {
+  claim if succeeds { typed is some(name) and is_spelling_of(result, name) }
+  claim if typed == current.source { succeeds and result == current.source }
+
   if typed == current.source { return current.source }
   source = stories.known_source(others, typed)
   wanted = spelling.key(source)
@@ -160,6 +165,11 @@ fn check_reason(reason: Grounds) {
 
 // ## What the claims mean
 // The code above uses none of these, so that one slip can't change both.
+
+// It's the name that was typed, tidied or as another story may spell it.
+spec fn is_spelling_of(saved: Str, typed: Str) -> Bool {
+  saved == spelling.tidied(typed) or spelling.likeness(saved) == spelling.likeness(typed)
+}
 
 // The story was as the editor saw it, and all that has changed is that it has this step.
 spec fn adds_step(db: State, before: State, seen: Version, action: DisputeAction) -> Bool {
