@@ -4,7 +4,7 @@ import test_tabs { css, open_tab }
 import server/scenarios { anonymous, wait }
 import ./main { play }
 import ./newsroom {
-  Team, correct, desk_lead, dispute, id_of, reword, mayor_day, on_board, publish,
+  Team, correct, correct_source, desk_lead, dispute, id_of, reword, mayor_day, on_board, publish,
   published_mayor_day, remedies_of, retract, second_editor, sent_to_visitors, today, todays_board,
   version_of,
 }
@@ -179,6 +179,7 @@ test "the longest remedies fit a phone, on every screen" {
     tab.click("Publish")
 
     correct(edie, "Rates rise", long, reason)
+    correct_source(edie, "Rates rise", "W".repeat(40), reason)
     retract(edie, "Mayor arrested", reason)
     for address in ["/", "/archive", "/corrections", "/desk", todays_board] {
       tab.visit(address)
