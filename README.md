@@ -14,7 +14,7 @@ Nobody can join without an invitation, since every account can vote. Editors are
 ## When a story is wrong
 An editor finds these beside each story on its board. Each takes a reason.
 - **Dispute** it before publishing. The votes still fill the page, but if the story has a slot and nobody has lifted the dispute, it's withheld. Visitors are told only how many were.
-- **Correct** its headline, summary or link afterward, or just add a note. Visitors get the new words, with the reason and the time.
+- **Correct** its headline, source, summary or link afterward, or just add a note. Visitors get the new words, with the reason and the time. The board keeps the source that was voted on. A new source is refused if it already has all the slots that it may take on the page that visitors read.
 - **Retract** it, which is final. Its place then has only the reason and the time.
 
 Visitors find those notes on the Corrections page too, and never see who wrote one. A reason is shown as it was typed and can't be edited, so don't repeat a libel in it. Only retracting the story takes a correction's reason down, and nothing takes down a retraction's.
@@ -37,8 +37,8 @@ Proved of what the server sends and saves, for any saved rows:
 - Disabling someone takes all of their votes out of every unpublished edition, and records that in exactly the editions that had any. No other vote changes, and enabling someone changes none (src/people.stet, src/withdrawal.stet).
 - A name counts as taken exactly when another account has it and the person doesn't (src/account.stet).
 - The limits that lock, and the page that's published, are the ones that the editor was looking at (src/editions.stet, src/publishing.stet).
-- A remedy is accepted only if the story's words and remedies are as the editor saw them. It adds that one dispute, lifting or note, and changes no vote, lock, saved word or other story (src/remedies.stet).
-- A visitor gets each story that ran in its own place. It's as it was published, or it has its latest correction's words with every correction's reason and time, or it's only a retraction's reason and time. The home page is the latest one whose day has begun, or the earliest if none has (src/paper.stet).
+- A remedy is accepted only if the story's words and remedies are as the editor saw them. It adds that one dispute, lifting or note, and changes no vote, lock, saved word or other story. A correction's source is a spelling of the one that was typed (src/remedies.stet).
+- A visitor gets each story that ran in its own place. It's as it was published, or it has its latest correction's words and source with every correction's reason and time, or it's only a retraction's reason and time. Its topic never changes, and its source differs from the published one only with a note that visitors are shown. The home page is the latest one whose day has begun, or the earliest if none has (src/paper.stet).
 - The archive lists no headline, and the Corrections page no note or headline, that a visitor can't read on that day's page (src/paper.stet).
 - The home page, a day's page, the archive and the Corrections page depend only on the published pages, their notes and the time, and so do their refusals. So they give away no vote, name, dispute, unpublished edition, skipped or withheld story, or note's author, beyond what a page's own stories, order, count of withheld stories and notes show (src/privacy.stet).
 
@@ -56,19 +56,20 @@ Proved of every mutation, and checked again on each write (src/rules.stet):
 Where the proofs stop:
 - "Earliest" means the id that sorts first. That a new story's id sorts after the others is checked on each write, and tested with the clock set back across a restart.
 - The limits count the topics and sources that were saved. It's only tested that a story is saved as it was typed, and that two spellings of a name are recognized as one, whether it's a topic's, a source's or a person's (src/spelling.stet). "BBC" and "BBC News" are two sources.
+- That a corrected source leaves its page within the limits isn't proved, but is checked on each write. Which spelling it takes is only tested.
 - They take on trust the store's own code, and that sign-in gives the right user and role. They say nothing of a call that panics. Rows that another release saved are only checked against the invariants in src/rules.stet, at a start.
 - They end at the server's reply, so every screen is only tested. So are the board's stage, names, buttons, earlier wordings, count of voters, notices of withdrawn votes and lists of remedies, the preview, the stories that it names as withheld and its warning that an edition will wait, and the Desk's lead.
 - It's only tested that the archive and the Corrections page leave nothing out, and are in order, and that the archive's marks are right. The link to older corrections has the id of the last note shown, which is made from the server's clock and a counter.
 - The privacy proof covers the four queries that it lists, and not how long a reply takes. Signing in and every other route are tested, in pairs of worlds that differ in votes, stories, names, unpublished editions, and withheld or retracted stories.
 
-Also only tested: that people can do the rest of what they should, such as open a board, publish, dispute, correct or retract a story, disable someone or add an admin, that a reason can be seen and a corrected headline isn't a repeat, that an edit or a removal from an out-of-date screen is refused, which days can be chosen, and accounts. src/whole_day.tests plays generated days on the server and on a plain model, and compares every refusal, board and page. The tests include races, lost replies, crashes and a failing disk. `stet test --scripts` also runs a 200-story edition with 600 corrections through the built server, and corrects editions that the release before remedies saved in test/earlier_data.
+Also only tested: that people can do the rest of what they should, such as open a board, publish, dispute, correct or retract a story, disable someone or add an admin, that a reason can be seen and a corrected headline isn't a repeat, that an edit or a removal from an out-of-date screen is refused, which days can be chosen, and accounts. src/whole_day.tests plays generated days on the server and on a plain model, and compares every refusal, board and page. The tests include races, lost replies, crashes and a failing disk. `stet test --scripts` also runs a 200-story edition with 600 corrections through the built server, and corrects editions that two earlier releases saved, in test/earlier_data and test/corrected_data.
 
 ## Finding your way
 - src/ is the server. Start with lineup.stet, which fills a page. records.stet and state.stet have what's saved, tally.stet counts the votes, withdrawal.stet takes out a disabled person's, remedies.stet disputes, corrects and retracts, history.stet shows that to curators, paper.stet works out what visitors read, rules.stet has the rules, and access.stet says who may see and do what. privacy.stet and the _lemmas files are only proofs. Most of the other files export what the screens call.
 - site/src/ is the page, which starts in app.stet.
 - The .tests files are the tests. Run `stet test` and `stet prove`, and `stet accept` after changing a saved type.
 
-The page uses Stet's look, icons, avatar, data table, dialogs, toasts, tabs, menus, combobox and relative times. The stories on a board aren't in a data table, since they're a ranked list with explanations, and sorting by a column would hide why each was skipped. The archive and the Corrections page aren't either, since they're meant to read as a newspaper does. Remedies and withdrawn votes have a date and a time in place of a relative one, since they're a record and are read in a sentence. A correction's new words aren't in a diff view, since they're a line or two under the story's own, and each should read whole.
+The page uses Stet's look, icons, avatar, data table, dialogs, toasts, tabs, menus, combobox and relative times. The stories on a board aren't in a data table, since they're a ranked list with explanations, and sorting by a column would hide why each was skipped. The archive and the Corrections page aren't either, since they're meant to read as a newspaper does. Remedies and withdrawn votes have a date and a time in place of a relative one, since they're a record and are read in a sentence. A correction's new words aren't in a diff view, since they're a line or two under the story's own, and each should read whole. Its source isn't a combobox, since the suggestions are the boards' names and spellings, which are what it's there to mend.
 
 ## Putting it online
 Stet's pages are experimental, and `stet doc KNOWN.pages` lists their known bugs.
