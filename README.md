@@ -32,21 +32,22 @@ Proved of filling a page, for any stories and limits, and before any story is wi
 
 Proved of what the server sends and saves, for any saved rows:
 - The page is filled from all of the day's stories, each with its saved votes, topic and source. It has the selected stories' saved words, in order, but only a count of those that are disputed (src/tally.stet).
-- The board has each story once, in order of support, with its number of votes. Its slot is true, or else its reasons, their slots and the votes that it needs are, as above (src/board.stet).
+- The board has each story once, in order of support, with its number of votes. A selected story has the right slot. A skipped one has the right explanation, and the right number of votes that it needs (src/board.stet).
 - A curator's vote is accepted exactly when voting is open and the story is as they saw it, and they can take it back for as long as voting is open (src/votes.stet).
 - Disabling someone takes all of their votes out of every unpublished edition, and records that in exactly the editions that had any. No other vote changes, and enabling someone changes none (src/people.stet, src/withdrawal.stet).
-- A name counts as taken exactly when another account has it and the person doesn't (src/account.stet).
+- A name counts as taken exactly when another account has it, and it isn't already the person's own (src/account.stet).
 - The limits that lock, and the page that's published, are the ones that the editor was looking at (src/editions.stet, src/publishing.stet).
-- A remedy is accepted only if the story's words and remedies are as the editor saw them. It adds that one dispute, lifting or note, and changes no vote, lock, saved word or other story. A correction's source is a spelling of the one that was typed (src/remedies.stet).
-- A visitor gets each story that ran in its own place. It's as it was published, or it has its latest correction's words and source with every correction's reason and time, or it's only a retraction's reason and time. Its topic never changes, and its source differs from the published one only with a note that visitors are shown. The home page is the latest one whose day has begun, or the earliest if none has (src/paper.stet).
+- An editor can't dispute, correct or retract a story, or lift its dispute, if its words or remedies have changed since they saw them. Each remedy that is accepted adds one entry to the story's record, and changes no vote, lock, original wording or other story. A corrected source is the one that was typed, apart from its spelling (src/remedies.stet).
+- Visitors get each story that ran in its own place. It's as it was published, unless it has a note that they can read. A corrected story has its latest words and source, its original topic, and every correction's reason and time. A retracted one has only the retraction's reason and time (src/paper.stet).
+- The home page is the latest published edition whose day has begun, or the earliest if none has (src/paper.stet).
 - The archive lists no headline, and the Corrections page no note or headline, that a visitor can't read on that day's page (src/paper.stet).
-- The home page, a day's page, the archive and the Corrections page depend only on the published pages, their notes and the time, and so do their refusals. So they give away no vote, name, dispute, unpublished edition, skipped or withheld story, or note's author, beyond what a page's own stories, order, count of withheld stories and notes show (src/privacy.stet).
+- The home page, a day's page, the archive and the Corrections page are made only from the published pages, their notes and the time, even when they give an error. So beyond what's printed there, visitors learn nothing of votes, names, disputes, unpublished editions or stories that didn't run (src/privacy.stet).
 
-Proved of every mutation, and checked again on each write (src/rules.stet):
+Proved of every change that a user can make, and checked again on each write (src/rules.stet):
 - Nobody takes a name that someone else has. Accounts that an earlier release let share one keep it.
 - Only an editor changes an edition, its stages go in order, and its limits lock when voting opens.
 - Only its author or an editor edits or removes a story, and no vote is left without its story.
-- A story's first vote locks its topic and source for good, as they stood before that change. Nothing else locks it, and what's recorded then is what the story said.
+- A story's first vote locks its topic and source on the board for good, and records what the story said then. Nothing else locks it. A correction can still change the source that visitors read.
 - Only a voter casts or takes back their own vote, and only while voting is open. Each vote records the words that it was cast for.
 - The one exception is that an editor may withdraw a disabled person's vote from an unpublished edition. That's recorded, and the record is never removed. That the person is disabled isn't proved, but is checked on every call.
 - Only an editor disputes a story or lifts that, and only before publishing. Each step has their id and the time, and stays for as long as the story does.
@@ -55,14 +56,23 @@ Proved of every mutation, and checked again on each write (src/rules.stet):
 
 Where the proofs stop:
 - "Earliest" means the id that sorts first. That a new story's id sorts after the others is checked on each write, and tested with the clock set back across a restart.
-- The limits count the topics and sources that were saved. It's only tested that a story is saved as it was typed, and that two spellings of a name are recognized as one, whether it's a topic's, a source's or a person's (src/spelling.stet). "BBC" and "BBC News" are two sources.
+- It's only tested that a story is saved as it was typed.
+- It's only tested that two spellings of a topic, a source or a person's name count as one (src/spelling.stet). A spelling that's missed gets its own share of the page, or passes as a free name, and REVIEWS.md has some that are missed. "BBC" and "BBC News" are two sources.
+- It's only tested that a curator's other votes stay when they cast one, take one back or edit a story.
+- The proof about the page that the editor was looking at covers how many stories are withheld, but not which. It's only tested that publishing is refused if a different story would now be withheld.
 - That a corrected source leaves its page within the limits isn't proved, but is checked on each write. Which spelling it takes is only tested.
-- They take on trust the store's own code, and that sign-in gives the right user and role. They say nothing of a call that panics. Rows that another release saved are only checked against the invariants in src/rules.stet, at a start.
-- They end at the server's reply, so every screen is only tested. So are the board's stage, names, buttons, earlier wordings, count of voters, notices of withdrawn votes and lists of remedies, the preview, the stories that it names as withheld and its warning that an edition will wait, and the Desk's lead.
+- The proofs take on trust the store's own code, and that sign-in gives the right user and role. They say nothing of a call that panics. Rows that another release saved are only checked against the invariants in src/rules.stet, at a start.
+- They end at the server's reply, so every screen is only tested. That includes a page's counts, the Balance panel, and whether a form tells the server what the person really saw.
+- On a board, the stage, people's names, buttons, earlier wordings, count of voters, notices of withdrawn votes and lists of remedies are only tested. So are the preview, the warning that an edition will wait for its day, and the Desk's lead.
 - It's only tested that the archive and the Corrections page leave nothing out, and are in order, and that the archive's marks are right. The link to older corrections has the id of the last note shown, which is made from the server's clock and a counter.
 - The privacy proof covers the four queries that it lists, and not how long a reply takes. Signing in and every other route are tested, in pairs of worlds that differ in votes, stories, names, unpublished editions, and withheld or retracted stories.
 
-Also only tested: that people can do the rest of what they should, such as open a board, publish, dispute, correct or retract a story, disable someone or add an admin, that a reason can be seen and a corrected headline isn't a repeat, that an edit or a removal from an out-of-date screen is refused, which days can be chosen, and accounts. src/whole_day.tests plays generated days on the server and on a plain model, and compares every refusal, board and page. The tests include races, lost replies, crashes and a failing disk. `stet test --scripts` also runs a 200-story edition with 600 corrections through the built server, and corrects editions that two earlier releases saved, in test/earlier_data and test/corrected_data.
+Also only tested:
+- People can do the rest of what they should, such as open a board, publish, dispute, correct or retract a story, disable someone or add an admin.
+- Text that can't be seen is refused, and so are a repeated headline, and an edit or a removal from an out-of-date screen.
+- Which days can be chosen, and accounts and their roles.
+
+src/whole_day.tests plays generated days on the server and on a plain model, and compares every refusal, board and page. The tests include races, lost replies, crashes and a failing disk. `stet test --scripts` also runs a 200-story edition with 600 corrections through the built server, and corrects editions that two earlier releases saved, in test/earlier_data and test/corrected_data.
 
 ## Finding your way
 - src/ is the server. Start with lineup.stet, which fills a page. records.stet and state.stet have what's saved, tally.stet counts the votes, withdrawal.stet takes out a disabled person's, remedies.stet disputes, corrects and retracts, history.stet shows that to curators, paper.stet works out what visitors read, rules.stet has the rules, and access.stet says who may see and do what. privacy.stet and the _lemmas files are only proofs. Most of the other files export what the screens call.
