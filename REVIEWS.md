@@ -40,3 +40,39 @@ I used the built server, by direct calls and in Chromium, and a scene for the ne
 - Forms and questions left open while a vote, an edit, a dispute, a correction or new limits came in, double clicks, Back and reloads.
 - Lost replies, killing the server, and correcting the data of both earlier releases.
 - A board of 200 stories at full length, on which a vote showed in half a second.
+
+## 9 January 2027, at 0b134e5
+I looked where the review above didn't, and found two more bugs. The code hasn't changed since it, so its two are still open.
+
+### Bugs, worst first
+**1. If an editor's session ends while the question before publishing is open, its Publish button publishes a page that they weren't asked about.**
+- Input: voting is open, and the page is "Mayor arrested", "Rates rise" and "Cup final". Edie presses "Publish this page", and the question names nothing to be withheld. Her session ends, because her password is changed on another device. Another editor disputes "Mayor arrested". Edie signs in again in the dialog that has appeared, gets the same question back, and presses Publish.
+- Right answer: it's refused, and she has to look again, as it is if her session doesn't end. NOTES.md says that the question names each story that will be withheld, that "publishing is refused if those have changed since", and that the published page is the one that the editor was looking at.
+- What it did: it was published, and the lead was withheld for good. The question still named no story and no empty slot. Only the dimmed preview behind it had changed.
+- With three votes for "Comet sighted" in place of the dispute, that was published as the lead, and "Cup final" lost its slot. I saw both in Chromium. A scene gave the same result for a dispute when the session just ran out, as each does after 30 days. The questions before opening voting and removing a story were rightly refused.
+
+**2. A direction mark in a headline turns the editor's warnings backward, and gets a headline in twice.** The mark is the invisible U+202E, written below as `<RLO>`. Any curator can enter it.
+
+| Input | Right answer | What it did |
+|-|-|-|
+| Ann enters `Cup final<RLO>`, which reads "Cup final" on the board. It has a slot, and Edie disputes it and goes to publish. | The preview and the question say that it "is disputed, and will be withheld for good". A curator's text shouldn't change the app's own words. | The preview read `“Cup final.doog rof dlehhtiw eb lliw dna ,detupsid si ”`. In the question, the next sentence was backward too: `.ytpme tols 1 sevael tI`. |
+| Ann enters `Mayor arrested`, and then `<RLO>detserra royaM`, with room for both. | The second is refused, or isn't drawn as the first. NOTES.md says that two stories in an edition can't have the same headline. | Slots 1 and 2 both read "Mayor arrested", and both were published. |
+
+### For the owner to decide
+I tried each of these. No rule forbids them, but each could hurt someone.
+1. **A disabled admin's invitations still work.** Al invited a second address as an admin, and was then disabled. The link still set a password, and that account disabled the admin who had disabled Al. A disabled editor's invitation likewise gave an account that voted. People lists such an invitation, but not who sent it.
+2. **An author can shed a dispute while their story has no vote.** Ann removed her disputed story and entered the same words again. It was back in the preview, and nothing showed that it had ever been disputed.
+3. **An editor isn't told that an invitation couldn't be delivered.** When the relay refused an address for good, inviting it had already succeeded, and the refusal was in the server's log.
+4. **Turkish ı and i count as one letter.** "Akin" was refused as taken because of "Akın", and a story from "Sinir" was credited to "Sınır" with no warning. The code means this, so that capitals match, but NOTES.md doesn't say it.
+5. **A Hebrew headline is laid out as if it were English.** Its closing "!" is drawn at its beginning on the front page. In an explanation, "2 votes" is split, with the 2 on one side of the headline and "votes" on the other.
+
+### What I tried, and found nothing in
+I used the built server, by direct calls and in Chromium, and scenes to let time pass.
+- The question before publishing, left open across Back, a restart, 20 minutes offline, and a dispute from the editor's other tab.
+- An open form whose row moved, a story typed before a session ended, and whether a private reason or a stale correction comes back in another form after a reload.
+- Enter, Tab and Escape among the suggested sources, links in other alphabets, and notes alone on a summary of 400 characters in ten lines.
+- Pages drawn by the server with `</script>`, `%SCRIPTS%` and control characters in a story, and dates in five time zones from UTC−11 to UTC+14.
+- An address in other capitals, the links of withdrawn and disabled invitees, a reset link after a change of password, a stranger asking to reset an invitee's, a demoted editor's session, and ADMIN_EMAIL set to a curator's or a disabled admin's address.
+- A mail relay that was down across a restart, and a slow and a refused address among 40 good ones.
+- Data that was cut short, altered, missing or reached through a link, and a second server on the same folder.
+- 60 people casting 4,800 votes at once on 200 stories. All were counted, and an open board kept up.
