@@ -16,7 +16,7 @@ Filling the page:
 - A story is skipped only when the page is full, or its topic or its source has all the slots that it may take. So a story with no votes runs if there's room, and an editor has no veto but the remedies below.
 - The page never has more stories than slots, or more of one topic or one source than the limit. That holds after a correction too.
 - Every skipped story is explained by the selected stories that crowded it out.
-- What's published is the page that the votes gave, less the stories that are disputed then, and the one that the editor was looking at.
+- What's published is the page that the votes gave, less the stories that are disputed then, and the one that the editor was last asked about. If it has changed since, even while they were signed out, nothing is published until they're asked afresh.
 
 The home page:
 - It's the latest published edition whose day has begun somewhere on Earth, which is at 10:00 UTC on the day before. If none has begun, it's the earliest.

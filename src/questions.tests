@@ -80,6 +80,20 @@ test "a question from before the editor was signed out doesn't publish new votes
   })
 }
 
+test "an editor who cancels the old question is asked about the page as it is now" {
+  play(() => {
+    (tab, _) = (ask_to_publish(mayor_day().edie), second_editor())
+    password = sign_out_edie(each(:new_password, :ran_out))
+    dispute(signed_in("ed"), "Mayor arrested", "Police deny it")
+    sign_in_again(tab, password)
+    tab.click("Cancel")
+    tab.click("Publish this page")
+    expect tab.has_text(css("dialog"), "“Mayor arrested” is disputed, and will be withheld")
+    tab.click("Publish")
+    expect published_headlines() == ["Rates rise", "Cup final"]
+  })
+}
+
 test "if nothing changed while the editor was signed out, their answer stands" {
   play(() => {
     tab = ask_to_publish(mayor_day().edie)

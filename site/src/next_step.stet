@@ -52,13 +52,15 @@ view OpenVotingButton(plan: Plan) {
   <button
     class="primary"
     on.click={
-      detail = "The page will have {limits_phrase(plan.limits)}. You can't change that afterward."
+      asked = @decision.seen
+      limits = limits_phrase(asked.value.limits)
+      detail = "The page will have {limits}. You can't change that afterward."
       if await dialog.confirm(
         "Open voting?",
         detail: detail,
         accept: "Lock the limits and open voting",
       ) {
-        await Server.editions.open_voting(@decision.seen)
+        await Server.editions.open_voting(asked)
       }
     }
   >

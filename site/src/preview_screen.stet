@@ -24,10 +24,13 @@ view PreviewScreen(day: Date) at "/desk/{day}/preview" in Newsroom {
 
     // This is asked now, since the day may have begun while the screen was open.
     waits_until = await Server.publishing.waits_until(day)
-    detail = consequences(@board, @preview, waits_until)
+
+    // The answer is about this page, whatever `decision` has moved on to by the time that it comes.
+    asked = @decision.seen
+    detail = consequences(@board, asked.value, waits_until)
     question = "Publish the edition of {locale.date(day, :long)}?"
     if await dialog.confirm(question, detail: detail, accept: "Publish") {
-      await Server.publishing.publish(@decision.seen)
+      await Server.publishing.publish(asked)
       toasts.show("The edition has been published.", kind: :success)
       router.push("/editions/{day}")
     }

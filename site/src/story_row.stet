@@ -113,9 +113,10 @@ view RemoveButton(story: SeenStory) {
     class="link"
     aria-label="Remove {story.details.headline}"
     on.click={
-      question = "Remove “{story.details.headline}”?"
+      asked = @decision.seen
+      question = "Remove “{asked.value.details.headline}”?"
       if await dialog.confirm(question, accept: "Remove story", is_destructive: true) {
-        await Server.stories.remove(@decision.seen)
+        await Server.stories.remove(asked)
       }
     }
   >
