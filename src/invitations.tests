@@ -1,4 +1,5 @@
 // What becomes of someone's invitations when they're disabled or demoted.
+import calls { CallError }
 import test_tabs { css }
 import server/scenarios { TestClient, anonymous, checkpoint, consistently, kill, start, wait }
 import ./account { mailed_code, signed_in }
@@ -90,5 +91,110 @@ test "the question before disabling someone says that their invitations will go"
     expect tab.has_text(css("dialog"), "each unaccepted invitation that they were the last to send")
     tab.click("Disable account")
     expect tab.texts(css("tbody .status")) == ["Active", "Disabled"]
+  })
+}
+
+// ## Any order of events, against a plain model
+
+type Name = admin | al | edie | xi | zed
+type Sender = Name where it is :al | :edie
+type Guest = Name where it is :xi | :zed
+
+type Step =
+  | invite(by: Name, Name, Role)
+  | accept(Name)
+  | withdraw(by: Name, Name)
+  | set_role(by: Name, Name, Role)
+  | set_disabled(by: Name, Name, Bool)
+  | restart
+
+// `sender` is none once they've accepted, and `link` is the only one of theirs that should work.
+data Account { role: Role, is_disabled: Bool = false, sender: Name? = none, link: Text? = none }
+
+data Model { accounts: Map<Name, Account>, links: List<(Name, Text)> = [] }
+
+fn Model.withdraw_all_from(edit self, sender: Name) {
+  @accounts.retain((_, account) => account.sender != sender)
+}
+
+fn Model.is_active(self, name: Name) -> Bool {
+  @accounts.get(name) is some(account) and account.sender is none and not account.is_disabled
+}
+
+// Who may do what is tested elsewhere, so the model takes the server's word for a refusal.
+fn refused(error: CallError) { expect error.kind is :forbidden | :invalid }
+
+fn Model.play(edit self, step: Step) {
+  match step {
+    :invite(by, name, role) if @is_active(by) => {
+      link = invite(signed_in(by.name), name.name, role) catch e { return refused(e) }
+      @accounts[name] = Account { role, sender: by, link }
+      @links.push((name, link))
+    }
+    :accept(name) => for (_, link) in @links.filter(it => it.0 == name) {
+      is_good = @accounts.get(name)?.link == link
+      expect accept(link) == is_good
+      if is_good { @accounts[name] = Account { role: @accounts[name].role } }
+    }
+    :withdraw(by, name) if @is_active(by) and @accounts.has(name) => {
+      signed_in(by.name).send(Server.people.withdraw(account_id(name.name))) catch e {
+        return refused(e)
+      }
+
+      _ = @accounts.swap_remove(name)
+    }
+    :set_role(by, name, role) if @is_active(by) and @accounts.has(name) and name != :admin => {
+      set_role(signed_in(by.name), name.name, role) catch e { return refused(e) }
+      if Int(role) < Int(@accounts[name].role) { @withdraw_all_from(name) }
+      @accounts[name].role = role
+    }
+    :set_disabled(by, name, is_disabled)
+        if @is_active(by) and @accounts.has(name) and name != :admin => {
+      call = Server.people.set_disabled(account_id(name.name), is_disabled)
+      signed_in(by.name).send(call) catch e { return refused(e) }
+      @accounts[name].is_disabled = is_disabled
+      if is_disabled {
+        @accounts[name].link = none
+        @withdraw_all_from(name)
+      }
+    }
+    :restart => {
+      kill()
+      start([])
+    }
+    else => {}
+  }
+}
+
+// Steps that are all drawn at random seldom leave an invitation waiting, so each round sends two,
+// and then changes a sender's account. The first admin is left as they are, to read People.
+test "an invitation can be accepted exactly until its last sender is disabled or demoted" (
+  rounds: [([(Sender, Guest, Role); 2], Step, Sender, Role?); 3],
+) {
+  set_time_limit(3m)
+  var steps = List<Step>()
+  for (invitations, step, sender, new_role) in rounds {
+    for (by, guest, role) in invitations { steps.push(:invite(by, guest, role)) }
+    steps.push(step)
+    steps += match new_role {
+      some(role) => [Step.set_role(:admin, sender, role)]
+      none => [Step.set_disabled(:admin, sender, true), Step.set_disabled(:admin, sender, false)]
+    }
+  }
+
+  steps += Name.all.map(name => Step.accept(name))
+  play(() => {
+    var model = Model { accounts: Map() }
+    for (name, role) in [(Name.admin, Role.admin), (:al, :admin), (:edie, :editor)] {
+      if name is not :admin { _ = invited(name.name, role) }
+      model.accounts[name] = Account { role }
+    }
+
+    for step in steps {
+      model.play(step)
+      everyone = signed_in("admin").send(Server.people.list())
+      expect everyone.map(it => (it.name.lower_ascii(), it.is_invited)).sorted()
+        == model.accounts.map((name, it) => (Text(name.name), it.sender is not none)).sorted()
+    }
   })
 }
