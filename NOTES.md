@@ -9,6 +9,7 @@ Who may do what:
 - A curator is invited by an editor. They see every edition, story and vote, enter stories, edit or remove their own, and vote.
 - An editor is a curator too, with the same one vote for each story. They also start editions, set their limits, open voting, publish, edit or remove anyone's story, and invite or disable curators. Only they dispute, correct or retract a story, or lift a dispute.
 - An admin is an editor who also gives out roles.
+- An invitation can't be accepted once its sender has been disabled or demoted. That withdraws, in the same step, each unaccepted invitation that they were the last to send, which frees its name and its address. Enabling or promoting them brings none back.
 - Nobody can take a name that someone else has, whether that account is active, invited or disabled.
 
 Filling the page:
@@ -52,6 +53,7 @@ The remedies, which are to dispute, correct or retract a story:
 - A vote is refused if the story has changed since the curator saw it.
 - People choose the name that others see, and can change it. Two names are the same by the test that sources use, and one that's taken is refused wherever it's typed.
 - People may respell their own name, and be invited again under it. It's free again once they change it, or their invitation is withdrawn. Accounts that an earlier release let share a name keep it.
+- The question before disabling someone says that their invitations will be withdrawn. Making an admin an editor withdraws all of theirs, even a curator's. Accepted accounts stay, and so does an invitation that an earlier release sent, unless it has been sent again since.
 - An admin who is added by the server's settings is called "Admin", or if that's taken, "Admin 2" and so on.
 - Someone who is disabled keeps their stories. Enabling them brings no vote back, but they may vote again.
 - A board has a notice for each time that it lost someone's votes, with when that was and the name that they have now.

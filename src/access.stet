@@ -5,6 +5,13 @@
 // can make a `User`, so a function that takes one can't be called for a visitor.
 part of state
 
+// ## People
+
+// The ids of those whom that person was the last to invite, and who haven't accepted.
+pub fn State.invited_by(self, _editor: Staff, sender_id: Str) -> List<Text> {
+  @invitations.all().to_list().filter(row => row.1.id == sender_id).map(row => row.0)
+}
+
 // ## Editions
 
 // The latest day comes first.

@@ -4,12 +4,10 @@ import tasks
 import test_tabs { css, open_tab }
 import time { Date }
 import server/members
-import server/rules
-import server/saved_state
-import server/scenarios { TestClient, anonymous, becomes_true, kill, main_host, start, wait }
+import server/scenarios { TestClient, anonymous, becomes_true, kill, start, wait }
 import ./board { Explanation, Reason }
 import ./editions
-import ./main { play }
+import ./main { change_data, play }
 import ./newsroom {
   board_for, curator, enter, id_of, march, open_voting, publish, reword, seen_story, start_today,
   story, today, todays_board, usual_limits, vote,
@@ -180,18 +178,7 @@ test "every vote stays if a curator tries to disable a voter, or someone else is
 
 // An earlier release disabled the account, and did nothing else.
 fn disable_as_before(id: Str) {
-  kill()
-  main_host().run_function(() => {
-    with saved_state.Store = database.open(state.store_options) {
-      database.change(
-        rules.no_caller(),
-        (_, tx) => members.disable(edit tx, id, members.allowed_by_app(), database),
-      )
-      database.close()
-    }
-  })
-
-  start([])
+  change_data((_, tx) => members.disable(edit tx, id, members.allowed_by_app(), database))
 }
 
 test "someone whom an earlier release disabled keeps their votes, until they're disabled again"

@@ -1,12 +1,16 @@
 // What becomes of someone's invitations when they're disabled or demoted.
 import calls { CallError }
+import tasks
 import test_tabs { css }
+import server/members
+import server/password_reset
 import server/scenarios { TestClient, anonymous, checkpoint, consistently, kill, start, wait }
 import ./account { mailed_code, signed_in }
-import ./main { play }
+import ./main { change_data, play }
 import ./people { account_id, disable, enable, invited }
 import ./reset
 import ./roles { Role }
+import ./state { database }
 
 with scenarios, test_tabs
 
@@ -91,6 +95,69 @@ test "the question before disabling someone says that their invitations will go"
     expect tab.has_text(css("dialog"), "each unaccepted invitation that they were the last to send")
     tab.click("Disable account")
     expect tab.texts(css("tbody .status")) == ["Active", "Disabled"]
+  })
+}
+
+test "an invitation goes with its sender, even while its own account is disabled" {
+  play(() => {
+    admin = signed_in("admin")
+    _ = invite(invited("Al", :admin).0, "Zed", :admin)
+    for name in ["Zed", "Al"] { disable(admin, name) }
+    expect all_names() == ["Admin", "Al"]
+  })
+}
+
+test "no invitation is left waiting if one is sent or accepted as its sender loses their role" {
+  play(() => {
+    (admin, (al, al_id)) = (signed_in("admin"), invited("Al", :admin))
+    link = invite(al, "Zed", :admin)
+    calls = [
+      anonymous().new_call(Server.reset.set_password(link, "a-password")),
+      al.new_call(Server.people.invite("Xi", "xi@example.com", :admin)),
+      if each(true, false) {
+        admin.new_call(Server.people.set_disabled(al_id, true))
+      } else {
+        admin.new_call(Server.people.set_role(al_id, :editor))
+      },
+    ]
+
+    simulate(only: [], () => {
+      replies = tasks.map_index(3, i => calls[i].send())
+      expect replies[2].status() == 200 and replies.all(reply => reply.status() < 500)
+      expect all_names()
+        == if replies[0].status() == 200 { ["Admin", "Al", "Zed"] } else { ["Admin", "Al"] }
+    })
+  })
+}
+
+test "someone is disabled and loses their invitations, or neither, if the server or its disk fails" {
+  set_time_limit(3m)
+  play(() => {
+    (admin, (al, al_id)) = (signed_in("admin"), invited("Al", :admin))
+    link = invite(al, "Zed", :admin)
+    _ = simulate(() => admin.post_call(Server.people.set_disabled(al_id, true)))
+    expect accept(link) == admin.send(Server.people.list()).all(it => not it.is_disabled)
+  })
+}
+
+// An earlier release invited someone, and recorded nothing of who had.
+fn invite_as_before(name: Str) -> Text {
+  since = checkpoint()
+  change_data((_, tx) => {
+    _ = password_reset.invite(edit tx, "{name}@example.com", members.allowed_by_app(), database)
+  })
+
+  mailed_code(name, since)
+}
+
+test "an earlier release's invitation stays whoever is disabled, unless they've sent it again" {
+  play(() => {
+    al = invited("Al", :admin).0
+    zeds_link = invite_as_before("zed")
+    _ = invite_as_before("xi")
+    xis_link = invite(al, "Xi")
+    disable(signed_in("admin"), "Al")
+    expect accept(zeds_link) and not accept(xis_link)
   })
 }
 

@@ -1,6 +1,10 @@
 // Scenes run the real main on a simulated network, disk and clock.
+import error
+import server/rules
+import server/saved_state
 import server/scenarios
 import ./account { joined }  // so that stet eval has it
+import ./state { State }
 
 // Starts the server and runs a scene. Put any settings that the server needs here, as in "LIMIT=5".
 pub fn play(scene: fn()) {
@@ -13,4 +17,17 @@ pub fn play(scene: fn()) {
   ]
 
   scenarios.run(main, settings: settings, scene)
+}
+
+// Stops the server and changes its data, to leave it as an earlier release would have.
+pub fn change_data(change: saved_state.Edit<State, (), error.Error>) {
+  scenarios.kill()
+  scenarios.main_host().run_function(() => {
+    with saved_state.Store = database.open(state.store_options) {
+      database.change(rules.no_caller(), change)
+      database.close()
+    }
+  })
+
+  scenarios.start([])
 }

@@ -4,6 +4,9 @@ import ../share/links
 pub type UserName = Text
   where not it.is_blank() and it.char_count() <= 100, "Enter a name of up to 100 characters."
 
+// Who was the last to send an invitation, and the rank that they had then.
+pub data Sender { id: Text, rank: Int }
+
 pub type SlotCount = Int where 1 <= it <= 30, "Choose a number from 1 to 30."
 
 // The size of the page, and the most slots that any one topic or source may take.

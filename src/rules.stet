@@ -19,6 +19,7 @@ pub State is saved_state.Stored {
       withdrawals: _,
       notes: _,
       signatures: _,
+      invitations: _,
     } = after
 
     is_editor = tx.role >= Role.editor.rank()
@@ -30,6 +31,17 @@ pub State is saved_state.Stored {
     free_names = new_names_are_free(before, after)
     kept_names = tx.keeps_rule("nobody takes a name that someone else has", free_names)
     proved require kept_names
+
+    // These rest on the accounts, which a proof can't see.
+    tx.guard_rule(
+      "an invitation's sender is recorded, for as long as it's waiting",
+      invitations_are_recorded(before, after, tx),
+    )
+
+    tx.guard_rule(
+      "no invitation waits once its sender is disabled or demoted",
+      senders_keep_their_ranks(after, tx),
+    )
 
     only_editors = editions.all_changes(before.editions, (_, _, _) => is_editor)
     kept_editors = tx.keeps_rule("only an editor can change an edition", only_editors)
@@ -140,6 +152,22 @@ fn new_names_are_free(before: State, after: State) -> Bool {
       or after.names.all()
         .to_list()
         .all(((other_id, other)) => other_id == id or spelling.likeness(other) != wanted)
+  })
+}
+
+// ## Invitations
+
+fn invitations_are_recorded(before: State, after: State, tx: Tx) -> Bool {
+  after.invitations.all_changes(before.invitations, (invitee_id, _, new_sender) => {
+    sender = new_sender else return tx.members.get(invitee_id)?.invited != true
+    sender.id == tx.user_id and sender.rank == tx.role
+  })
+}
+
+// This reads every row, since changing an account edits none of them.
+fn senders_keep_their_ranks(after: State, tx: Tx) -> Bool {
+  after.invitations.all().values().all(sender => {
+    tx.members.get(sender.id) is some(member) and not member.disabled and member.role >= sender.rank
   })
 }
 

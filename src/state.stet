@@ -8,14 +8,14 @@ part withdrawal
 
 import calls
 import time { Date }
-import server/backend { User }
+import server/backend { Staff, User }
 import server/members
 import server/saved_state { Tx }
 import server/store
 import ./lineup { Candidate }
 import ./paper { Page }
 import ./spelling
-import ./records { Details, Edition, FrontPage, Limits, Note, Story, UserName, Vote }
+import ./records { Details, Edition, FrontPage, Limits, Note, Sender, Story, UserName, Vote }
 import ./roles { Role }
 
 // The newsroom's tables are private to this module, so a query can only get at them through
@@ -34,6 +34,9 @@ pub type State {
   // these, so who wrote each one is kept apart.
   pub notes: store.Table<(Date, Int), List<Note>, store.InMemory, NoteIndexes> = store.Table(),
   signatures: store.Table<Text, Text> = store.Table(),  // the editor's id, by the note's
+
+  // By the id of someone who hasn't accepted yet. An earlier release's invitations aren't here.
+  invitations: store.Table<Text, Sender> = store.Table(),
 }
 
 pub State is store.Tables
@@ -83,6 +86,12 @@ pub spec fn State.differs_only_in_disputes(self, before: State, day: Date, id: T
 }
 
 // These check nothing. The mutations give the refusals, and the rules stop one that forgets to.
+
+pub fn State.put_invitation(edit self, tx: Tx, invitee_id: Str) {
+  @invitations.put(invitee_id, Sender { id: tx.user_id, rank: tx.role })
+}
+
+pub fn State.remove_invitation(edit self, invitee_id: Str) { @invitations.remove(invitee_id) }
 
 pub fn State.put_edition(edit self, day: Date, edition: Edition) { @editions.put(day, edition) }
 pub fn State.remove_edition(edit self, day: Date) { @editions.remove(day) }

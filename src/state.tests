@@ -62,6 +62,41 @@ test "nobody takes a name that someone else has" {
   expect broken_rule(before, "bo", db => db.names.put("bo", "EDIE")) == ""
 }
 
+// Returns a change by an editor, and the id of an account that's added in it with no password.
+fn with_invitee() -> (Tx, Text) {
+  var tx = tx_of("edie")
+  id = copy members.add_account(edit tx, "zed@example.com", members.no_password(), database).id
+  (tx, id)
+}
+
+test "an invitation's sender is recorded, for as long as it's waiting" {
+  rule = "an invitation's sender is recorded, for as long as it's waiting"
+  forged = each(Sender { id: "al", rank: 1 }, Sender { id: "edie", rank: 0 })
+  expect broken_rule(State {}, "edie", db => db.invitations.put("di", forged)) == rule
+
+  (tx, zed) = with_invitee()
+  id = if each(true, false) { copy zed } else { "withdrawn" }
+  var before = State {}
+  before.invitations.put(id, Sender { id: "al", rank: 1 })
+  expect broken_rule_in(tx, before, db => db.remove_invitation(id))
+    == if id == zed { rule } else { "" }
+}
+
+test "no invitation waits once its sender is disabled or demoted" {
+  (role, is_disabled) = (each(Role.curator, Role.editor, Role.admin), each(true, false))
+  var (tx, id) = with_invitee()
+  members.set_role(edit tx, id, role.rank(), members.allowed_by_app(), database)
+  if is_disabled {
+    members.disable(edit tx, id, members.allowed_by_app(), database)
+  }
+
+  var before = State {}
+  before.invitations.put("di", Sender { id, rank: Role.editor.rank() })
+  rule = "no invitation waits once its sender is disabled or demoted"
+  expect broken_rule_in(tx, before, _ => {})
+    == if is_disabled or role is :curator { rule } else { "" }
+}
+
 test "only an editor can change an edition" {
   (before, edition) = (newsroom_at(:gathering), Edition { limits: usual_limits })
   rule = "only an editor can change an edition"

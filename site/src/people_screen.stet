@@ -62,7 +62,7 @@ view PersonMenu(person: Person, is_admin: Bool) {
   action disable() {
     skip if running
 
-    detail = "Their votes will be withdrawn from every unpublished edition, and its board will say so. Enabling them won't bring the votes back."
+    detail = "Their votes will be withdrawn from every unpublished edition, and its board will say so. This also withdraws each unaccepted invitation that they were the last to send. Enabling them won't bring any of those back."
     if await dialog.confirm(
       "Disable {person.name}?",
       detail: detail,
