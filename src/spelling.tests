@@ -20,8 +20,7 @@ const pieces: List<List<Text>> = [
   ["σ", "ς", "Σ"],
   ["й", "Й"],
   ["и", "И"],
-  ["'", "\u{2018}", "\u{2019}", "\u{2bc}", "\u{2032}"],
-  ["\"", "\u{201c}", "\u{201d}", "\u{201e}"],
+  ["'", "\u{2018}", "\u{2019}", "\u{2bc}", "\u{2032}", "\"", "\u{201c}", "\u{201d}", "\u{201e}"],
   ["-", "\u{2010}", "\u{2011}", "\u{2013}", "\u{2014}", "\u{2212}"],
   ["+"],
   ["#"],
@@ -38,6 +37,7 @@ const gaps: List<Text> = [
   "\u{7f}",
   "\u{2800}",
   "\u{3164}",
+  "\u{fffc}",
 ]
 
 // `ways` chooses how each piece is typed, and what comes after it.
@@ -78,9 +78,31 @@ fn characters_with(property: Str) -> List<Text> {
   found
 }
 
+// Chromium was also asked to draw each of Unicode's other marks, symbols and format characters, up
+// to U+1FFFF. Those listed here left no ink.
+fn invisible_characters() -> List<Text> {
+  characters_with("Default_Ignorable_Code_Point")
+    + characters_with("Cc")
+    + ["\u{2800}", "\u{fff9}", "\u{fffa}", "\u{fffb}", "\u{fffc}"]
+}
+
+test "no invisible character makes a name another, or stands for one" {
+  for hidden in invisible_characters() {
+    expect looks_empty(hidden) and as_known("{hidden}Wi{hidden}re{hidden}", ["Wire"]) == "Wire"
+  }
+}
+
+test "every quotation mark counts as the same one, and not as none" {
+  // Unicode doesn't list the ornaments, or the angled marks that Chinese puts round a paper's name.
+  others = "❛❜\u{275d}\u{275e}❟❠❮❯🙶🙷🙸〈〉《》".chars.list().map(char => "{char}")
+  for mark in characters_with("Quotation_Mark") + others {
+    expect as_known("{mark}Wire{mark}", ["Wire", "(Wire)", `"Wire"`]) == `"Wire"`
+  }
+}
+
 test "nothing that has to be filled in can be left looking empty" with scenarios {
   set_time_limit(2m)
-  hidden = characters_with("Default_Ignorable_Code_Point") + characters_with("Cc")
+  hidden = invisible_characters()
   play(() => {
     editor = start_today()
     id = enter(editor, "Rates rise", "Economy", "Post")
