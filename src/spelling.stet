@@ -34,13 +34,18 @@ pub fn likeness(name: Str) -> Text {
   plain
 }
 
-// U+2800 is the blank in Braille.
-fn shows_nothing(char: Char) -> Bool { is_control(char) or char == '\u{2800}' }
+// U+2800 is the blank in Braille. The others mark where copied text had a note or a picture.
+fn shows_nothing(char: Char) -> Bool {
+  is_control(char) or char is '\u{2800}' | '\u{fff9}'..='\u{fffc}'
+}
 
 fn plain_form(char: Char) -> Char {
   match char {
-    '\u{2018}'..='\u{201b}' | '\u{2bc}' | '\u{2032}' => '\''
-    '\u{201c}'..='\u{201f}' => '"'
+    // Quotation marks: straight and curly, angled, cornered, and ornamental.
+    '"' | '\u{2018}'..='\u{201f}' | '\u{2bc}' | '\u{2032}' | '\u{2e42}' => '\''
+    '«' | '»' | '\u{2039}' | '\u{203a}' | '\u{3008}'..='\u{300b}' => '\''
+    '\u{300c}'..='\u{300f}' | '\u{301d}'..='\u{301f}' => '\''
+    '\u{275b}'..='\u{2760}' | '\u{276e}' | '\u{276f}' | '\u{1f676}'..='\u{1f678}' => '\''
     '\u{2010}'..='\u{2015}' | '\u{2212}' => '-'
     'ı' => 'i'  // In Turkish, its capital is I.
     else => char
