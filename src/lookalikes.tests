@@ -5,7 +5,7 @@ import server/scenarios { TestClient, anonymous }
 import ./account
 import ./main { play }
 import ./newsroom {
-  board_for, correct, correct_source, curator, dispute, enter, open_voting, publish, retract,
+  board_for, correct, correct_source, curator, dispute, enter, id_of, open_voting, publish, retract,
   reword, start_today, today,
 }
 import ./paper
@@ -50,5 +50,71 @@ test "U+FFFC alone fills in nothing, and doesn't make a name free" {
       and e.message == "Enter a source."
     expect correct(edie, "Cup final", "Cup off", blank) fails e and e.message == "Enter a reason."
     expect retract(edie, "Cup final", blank) fails e and e.message == "Enter a reason."
+  })
+}
+
+// ## Headlines
+
+const entered_twice = "That headline has already been entered."
+const on_page_twice = "Another story on that page has this headline."
+
+type Way = entered | edited | corrected
+
+// Gives a story each of these headlines in turn, in one of the ways that a story can get one. It
+// returns those that are saved and drawn, and refuses only repeats.
+fn saved_headlines(way: Way, typed: [Text]) -> List<Text> {
+  edie = start_today(Limits { slots: 30, per_topic: 30, per_source: 30 })
+  drafts = List.filled_by(typed.size, i => Text("Draft {i}"))
+  if way is not :entered {
+    for draft in drafts { _ = enter(edie, draft, "World", "Wire") }
+  }
+
+  open_voting(edie)
+  if way is :corrected { publish(edie) }
+  for i, headline in typed {
+    match way {
+      :entered => { _ = enter(edie, headline, "World", "Wire") }
+      :edited => reword(edie, id_of(edie, drafts[i]), details => { details.headline = headline })
+      :corrected => correct(edie, drafts[i], headline, "A slip")
+    } catch e {
+      expect e.message == if way is :corrected { on_page_twice } else { entered_twice }
+    }
+  }
+
+  if way is not :corrected { publish(edie) }
+  saved = anonymous().send(Server.paper.on_day(today)).page.stories().map(it => Text(it.headline))
+  expect open_tab("/", browser: "visitor").texts(css("article h2")) == saved
+  saved.filter(headline => not drafts.has(headline))
+}
+
+test "a headline is tidied as a source is" {
+  way = each(Way.entered, Way.edited, Way.corrected)
+  play(() => {
+    typed: List<Text> = [
+      "Mayor arrested",
+      "\u{202e}detserra royaM",
+      "Cup final\u{202e}",
+      " Rates\nrise ",
+      "Bud\u{0}get",
+    ]
+
+    expect saved_headlines(way, typed)
+      == ["Mayor arrested", "detserra royaM", "Cup final", "Rates rise", "Budget"]
+  })
+}
+
+test "a space between letters or digits makes another headline, but other spacing doesn't" {
+  way = each(Way.entered, Way.edited, Way.corrected)
+  play(() => {
+    distinct: List<Text> = [
+      "Help is now here", "Help is nowhere", "11 9", "1 19", "Mayor says 'no'",
+    ]
+    repeats: List<Text> = [
+      "HELP  is now here",
+      `Mayor says "no"`,
+      "Mayor says « no »",
+      "Mayor says 「no」",
+    ]
+    expect saved_headlines(way, distinct + repeats) == distinct
   })
 }
