@@ -118,3 +118,42 @@ test "a space between letters or digits makes another headline, but other spacin
     expect saved_headlines(way, distinct + repeats) == distinct
   })
 }
+
+// Each row is one character of a headline, in the ways that it may be typed.
+table Glyph | forms: List<Text>     | is_wordy: Bool {
+  letter    | ["é", "E\u{301}"]     | true
+  syllable  | ["की"]                | true
+  digit     | ["1", "\u{ff11}"]     | true
+  quote     | ["'", "«", "\u{2bc}"] | false
+}
+
+// What may be typed beside a glyph, and what's left of that once it's tidied.
+table Gap          | typed: Str   | tidied: Str {
+  nothing          | ""           | ""
+  space            | " "          | " "
+  spaces           | "\u{a0}\t"   | " "
+  line_break       | "\r\n"       | " "
+  control          | "\u{0}"      | ""
+  direction        | "\u{202e}"   | ""
+  spaced_direction | " \u{2067} " | " "
+  zero_width       | "\u{200b}"   | "\u{200b}"
+}
+
+// Two glyphs make headlines that are often alike.
+test "a headline is saved tidied, unless it reads as an earlier one does" (
+  headlines: [(Gap, Glyph, Gap, Glyph, Gap, u8); 30],
+) {
+  set_time_limit(3m)
+  way = each(Way.entered, Way.edited, Way.corrected)
+  var typed = List<Text>(), expected = List<Text>(), readings = Set<(Glyph, Bool, Glyph)>()
+  for (before, first, between, last, after, form) in headlines {
+    (start, end) = (first.forms[form % first.forms.size], last.forms[form % last.forms.size])
+    typed.push("{before.typed}{start}{between.typed}{end}{after.typed}")
+    is_apart = between.tidied == " " and first.is_wordy and last.is_wordy
+    if readings.add((first, is_apart, last)) {
+      expected.push("{before.tidied}{start}{between.tidied}{end}{after.tidied}".trim())
+    }
+  }
+
+  play(() => { expect saved_headlines(way, typed) == expected })
+}
