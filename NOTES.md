@@ -47,8 +47,9 @@ The remedies, which are to dispute, correct or retract a story:
 - There's one edition for each day. It can be started up to a week ahead, but not for a day that has ended everywhere on Earth. One that's running late can still be voted on and published.
 - An edition can be deleted only while it has no stories and voting hasn't opened.
 - A page has 1 to 30 slots, and an edition up to 200 stories. Stories can still be entered while voting is open.
-- Curators type their own topics and sources. Those that differ only in capitals, spacing, invisible characters or the style of a quote or a dash are the same one, and take the spelling that the edition already has, or that a locked story has. Accents count, except in Greek. All quotation marks are the same one, as are an apostrophe and the 《》 round a Chinese title, and U+FFF9 to U+FFFC are invisible. By the same test, two stories in an edition can't have the same headline.
-- A headline, a topic, a source or a person's name is refused if none of it can be seen. A topic, a source or a name is saved without stray spaces, control characters or marks that set the direction of text.
+- Curators type their own topics and sources. Those that differ only in capitals, spacing, invisible characters or the style of a quote or a dash are the same one, and take the spelling that the edition already has, or that a locked story has. Accents count, except in Greek. All quotation marks are the same one, as are an apostrophe and the 《》 round a Chinese title, and U+FFF9 to U+FFFC are invisible.
+- Two stories in an edition can't have the same headline. That's by the same test, except that it counts whether two letters or digits have space between them. No spacing counts in a headline that has Braille's blank or a Hangul filler, since those may or may not look like a space.
+- A headline, a topic, a source or a person's name is refused if none of it can be seen. Each is saved without stray spaces, control characters or marks that set the direction of text.
 - Editing a story keeps its votes and its place in a tie. Curators are shown what it said at its first vote, and the words that each of its votes was cast for, wherever those differ from what it says now.
 - A vote is refused if the story has changed since the curator saw it.
 - People choose the name that others see, and can change it. Two names are the same by the test that sources use, and one that's taken is refused wherever it's typed.

@@ -4,7 +4,7 @@ import time { Date }
 import server/backend { Tx, User }
 import ./paper { Page }
 import ./records {
-  Amendment, Details, DisputeAction, DisputeStep, Grounds, Label, Note, Story, Words,
+  Amendment, Details, DisputeAction, DisputeStep, Grounds, Headline, Label, Note, Story, Words,
   max_corrections,
 }
 import ./spelling
@@ -59,10 +59,8 @@ export mutation correct(
   reason: Grounds,
 ) {
   claim if succeeds {
-    any source: Label {
-      adds_note(db, old db, seen.value, :correction(Words { ..words, source }), reason)
-        and words.source is some(typed)
-        and is_spelling_of(source, typed)
+    any saved: Words {
+      adds_note(db, old db, seen.value, :correction(saved), reason) and says_the_same(saved, words)
     }
   }
 
@@ -80,10 +78,11 @@ export mutation correct(
   var page = Page(db, day, db.front_pages.get(day) else panic("the story ran"))
   current = page.places.remove(position).details() else panic("it hasn't been retracted")
   others = page.stories()
-  check_headline(current, others, words.headline)
+  headline = corrected_headline(current, others, words.headline)
   source = corrected_source(current, others, words.source, page.limits.per_source)
   check_reason(reason)
-  add_note(edit db, edit tx, day, position, :correction(Words { ..words, source }), reason)
+  corrected = Words { ..words, headline, source }
+  add_note(edit db, edit tx, day, position, :correction(corrected), reason)
 }
 
 export mutation retract(
@@ -123,13 +122,9 @@ fn add_note(
 }
 
 // A headline that stays as it is always passes, since an earlier release checked for less.
-fn check_headline(current: Details, others: [Details], headline: Str) {
-  if headline == current.headline { return }
-  if spelling.looks_empty(headline) { fail calls.invalid("Enter a headline.", field: "headline") }
-  wanted = spelling.likeness(headline)
-  if others.any(other => spelling.likeness(other.headline) == wanted) {
-    fail calls.invalid("Another story on that page has this headline.", field: "headline")
-  }
+fn corrected_headline(current: Details, others: [Details], typed: Headline) -> Headline {
+  if typed == current.headline { return typed }
+  stories.new_headline(others, typed, if_repeated: "Another story on that page has this headline.")
 }
 
 // A source that's left as it is keeps its spelling, even one that only an earlier release allowed.
@@ -165,6 +160,16 @@ fn check_reason(reason: Grounds) {
 
 // ## What the claims mean
 // The code above uses none of these, so that one slip can't change both.
+
+// They're the words that were typed, apart from tidying the headline and spelling the source.
+spec fn says_the_same(saved: Words, typed: Words) -> Bool {
+  (saved.headline == typed.headline or saved.headline == spelling.tidied(typed.headline))
+    and saved.summary == typed.summary
+    and saved.link == typed.link
+    and saved.source is some(source)
+    and typed.source is some(name)
+    and is_spelling_of(source, name)
+}
 
 // It's the name that was typed, tidied or as another story may spell it.
 spec fn is_spelling_of(saved: Str, typed: Str) -> Bool {

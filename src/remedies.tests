@@ -4,8 +4,8 @@ import ./newsroom { story }
 
 test "a story can keep a headline that an earlier release let it share with another" {
   (current, other) = (story("It's on", "Sport", "Post"), story("It’s on", "Local", "Wire"))
-  check_headline(current, [other], "It's on")
-  expect check_headline(current, [other], "IT'S ON") fails e and e.kind is :invalid
+  expect corrected_headline(current, [other], "It's on") == "It's on"
+  expect corrected_headline(current, [other], "IT'S ON") fails e and e.kind is :invalid
 }
 
 test "a story can keep a source that only an earlier release would have saved" {

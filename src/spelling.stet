@@ -57,6 +57,34 @@ fn varies_with_capitals(mark: Char, letter: Char) -> Bool {
   unicode.script(letter) is :greek or (letter == 'i' and mark == '\u{307}')
 }
 
+// Headlines are compared as names are, except that "now here" isn't "nowhere".
+pub fn repeats_headline(headline: Str, others: [Text]) -> Bool {
+  wanted = likeness(headline)
+  others.any(other => likeness(other) == wanted and may_have_same_words(other, headline))
+}
+
+// Braille's blank and Hangul's fillers look like a space in some fonts, and like nothing in others.
+fn may_have_same_words(first: Str, second: Str) -> Bool {
+  blanks = ["\u{2800}", "\u{115f}", "\u{1160}", "\u{3164}", "\u{ffa0}"]
+  blanks.any(blank => first.contains(blank) or second.contains(blank))
+    or spaced_likeness(first) == spaced_likeness(second)
+}
+
+// It keeps a space between two letters or digits, even if the first has an accent.
+fn spaced_likeness(headline: Str) -> Text {
+  var plain = "", follows_word = false
+  for word in unicode.words(headline) {
+    for position, char in likeness(word).chars.list() {
+      is_wordy = unicode.is_letter(char) or unicode.is_digit(char)
+      if position == 0 and follows_word and is_wordy { plain.push(' ') }
+      if unicode.mark_category(char) is none { follows_word = is_wordy }
+      plain.push_char(char)
+    }
+  }
+
+  plain
+}
+
 // The saved types refuse a blank, but `is_blank` doesn't know most of the invisible characters.
 pub fn looks_empty(text: Str) -> Bool { likeness(text).is_empty() }
 

@@ -4,7 +4,7 @@ import ./account
 import ./main { play }
 import ./newsroom { enter, reword, start_today, story, today }
 import ./people
-import ./records { Label }
+import ./records { Headline, Label }
 import ./stories
 
 // Each row is one piece of a name, in the ways that keyboards, word processors and capitals give
@@ -128,6 +128,21 @@ test "a spelling that others will be given has no control characters" {
 
   // Persian needs its joiners, and so do some emoji.
   for name in ["می\u{200c}خوانیم", "👩\u{200d}🔬"] { expect as_known(name, []) == name }
+}
+
+test "a blank that may look like a space doesn't get a headline in twice" {
+  for blank in ["\u{2800}", "\u{115f}", "\u{1160}", "\u{3164}", "\u{ffa0}"] {
+    for other in ["now here", "nowhere"] {
+      expect repeats_headline("now{blank}here", [other])
+      expect repeats_headline(other, ["now{blank}here"])
+    }
+  }
+}
+
+// stories.stet panics if it isn't a headline.
+test "a tidied headline is still a headline, and repeats the one that was typed" (typed: Headline) {
+  if looks_empty(typed) { return }
+  expect Headline.of(tidied(typed)) is not none and repeats_headline(tidied(typed), [typed])
 }
 
 // stories.stet panics if it isn't a label.

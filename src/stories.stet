@@ -2,7 +2,7 @@
 import calls { Edit, Seen }
 import time { Date }
 import server/backend { Tx, User }
-import ./records { Details, Label, Story }
+import ./records { Details, Headline, Label, Story }
 import ./spelling
 import ./state { State }
 
@@ -36,8 +36,8 @@ export mutation add(user: User, edit db: State, edit tx: Tx, day: Date, details:
     fail calls.invalid("This edition already has {max_stories} stories, which is all it can take.")
   }
 
-  check_headline(others, details.headline)
-  labeled = with_known_labels(others, details)
+  headline = new_headline(others, details.headline)
+  labeled = with_known_labels(others, Details { ..details, headline })
 
   // Each id sorts after the earlier ones, which keeps the stories in the order they were entered.
   id = tx.new_id()
@@ -56,8 +56,8 @@ export mutation update(
 ) -> Details {
   story = db.story_to_change(user, tx, day, id)
   others = db.stories_of(user, day).filter(row => row.0 != id).map(((_, other)) => other.details)
-  typed = change.over(story.details)
-  check_headline(others, typed.headline)
+  var typed = change.over(story.details)
+  typed.headline = new_headline(others, typed.headline)
   details = if story.as_first_voted is none {
     with_known_labels(others, typed)
   } else {
@@ -80,12 +80,20 @@ export mutation remove(user: User, edit db: State, edit tx: Tx, seen: Seen<SeenS
 }
 
 // A headline that's already there is refused, since the two would split their votes, or both run.
-fn check_headline(others: [Details], headline: Str) {
-  if spelling.looks_empty(headline) { fail calls.invalid("Enter a headline.", field: "headline") }
-  wanted = spelling.likeness(headline)
-  if others.any(other => spelling.likeness(other.headline) == wanted) {
-    fail calls.invalid("That headline has already been entered.", field: "headline")
+// A correction's headline is checked and tidied by this too.
+pub fn new_headline(
+  others: [Details],
+  typed: Headline,
+  if_repeated: Str = "That headline has already been entered.",
+) -> Headline {
+  if spelling.looks_empty(typed) { fail calls.invalid("Enter a headline.", field: "headline") }
+  headline = Headline.of(spelling.tidied(typed))
+    else panic("tidying leaves what can be seen, and adds nothing")
+  if spelling.repeats_headline(headline, others.map(other => Text(other.headline))) {
+    fail calls.invalid(if_repeated, field: "headline")
   }
+
+  headline
 }
 
 // Gives the topic and the source the spellings that the edition's other stories have.
