@@ -5,10 +5,11 @@ import server/scenarios { TestClient, anonymous }
 import ./board { Board, BoardStory }
 import ./editions { Plan }
 import ./history
+import ./main { change_data }
 import ./paper
 import ./people { invited }
 import ./publishing
-import ./records { Details, Grounds, Headline, Label, Limits, Words }
+import ./records { Details, Grounds, Headline, Label, Limits, Story, Words }
 import ./remedies { Version }
 import ./stories { SeenStory }
 import ./votes
@@ -193,4 +194,15 @@ pub fn sent_to_visitors(words: [Str]) -> List<Text> {
 
   expect replies.all(reply => reply.status() == 200)
   words.filter(word => replies.any(reply => reply.contains(word))).map(word => Text(word))
+}
+
+// ## Earlier releases
+
+// Adds stories to today's edition just as they're given, and restarts the server.
+pub fn enter_as_before(stories: [Details]) {
+  change_data((db, tx) => {
+    for details in stories {
+      db.add_story(today, tx.new_id(), Story { details, author_id: "", entered_at: tx.now })
+    }
+  })
 }
