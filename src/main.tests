@@ -19,12 +19,19 @@ pub fn play(scene: fn()) {
   scenarios.run(main, settings: settings, scene)
 }
 
-// Stops the server and changes its data, to leave it as an earlier release would have.
-pub fn change_data(change: saved_state.Edit<State, (), error.Error>) {
+// Stops the server and changes its data, to leave it as an earlier release would have. The rules
+// take the change for that user's.
+pub fn change_data(user_id: Str = "", change: saved_state.Edit<State, (), error.Error>) {
   scenarios.kill()
   scenarios.main_host().run_function(() => {
-    with saved_state.Store = database.open(state.store_options) {
-      database.change(rules.no_caller(), change)
+    var store = database.open(state.store_options)
+    operator = store.operator()
+    with saved_state.Store = edit store {
+      database.change(rules.no_caller(), (db, tx) => {
+        if not user_id.is_empty() { tx.act_for(operator, user_id) }
+        change(edit db, edit tx)
+      })
+
       database.close()
     }
   })

@@ -7,7 +7,7 @@ import ./editions { Plan }
 import ./history
 import ./main { change_data }
 import ./paper
-import ./people { invited }
+import ./people { account_id, invited }
 import ./publishing
 import ./records { Details, Grounds, Headline, Label, Limits, Story, Words }
 import ./remedies { Version }
@@ -199,10 +199,11 @@ pub fn sent_to_visitors(words: [Str]) -> List<Text> {
 // ## Earlier releases
 
 // Adds stories to today's edition just as they're given, and restarts the server.
-pub fn enter_as_before(stories: [Details]) {
-  change_data((db, tx) => {
+pub fn enter_as_before(author: Str, stories: [Details]) {
+  author_id = account_id(author)
+  change_data(user_id: author_id, (db, tx) => {
     for details in stories {
-      db.add_story(today, tx.new_id(), Story { details, author_id: "", entered_at: tx.now })
+      db.add_story(today, tx.new_id(), Story { details, author_id, entered_at: tx.now })
     }
   })
 }
