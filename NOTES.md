@@ -51,6 +51,7 @@ The remedies, which are to dispute, correct or retract a story:
 - Two stories in an edition can't have the same headline. That's by the same test, except that it counts whether two letters or digits have space between them. No spacing counts in a headline that has Braille's blank or a Hangul filler, since those may or may not look like a space.
 - A headline, a topic, a source or a person's name is refused if none of it can be seen. Each is saved without stray spaces, control characters or marks that set the direction of text.
 - Editing a story keeps its votes and its place in a tie. Curators are shown what it said at its first vote, and the words that each of its votes was cast for, wherever those differ from what it says now.
+- Words, slots and names that an earlier release saved stay as they are, even where they'd now be refused or count as one. An edit or a correction only checks and tidies the parts that it changes.
 - A vote is refused if the story has changed since the curator saw it.
 - People choose the name that others see, and can change it. Two names are the same by the test that sources use, and one that's taken is refused wherever it's typed.
 - People may respell their own name, and be invited again under it. It's free again once they change it, or their invitation is withdrawn. Accounts that an earlier release let share a name keep it.

@@ -5,11 +5,11 @@ import server/scenarios { TestClient, anonymous }
 import ./account
 import ./main { play }
 import ./newsroom {
-  board_for, correct, correct_source, curator, dispute, enter, id_of, open_voting, publish, retract,
-  reword, start_today, today,
+  board_for, correct, correct_source, curator, dispute, enter, enter_as_before, story, id_of,
+  open_voting, publish, retract, reword, start_today, today,
 }
 import ./paper
-import ./records { Limits }
+import ./records { Details, Limits }
 
 with scenarios, test_tabs
 
@@ -156,4 +156,30 @@ test "a headline is saved tidied, unless it reads as an earlier one does" (
   }
 
   play(() => { expect saved_headlines(way, typed) == expected })
+}
+
+// ## What an earlier release saved
+
+test "an edit leaves alone the words and slots that would now be refused, or count as one" {
+  play(() => {
+    edie = start_today(Limits { slots: 6, per_topic: 1, per_source: 1 })
+    saved: List<Details> = [
+      story("Mayor says 'no'", "'World'", "Wire"),
+      story(`Mayor says "no"`, "«World»", "Wire\u{fffc}"),
+      story("Cup final\u{202e}", "Sport", "Post"),
+      story("\u{fffc}", "\u{fffc}", "\u{fffc}"),
+    ]
+
+    enter_as_before("Edie", saved)
+    for shown in board_for(edie).stories {
+      reword(edie, shown.id, details => { details.summary = "More soon." })
+    }
+
+    expect enter(edie, "Cup final", "Local", "Blog") fails e and e.message == entered_twice
+    _ = enter(edie, "Rates rise", "Economy", "Wire\u{fffc}\u{fffc}")
+    open_voting(edie)
+    publish(edie)
+    expect anonymous().send(Server.paper.on_day(today)).page.stories()
+      == saved.map(details => Details { ..details, summary: "More soon." })
+  })
 }

@@ -57,9 +57,14 @@ export mutation update(
   story = db.story_to_change(user, tx, day, id)
   others = db.stories_of(user, day).filter(row => row.0 != id).map(((_, other)) => other.details)
   var typed = change.over(story.details)
-  typed.headline = new_headline(others, typed.headline)
+
+  // Words that are left as they are stay so, even those that only an earlier release allowed.
+  if typed.headline != story.details.headline {
+    typed.headline = new_headline(others, typed.headline)
+  }
+
   details = if story.as_first_voted is none {
-    with_known_labels(others, typed)
+    with_known_labels(others, typed, saved: story.details)
   } else {
     with_locked_labels(story.details, typed)
   }
@@ -96,14 +101,16 @@ pub fn new_headline(
   headline
 }
 
-// Gives the topic and the source the spellings that the edition's other stories have.
-fn with_known_labels(others: [Details], typed: Details) -> Details {
-  if spelling.looks_empty(typed.topic) { fail calls.invalid("Enter a topic.", field: "topic") }
-  Details {
-    ..typed,
-    topic: known_label(typed.topic, others.map(other => other.topic)),
-    source: known_source(others, typed.source),
+// Gives a new topic or source the spelling that the edition's other stories have.
+fn with_known_labels(others: [Details], typed: Details, saved: Details? = none) -> Details {
+  var details = copy typed
+  if typed.topic != saved?.topic {
+    if spelling.looks_empty(typed.topic) { fail calls.invalid("Enter a topic.", field: "topic") }
+    details.topic = known_label(typed.topic, others.map(other => other.topic))
   }
+
+  if typed.source != saved?.source { details.source = known_source(others, typed.source) }
+  details
 }
 
 // A correction's source is checked and spelled by this too.
