@@ -50,6 +50,7 @@ The remedies, which are to dispute, correct or retract a story:
 - Curators type their own topics and sources. Those that differ only in capitals, spacing, invisible characters or the style of a quote or a dash are the same one, and take the spelling that the edition already has, or that a locked story has. Accents count, except in Greek. All quotation marks are the same one, as are an apostrophe and the 《》 round a Chinese title, and U+FFF9 to U+FFFC are invisible.
 - Two stories in an edition can't have the same headline. That's by the same test, except that it counts whether two letters or digits have space between them. No spacing counts in a headline that has Braille's blank or a Hangul filler, since those may or may not look like a space.
 - A headline, a topic, a source or a person's name is refused if none of it can be seen. Each is saved without stray spaces, control characters or marks that set the direction of text.
+- No mark that sets the direction of text turns the app's own words backward. A summary, a link, a reason and whatever an earlier release saved keep their marks, but are quoted without them wherever the app's words follow.
 - Editing a story keeps its votes and its place in a tie. Curators are shown what it said at its first vote, and the words that each of its votes was cast for, wherever those differ from what it says now.
 - Words, slots and names that an earlier release saved stay as they are, even where they'd now be refused or count as one. An edit or a correction only checks and tidies the parts that it changes.
 - A vote is refused if the story has changed since the curator saw it.

@@ -23,6 +23,10 @@ dialog { overflow-wrap: anywhere }
 
 .hint { margin: -.5rem 0 0; color: var(--muted-foreground); font-size: .8125rem }
 
+/* In a form's question about a clash, the other person's text may leave a direction mark open. So
+   catalogs/en.json puts that text last, and this ends its paragraph before the buttons. */
+.field-error > span { display: block }
+
 /* The number of a story's slot on the page. */
 .slot {
   display: inline-grid;

@@ -1,6 +1,7 @@
 // Curators type topics and sources freely. If "Sky News" and "sky  news" counted as two sources,
 // each would get its own share of the page.
 import unicode
+import ../share/direction
 
 // What the limits count a saved name as. Capitals, spaces and invisible characters don't count.
 // Published editions are judged by this too, so to match more names, change `likeness` instead.
@@ -106,11 +107,7 @@ pub fn tidied(name: Str) -> Text {
 }
 
 // Unicode's control characters, and those that set the direction of text.
-fn is_control(char: Char) -> Bool {
-  unicode.category(char) is :control
-    or char is '\u{61c}' | '\u{200e}' | '\u{200f}' | '\u{202a}'..='\u{202e}'
-      | '\u{2066}'..='\u{2069}'
-}
+fn is_control(char: Char) -> Bool { unicode.category(char) is :control or direction.is_mark(char) }
 
 // Keeps the first spelling of each name.
 pub fn distinct(names: [Text]) -> List<Text> {

@@ -2,6 +2,7 @@
 import icons { Icon }
 import locale
 import time { Date }
+import ../../share/direction { unmarked }
 import ../../src/board { Board, Withdrawal }
 import ../../src/records { Stage }
 import ./board_panels { BalancePanel, LimitsPanel, MethodPanel, PagePanel }
@@ -43,7 +44,7 @@ view Withdrawals(withdrawals: List<Withdrawal>) {
   <ul class="alert warning withdrawals" aria-label="Withdrawn votes">
     for i, withdrawal in withdrawals key i {
       <li>
-        <bdi>{withdrawal.voter}</bdi>
+        <bdi>{unmarked(withdrawal.voter)}</bdi>
         "'s votes were withdrawn when their account was disabled on "
         <Time at={withdrawal.at}/>
         "."

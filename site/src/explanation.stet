@@ -1,5 +1,6 @@
 // Tells a curator which selected stories crowded one out, and what it would take to get it in.
 import locale
+import ../../share/direction { unmarked }
 import ../../src/board { Board, BoardStory, Explanation, Reason }
 import ./standings { page_of }
 import ./wording { votes_phrase }
@@ -34,8 +35,8 @@ pub view CrowdedOut(board: Board, story: BoardStory, explanation: Explanation) {
 
 fn reason_title(reason: Reason, story: BoardStory) -> Text {
   match reason.limit {
-    :topic => "The topic {story.details.topic} is at its limit."
-    :source => "The source {story.details.source} is at its limit."
+    :topic => "The topic {unmarked(story.details.topic)} is at its limit."
+    :source => "The source {unmarked(story.details.source)} is at its limit."
     :page => "The page is full."
   }
 }
@@ -54,7 +55,7 @@ view Rivals(slots: List<Int>, page: List<BoardStory>, story: BoardStory) {
       <li>
         <span class="slot small">"{slot}"</span>
         <span>
-          <a href="#story-{rival.id}">{rival.details.headline}</a>
+          <a href="#story-{rival.id}">{unmarked(rival.details.headline)}</a>
           " "
           <small>
             {votes_phrase(rival.voters.size)}

@@ -4,6 +4,7 @@ import extra/data_table { DataTable }
 import widgets/dialog
 import widgets/menus
 import widgets/toasts
+import ../../share/direction { unmarked }
 import ../../src/account
 import ../../src/people { Person }
 import ../../src/roles { Role }
@@ -64,7 +65,7 @@ view PersonMenu(person: Person, is_admin: Bool) {
 
     detail = "Their votes will be withdrawn from every unpublished edition, and its board will say so. This also withdraws each unaccepted invitation that they were the last to send. Enabling them won't bring any of those back."
     if await dialog.confirm(
-      "Disable {person.name}?",
+      "Disable {unmarked(person.name)}?",
       detail: detail,
       accept: "Disable account",
       is_destructive: true,

@@ -11,7 +11,7 @@ import ../../src/publishing { Preview }
 import ../../src/records { Details }
 import ./layout { Newsroom }
 import ./newspaper { Newspaper }
-import ./wording { slots_phrase }
+import ./wording { quoted, slots_phrase }
 
 view PreviewScreen(day: Date) at "/desk/{day}/preview" in Newsroom {
   live board = await Server.board.show(day)
@@ -64,7 +64,7 @@ view PreviewScreen(day: Date) at "/desk/{day}/preview" in Newsroom {
 }
 
 fn withholding(stories: [Details]) -> Text {
-  headlines = locale.list(stories.map(story => "“{story.headline}”"))
+  headlines = locale.list(stories.map(story => quoted(story.headline)))
   verb = if stories.size == 1 { "is" } else { "are" }
   "{headlines} {verb} disputed, and will be withheld for good."
 }

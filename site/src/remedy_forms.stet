@@ -6,6 +6,7 @@ import ../../src/board { BoardStory }
 import ../../src/records { Details, Words }
 import ../../src/remedies { Version }
 import ./layout { Field }
+import ./wording { quoted }
 
 pub table RemedyForm | label: Str {
   dispute            | "Dispute"
@@ -73,7 +74,7 @@ view DisputeForm(seen: Seen<Version>, headline: Str, on.close) {
       await on.close()
     }
   >
-    <h2>"Dispute “{headline}”"</h2>
+    <h2>"Dispute {quoted(headline)}"</h2>
     <p>
       "Its votes stay, and its voters are asked to think again. If it has a slot at publishing and is still disputed, it will be withheld."
     </p>
@@ -125,7 +126,7 @@ view RetractionForm(seen: Seen<Version>, headline: Str, on.close) {
       await on.close()
     }
   >
-    <h2>"Retract “{headline}”?"</h2>
+    <h2>"Retract {quoted(headline)}?"</h2>
     <p>
       <strong>"This is final. "</strong>
       "Visitors will get only a notice in its place, without its words, topic, source or corrections."

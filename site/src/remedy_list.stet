@@ -1,4 +1,5 @@
 // What editors have done about a story, as every curator sees it.
+import ../../share/direction { unmarked }
 import ../../src/board { Board, BoardStory }
 import ../../src/history { Remedy, Rewording, Status }
 import ./layout { Time }
@@ -46,7 +47,7 @@ view Entry(remedy: Remedy) {
 }
 
 view Signed(remedy: Remedy, deed: Str, reason: Str = "") {
-  <p class="signature"><bdi>{remedy.editor}</bdi> " {deed} on " <Time at={remedy.at}/> "."</p>
+  <p class="signature"><bdi>{unmarked(remedy.editor)}</bdi> " {deed} on " <Time at={remedy.at}/> "."</p>
   if not reason.is_empty() { <p class="grounds">{reason}</p> }
 }
 

@@ -4,6 +4,7 @@ import icons { Icon }
 import locale
 import widgets/dialog
 import widgets/relative_time { RelativeTime }
+import ../../share/direction { unmarked }
 import ../../share/links
 import ../../src/board { Board, BoardStory, Standing, Wording }
 import ../../src/records { Details }
@@ -14,6 +15,7 @@ import ./remedy_list { RemedyList, StatusBadge }
 import ./story_forms { EditStoryDialog }
 import ./topics { TopicBadge }
 import ./vote_button { FinalTally, VoteButton }
+import ./wording { quoted }
 
 pub view StoryRow(board: Board, story: BoardStory, ...li) {
   live details = story.details
@@ -36,7 +38,7 @@ pub view StoryRow(board: Board, story: BoardStory, ...li) {
         <StatusBadge status={story.history.status}/>
         <TopicBadge board={board} topic={@details.topic}/>
         <Source details={@details}/>
-        <span>"{story.author}, " <RelativeTime at={story.entered_at} is_past={true}/></span>
+        <span>"{unmarked(story.author)}, " <RelativeTime at={story.entered_at} is_past={true}/></span>
         if story.may_edit {
           <button class="link" aria-label="Edit {@details.headline}" on.click={@is_editing = true}>
             "Edit"
@@ -46,7 +48,7 @@ pub view StoryRow(board: Board, story: BoardStory, ...li) {
         <RemedyButtons day={board.day} story={story} on.open={@remedy = value}/>
       </div>
       if not story.voters.is_empty() {
-        <p class="byline">"Backed by {locale.list(story.voters)}"</p>
+        <p class="byline">"Backed by {unmarked(locale.list(story.voters))}"</p>
       }
       if not story.earlier_wordings.is_empty() { <Earlier wordings={story.earlier_wordings}/> }
       if not story.history.remedies.is_empty() { <RemedyList board={board} story={story}/> }
@@ -99,7 +101,7 @@ view Earlier(wordings: List<Wording>) {
         if not details.summary.is_blank() { <p>{details.summary}</p> }
         if details.link is some(link) { <p>{link}</p> }
         if not wording.voters.is_empty() {
-          <small>"{locale.list(wording.voters)} voted for these words."</small>
+          <small>"{unmarked(locale.list(wording.voters))} voted for these words."</small>
         }
       </div>
     }
@@ -114,7 +116,7 @@ view RemoveButton(story: SeenStory) {
     aria-label="Remove {story.details.headline}"
     on.click={
       asked = @decision.seen
-      question = "Remove “{asked.value.details.headline}”?"
+      question = "Remove {quoted(asked.value.details.headline)}?"
       if await dialog.confirm(question, accept: "Remove story", is_destructive: true) {
         await Server.stories.remove(asked)
       }

@@ -1,4 +1,5 @@
 // Phrases that several screens use.
+import ../../share/direction { unmarked }
 import ../../src/records { Limits, Stage }
 
 pub table stage_name(stage: Stage) -> Str {
@@ -7,6 +8,7 @@ pub table stage_name(stage: Stage) -> Str {
   :published => "Published"
 }
 
+pub fn quoted(headline: Str) -> Text { "“{unmarked(headline)}”" }
 pub fn slots_phrase(count: Int) -> Text { count.with_noun("slot", "slots") }
 pub fn votes_phrase(count: Int) -> Text { count.with_noun("vote", "votes") }
 
