@@ -1,16 +1,17 @@
 // Correcting the source of a story that ran.
 import tasks
 import test_tabs { css, open_tab }
-import server/scenarios { anonymous, kill, start, wait }
+import server/scenarios { TestClient, anonymous, kill, start, wait }
 import ./board { Board }
 import ./history { History }
 import ./main { play }
 import ./newsroom {
-  Team, board_for, correct, correct_source, published_mayor_day, remedies_of, retract,
-  second_editor, on_board, sent_to_visitors, today, todays_board, version_of,
+  enter_as_before, open_voting, publish, start_today, story, Team, board_for, correct,
+  correct_source, published_mayor_day, remedies_of, retract, second_editor, on_board,
+  sent_to_visitors, today, todays_board, version_of,
 }
 import ./paper { Page }
-import ./records { Words }
+import ./records { Limits, SlotCount, Words }
 import ./remedies
 
 with scenarios, test_tabs
@@ -265,5 +266,72 @@ test "if two corrections race for a source's last slot, exactly one of them is s
         expect replies[0].contains(source_is_full) and sources() == ["Blog", "Wire", "Wire"]
       }
     })
+  })
+}
+
+// ## Respelling a source
+
+// The headlines are "Story 0" and so on, and each story has a slot.
+fn publish_from(credits: [Text], per_source: SlotCount) -> TestClient {
+  edie = start_today(Limits { slots: 6, per_topic: 6, per_source })
+  enter_as_before(
+    "Edie",
+    List.filled_by(credits.size, i => story("Story {i}", "World", credits[i])),
+  )
+  open_voting(edie)
+  publish(edie)
+  edie
+}
+
+fn check_visitors_read(credits: [Text], count: Str) {
+  visitor = open_tab("/", browser: "visitor")
+  expect visitor.texts(css(".credit")) == credits and sources() == credits
+  expect visitor.texts(css(".dateline span")) == ["{credits.size} stories · 1 topic · {count}"]
+  visitor.close()
+}
+
+// As it ran, as it should have, and a third way.
+fn each_respelling() -> (Text, Text, Text) {
+  each(("bbc", "BBC", "Bbc"), ("O'Hare Post", "O’Hare Post", "o‘hare post"))
+}
+
+test "two stories can respell their source one at a time, and it's still one source" {
+  (wrong, right, _) = each_respelling()
+  play(() => {
+    edie = publish_from([wrong, wrong, "Blog"], 2)
+    correct_source(edie, "Story 0", " {right}\u{202e}", "We misspelled it")
+    check_visitors_read([right, wrong, "Blog"], "2 sources")
+    for typed in [copy right, copy wrong] {
+      expect correct_source(edie, "Story 2", typed, wrong_outlet) fails e
+        and e.message == source_is_full
+    }
+
+    correct_source(edie, "Story 1", right, "We misspelled it")
+    check_visitors_read([right, right, "Blog"], "2 sources")
+    expect todays_page().places.map(it => if it is :story(_, notes) { notes.size } else { 0 })
+      == [1, 1, 0]
+    expect board_for(edie).stories.map(it => Text(it.details.source)) == [wrong, wrong, "Blog"]
+  })
+}
+
+test "a story that's corrected from another source takes the spelling that's highest on the page" {
+  (wrong, right, other) = each_respelling()
+  play(() => {
+    edie = publish_from([wrong, wrong, "Blog"], 3)
+    correct_source(edie, "Story 0", right, "We misspelled it")
+    correct_source(edie, "Story 2", other, wrong_outlet)
+    check_visitors_read([right, wrong, right], "1 source")
+  })
+}
+
+test "a source that an earlier release let over its limit can be respelled, but can't grow" {
+  play(() => {
+    edie = publish_from(["Wire", "Wire\u{fffc}", "Blog"], 1)
+    for headline in ["Story 0", "Story 1"] { correct(edie, headline, headline, "Only a note") }
+    check_visitors_read(["Wire", "Wire\u{fffc}", "Blog"], "2 sources")
+    correct_source(edie, "Story 1", "Wire", "It had a stray character")
+    check_visitors_read(["Wire", "Wire", "Blog"], "2 sources")
+    expect correct_source(edie, "Story 2", each("Wire", "Wire\u{fffc}"), wrong_outlet) fails e
+      and e.message == source_is_full
   })
 }
