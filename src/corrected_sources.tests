@@ -236,7 +236,7 @@ test "a correction can't take a source over its limit, until another story leave
     // A story doesn't crowd itself out.
     correct(edie, "Cup final", "Cup replay", "A slip")
     correct_source(edie, "Cup final", "WIRE", "It's in capitals")
-    expect sources() == ["Blog", "Wire", "Wire"]
+    expect sources() == ["Blog", "Wire", "WIRE"]
 
     if each(false, true) {
       retract(edie, "Rates rise", "Untrue")
@@ -333,5 +333,41 @@ test "a source that an earlier release let over its limit can be respelled, but 
     check_visitors_read(["Wire", "Wire", "Blog"], "2 sources")
     expect correct_source(edie, "Story 2", each("Wire", "Wire\u{fffc}"), wrong_outlet) fails e
       and e.message == source_is_full
+  })
+}
+
+table Outlet | spellings: List<Text> {
+  ohare      | ["O'Hare", "O’HARE", "O«Hare"]
+  sky        | ["Sky-News", "sky\u{2013}news", "Sky -News\u{fffc}"]
+  isik       | ["Işık", "IŞIK", "İşik"]
+}
+
+type Pick = Int where 0 <= it <= 2
+
+test "an accepted source shows, and however it's respelled it gets one share of the page" (
+  corrections: [(Pick, Outlet, Pick); 16],
+) {
+  set_time_limit(3m)
+  limit = each(1, 2, 3)
+  play(() => {
+    var credits = Outlet.all.map(outlet => (outlet, outlet.spellings[0]))
+    edie = publish_from(credits.map(it => it.1), limit)
+    for (position, outlet, spelling) in corrections {
+      (headline, typed) = ("Story {position}", outlet.spellings[spelling])
+      holders = credits.filter(it => it.0 == outlet).map(it => it.1)
+      is_own = credits[position].0 == outlet
+      if is_own or holders.size < limit {
+        correct_source(edie, headline, typed, wrong_outlet)
+        credits[position] = (outlet, if is_own { typed } else { holders.first() else typed })
+      } else {
+        expect correct_source(edie, headline, typed, wrong_outlet) fails e
+          and e.message == source_is_full
+      }
+
+      expect sources() == credits.map(it => it.1)
+    }
+
+    count = Set.of(credits.map(it => it.0)).size
+    check_visitors_read(credits.map(it => it.1), count.with_noun("source", "sources"))
   })
 }

@@ -291,7 +291,8 @@ fn play_step(edit model: Model, edit people: List<TestClient>, step: Step, headl
     }
     :credit(person, pick, source, is_shouted) => {
       typed = as_typed(source, is_shouted)
-      credit = spelled_among(model.beside(pick), typed)
+      is_own = model.stories[model.at(pick)].credit.lower_ascii() == source.name
+      credit = if is_own { Text(typed.trim()) } else { spelled_among(model.beside(pick), typed) }
       edit saved = model.stories[model.at(pick)]
       correct_source(people[Int(person)], saved.headline, typed, headline)
       saved.credit = credit
