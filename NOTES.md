@@ -1,7 +1,7 @@
 # Notes
 
 ## Open questions
-- **May a correction take a source over its limit?** The ticket on sources doesn't say, and a page never has more of one source than the limit, so that correction is refused. The wrong name then stays, and the editor can only add a note or retract a story. If it were allowed, a page could show three stories from one source above its own line that says "at most 2".
+None.
 
 ## Rules that always hold
 Who may do what:
@@ -15,7 +15,7 @@ Who may do what:
 Filling the page:
 - Stories are taken by votes, and the one that was entered first wins a tie, whatever the server's clock said.
 - A story is skipped only when the page is full, or its topic or its source has all the slots that it may take. So a story with no votes runs if there's room, and an editor has no veto but the remedies below.
-- The page never has more stories than slots, or more of one topic or one source than the limit. That holds after a correction too.
+- The page never has more stories than slots, or more of one topic or one source than the limit. However a source is respelled, it gets one share, and a correction may not take it over its limit. Spellings that an earlier release saved as two keep the slots that it gave them.
 - Every skipped story is explained by the selected stories that crowded it out.
 - What's published is the page that the votes gave, less the stories that are disputed then, and the one that the editor was last asked about. If it has changed since, even while they were signed out, nothing is published until they're asked afresh.
 
@@ -71,8 +71,8 @@ The remedies, which are to dispute, correct or retract a story:
 - The preview and the question before publishing name each story that will be withheld. Publishing is refused if those have changed since, even if the rest of the page hasn't.
 - Editions that an earlier release published can be corrected and retracted too.
 - A correction changes any of a headline, a source, a summary and a link, or only adds a note. A new headline can't be the same as another that visitors can read on that page, so it may be one that was skipped, withheld, retracted or corrected away.
-- A new source is checked and tidied like a new story's. It takes the spelling of another story that visitors can read on that page, or else it's as typed. So two stories that share a source can't respell it one at a time.
-- A new source is refused if the other stories that visitors can read on that page already fill its limit. A source that's left as it is always passes, and keeps its spelling.
+- A new source is checked and tidied like a new story's. If it respells the story's own source, it's saved as typed, even at that source's limit, and other stories keep their spellings. Otherwise it takes the spelling that's highest on the page that visitors read, or else it's as typed. A page counts all of a source's spellings as one source.
+- A change to another source is refused if the other stories that visitors can read on that page already fill its limit. A source that's left as it is always passes, and keeps its spelling.
 - A correction that an earlier release saved leaves its story's source as it was published.
 - A story's corrections are under it, oldest first, each with its reason and time. A retracted story's place says once that it was retracted, with only when and why, and so does the Corrections page. A page that loses every story is still that day's page.
 - The archive, the Desk's lead, a published edition's preview and a page's counts follow corrections, and leave out withheld and retracted stories. The archive says how many corrections and retractions each edition shows.

@@ -245,7 +245,7 @@ test "a correction can't take a source over its limit, until another story leave
     }
 
     tab.click("Publish correction")
-    expect sources()[0] == "Wire"
+    expect sources()[0] == "WIRE"
   })
 }
 
@@ -301,6 +301,7 @@ test "two stories can respell their source one at a time, and it's still one sou
     edie = publish_from([wrong, wrong, "Blog"], 2)
     correct_source(edie, "Story 0", " {right}\u{202e}", "We misspelled it")
     check_visitors_read([right, wrong, "Blog"], "2 sources")
+    expect edie.open_tab("{todays_board}/preview").is_visible("3 stories · 1 topic · 2 sources")
     for typed in [copy right, copy wrong] {
       expect correct_source(edie, "Story 2", typed, wrong_outlet) fails e
         and e.message == source_is_full

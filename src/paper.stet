@@ -4,6 +4,7 @@ import time { Date }
 import server/backend { Now, User }
 import ./records { Details, FrontPage, Limits, Note, Words, retraction_among }
 import ./schedule
+import ./spelling
 import ./state { State }
 
 // All that a visitor is shown of a note.
@@ -61,8 +62,13 @@ pub fn Place.details(self) -> Details? {
 // The stories that visitors can read, in order.
 pub fn Page.stories(self) -> List<Details> { @places.filter_map(place => place.details()) }
 
+// Corrections can leave a source with several spellings, and the browser can't match those.
+pub fn Page.source_count(self) -> Int {
+  spelling.distinct(@stories().map(story => Text(story.source))).size
+}
+
 // A published page, with the days of those on either side of it.
-pub data Issue { page: Page, earlier: Date?, later: Date? }
+pub data Issue { page: Page, source_count: Int, earlier: Date?, later: Date? }
 
 // It counts the corrections and retractions that visitors can read.
 pub data ArchivedIssue { key day: Date, headlines: List<Text>, corrections: Int, retractions: Int }
@@ -194,7 +200,8 @@ pub fn lead(db: State, day: Date) -> Text? {
 
 fn issue(db: State, day: Date) -> Issue? {
   page = Page(db, day, try db.front_pages.get(day))
-  Issue { page, earlier: day_before(db, day), later: day_after(db, day) }
+  source_count = page.source_count()
+  Issue { page, source_count, earlier: day_before(db, day), later: day_after(db, day) }
 }
 
 fn first_day(db: State) -> Date? {

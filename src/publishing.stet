@@ -8,11 +8,14 @@ import ./schedule
 import ./state { State }
 
 // The page only counts the stories that are withheld, and the editor has to know which they are.
-pub data Preview { page: Page, withheld: List<Details> }
+pub data Preview { page: Page, source_count: Int, withheld: List<Details> }
+
+fn Preview.new(take page: Page, take withheld: List<Details>) -> Preview {
+  Preview { source_count: page.source_count(), page, withheld }
+}
 
 export query preview(user: User, db: State, day: Date) -> Preview {
-  page = Page(db, day, db.page_so_far(user, day))
-  Preview { page, withheld: db.withheld_so_far(user, day) }
+  Preview(Page(db, day, db.page_so_far(user, day)), db.withheld_so_far(user, day))
 }
 
 // When this day's page would become the home page, if it were published now and had to wait. The
@@ -37,7 +40,7 @@ export mutation publish(user: User, edit db: State, edit tx: Tx, seen: Seen<Prev
 
   page = db.page_so_far(user, day)
   withheld = db.withheld_so_far(user, day)
-  seen.check_unchanged(Preview { page: Page(db, day, page), withheld })
+  seen.check_unchanged(Preview(Page(db, day, page), withheld))
   if page.stories.is_empty() and page.withheld > 0 {
     fail calls.forbidden("Every selected story is disputed, so there's nothing to publish.")
   }

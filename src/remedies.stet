@@ -132,10 +132,18 @@ fn corrected_source(current: Details, others: [Details], typed: Label?, limit: I
   claim if succeeds { typed is some(name) and is_spelling_of(result, name) }
   claim if typed == current.source { succeeds and result == current.source }
 
+  // A story only goes to another source if that has a slot left, under any of its spellings.
+  claim if succeeds and spelling.likeness(result) != spelling.likeness(current.source) {
+    others.count(other => spelling.likeness(other.source) == spelling.likeness(result)) < limit
+  }
+
   if typed == current.source { return current.source }
+  as_typed = stories.known_source([], typed)
+  if spelling.likeness(as_typed) == spelling.likeness(current.source) { return as_typed }
+
   source = stories.known_source(others, typed)
-  wanted = spelling.key(source)
-  if others.count(other => spelling.key(other.source) == wanted) >= limit {
+  wanted = spelling.likeness(source)
+  if others.count(other => spelling.likeness(other.source) == wanted) >= limit {
     fail calls.invalid(
       "That source has all the slots that it may take on this page. You can add a note instead.",
       field: "source",

@@ -106,7 +106,7 @@ pub State is saved_state.Stored {
     kept_room = tx.keeps_rule("a note is on a story that ran, and can still take it", has_room)
     proved require kept_room
 
-    tx.guard_rule("a note leaves its page within its limits", notes_keep_limits(before, after))
+    tx.guard_rule("a note takes no source over its limit", notes_keep_limits(before, after))
 
     is_result = pages_follow_votes(before, after)
     kept_results = tx.keeps_rule("what's published is the page that the votes gave", is_result)
@@ -371,10 +371,19 @@ fn notes_have_room(before: State, after: State) -> Bool {
   })
 }
 
-// A correction can change a source, so this looks at the page that visitors read.
+// A correction can change a source, so this looks at the page that visitors read. A source may stay
+// over its limit if an earlier release counted its spellings apart, but it can't gain a story.
 fn notes_keep_limits(before: State, after: State) -> Bool {
   after.notes.all_changes(before.notes, ((day, _), _, _) => {
     saved = after.front_pages.get(day) else return false
-    is_within_limits(FrontPage { ..saved, stories: Page(after, day, saved).stories() })
+    (earlier, sources) = (sources_read(before, day, saved), sources_read(after, day, saved))
+    sources.all(source => {
+      sources.count(it => it == source)
+        <= max(saved.limits.per_source, earlier.count(it => it == source))
+    })
   })
+}
+
+fn sources_read(db: State, day: Date, saved: FrontPage) -> List<Text> {
+  Page(db, day, saved).stories().map(story => spelling.likeness(story.source))
 }

@@ -107,7 +107,9 @@ pub fn tidied(name: Str) -> Text {
 }
 
 // Unicode's control characters, and those that set the direction of text.
-fn is_control(char: Char) -> Bool { unicode.category(char) is :control or direction.is_mark(char) }
+fn is_control(char: Char) -> Bool {
+  unicode.category(char) is :control or direction.is_mark(char)
+}
 
 // Keeps the first spelling of each name.
 pub fn distinct(names: [Text]) -> List<Text> {

@@ -455,8 +455,8 @@ fn crediting(source: Label) -> Note {
   Note { ..correction, amendment: :correction(Words { ..rates.details.words(), source }) }
 }
 
-test "a note leaves its page within its limits" {
-  rule = "a note leaves its page within its limits"
+test "a note takes no source over its limit" {
+  rule = "a note takes no source over its limit"
   var before = newsroom_at(:published)
   before.front_pages.put(today, FrontPage {
     stories: [rates.details, story("Rents fall", "Housing", "Wire")],
@@ -464,10 +464,21 @@ test "a note leaves its page within its limits" {
   })
 
   expect rule_against_note(before, 0, crediting("Herald")) == ""
-  expect rule_against_note(before, 0, crediting("WIRE")) == rule
+  expect rule_against_note(before, 0, crediting(each("WIRE", "Wire\u{fffc}"))) == rule
   before.notes.put((today, 1), [Note { ..crediting("Herald"), id: "first" }])
   expect rule_against_note(before, 0, crediting("Herald")) == rule
   expect rule_against_note(before, 0, crediting("Wire")) == ""
   before.notes.put((today, 1), [Note { ..earlier_correction, amendment: :retraction }])
   expect rule_against_note(before, 0, crediting("Wire")) == ""
+}
+
+test "a source that an earlier release let over its limit keeps its stories, and gains none" {
+  var before = newsroom_at(:published)
+  before.front_pages.put(today, FrontPage {
+    stories: [rates.details, story("A", "World", "Wire"), story("B", "Sport", "Wire\u{fffc}")],
+    limits: Limits { ..usual_limits, per_source: 1 },
+  })
+
+  expect rule_against_note(before, 2, crediting("Wire")) == ""
+  expect rule_against_note(before, 0, crediting("Wire")) == "a note takes no source over its limit"
 }

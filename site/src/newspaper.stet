@@ -19,12 +19,12 @@ pub view Masthead(children: view()) {
 // The lead has the next two stories beside it, and the rest go underneath.
 const top_size = 3
 
-pub view Newspaper(page: Page) {
+pub view Newspaper(page: Page, source_count: Int) {
   live top = min(top_size, page.places.size)
 
   <Masthead>
     <time>{locale.date(page.day, :full)}</time>
-    <span>{reach(page.places)}</span>
+    <span>{reach(page.places, source_count)}</span>
   </Masthead>
   <div class="top">
     for i, place in page.places[..@top] key i { <PlaceOnPage place={place}/> }
@@ -42,10 +42,10 @@ pub view Newspaper(page: Page) {
   }
 }
 
-fn reach(places: [Place]) -> Text {
+fn reach(places: [Place], source_count: Int) -> Text {
   stories = places.filter_map(place => if place is :story(story, _) { some(story) } else { none })
   topics = Set.of(stories.map(story => Text(story.topic))).size.with_noun("topic", "topics")
-  sources = Set.of(stories.map(story => Text(story.source))).size.with_noun("source", "sources")
+  sources = source_count.with_noun("source", "sources")
   "{stories.size.with_noun("story", "stories")} · {topics} · {sources}"
 }
 

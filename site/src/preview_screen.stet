@@ -60,7 +60,7 @@ view PreviewScreen(day: Date) at "/desk/{day}/preview" in Newsroom {
       if @page.places.is_empty() { " That leaves no story, so this page can't be published." }
     </p>
   }
-  <div class="card sheet"><Newspaper page={@page}/></div>
+  <div class="card sheet"><Newspaper page={@page} source_count={@preview.source_count}/></div>
 }
 
 fn withholding(stories: [Details]) -> Text {

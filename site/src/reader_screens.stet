@@ -38,7 +38,7 @@ view DatedIssue(day: Date) at "/editions/{day}" in ReaderLayout {
 }
 
 view IssuePage(issue: Issue) {
-  <Newspaper page={issue.page}/>
+  <Newspaper page={issue.page} source_count={issue.source_count}/>
   <nav aria-label="Other editions">
     if issue.earlier is some(day) {
       <a href="/editions/{day}"><Icon name={icons.arrow_left}/>{locale.date(day, :long)}</a>

@@ -47,7 +47,9 @@ view Entry(remedy: Remedy) {
 }
 
 view Signed(remedy: Remedy, deed: Str, reason: Str = "") {
-  <p class="signature"><bdi>{unmarked(remedy.editor)}</bdi> " {deed} on " <Time at={remedy.at}/> "."</p>
+  <p class="signature">
+    <bdi>{unmarked(remedy.editor)}</bdi> " {deed} on " <Time at={remedy.at}/> "."
+  </p>
   if not reason.is_empty() { <p class="grounds">{reason}</p> }
 }
 

@@ -38,7 +38,9 @@ pub view StoryRow(board: Board, story: BoardStory, ...li) {
         <StatusBadge status={story.history.status}/>
         <TopicBadge board={board} topic={@details.topic}/>
         <Source details={@details}/>
-        <span>"{unmarked(story.author)}, " <RelativeTime at={story.entered_at} is_past={true}/></span>
+        <span>
+          "{unmarked(story.author)}, " <RelativeTime at={story.entered_at} is_past={true}/>
+        </span>
         if story.may_edit {
           <button class="link" aria-label="Edit {@details.headline}" on.click={@is_editing = true}>
             "Edit"
