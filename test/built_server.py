@@ -19,7 +19,7 @@ def signed_in(account):
     return client
 
 
-def call(client, name, **arguments):
+def call(client, name, /, **arguments):
     headers = {"content-type": "application/json", "origin": URL}
     request = urllib.request.Request(f"{URL}/_calls/{name}", json.dumps(arguments).encode(), headers)
     with client.open(request, timeout=30) as reply:
