@@ -6,7 +6,7 @@ import ./account
 import ./main { play }
 import ./newsroom {
   board_for, correct, correct_source, curator, dispute, enter, enter_as_before, story, id_of,
-  open_voting, publish, retract, reword, start_today, today,
+  open_voting, publish, retract, reword, start_today, todays_board, today,
 }
 import ./paper
 import ./records { Details, Limits }
@@ -181,5 +181,21 @@ test "an edit leaves alone the words and slots that would now be refused, or cou
     publish(edie)
     expect anonymous().send(Server.paper.on_day(today)).page.stories()
       == saved.map(details => Details { ..details, summary: "More soon." })
+  })
+}
+
+test "a note from the form doesn't run together the words round a saved line break" {
+  line_break = each("\n", "\r", "\r\n")
+  play(() => {
+    edie = start_today()
+    enter_as_before("Edie", [story("Rates{line_break}rise", "Economy", "Post")])
+    open_voting(edie)
+    publish(edie)
+    tab = edie.open_tab(todays_board)
+    tab.click("Correct Rates rise")
+    tab.type("Reason", "Only a note")
+    tab.click("Publish correction")
+    tab.visit("/")
+    expect tab.texts(css("article h2")) == ["Rates rise"] and tab.count(css(".note")) == 1
   })
 }
