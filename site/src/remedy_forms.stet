@@ -87,6 +87,9 @@ view DisputeForm(seen: Seen<Version>, headline: Str, on.close) {
 }
 
 view CorrectionForm(seen: Seen<Version>, words: Words, on.close) {
+  // An earlier release may have saved a line break, and the field would drop it and join two words.
+  live headline = words.headline.replace("\n", " ").replace("\r", " ")
+
   <form
     key={seen.value.id}
     on.submit={
@@ -96,7 +99,7 @@ view CorrectionForm(seen: Seen<Version>, words: Words, on.close) {
   >
     <h2>"Correct story"</h2>
     <p>"Visitors will get only the new words. To just add a note, leave them as they are."</p>
-    <Field label="Headline" name="headline" value={words.headline} required autocomplete="off"/>
+    <Field label="Headline" name="headline" value={@headline} required autocomplete="off"/>
     <Field label="Source" name="source" value={words.source} required autocomplete="off"/>
     <div>
       <label>
