@@ -100,7 +100,17 @@ fn remove_invitee(staff: Staff, edit db: State, edit tx: Tx, id: Str) {
 
 // Otherwise someone could get back what they've lost, by a link to another address of their own.
 fn withdraw_invitations_from(staff: Staff, edit db: State, edit tx: Tx, sender_id: Str) {
-  for id in db.invited_by(staff, sender_id) { remove_invitee(staff, edit db, edit tx, id) }
+  claim has_no_new_names(db, old db)
+
+  for id in db.invited_by(staff, sender_id) {
+    invariant has_no_new_names(db, old db)
+
+    remove_invitee(staff, edit db, edit tx, id)
+  }
+}
+
+spec fn has_no_new_names(db: State, before: State) -> Bool {
+  every id: Text { db.names.row(id) is none or db.names.row(id) == before.names.row(id) }
 }
 
 export mutation set_role(staff: Staff, edit db: State, edit tx: Tx, id: Text, role: Role) {
@@ -134,8 +144,8 @@ export mutation set_disabled(
 
   if is_disabled {
     members.disable(edit tx, id, members.as_staff(staff), database)
-    db.withdraw_votes(tx, id)
     withdraw_invitations_from(staff, edit db, edit tx, id)
+    db.withdraw_votes(tx, id)
   } else {
     members.enable(edit tx, id, members.as_staff(staff), database)
   }
