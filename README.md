@@ -9,19 +9,24 @@ It needs Stet, and Node 22.15 or later.
 
 Open http://127.0.0.1:8081, choose Newsroom, and sign in with those details. Start an edition on the Desk, and invite curators from People. `stet run` prints each invitation in place of mailing it, and so does a built server with SMTP=log. The digest's name is in share/masthead.stet.
 
-Nobody can join without an invitation, since every account can vote. Editors are trusted to invite each person only once. Admins give out roles, and can demote or disable each other. Disabling someone withdraws their votes from every unpublished edition, and each board that lost any says so.
+Nobody can join without an invitation, since every account can vote. Editors are trusted to invite each person only once. Admins give out roles, and can demote or disable each other. Disabling someone withdraws their votes from every unpublished edition, and each board that lost any says so. Disabling or demoting someone also withdraws each unaccepted invitation that they were the last to send. That leaves out those from before the app recorded senders, which you can withdraw in People.
 
 ## When a story is wrong
 An editor finds these beside each story on its board. Each takes a reason.
 - **Dispute** it before publishing. The votes still fill the page, but if the story has a slot and nobody has lifted the dispute, it's withheld. Visitors are told only how many were.
-- **Correct** its headline, source, summary or link afterward, or just add a note. Visitors get the new words, with the reason and the time. The board keeps the source that was voted on. A new source is refused if it already has all the slots that it may take on the page that visitors read.
+- **Correct** its headline, source, summary or link afterward, or just add a note. Visitors get the new words, with the reason and the time. The board keeps the source that was voted on. You can always respell a story's own source. Another source is refused if it already has all the slots that it may take on the page that visitors read.
 - **Retract** it, which is final. Its place then has only the reason and the time.
 
 Visitors find those notes on the Corrections page too, and never see who wrote one. A reason is shown as it was typed and can't be edited, so don't repeat a libel in it. Only retracting the story takes a correction's reason down, and nothing takes down a retraction's.
 
-## Two limits
+## Known limits
 - **The app can't know your time zone.** An edition that's published early takes over the home page when its day begins anywhere on Earth, which is at 10:00 UTC on the day before. That's 10:00 in London and 05:00 in New York, in winter. So if you publish tomorrow's edition after that hour, it replaces today's at once.
 - **Look-alike letters from another alphabet get past the check on names.** A name that another account has is refused, by the test that sources use. But "Edie" with a Cyrillic first letter counts as a different name. Editors can tell such accounts apart by their addresses, in People.
+- **An author can get round a dispute,** by removing a story that has no vote and entering it again, or by rewording another.
+- **Nobody is told of an invitation that couldn't be delivered.** It's only in the server's log.
+- **Turkish ı counts as i,** so "Akın" and "Akin" are one name.
+- **Right-to-left headlines are laid out as English is,** so closing punctuation can be at the wrong end.
+- **Two spellings that an earlier release saved in one edition keep a share each,** such as "Wire" with and without an invisible U+FFFC. A new story there takes the first of them.
 
 ## What's proved, and what's tested
 Proved of filling a page, for any stories and limits, and before any story is withheld (src/lineup.stet):
@@ -36,8 +41,8 @@ Proved of what the server sends and saves, for any saved rows:
 - A curator's vote is accepted exactly when voting is open and the story is as they saw it, and they can take it back for as long as voting is open (src/votes.stet).
 - Disabling someone takes all of their votes out of every unpublished edition, and records that in exactly the editions that had any. No other vote changes, and enabling someone changes none (src/people.stet, src/withdrawal.stet).
 - A name counts as taken exactly when another account has it, and it isn't already the person's own (src/account.stet).
-- The limits that lock, and the page that's published, are the ones that the editor was looking at (src/editions.stet, src/publishing.stet).
-- An editor can't dispute, correct or retract a story, or lift its dispute, if its words or remedies have changed since they saw them. Each remedy that is accepted adds one entry to the story's record, and changes no vote, lock, original wording or other story. A corrected source is the one that was typed, apart from its spelling (src/remedies.stet).
+- The limits that lock, and the page that's published, are the ones that the editor's screen sent (src/editions.stet, src/publishing.stet). That it sends what its question asked about is only tested, across sign-outs, outages and restarts.
+- An editor can't dispute, correct or retract a story, or lift its dispute, if its words or remedies have changed since they saw them. Each remedy that is accepted adds one entry to the story's record, and changes no vote, lock, original wording or other story. A correction saves the words that were typed, apart from tidying its headline and spelling its source (src/remedies.stet).
 - Visitors get each story that ran in its own place. It's as it was published, unless it has a note that they can read. A corrected story has its latest words and source, its original topic, and every correction's reason and time. A retracted one has only the retraction's reason and time (src/paper.stet).
 - The home page is the latest published edition whose day has begun, or the earliest if none has (src/paper.stet).
 - The archive lists no headline, and the Corrections page no note or headline, that a visitor can't read on that day's page (src/paper.stet).
@@ -56,11 +61,12 @@ Proved of every change that a user can make, and checked again on each write (sr
 
 Where the proofs stop:
 - "Earliest" means the id that sorts first. That a new story's id sorts after the others is checked on each write, and tested with the clock set back across a restart.
-- It's only tested that a story is saved as it was typed.
-- It's only tested that two spellings of a topic, a source or a person's name count as one (src/spelling.stet). A spelling that's missed gets its own share of the page, or passes as a free name, and REVIEWS.md has some that are missed. "BBC" and "BBC News" are two sources.
+- It's only tested that a story is saved as it was typed, and how a headline is tidied.
+- It's only tested that two spellings of a topic, a source or a person's name count as one (src/spelling.stet). A spelling that's missed gets its own share of the page, or passes as a free name. "BBC" and "BBC News" are two sources.
 - It's only tested that a curator's other votes stay when they cast one, take one back or edit a story.
-- The proof about the page that the editor was looking at covers how many stories are withheld, but not which. It's only tested that publishing is refused if a different story would now be withheld.
-- That a corrected source leaves its page within the limits isn't proved, but is checked on each write. Which spelling it takes is only tested.
+- The proof about the page that the editor's screen sent covers how many stories are withheld, but not which. It's only tested that publishing is refused if a different story would now be withheld.
+- That a correction takes no source over its limit, under any of its spellings, is checked on each write. It's proved only of the step that picks the source, and not of the stories that it's given. Which spelling it takes is only tested.
+- It's checked on each write that no invitation waits while its recorded sender is disabled, or ranks lower than when they sent it. It's only tested that the sender gets recorded, that a withdrawn link stops working, and that a promotion followed by a demotion withdraws one too.
 - The proofs take on trust the store's own code, and that sign-in gives the right user and role. They say nothing of a call that panics. Rows that another release saved are only checked against the invariants in src/rules.stet, at a start.
 - They end at the server's reply, so every screen is only tested. That includes a page's counts, the Balance panel, and whether a form tells the server what the person really saw.
 - On a board, the stage, people's names, buttons, earlier wordings, count of voters, notices of withdrawn votes and lists of remedies are only tested. So are the preview, the warning that an edition will wait for its day, and the Desk's lead.
@@ -69,14 +75,15 @@ Where the proofs stop:
 
 Also only tested:
 - People can do the rest of what they should, such as open a board, publish, dispute, correct or retract a story, disable someone or add an admin.
+- No direction mark turns the app's own words backward, on the screens that src/direction.tests visits.
 - Text that can't be seen is refused, and so are a repeated headline, and an edit or a removal from an out-of-date screen.
 - Which days can be chosen, and accounts and their roles.
 
-src/whole_day.tests plays generated days on the server and on a plain model, and compares every refusal, board and page. The tests include races, lost replies, crashes and a failing disk. `stet test --scripts` also runs a 200-story edition with 600 corrections through the built server, and corrects editions that two earlier releases saved, in test/earlier_data and test/corrected_data.
+src/whole_day.tests plays generated days on the server and on a plain model, and compares every refusal, board and page. src/invitations.tests does the like for invitations. The tests include races, lost replies, crashes and a failing disk. `stet test --scripts` also runs a 200-story edition with 600 corrections through the built server, and corrects editions that three earlier releases saved, in test/earlier_data, test/corrected_data and test/lookalike_data.
 
 ## Finding your way
 - src/ is the server. Start with lineup.stet, which fills a page. records.stet and state.stet have what's saved, tally.stet counts the votes, withdrawal.stet takes out a disabled person's, remedies.stet disputes, corrects and retracts, history.stet shows that to curators, paper.stet works out what visitors read, rules.stet has the rules, and access.stet says who may see and do what. privacy.stet and the _lemmas files are only proofs. Most of the other files export what the screens call.
-- site/src/ is the page, which starts in app.stet.
+- site/src/ is the page, which starts in app.stet. site/catalogs/en.json rewords one of Stet's own messages, and site/style.css says why.
 - The .tests files are the tests. Run `stet test` and `stet prove`, and `stet accept` after changing a saved type.
 
 The page uses Stet's look, icons, avatar, data table, dialogs, toasts, tabs, menus, combobox and relative times. The stories on a board aren't in a data table, since they're a ranked list with explanations, and sorting by a column would hide why each was skipped. The archive and the Corrections page aren't either, since they're meant to read as a newspaper does. Remedies and withdrawn votes have a date and a time in place of a relative one, since they're a record and are read in a sentence. A correction's new words aren't in a diff view, since they're a line or two under the story's own, and each should read whole. Its source isn't a combobox, since the suggestions are the boards' names and spellings, which are what it's there to mend.

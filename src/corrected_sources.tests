@@ -6,9 +6,9 @@ import ./board { Board }
 import ./history { History }
 import ./main { play }
 import ./newsroom {
-  enter_as_before, open_voting, publish, start_today, story, Team, board_for, correct,
-  correct_source, published_mayor_day, remedies_of, retract, second_editor, on_board,
-  sent_to_visitors, today, todays_board, version_of,
+  Team, board_for, correct, correct_source, enter_as_before, on_board, open_voting, publish,
+  published_mayor_day, remedies_of, retract, second_editor, sent_to_visitors, start_today, story,
+  today, todays_board, version_of,
 }
 import ./paper { Page }
 import ./records { Limits, SlotCount, Words }

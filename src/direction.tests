@@ -3,8 +3,8 @@ import test_tabs { BrowserTab, css }
 import server/scenarios { wait }
 import ./main { change_data, play }
 import ./newsroom {
-  board_for, version_of, curator, publish, retract, vote, dispute, enter, enter_as_before, on_board,
-  open_voting, reword, start_today, story, todays_board,
+  board_for, curator, dispute, enter, enter_as_before, on_board, open_voting, publish, retract,
+  reword, start_today, story, todays_board, version_of, vote,
 }
 import ./people { account_id, disable }
 import ./records { Details, Limits, Words }

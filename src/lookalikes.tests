@@ -5,8 +5,8 @@ import server/scenarios { TestClient, anonymous }
 import ./account
 import ./main { play }
 import ./newsroom {
-  board_for, correct, correct_source, curator, dispute, enter, enter_as_before, story, id_of,
-  open_voting, publish, retract, reword, start_today, todays_board, today,
+  board_for, correct, correct_source, curator, dispute, enter, enter_as_before, id_of, open_voting,
+  publish, retract, reword, start_today, story, today, todays_board,
 }
 import ./paper
 import ./records { Details, Limits }

@@ -110,7 +110,9 @@ fn withdraw_invitations_from(staff: Staff, edit db: State, edit tx: Tx, sender_i
 }
 
 spec fn has_no_new_names(db: State, before: State) -> Bool {
-  every id: Text { db.names.row(id) is none or db.names.row(id) == before.names.row(id) }
+  every id: Text {
+    db.names.row(id) is none or db.names.row(id) == before.names.row(id)
+  }
 }
 
 export mutation set_role(staff: Staff, edit db: State, edit tx: Tx, id: Text, role: Role) {
