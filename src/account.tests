@@ -1,5 +1,5 @@
 // Scenes get their users from `joined`, `signed_in` and `join_by_form`, and from people.tests.
-import test_tabs { BrowserTab, open_tab }
+import test_tabs { BrowserTab, css, open_tab }
 import server/scenarios {
   Checkpoint, Reply, TestClient, anonymous, as_user, becomes_true, checkpoint, last_as_reply,
 }
@@ -67,6 +67,16 @@ test "signing in takes the right password, which its owner can change" with scen
     tab.type("New password", "another-password")
     tab.click("Change password")
     expect tab.is_visible("Your password has been changed.")
+  })
+}
+
+test "a visitor is asked to sign in, and has no way to create an account"
+    with scenarios, test_tabs {
+  play(() => {
+    tab = open_tab("/desk")
+    expect tab.is_visible("No account yet? Ask an editor to invite you.")
+    expect tab.texts(css("label")) == ["Email", "Password"]
+    expect tab.texts(css("button")) == ["Sign in"]
   })
 }
 

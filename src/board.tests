@@ -173,6 +173,25 @@ test "one vote changes the page on everyone's screen, but not the order of entry
   })
 }
 
+test "topics take the six colors in order of entry, and the address keeps that order"
+    with scenarios, test_tabs {
+  play(() => {
+    (edie, letters) = (start_today(), ["A", "B", "C", "D", "E", "F", "G"])
+    ids = letters.map(letter => enter(edie, "Story {letter}", "Topic {letter}", "Wire"))
+    open_voting(edie)
+    for position in [6, 2] { vote(edie, ids[position]) }
+    tab = edie.open_tab(todays_board)
+    expect tab.texts(css(".story h3"))[..3] == ["Story C", "Story G", "Story A"]
+    expect [1, 2, 3, 4, 5, 6].map(hue => tab.texts(css(".story .hue-{hue}")).sorted().join(", "))
+      == ["Topic A, Topic G", "Topic B", "Topic C", "Topic D", "Topic E", "Topic F"]
+
+    tab.click("As entered")
+    expect tab.address() == "{todays_board}?order=entry"
+    tab.reload()
+    expect tab.texts(css(".story h3")) == letters.map(letter => "Story {letter}")
+  })
+}
+
 test "the longest text fits a phone, on the board and on the front page" with scenarios, test_tabs {
   set_time_limit(2m)
   play(() => {

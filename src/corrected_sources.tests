@@ -249,6 +249,28 @@ test "a correction can't take a source over its limit, until another story leave
   })
 }
 
+test "a correction's faults are told one at a time: the headline, the source and then the reason" {
+  play(() => {
+    edie = published_mayor_day().edie
+    correct_source(edie, "Cup final", "Wire", wrong_outlet)
+    tab = edie.open_tab(todays_board)
+    tab.click("Correct Mayor arrested")
+    tab.type("Source", "wire")
+    tab.type("Reason", "\u{2800}")
+    for (field, typed, message) in [
+      ("Headline", "RATES RISE", "Another story on that page has this headline."),
+      ("Headline", "Mayor held", source_is_full),
+      ("Source", "Herald", "Enter a reason."),
+    ] {
+      tab.type(field, typed)
+      tab.click("Publish correction")
+      expect tab.texts(css(".field-error, .form-error")) == [message]
+    }
+
+    expect remedies_of(edie, "Mayor arrested").is_empty()
+  })
+}
+
 test "if two corrections race for a source's last slot, exactly one of them is saved" {
   play(() => {
     (edie, ed) = (published_mayor_day().edie, second_editor())

@@ -174,6 +174,26 @@ test "an editor corrects a story's words, and the next form begins with those" {
   })
 }
 
+test "a summary can be added and removed, and the archive counts that beside a retraction" {
+  play(() => {
+    edie = published_mayor_day().edie
+    tab = edie.open_tab(todays_board)
+    for summary in ["On Friday.", ""] {
+      tab.click("Correct Cup final")
+      tab.type("Summary (optional)", summary)
+      tab.type("Reason", "A slip")
+      tab.click("Publish correction")
+    }
+
+    expect tab.texts(css(".new-words")) == ["New summary: On Friday.", "The summary was removed."]
+    retract(edie, "Mayor arrested", "Untrue")
+    visitor = open_tab("/archive", browser: "visitor")
+    expect visitor.texts(css(".amended")) == ["2 corrections · 1 retraction"]
+    visitor.visit("/")
+    expect visitor.texts(css(".dateline span")) == ["2 stories · 2 topics · 2 sources"]
+  })
+}
+
 test "a form that was opened before another editor's note is refused, until it's opened again" {
   play(() => {
     (edie, ed) = (published_mayor_day().edie, second_editor())

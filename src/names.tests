@@ -96,6 +96,18 @@ test "both forms say that a name is taken" with scenarios, test_tabs {
   })
 }
 
+test "a name is measured in characters, and not in bytes" with scenarios, test_tabs {
+  play(() => {
+    tab = curator("Ann").open_tab("/account")
+    for length in [100, 101] {
+      tab.type("Your name", "é".repeat(length))
+      tab.click("Save name")
+      expect tab.is_visible("Enter a name of up to 100 characters.") == (length == 101)
+      expect all_names() == ["Admin", "é".repeat(100)]
+    }
+  })
+}
+
 test "if several people ask for one name at once, exactly one gets it" with scenarios {
   play(() => {
     (edie, ann, bo) = (invited("Edie", :editor).0, curator("Ann"), curator("Bo"))

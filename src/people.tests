@@ -57,6 +57,21 @@ test "an admin invites someone as an editor, demotes them, and disables them"
   })
 }
 
+test "an admin withdraws an invitation from its menu" with scenarios, test_tabs {
+  play(() => {
+    (admin, since) = (signed_in("admin"), checkpoint())
+    admin.send(Server.people.invite("Di", "di@example.com", :curator))
+    _ = mailed_code("di", since)
+    tab = admin.open_tab("/people")
+    expect tab.texts(css("tbody .status")) == ["Active", "Invited"]
+    tab.click("Change di@example.com")
+    expect tab.texts(css("[role=menuitem]"))
+      == ["Make editor", "Make admin", "Disable", "Withdraw the invitation"]
+    tab.click("Withdraw the invitation")
+    expect tab.texts(css("tbody td:first-child")) == ["Admin"]
+  })
+}
+
 test "an editor can't give a role, or change their equals or an admin" with scenarios {
   play(() => {
     ((ann, _), _) = (invited("ann", :editor), invited("bo", :editor))

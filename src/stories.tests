@@ -2,8 +2,8 @@ import test_tabs { BrowserTab, css, role }
 import server/scenarios { anonymous, becomes_true, wait }
 import ./main { play }
 import ./newsroom {
-  board_for, curator, enter, march, reword, seen_story, start_today, story, today, todays_board,
-  open_voting, vote,
+  board_for, curator, enter, march, mayor_day, reword, seen_story, start_today, story, today,
+  todays_board, open_voting, vote,
 }
 import ./editions
 import ./votes
@@ -131,6 +131,20 @@ test "an edition takes 200 stories, and no more" with scenarios {
   })
 }
 
+test "the latest topics and sources are suggested first, and then the usual topics" with scenarios {
+  play(() => {
+    editor = start_today()
+    _ = enter(editor, "Rates rise", "Economy", "Post")
+    _ = enter(editor, "Cup final", "sport", "Wire")
+    suggested = editor.send(Server.stories.suggestions())
+    expect suggested.topics == [
+      "sport", "Economy", "World", "Politics", "Business", "Science", "Health", "Climate",
+      "Culture", "Local",
+    ]
+    expect suggested.sources == ["Wire", "Post"]
+  })
+}
+
 // ## Through the page
 
 fn fill_in(tab: BrowserTab, headline: Str, topic: Str, source: Str) {
@@ -182,6 +196,47 @@ test "a mistake in a story is explained, and what was typed stays" with scenario
     tab.click("Enter story")
     expect tab.is_visible("That headline has already been entered.")
     expect tab.value("Source") == "Wire"
+  })
+}
+
+test "a headline and a summary are measured in characters, and not in bytes"
+    with scenarios, test_tabs {
+  (field, most, refusal) = each(
+    ("Headline", 160, "Enter a headline of up to 160 characters."),
+    ("Summary (optional)", 400, "Keep the summary to 400 characters."),
+  )
+  play(() => {
+    editor = start_today()
+    tab = editor.open_tab(todays_board)
+    fill_in(tab, "Rates rise", "Economy", "Post")
+    tab.type(field, "é".repeat(most + 1))
+    tab.click("Enter story")
+    expect tab.texts(css(".field-error")) == [refusal] and board_for(editor).stories.is_empty()
+
+    tab.type(field, "é".repeat(most))
+    tab.click("Enter story")
+    saved = copy board_for(editor).stories[0].details
+    expect [Text(saved.headline), Text(saved.summary)].has("é".repeat(most))
+  })
+}
+
+test "Cancel closes a story's form, and drops what was typed" with scenarios, test_tabs {
+  play(() => {
+    ann = mayor_day().ann
+    tab = ann.open_tab(todays_board)
+    headlines = tab.texts(css(".story h3"))
+    for (opener, begins_with) in [("Add a story", ""), ("Edit Comet sighted", "Comet sighted")] {
+      tab.click(opener)
+      tab.type("Headline", "Plane sighted")
+      tab.click("Cancel")
+      expect tab.count(css("dialog")) == 0
+      tab.click(opener)
+      expect tab.value("Headline") == begins_with
+      tab.click("Cancel")
+    }
+
+    expect headlines.size == 5 and tab.texts(css(".story h3")) == headlines
+    expect board_for(ann).stories.map(it => Text(it.details.headline)) == headlines
   })
 }
 
