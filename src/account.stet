@@ -1,9 +1,6 @@
-// Joining, signing in, and a user's own account.
+// Signing in, and a user's own account.
 import calls { Edit }
-import error
 import server/backend { Password, Session, Tx, User }
-import ../share/joining { anyone_may_join }
-import ./account_mail
 import ./records
 import ./roles { Role }
 import ./spelling
@@ -57,10 +54,9 @@ export mutation rename(edit db: State, edit tx: Tx, change: Edit<UserName>) -> U
 export query is_editor(user: User) -> Bool { roles.is_editor(user.role) }
 export query is_admin(user: User) -> Bool { user.role >= Role.admin.rank() }
 
-// The page calls this twice: the first call mails a code, and the second brings it. Without that, a
-// stranger could take someone's address, and be given their records by staff who go by it. The
-// function that's passed last runs in the transaction that adds the user. It can refuse them or
-// save rows.
+// Every account can vote, so one person could vote many times if they could make their own. No
+// screen calls this. It's here to tell any other caller what they need.
+// allow(unread): the parameters' names are the fields that such a call may have.
 export mutation join(
   edit session: Session,
   name: UserName,
@@ -70,15 +66,7 @@ export mutation join(
 ) by anyone {
   safe to repeat
 
-  if not anyone_may_join { fail calls.forbidden("You need an invitation to join.") }
-  check_name(name)
-  account_mail.check_can_send()
-  backend.sign_up_with_code(edit session, email, password, code, database, (draft, user) => {
-    // This transaction can't fail with a CallError.
-    _ = set_name(edit draft.state, user.id, name) catch _ {
-      fail error.bad_request("That name is taken.")
-    }
-  })
+  fail calls.forbidden("You need an invitation to join.")
 }
 
 export mutation sign_in(edit session: Session, email: Text, password: Password) by anyone {

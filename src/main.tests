@@ -3,7 +3,7 @@ import error
 import server/rules
 import server/saved_state
 import server/scenarios
-import ./account { joined }  // so that stet eval has it
+import ./people { invited }  // so that stet eval has it
 import ./state { State }
 
 // Starts the server and runs a scene. Put any settings that the server needs here, as in "LIMIT=5".

@@ -1,4 +1,4 @@
-// The rules that every change has to follow, whichever mutation, job or sign-up made it. If one is
+// The rules that every change has to follow, whichever mutation or job made it. If one is
 // broken, nothing is saved. Those that are followed by `proved require` are also proved of every
 // mutation, including any that's added later. state.tests breaks each of them on purpose.
 part of state
