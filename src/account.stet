@@ -5,6 +5,7 @@ import ./records
 import ./roles { Role }
 import ./spelling
 import ./state { database, State }
+import ./typed_words
 
 pub type UserName = records.UserName
 
@@ -14,10 +15,6 @@ export query my_name(user: User, db: State) -> UserName { own_name(db, user.id) 
 
 fn own_name(db: State, user_id: Str) -> UserName {
   db.names.get(user_id) else panic("every account is given a name")
-}
-
-pub fn check_name(name: UserName) {
-  if spelling.looks_empty(name) { fail calls.invalid("Enter a name.") }
 }
 
 // A name is never taken from its own holder, even if an earlier release let someone share it.
@@ -34,21 +31,17 @@ spec fn has_name(db: State, user_id: Str, name: Str) -> Bool {
   db.names.row(user_id) is some(saved) and spelling.likeness(saved) == spelling.likeness(name)
 }
 
-// Saves a name that has passed `check_name`, and returns it as it was saved. It's tidied as a
-// source is, or else it could be drawn backward, and read as someone else's.
-pub fn set_name(edit db: State, user_id: Str, typed: UserName) -> UserName {
-  name = UserName.of(spelling.tidied(typed))
-    else panic("tidying leaves what can be seen, and adds nothing")
+// Saves a name that `typed_words.name` has returned, unless it's taken.
+pub fn set_name(edit db: State, user_id: Str, name: UserName) {
   if is_taken(db, user_id, name) { fail calls.invalid("That name is taken.") }
   db.names.put(user_id, name)
-  name
 }
 
 // Others see this name on their stories and their votes.
 export mutation rename(edit db: State, edit tx: Tx, change: Edit<UserName>) -> UserName {
-  name = change.over(own_name(db, tx.user_id))
-  check_name(name)
+  name = typed_words.name(change.over(own_name(db, tx.user_id)))
   set_name(edit db, tx.user_id, name)
+  name
 }
 
 export query is_editor(user: User) -> Bool { roles.is_editor(user.role) }

@@ -8,7 +8,6 @@ import ./main { play }
 import ./newsroom { curator }
 import ./people { account_id, disable, invited }
 import ./reset
-import ./spelling
 import ./state
 
 const taken = "That name is taken."
@@ -151,15 +150,10 @@ test "a refused name leaves someone's earlier invitation working" with scenarios
 test "accounts that already share a name may keep it, but can't go back to it" {
   var db = state.empty()
   for id in ["edie", "bo"] { db.names.put(id, "Edie") }
-  expect account.set_name(edit db, "bo", "EDIE") == "EDIE"
-  expect account.set_name(edit db, "edie", "Edie") == "Edie"
-  expect account.set_name(edit db, "bo", "Bo") == "Bo"
-  expect account.set_name(edit db, "bo", "Edie") fails e and e.message == taken
-}
+  for (id, name) in [("bo", "EDIE"), ("edie", "Edie"), ("bo", "Bo")] {
+    account.set_name(edit db, id, name)
+    expect account.name_of(db, id) == name
+  }
 
-// account.stet panics if it isn't a name.
-test "a tidied name is still a name, and still the same one" (name: account.UserName) {
-  if spelling.looks_empty(name) { return }
-  var db = state.empty()
-  expect spelling.likeness(account.set_name(edit db, "bo", name)) == spelling.likeness(name)
+  expect account.set_name(edit db, "bo", "Edie") fails e and e.message == taken
 }

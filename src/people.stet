@@ -15,6 +15,7 @@ import ./account_mail
 import ./roles
 import ./roles { Role }
 import ./state { database, State }
+import ./typed_words
 
 // If the role went to whoever joined first, a stranger could take over a new server. If no admin
 // can sign in, a new ADMIN_EMAIL adds another, who can then disable the old ones.
@@ -70,9 +71,9 @@ export query list(staff: Staff) -> List<Person> {
 // Checking the mail settings needs a port, which a transaction can't use. So this returns `After`,
 // and Invitation's `save` is the transaction.
 export mutation invite(_: Staff, name: UserName, email: Text, role: Role) -> After<Invitation, ()> {
-  account.check_name(name)
+  invitation = Invitation { name: typed_words.name(name), email, role }
   account_mail.check_can_send()
-  After(Invitation { name, email, role })
+  After(invitation)
 }
 
 data Invitation { name: UserName, email: Text, role: Role }
@@ -82,7 +83,7 @@ Invitation is backend.Change {
     if @role is not :curator { roles.check_is_admin(staff.role) }
     member = password_reset.invite(edit tx, @email, members.as_staff(staff), database)
     members.set_role(edit tx, member.id, @role.rank(), members.as_staff(staff), database)
-    _ = account.set_name(edit db, member.id, @name)
+    account.set_name(edit db, member.id, @name)
     db.put_invitation(tx, member.id)
   }
 }

@@ -9,7 +9,7 @@ import ./records {
 }
 import ./spelling
 import ./state { State }
-import ./stories
+import ./typed_words
 
 // A story as an editor saw it. Its remedies are only ever added to, so their number says whether
 // they've changed.
@@ -29,7 +29,7 @@ export mutation dispute(
   story = db.story_to_dispute(user, tx, seen.value.day, seen.value.id)
   check_unchanged(seen, story, [])
   if story.is_disputed() { fail calls.forbidden("This story is already disputed.") }
-  check_reason(reason)
+  typed_words.check_reason(reason)
   add_step(edit db, tx, seen.value, story, :raise(reason))
 }
 
@@ -79,8 +79,9 @@ export mutation correct(
   current = page.places.remove(position).details() else panic("it hasn't been retracted")
   others = page.stories()
   headline = corrected_headline(current, others, words.headline)
-  source = corrected_source(current, others, words.source, page.limits.per_source)
-  check_reason(reason)
+  typed_source = words.source else fail typed_words.missing("source")
+  source = corrected_source(current, others, typed_source, page.limits.per_source)
+  typed_words.check_reason(reason)
   corrected = Words { ..words, headline, source }
   add_note(edit db, edit tx, day, position, :correction(corrected), reason)
 }
@@ -99,7 +100,7 @@ export mutation retract(
   notes = db.notes_on(day, position)
   check_unchanged(seen, story, notes)
   check_not_retracted(notes)
-  check_reason(reason)
+  typed_words.check_reason(reason)
   add_note(edit db, edit tx, day, position, :retraction, reason)
 }
 
@@ -124,12 +125,12 @@ fn add_note(
 // A headline that stays as it is always passes, since an earlier release checked for less.
 fn corrected_headline(current: Details, others: [Details], typed: Headline) -> Headline {
   if typed == current.headline { return typed }
-  stories.new_headline(others, typed, if_repeated: "Another story on that page has this headline.")
+  typed_words.headline(typed, others, if_repeated: "Another story on that page has this headline.")
 }
 
 // A source that's left as it is keeps its spelling, even one that only an earlier release allowed.
-fn corrected_source(current: Details, others: [Details], typed: Label?, limit: Int) -> Label {
-  claim if succeeds { typed is some(name) and is_spelling_of(result, name) }
+fn corrected_source(current: Details, others: [Details], typed: Label, limit: Int) -> Label {
+  claim if succeeds { is_spelling_of(result, typed) }
   claim if typed == current.source { succeeds and result == current.source }
 
   // A story only goes to another source if that has a slot left, under any of its spellings.
@@ -138,10 +139,12 @@ fn corrected_source(current: Details, others: [Details], typed: Label?, limit: I
   }
 
   if typed == current.source { return current.source }
-  as_typed = stories.known_source([], typed)
+
+  // Respelling its own source takes no slot, and the editor's spelling wins over other stories'.
+  as_typed = typed_words.source_as_typed(typed)
   if spelling.likeness(as_typed) == spelling.likeness(current.source) { return as_typed }
 
-  source = stories.known_source(others, typed)
+  source = typed_words.source(typed, others)
   wanted = spelling.likeness(source)
   if others.count(other => spelling.likeness(other.source) == wanted) >= limit {
     fail calls.invalid(
@@ -160,10 +163,6 @@ fn check_unchanged(seen: Seen<Version>, story: Story, notes: [Note]) {
   current = Version { ..seen.value, details: story.details, remedy_count }
   message = "This story or its remedies have changed since you saw them. Go back and look again."
   seen.check_unchanged(current, message: message)
-}
-
-fn check_reason(reason: Grounds) {
-  if spelling.looks_empty(reason) { fail calls.invalid("Enter a reason.", field: "reason") }
 }
 
 // ## What the claims mean

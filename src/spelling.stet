@@ -1,5 +1,14 @@
-// Curators type topics and sources freely. If "Sky News" and "sky  news" counted as two sources,
-// each would get its own share of the page.
+// When two texts count as the same, and how one is tidied. People type topics, sources, headlines
+// and their own names freely. If "Sky News" and "sky  news" counted as two sources, each would get
+// its own share of the page. typed_words.stet refuses and saves words by these.
+//
+// Three forms are only compared, and are never saved or shown:
+// - `likeness` says whether a topic, a source or a person's name is one that's already there, and
+//   whether anything of a text can be seen.
+// - `spaced_likeness` also tells headlines apart by where their words break.
+// - `key` says which saved topics or sources share a limit when a page is filled.
+//
+// `tidied` is the form that's saved and shown.
 import unicode
 import ../share/direction
 

@@ -4,7 +4,6 @@ import ./account
 import ./main { play }
 import ./newsroom { enter, reword, start_today, story, today }
 import ./people
-import ./records { Headline, Label }
 import ./stories
 
 // Each row is one piece of a name, in the ways that keyboards, word processors and capitals give
@@ -137,17 +136,4 @@ test "a blank that may look like a space doesn't get a headline in twice" {
       expect repeats_headline(other, ["now{blank}here"])
     }
   }
-}
-
-// stories.stet panics if it isn't a headline.
-test "a tidied headline is still a headline, and repeats the one that was typed" (typed: Headline) {
-  if looks_empty(typed) { return }
-  expect Headline.of(tidied(typed)) is not none and repeats_headline(tidied(typed), [typed])
-}
-
-// stories.stet panics if it isn't a label.
-test "a new spelling is still a label, and still the same name" (name: Label) {
-  if looks_empty(name) { return }
-  spelled = as_known(name, [])
-  expect Label.of(spelled) is not none and likeness(spelled) == likeness(name)
 }

@@ -2,9 +2,10 @@
 import calls { Edit, Seen }
 import time { Date }
 import server/backend { Tx, User }
-import ./records { Details, Headline, Label, Story }
+import ./records { Details, Story }
 import ./spelling
 import ./state { State }
+import ./typed_words
 
 // The whole edition is sent to every curator's screen, so it has to stay small.
 const max_stories = 200
@@ -36,7 +37,7 @@ export mutation add(user: User, edit db: State, edit tx: Tx, day: Date, details:
     fail calls.invalid("This edition already has {max_stories} stories, which is all it can take.")
   }
 
-  headline = new_headline(others, details.headline)
+  headline = typed_words.headline(details.headline, others)
   labeled = with_known_labels(others, Details { ..details, headline })
 
   // Each id sorts after the earlier ones, which keeps the stories in the order they were entered.
@@ -60,7 +61,7 @@ export mutation update(
 
   // Words that are left as they are stay so, even those that only an earlier release allowed.
   if typed.headline != story.details.headline {
-    typed.headline = new_headline(others, typed.headline)
+    typed.headline = typed_words.headline(typed.headline, others)
   }
 
   details = if story.as_first_voted is none {
@@ -84,42 +85,12 @@ export mutation remove(user: User, edit db: State, edit tx: Tx, seen: Seen<SeenS
   db.remove_story(day, id)
 }
 
-// A headline that's already there is refused, since the two would split their votes, or both run.
-// A correction's headline is checked and tidied by this too.
-pub fn new_headline(
-  others: [Details],
-  typed: Headline,
-  if_repeated: Str = "That headline has already been entered.",
-) -> Headline {
-  if spelling.looks_empty(typed) { fail calls.invalid("Enter a headline.", field: "headline") }
-  headline = Headline.of(spelling.tidied(typed))
-    else panic("tidying leaves what can be seen, and adds nothing")
-  if spelling.repeats_headline(headline, others.map(other => Text(other.headline))) {
-    fail calls.invalid(if_repeated, field: "headline")
-  }
-
-  headline
-}
-
 // Gives a new topic or source the spelling that the edition's other stories have.
 fn with_known_labels(others: [Details], typed: Details, saved: Details? = none) -> Details {
   var details = copy typed
-  if typed.topic != saved?.topic {
-    if spelling.looks_empty(typed.topic) { fail calls.invalid("Enter a topic.", field: "topic") }
-    details.topic = known_label(typed.topic, others.map(other => other.topic))
-  }
-
-  if typed.source != saved?.source { details.source = known_source(others, typed.source) }
+  if typed.topic != saved?.topic { details.topic = typed_words.topic(typed.topic, others) }
+  if typed.source != saved?.source { details.source = typed_words.source(typed.source, others) }
   details
-}
-
-// A correction's source is checked and spelled by this too.
-pub fn known_source(others: [Details], typed: Label?) -> Label {
-  if typed is some(source) and not spelling.looks_empty(source) {
-    return known_label(source, others.map(other => other.source))
-  }
-
-  fail calls.invalid("Enter a source.", field: "source")
 }
 
 // Refuses another topic or source. Another spelling is the same one, and keeps the saved spelling.
@@ -130,9 +101,4 @@ fn with_locked_labels(saved: Details, typed: Details) -> Details {
   }
 
   Details { ..typed, topic: saved.topic, source: saved.source }
-}
-
-fn known_label(typed: Label, known: [Text]) -> Label {
-  Label.of(spelling.as_known(typed, known))
-    else panic("tidying leaves what can be seen, and adds nothing")
 }
