@@ -3,6 +3,7 @@ import time { Date }
 import server/access_test { Customer }
 import server/scenarios { Reply, TestClient, anonymous }
 import server/two_worlds
+import ../share/story_text { Details }
 import ./account { signed_in }
 import ./main { play }
 import ./newsroom {
@@ -10,7 +11,7 @@ import ./newsroom {
   publish, retract, reword, second_editor, seen_story, start_today, story, today, usual_limits,
   vote,
 }
-import ./records { Details, Limits }
+import ./records { Limits }
 import ./people { invited }
 import ./editions
 import ./stories

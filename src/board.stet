@@ -3,10 +3,11 @@ part board_lemmas
 
 import time { Date }
 import server/backend { User }
+import ../share/story_text { Details }
 import ./account
 import ./history { History }
 import ./lineup { Candidate, Limit, Lineup, Skipped }
-import ./records { Details, Limits, Stage, Story, Vote }
+import ./records { Limits, Stage, Story, Vote }
 import ./roles
 import ./state { State }
 

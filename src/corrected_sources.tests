@@ -2,6 +2,7 @@
 import tasks
 import test_tabs { css, open_tab }
 import server/scenarios { TestClient, anonymous, kill, start, wait }
+import ../share/story_text { Words }
 import ./board { Board }
 import ./history { History }
 import ./main { play }
@@ -11,7 +12,7 @@ import ./newsroom {
   today, todays_board, version_of,
 }
 import ./paper { Page }
-import ./records { Limits, SlotCount, Words }
+import ./records { Limits, SlotCount }
 import ./remedies
 
 with scenarios, test_tabs

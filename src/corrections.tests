@@ -1,6 +1,7 @@
 // Correcting a story that ran.
 import test_tabs { css, open_tab }
 import server/scenarios { anonymous, kill, start, wait }
+import ../share/story_text { Details, Words }
 import ./main { play }
 import ./newsroom {
   Team, correct, desk_lead, dispute, lift_dispute, mayor_day, publish, published_mayor_day,
@@ -8,7 +9,6 @@ import ./newsroom {
   version_of,
 }
 import ./paper { Page }
-import ./records { Details, Words }
 import ./remedies
 
 with scenarios, test_tabs

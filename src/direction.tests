@@ -1,13 +1,14 @@
 // No mark that sets the direction of text turns the app's own words backward.
 import test_tabs { BrowserTab, css }
 import server/scenarios { wait }
+import ../share/story_text { Details, Words }
 import ./main { change_data, play }
 import ./newsroom {
   board_for, curator, dispute, enter, enter_as_before, on_board, open_voting, publish, retract,
   reword, start_today, story, todays_board, version_of, vote,
 }
 import ./people { account_id, disable }
-import ./records { Details, Limits, Words }
+import ./records { Limits }
 import ./remedies
 
 with scenarios, test_tabs

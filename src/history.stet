@@ -1,8 +1,9 @@
 // A story's remedies as the newsroom sees them.
 import time { Date }
 import server/backend { User }
+import ../share/story_text { Details, Words }
 import ./account
-import ./records { Note, Story, Words, max_corrections }
+import ./records { Note, Story, max_corrections }
 import ./state { State }
 
 pub type Part = headline | source | summary | link
@@ -41,7 +42,7 @@ pub fn of(db: State, user: User, day: Date, story: Story, is_selected: Bool) -> 
   } else if db.position_of(day, story) is some(position) {
     notes = db.notes_on(day, position)
     for note in notes {
-      history.add_note(note, account.name_of(db, db.signature(user, note)), story.details.words())
+      history.add_note(note, account.name_of(db, db.signature(user, note)), story.details)
     }
 
     if history.status != :retracted {
@@ -64,13 +65,13 @@ fn disputes(db: State, story: Story) -> List<Remedy> {
   })
 }
 
-fn History.add_note(edit self, note: Note, editor: Str, published: Words) {
+fn History.add_note(edit self, note: Note, editor: Str, published: Details) {
   action: Action = match note.amendment {
-    :correction(saved) => {
-      words = Words { ..saved, source: saved.source else published.source }
-      changed = rewordings(@corrected_words else published, words)
+    :correction(words) => {
+      corrected = published.as_corrected(words)
+      changed = rewordings(published.as_corrected(@corrected_words), corrected)
       @status = :corrected
-      @corrected_words = words
+      @corrected_words = corrected.words()
       :corrected(note.reason, changed)
     }
     :retraction => {
@@ -82,16 +83,16 @@ fn History.add_note(edit self, note: Note, editor: Str, published: Words) {
   @remedies.push(Remedy { action, editor, at: note.at })
 }
 
-fn rewordings(before: Words, after: Words) -> List<Rewording> {
+fn rewordings(before: Details, after: Details) -> List<Rewording> {
   changed = Part.all.filter(part => text_of(before, part) != text_of(after, part))
   changed.map(part => Rewording { part, text: text_of(after, part) })
 }
 
-fn text_of(words: Words, part: Part) -> Text {
+fn text_of(story: Details, part: Part) -> Str {
   match part {
-    :headline => words.headline
-    :source => words.source else ""
-    :summary => words.summary
-    :link => words.link else ""
+    :headline => story.headline
+    :source => story.source
+    :summary => story.summary
+    :link => story.link else ""
   }
 }

@@ -2,6 +2,7 @@
 import calls { Edit }
 import test_tabs { css, open_tab }
 import server/scenarios { TestClient, anonymous }
+import ../share/story_text { Details }
 import ./account
 import ./main { play }
 import ./newsroom {
@@ -9,7 +10,7 @@ import ./newsroom {
   publish, retract, reword, start_today, story, today, todays_board,
 }
 import ./paper
-import ./records { Details, Limits }
+import ./records { Limits }
 
 with scenarios, test_tabs
 

@@ -2,6 +2,7 @@
 import calls { Edit, Seen }
 import time { Date }
 import server/scenarios { TestClient, anonymous }
+import ../share/story_text { Details, Headline, Label, Words }
 import ./board { Board, BoardStory }
 import ./editions { Plan }
 import ./history
@@ -9,7 +10,7 @@ import ./main { change_data }
 import ./paper
 import ./people { account_id, invited }
 import ./publishing
-import ./records { Details, Grounds, Headline, Label, Limits, Story, Words }
+import ./records { Grounds, Limits, Story }
 import ./remedies { Version }
 import ./stories { SeenStory }
 import ./votes

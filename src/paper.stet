@@ -2,7 +2,8 @@
 import calls
 import time { Date }
 import server/backend { Now, User }
-import ./records { Details, FrontPage, Limits, Note, Words, retraction_among }
+import ../share/story_text { Details, Words }
+import ./records { FrontPage, Limits, Note, retraction_among }
 import ./schedule
 import ./spelling
 import ./state { State }
@@ -41,8 +42,7 @@ pub fn Place.new(published: Details, notes: [Note]) -> Place {
 
   if retraction_among(notes) is some(note) { return :retracted(notice_of(note)) }
   details = if notes.last()?.amendment is some(:correction(words)) {
-    Words { headline, summary, link, source } = words
-    Details { ..published, headline, summary, link, source: source else published.source }
+    published.as_corrected(words)
   } else {
     copy published
   }

@@ -2,8 +2,9 @@
 import calls { Seen }
 import time { Date }
 import server/backend { Now, Tx, User }
+import ../share/story_text { Details }
 import ./paper { Page }
-import ./records { Details, Edition }
+import ./records { Edition }
 import ./schedule
 import ./state { State }
 

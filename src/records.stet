@@ -1,5 +1,5 @@
 // The rows that the server saves. A form shows the message that follows each `where`.
-import ../share/links
+import ../share/story_text { Details, Words }
 
 pub type UserName = Text
   where not it.is_blank() and it.char_count() <= 100, "Enter a name of up to 100 characters."
@@ -15,28 +15,6 @@ pub data Limits { slots: SlotCount, per_topic: SlotCount, per_source: SlotCount 
 pub type Stage = gathering | voting | published
 
 pub data Edition { limits: Limits, stage: Stage = :gathering }
-
-pub type Headline = Text
-  where not it.is_blank() and it.char_count() <= 160, "Enter a headline of up to 160 characters."
-
-// A topic or a source.
-pub type Label = Text
-  where not it.is_blank() and it.char_count() <= 40, "Enter up to 40 characters."
-
-pub type Summary = Text where it.char_count() <= 400, "Keep the summary to 400 characters."
-
-pub type Link = Text
-  where it.size <= 1_000 and links.web_address(it) is not none,
-    "Enter a web address that begins with https://."
-
-// All that a curator types about a story, and all that a visitor is shown of it.
-pub data Details {
-  headline: Headline,
-  topic: Label,
-  source: Label,
-  summary: Summary = "",
-  link: Link? = none,
-}
 
 // Why an editor disputed, corrected or retracted a story.
 pub type Grounds = Text
@@ -67,14 +45,6 @@ pub data Vote { cast_for: Details? = none }
 // What visitors read. It's a copy, so it has nothing of the votes, the curators or the stories that
 // didn't run. `withheld` counts those that were selected, but were disputed when it was published.
 pub data FrontPage { stories: List<Details>, limits: Limits, withheld: Size = 0 }
-
-// The parts of a published story that can be corrected. The source is none if an earlier release
-// saved the correction, which leaves it as it was published.
-pub data Words { headline: Headline, summary: Summary, link: Link?, source: Label? = none }
-
-pub fn Details.words(self) -> Words {
-  Words { headline: @headline, summary: @summary, link: @link, source: @source }
-}
 
 // A correction has all of the story's words from then on, even if it changes none.
 pub type Amendment = correction(Words) | retraction

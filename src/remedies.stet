@@ -2,11 +2,9 @@
 import calls { Seen }
 import time { Date }
 import server/backend { Tx, User }
+import ../share/story_text { Details, Headline, Label, Words }
 import ./paper { Page }
-import ./records {
-  Amendment, Details, DisputeAction, DisputeStep, Grounds, Headline, Label, Note, Story, Words,
-  max_corrections,
-}
+import ./records { Amendment, DisputeAction, DisputeStep, Grounds, Note, Story, max_corrections }
 import ./spelling
 import ./state { State }
 import ./typed_words

@@ -12,10 +12,11 @@ import server/backend { Staff, User }
 import server/members
 import server/saved_state { Tx }
 import server/store
+import ../share/story_text { Details }
 import ./lineup { Candidate }
 import ./paper { Page }
 import ./spelling
-import ./records { Details, Edition, FrontPage, Limits, Note, Sender, Story, UserName, Vote }
+import ./records { Edition, FrontPage, Limits, Note, Sender, Story, UserName, Vote }
 import ./roles { Role }
 
 // The newsroom's tables are private to this module, so a query can only get at them through

@@ -1,7 +1,8 @@
 // These tests break each rule on purpose. The mutations never do, so nothing else would notice if a
 // rule were weakened or removed.
+import ../share/story_text { Label, Words }
 import ./newsroom { march, story, today, usual_limits }
-import ./records { DisputeStep, Label, Stage, Words }
+import ./records { DisputeStep, Stage }
 
 const rates = Story {
   details: story("Rates rise", "Economy", "Post"),

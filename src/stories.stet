@@ -2,7 +2,8 @@
 import calls { Edit, Seen }
 import time { Date }
 import server/backend { Tx, User }
-import ./records { Details, Story }
+import ../share/story_text { Details }
+import ./records { Story }
 import ./spelling
 import ./state { State }
 import ./typed_words

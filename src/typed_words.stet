@@ -3,7 +3,8 @@
 //
 // Tidying leaves what can be seen and adds nothing, so a tidied text still fits its type.
 import calls { CallError }
-import ./records { Details, Grounds, Headline, Label, UserName }
+import ../share/story_text { Details, Headline, Label }
+import ./records { Grounds, UserName }
 import ./spelling
 
 // If it weren't tidied, it could be drawn backward, and read as someone else's. The refusal names

@@ -2,13 +2,13 @@ import calls { Edit }
 import tasks
 import test_tabs { BrowserTab, css }
 import server/scenarios { anonymous, becomes_true, kill, start, wait }
+import ../share/story_text { Details }
 import ./main { play }
 import ./newsroom {
   board_for, curator, enter, march, open_voting, reword, seen_story, start_today, story, today,
   todays_board, usual_limits, vote,
 }
 import ./editions
-import ./records { Details }
 
 const locked = "Someone has voted for this story, so its topic and source are locked."
 

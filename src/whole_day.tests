@@ -11,7 +11,7 @@ import ./newsroom {
 }
 import ./paper { Page }
 import ./people { disable, enable }
-import ./records { Details, Limits, Stage }
+import ./records { Limits, Stage }
 import ./stories { SeenStory }
 import ./votes
 

@@ -3,8 +3,8 @@ import icons { Icon }
 import locale
 import ../../share/links
 import ../../share/masthead
+import ../../share/story_text { Details }
 import ../../src/paper { Notice, Page, Place }
-import ../../src/records { Details }
 import ./layout { Time }
 import ./wording { limits_phrase }
 

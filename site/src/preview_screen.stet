@@ -6,9 +6,9 @@ import router
 import time { Date }
 import widgets/dialog
 import widgets/toasts
+import ../../share/story_text { Details }
 import ../../src/board { Board }
 import ../../src/publishing { Preview }
-import ../../src/records { Details }
 import ./layout { Newsroom }
 import ./newspaper { Newspaper }
 import ./wording { quoted, slots_phrase }

@@ -2,8 +2,8 @@
 import calls { Seen }
 import time { Date }
 import widgets/dialog
+import ../../share/story_text { Details }
 import ../../src/board { BoardStory }
-import ../../src/records { Details, Words }
 import ../../src/remedies { Version }
 import ./layout { Field }
 import ./wording { quoted }
@@ -50,20 +50,15 @@ pub view RemedyDialog(kind: RemedyForm, day: Date, story: BoardStory, on.close) 
 
   // allow(unchecked-edit): no refresh changes `opened`, so the server refuses every stale press.
   live seen = Seen.of(version_of(day, @opened))
-  live words = latest_words(@opened)
+  live current = @opened.details.as_corrected(@opened.history.corrected_words)
 
   <dialog.Dialog class="wide-dialog" aria-label="{kind.label} story" on.close={on.close()}>
     match kind {
-      :dispute => <DisputeForm seen={@seen} headline={@words.headline} on.close={on.close()}/>
-      :correct => <CorrectionForm seen={@seen} words={@words} on.close={on.close()}/>
-      :retract => <RetractionForm seen={@seen} headline={@words.headline} on.close={on.close()}/>
+      :dispute => <DisputeForm seen={@seen} headline={@current.headline} on.close={on.close()}/>
+      :correct => <CorrectionForm seen={@seen} current={@current} on.close={on.close()}/>
+      :retract => <RetractionForm seen={@seen} headline={@current.headline} on.close={on.close()}/>
     }
   </dialog.Dialog>
-}
-
-fn latest_words(story: BoardStory) -> Words {
-  Details { headline, summary, link, source, .. } = story.details
-  story.history.corrected_words else Words { headline, summary, link, source }
 }
 
 view DisputeForm(seen: Seen<Version>, headline: Str, on.close) {
@@ -86,9 +81,9 @@ view DisputeForm(seen: Seen<Version>, headline: Str, on.close) {
   </form>
 }
 
-view CorrectionForm(seen: Seen<Version>, words: Words, on.close) {
+view CorrectionForm(seen: Seen<Version>, current: Details, on.close) {
   // An earlier release may have saved a line break, and the field would drop it and join two words.
-  live headline = words.headline.replace("\n", " ").replace("\r", " ")
+  live headline = current.headline.replace("\n", " ").replace("\r", " ")
 
   <form
     key={seen.value.id}
@@ -100,10 +95,10 @@ view CorrectionForm(seen: Seen<Version>, words: Words, on.close) {
     <h2>"Correct story"</h2>
     <p>"Visitors will get only the new words. To just add a note, leave them as they are."</p>
     <Field label="Headline" name="headline" value={@headline} required autocomplete="off"/>
-    <Field label="Source" name="source" value={words.source} required autocomplete="off"/>
+    <Field label="Source" name="source" value={current.source} required autocomplete="off"/>
     <div>
       <label>
-        "Summary (optional)" <textarea name="summary" rows="3" value={words.summary}></textarea>
+        "Summary (optional)" <textarea name="summary" rows="3" value={current.summary}></textarea>
       </label>
     </div>
     <Field
@@ -111,7 +106,7 @@ view CorrectionForm(seen: Seen<Version>, words: Words, on.close) {
       name="link"
       inputmode="url"
       placeholder="https://"
-      value={words.link}
+      value={current.link}
     />
     <ReasonField hint={public_hint}/>
     <footer>

@@ -5,8 +5,8 @@ import time { Date }
 import widgets/combobox
 import widgets/dialog
 import widgets/toasts
+import ../../share/story_text { Details, Label }
 import ../../src/board { BoardStory }
-import ../../src/records { Details, Label }
 import ../../src/stories
 import ./layout { Field }
 

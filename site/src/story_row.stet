@@ -6,8 +6,8 @@ import widgets/dialog
 import widgets/relative_time { RelativeTime }
 import ../../share/direction { unmarked }
 import ../../share/links
+import ../../share/story_text { Details }
 import ../../src/board { Board, BoardStory, Standing, Wording }
-import ../../src/records { Details }
 import ../../src/stories { SeenStory }
 import ./explanation { CrowdedOut }
 import ./remedy_forms { RemedyButtons, RemedyDialog, RemedyForm }
