@@ -1,11 +1,37 @@
-// Who may see and do what. Queries and mutations get their rows from these functions, and don't
-// test the caller themselves.
+// Who may see and do what. Queries and mutations get their rows and their answers from these
+// functions, and don't test the caller themselves. rules.stet has its own tests, to check these.
 //
 // Everyone with an account is a curator, and may read all of the newsroom's work. Only the server
-// can make a `User`, so a function that takes one can't be called for a visitor.
+// can make a `User`, so a function that takes one can't be called for a visitor. It only makes a
+// `Staff` for an editor or an admin.
 part of state
 
+// ## Roles
+
+fn has_role(rank: Int, least: Role) -> Bool { rank >= least.rank() }
+
+pub fn is_editor(user: User) -> Bool { has_role(user.role, :editor) }
+pub fn is_admin(user: User) -> Bool { has_role(user.role, :admin) }
+
+pub fn check_is_editor(tx: Tx) {
+  if not has_role(tx.role, :editor) { fail calls.forbidden("Only an editor can do that.") }
+}
+
 // ## People
+
+pub fn check_may_give_roles(staff: Staff) {
+  if not has_role(staff.role, :admin) { fail calls.forbidden("Only an admin can give out roles.") }
+}
+
+pub fn check_may_invite(staff: Staff, role: Role) {
+  if role is not :curator { check_may_give_roles(staff) }
+}
+
+// Whether People offers them a menu for that account. Stet's `members` refuses the same changes.
+pub fn may_change_account(staff: Staff, member: members.Member) -> Bool {
+  member.role < staff.role
+    or (member.role == staff.role and has_role(staff.role, :admin) and member.id != staff.id)
+}
 
 // The ids of those whom that person was the last to invite, and who haven't accepted.
 pub fn State.invited_by(self, _editor: Staff, sender_id: Str) -> List<Text> {
@@ -35,6 +61,11 @@ pub fn State.open_edition(self, curator: User, day: Date) -> Edition {
   edition
 }
 
+// Whether the board offers them what `edition_to_manage` allows.
+pub fn may_manage(user: User, edition: Edition) -> Bool {
+  is_editor(user) and edition.stage is not :published
+}
+
 pub fn State.edition_to_manage(self, user: User, tx: Tx, day: Date) -> Edition {
   check_is_editor(tx)
   @open_edition(user, day)
@@ -48,10 +79,6 @@ pub fn State.page_so_far(self, curator: User, day: Date) -> FrontPage {
 pub fn State.withheld_so_far(self, curator: User, day: Date) -> List<Details> {
   selected = @selection(day, @edition(curator, day).limits)
   selected.filter(story => story.is_disputed()).map(story => story.details)
-}
-
-pub fn check_is_editor(tx: Tx) {
-  if not roles.is_editor(tx.role) { fail calls.forbidden("Only an editor can do that.") }
 }
 
 // ## Stories
@@ -81,7 +108,7 @@ pub fn State.story(self, _curator: User, day: Date, id: Str) -> Story {
 
 // The board asks this too, so the page offers only what the server would allow.
 pub fn may_change_story(user_id: Str, rank: Int, story: Story) -> Bool {
-  story.author_id == user_id or roles.is_editor(rank)
+  story.author_id == user_id or has_role(rank, :editor)
 }
 
 pub fn State.story_to_change(self, user: User, tx: Tx, day: Date, id: Str) -> Story {
@@ -97,7 +124,7 @@ pub fn State.story_to_change(self, user: User, tx: Tx, day: Date, id: Str) -> St
 // ## Remedies
 
 // Whether the board offers them any.
-pub fn may_remedy(user: User) -> Bool { roles.is_editor(user.role) }
+pub fn may_remedy(user: User) -> Bool { is_editor(user) }
 
 // An editor may dispute anyone's story, or lift anyone's dispute.
 pub fn State.story_to_dispute(self, user: User, tx: Tx, day: Date, id: Str) -> Story {
@@ -113,16 +140,6 @@ pub fn State.story_to_amend(self, user: User, tx: Tx, day: Date, id: Str) -> (St
     else fail calls.forbidden("Only a story that ran can be corrected or retracted.")
 
   (story, position)
-}
-
-// It's none unless the story ran. A published page has no ids, but it has the words that its
-// stories still have, and no two stories in an edition have the same headline.
-pub fn State.position_of(self, day: Date, story: Story) -> Int? {
-  try @front_pages.read(day, page => page.stories.find(story.details))
-}
-
-pub fn State.notes_on(self, day: Date, position: Int) -> List<Note> {
-  @notes.get((day, position)) else []
 }
 
 // The id of the editor who wrote it.

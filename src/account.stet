@@ -2,7 +2,6 @@
 import calls { Edit }
 import server/backend { Password, Session, Tx, User }
 import ./records
-import ./roles { Role }
 import ./spelling
 import ./state { database, State }
 import ./typed_words
@@ -44,8 +43,8 @@ export mutation rename(edit db: State, edit tx: Tx, change: Edit<UserName>) -> U
   name
 }
 
-export query is_editor(user: User) -> Bool { roles.is_editor(user.role) }
-export query is_admin(user: User) -> Bool { user.role >= Role.admin.rank() }
+export query is_editor(user: User) -> Bool { state.is_editor(user) }
+export query is_admin(user: User) -> Bool { state.is_admin(user) }
 
 // Every account can vote, so one person could vote many times if they could make their own. No
 // screen calls this. It's here to tell any other caller what they need.

@@ -8,7 +8,6 @@ import ./account
 import ./history { History }
 import ./lineup { Candidate, Limit, Lineup, Skipped }
 import ./records { Limits, Stage, Story, Vote }
-import ./roles
 import ./state { State }
 
 // A limit that kept a story off the page, and the slots of the stories that had filled it.
@@ -96,7 +95,7 @@ export query show(user: User, db: State, day: Date) -> Board {
     stories,
     voter_count: db.voter_count(user, day),
     withdrawals: withdrawals(db, user, day),
-    may_manage: is_open and roles.is_editor(user.role),
+    may_manage: state.may_manage(user, edition),
   }
 
   proof board_is_true(board, db, day, rows, candidates, ranked, filled.page)

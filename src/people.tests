@@ -83,6 +83,29 @@ test "an editor can't give a role, or change their equals or an admin" with scen
   })
 }
 
+test "People offers to change just the accounts that the server lets someone change"
+    with scenarios {
+  (name, offered) = each(("al", "Admin, Ann, Ed, Edie"), ("edie", "Ann"))
+  play(() => {
+    for (guest, role) in [
+      ("Al", Role.admin),
+      ("Edie", :editor),
+      ("Ed", :editor),
+      ("Ann", :curator),
+    ] {
+      _ = invited(guest, role)
+    }
+
+    staff = signed_in(name)
+    everyone = staff.send(Server.people.list())
+    expect everyone.filter(it => it.may_change).map(it => it.name).sorted().join(", ") == offered
+    for person in everyone {
+      reply = staff.post_call(Server.people.set_disabled(person.id, true))
+      expect reply.status() == if person.may_change { 200 } else { 403 }
+    }
+  })
+}
+
 test "an admin can disable another, even the first, but not themselves" with scenarios {
   play(() => {
     ((ann, ann_id), first) = (invited("ann", :admin), signed_in("admin"))

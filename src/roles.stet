@@ -1,6 +1,5 @@
-// Each account has one role, which is saved as its rank (`user.role`). An export that takes `Staff`
-// in place of `User` refuses anyone below an editor.
-import calls
+// Each account has one role, which is saved as its rank (`user.role`). access.stet says what each
+// may do.
 
 pub type Role = curator | editor | admin
 
@@ -13,10 +12,4 @@ pub table Role.rank(self) -> Int {
 
 pub fn with_rank(rank: Int) -> Role {
   Role.all.filter(role => role.rank() <= rank).max_by(role => role.rank()) else :curator
-}
-
-pub fn is_editor(rank: Int) -> Bool { rank >= Role.editor.rank() }
-
-pub fn check_is_admin(rank: Int) {
-  if rank < Role.admin.rank() { fail calls.forbidden("Only an admin can give out roles.") }
 }

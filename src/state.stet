@@ -63,6 +63,18 @@ pub const store_options: saved_state.Options = saved_state.Options {
   },
 }
 
+// These read only the public tables, so they need no user.
+
+// It's none unless the story ran. A published page has no ids, but it has the words that its
+// stories still have, and no two stories in an edition have the same headline.
+pub fn State.position_of(self, day: Date, story: Story) -> Int? {
+  try @front_pages.read(day, page => page.stories.find(story.details))
+}
+
+pub fn State.notes_on(self, day: Date, position: Int) -> List<Note> {
+  @notes.get((day, position)) else []
+}
+
 // Claims in other modules read the private tables through these, which code can't call.
 
 pub spec fn State.saved_edition(self, day: Date) -> Edition? { @editions.row(day) }
