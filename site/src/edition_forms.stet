@@ -6,7 +6,7 @@ import time { Date }
 import widgets/dialog
 import ../../src/editions { ListedEdition }
 import ../../src/records { Limits }
-import ./layout { Field }
+import ./layout { Field, FormFooter }
 
 const first_limits = Limits { slots: 6, per_topic: 2, per_source: 2 }
 
@@ -28,10 +28,7 @@ pub view StartEditionDialog(editions: List<ListedEdition>, on.close) {
       <h2>"New edition"</h2>
       <Field label="Day" name="day" type="date" value={@suggested_day} required/>
       <LimitFields limits={edit @draft}/>
-      <footer>
-        <button type="button" on.click={on.close()}>"Cancel"</button>
-        <button class="primary">"Start"</button>
-      </footer>
+      <FormFooter submit="Start" on.cancel={on.close()}/>
     </form>
   </dialog.Dialog>
 }
@@ -56,10 +53,7 @@ pub view LimitsDialog(day: Date, limits: Limits, on.close) {
     >
       <h2>"Limits"</h2>
       <LimitFields limits={edit @draft}/>
-      <footer>
-        <button type="button" on.click={on.close()}>"Cancel"</button>
-        <button class="primary">"Save"</button>
-      </footer>
+      <FormFooter submit="Save" on.cancel={on.close()}/>
     </form>
   </dialog.Dialog>
 }

@@ -70,5 +70,15 @@ fn is_in(section: Str) -> Bool { router.segments().first() == section }
 // the div.
 pub view Field(label: Str, ...input) {<div><label>{label} <input .../></label></div>}
 
+// Ends a dialog's form. `submit` is the label of the button that sends it.
+pub view FormFooter(submit: Str, is_destructive: Bool = false, on.cancel) {
+  <footer>
+    <button type="button" on.click={on.cancel()}>"Cancel"</button>
+    <button class={if is_destructive { "danger" } else { "primary" }}>
+      {submit}
+    </button>
+  </footer>
+}
+
 // A date and a time that can follow "on" in a sentence, as "now" or "3 minutes ago" can't.
 pub view Time(at: Moment) { <time datetime="{at}">{locale.date_time(at, :long)}</time> }

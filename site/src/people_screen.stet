@@ -8,7 +8,7 @@ import ../../share/direction { unmarked }
 import ../../src/account
 import ../../src/people { Person }
 import ../../src/roles { Role }
-import ./layout { Field, Newsroom }
+import ./layout { Field, FormFooter, Newsroom }
 
 view PeopleScreen() at "/people" in Newsroom {
   live everyone = await Server.people.list()
@@ -120,10 +120,7 @@ view InviteDialog(is_admin: Bool, on.close) {
       if is_admin {
         <p class="hint">"An admin can demote or disable any other admin, including you."</p>
       }
-      <footer>
-        <button type="button" on.click={on.close()}>"Cancel"</button>
-        <button class="primary">"Invite"</button>
-      </footer>
+      <FormFooter submit="Invite" on.cancel={on.close()}/>
     </form>
   </dialog.Dialog>
 }

@@ -5,7 +5,8 @@ import widgets/dialog
 import ../../share/story_text { Details }
 import ../../src/board { BoardStory }
 import ../../src/remedies { Version }
-import ./layout { Field }
+import ./layout { Field, FormFooter }
+import ./story_forms { LinkField, SummaryField }
 import ./wording { quoted }
 
 pub table RemedyForm | label: Str {
@@ -74,10 +75,7 @@ view DisputeForm(seen: Seen<Version>, headline: Str, on.close) {
       "Its votes stay, and its voters are asked to think again. If it has a slot at publishing and is still disputed, it will be withheld."
     </p>
     <ReasonField hint="Curators will read this, with your name. Visitors won't."/>
-    <footer>
-      <button type="button" on.click={on.close()}>"Cancel"</button>
-      <button class="primary">"Dispute story"</button>
-    </footer>
+    <FormFooter submit="Dispute story" on.cancel={on.close()}/>
   </form>
 }
 
@@ -96,23 +94,10 @@ view CorrectionForm(seen: Seen<Version>, current: Details, on.close) {
     <p>"Visitors will get only the new words. To just add a note, leave them as they are."</p>
     <Field label="Headline" name="headline" value={@headline} required autocomplete="off"/>
     <Field label="Source" name="source" value={current.source} required autocomplete="off"/>
-    <div>
-      <label>
-        "Summary (optional)" <textarea name="summary" rows="3" value={current.summary}></textarea>
-      </label>
-    </div>
-    <Field
-      label="Link (optional)"
-      name="link"
-      inputmode="url"
-      placeholder="https://"
-      value={current.link}
-    />
+    <SummaryField name="summary" value={current.summary}/>
+    <LinkField name="link" value={current.link}/>
     <ReasonField hint={public_hint}/>
-    <footer>
-      <button type="button" on.click={on.close()}>"Cancel"</button>
-      <button class="primary">"Publish correction"</button>
-    </footer>
+    <FormFooter submit="Publish correction" on.cancel={on.close()}/>
   </form>
 }
 
@@ -130,10 +115,7 @@ view RetractionForm(seen: Seen<Version>, headline: Str, on.close) {
       "Visitors will get only a notice in its place, without its words, topic, source or corrections."
     </p>
     <ReasonField hint={public_hint}/>
-    <footer>
-      <button type="button" on.click={on.close()}>"Cancel"</button>
-      <button class="danger">"Retract for good"</button>
-    </footer>
+    <FormFooter submit="Retract for good" is_destructive={true} on.cancel={on.close()}/>
   </form>
 }
 

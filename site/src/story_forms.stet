@@ -8,7 +8,7 @@ import widgets/toasts
 import ../../share/story_text { Details, Label }
 import ../../src/board { BoardStory }
 import ../../src/stories
-import ./layout { Field }
+import ./layout { Field, FormFooter }
 
 pub view NewStoryDialog(day: Date, on.close) {
   var draft = Draft<Details>.blank()
@@ -26,10 +26,7 @@ pub view NewStoryDialog(day: Date, on.close) {
     >
       <h2>"New story"</h2>
       <StoryFields details={edit @draft}/>
-      <footer>
-        <button type="button" on.click={on.close()}>"Cancel"</button>
-        <button class="primary">"Enter story"</button>
-      </footer>
+      <FormFooter submit="Enter story" on.cancel={on.close()}/>
     </form>
   </dialog.Dialog>
 }
@@ -59,10 +56,7 @@ pub view EditStoryDialog(day: Date, story: BoardStory, on.close) {
     >
       <h2>"Edit story"</h2>
       <StoryFields details={edit @draft} is_locked={@is_locked}/>
-      <footer>
-        <button type="button" on.click={on.close()}>"Cancel"</button>
-        <button class="primary">"Save"</button>
-      </footer>
+      <FormFooter submit="Save" on.cancel={on.close()}/>
     </form>
   </dialog.Dialog>
 }
@@ -82,10 +76,18 @@ view StoryFields(edit details: Draft<Details>, is_locked: Bool = false) {
       "The topic and the source lock when the story gets its first vote."
     }
   </p>
-  <div>
-    <label>"Summary (optional)" <textarea rows="3" value={edit @details.summary}></textarea></label>
-  </div>
-  <Field label="Link (optional)" inputmode="url" placeholder="https://" value={edit @details.link}/>
+  <SummaryField value={edit @details.summary}/>
+  <LinkField value={edit @details.link}/>
+}
+
+// The form that corrects a story has these two as well. Its fields have names, and no draft.
+
+pub view SummaryField(...textarea) {
+  <div><label>"Summary (optional)" <textarea rows="3" ...></textarea></label></div>
+}
+
+pub view LinkField(...input) {
+  <Field label="Link (optional)" inputmode="url" placeholder="https://" .../>
 }
 
 // It offers the names that are in use, since a limit only counts stories that share one.
