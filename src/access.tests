@@ -8,8 +8,8 @@ import ./account { signed_in }
 import ./main { play }
 import ./newsroom {
   board_for, correct, correct_source, curator, dispute, enter, lift_dispute, march, open_voting,
-  publish, retract, reword, second_editor, seen_story, start_today, story, today, usual_limits,
-  vote,
+  publish, publish_one_story, retract, reword, second_editor, seen_story, start_today, story, today,
+  usual_limits, vote,
 }
 import ./records { Limits }
 import ./people { invited }
@@ -199,11 +199,4 @@ fn run_an_edition(editor: TestClient, day: Date) {
   publish(editor, day: day)
   correct(editor, "Rates rise", "Rates hold", "We misread it", day: day)
   retract(editor, "Rates rise", "We couldn't confirm it", day: day)
-}
-
-fn publish_one_story(editor: TestClient, day: Date) {
-  editor.send(Server.editions.start(day, usual_limits))
-  _ = editor.send(Server.stories.add(day, story("Cup final tonight", "Sport", "Wire")))
-  open_voting(editor, day: day)
-  publish(editor, day: day)
 }

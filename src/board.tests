@@ -15,7 +15,7 @@ fn skipped_for(reasons: [(Limit, List<Int>)], votes_short: Int) -> Standing {
 
 test "each story has a slot, or the slots of those that crowded it out" with scenarios {
   play(() => {
-    board = board_for(busy_day().editor)
+    board = board_for(busy_day().edie)
     expect board.voter_count == 4
     expect board.stories.map(it => (Text(it.details.headline), it.voters.size, it.standing)) == [
       ("Budget passes", 4, :selected(1)),
@@ -107,7 +107,7 @@ fn texts_in_row(tab: BrowserTab, position: Int, selector: Str) -> List<Text> {
 test "the board shows the page, and explains each story that isn't on it"
     with scenarios, test_tabs {
   play(() => {
-    tab = busy_day().curators[1].open_tab(todays_board)
+    tab = busy_day().bo.open_tab(todays_board)
     expect tab.is_visible("4 people have voted so far. You've backed 5 stories.")
     expect tab.texts(css(".tally")) == ["4", "3", "3", "2", "2", "1", "1", "0"]
     expect tab.texts(css(".story > .slot")) == ["1", "2", "", "3", "", "4", "", ""]
@@ -160,7 +160,7 @@ test "one vote changes the page on everyone's screen, but not the order of entry
     with scenarios, test_tabs {
   play(() => {
     team = busy_day()
-    (editor, ann) = (team.editor.open_tab(todays_board), team.curators[0].open_tab(todays_board))
+    (editor, ann) = (team.edie.open_tab(todays_board), team.ann.open_tab(todays_board))
     editor.click("As entered")
     editor.click("Vote for Recount ordered")
     expect editor.texts(css(".tally")) == ["0", "1", "1", "3", "2", "4", "4", "2"]

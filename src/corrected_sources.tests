@@ -9,9 +9,8 @@ import ./main { play }
 import ./newsroom {
   Team, board_for, correct, correct_source, enter_as_before, on_board, open_voting, publish,
   published_mayor_day, remedies_of, retract, second_editor, sent_to_visitors, start_today, story,
-  today, todays_board, version_of,
+  today, todays_board, todays_page, version_of,
 }
-import ./paper { Page }
 import ./records { Limits, SlotCount }
 import ./remedies
 
@@ -19,7 +18,6 @@ with scenarios, test_tabs
 
 const wrong_outlet = "We credited the wrong outlet"
 
-fn todays_page() -> Page { anonymous().send(Server.paper.on_day(today)).page }
 fn sources() -> List<Text> { todays_page().stories().map(it => Text(it.source)) }
 
 fn without_remedies(take board: Board) -> Board {

@@ -4,17 +4,13 @@ import server/scenarios { anonymous, kill, start, wait }
 import ../share/story_text { Details, Words }
 import ./main { play }
 import ./newsroom {
-  Team, correct, desk_lead, dispute, lift_dispute, mayor_day, publish, published_mayor_day,
-  remedies_of, retract, second_editor, on_board, sent_to_visitors, story, today, todays_board,
-  version_of,
+  Team, correct, desk_lead, dispute, lift_dispute, mayor_day, on_board, publish,
+  published_headlines, published_mayor_day, remedies_of, retract, second_editor, sent_to_visitors,
+  story, today, todays_board, todays_page, version_of,
 }
-import ./paper { Page }
 import ./remedies
 
 with scenarios, test_tabs
-
-fn todays_page() -> Page { anonymous().send(Server.paper.on_day(today)).page }
-fn headlines() -> List<Text> { todays_page().stories().map(it => Text(it.headline)) }
 
 test "visitors get only the new words, with each note, and the board keeps the old" {
   play(() => {
@@ -88,7 +84,7 @@ test "a new headline is compared with those that visitors can read now" {
     correct(edie, "Cup final", "Rates rise", "Oops")
     correct(edie, "Mayor arrested", "Budget passes", "Oops")
     correct(edie, "Rates rise", "Rates fall", "We misread it again")
-    expect headlines() == ["Budget passes", "Rates fall", "Rates rise"]
+    expect published_headlines() == ["Budget passes", "Rates fall", "Rates rise"]
   })
 }
 
@@ -100,7 +96,7 @@ test "a correction goes to its own story after a withheld one, which can't be co
     publish(edie)
     expect correct(edie, "Mayor arrested", "Mayor free", "Untrue") fails e and e.kind is :forbidden
     correct(edie, "Rates rise", "Rates hold", "We misread it")
-    expect headlines() == ["Rates hold", "Cup final"] and desk_lead(edie) == "Rates hold"
+    expect published_headlines() == ["Rates hold", "Cup final"] and desk_lead(edie) == "Rates hold"
     expect remedies_of(edie, "Rates rise").size == 3 and remedies_of(edie, "Cup final").is_empty()
   })
 }
@@ -125,10 +121,10 @@ test "a story takes 20 corrections, and can still be retracted" {
 
     expect correct(edie, "Cup final", "Cup final 21", "Slip 21") fails e
       and e.message == "This story has had 20 corrections, which is all it can take."
-    expect headlines()[2] == "Cup final 20"
+    expect published_headlines()[2] == "Cup final 20"
     expect on_board(edie, "Cup final").history.offers == [:retract]
     retract(edie, "Cup final", "We give up")
-    expect headlines() == ["Mayor arrested", "Rates rise"]
+    expect published_headlines() == ["Mayor arrested", "Rates rise"]
   })
 }
 

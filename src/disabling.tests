@@ -5,14 +5,14 @@ import test_tabs { css, open_tab }
 import time { Date }
 import server/members
 import server/scenarios { TestClient, anonymous, becomes_true, kill, start, wait }
+import ./account { signed_in }
 import ./board { Explanation, Reason }
 import ./editions
 import ./main { change_data, play }
 import ./newsroom {
-  board_for, curator, enter, id_of, march, open_voting, publish, reword, seen_story, start_today,
-  story, today, todays_board, usual_limits, vote,
+  board_for, curator, enter, march, open_voting, publish, published_headlines, reword, seen_story,
+  start_today, story, story_id, today, todays_board, usual_limits, vote,
 }
-import ./paper
 import ./people { account_id, disable, enable }
 import ./publishing
 import ./records { Limits }
@@ -20,10 +20,8 @@ import ./state { database }
 import ./stories { SeenStory }
 import ./votes
 
-data Team { edie: TestClient, ann: TestClient, bo: TestClient, mal: TestClient }
-
-// Mal's votes decide the page, which is "Buy gold now" and then "Cup final".
-fn swayed_by_mal() -> Team {
+// Mal's votes decide the page, which is "Buy gold now" and then "Cup final". Returns Edie.
+fn swayed_by_mal() -> TestClient {
   edie = start_today(Limits { slots: 2, per_topic: 1, per_source: 1 })
   (ann, bo, mal) = (curator("Ann"), curator("Bo"), curator("Mal"))
   open_voting(edie)
@@ -32,7 +30,7 @@ fn swayed_by_mal() -> Team {
   vote(bo, gold)
   vote(mal, gold)
   vote(mal, enter(bo, "Cup final", "Sport", "Post"))
-  Team { edie, ann, bo, mal }
+  edie
 }
 
 // Today's headlines in order of support, each with its voters.
@@ -50,7 +48,7 @@ const without_mal: List<Text> = ["Rates rise: Ann", "Buy gold now: Bo", "Cup fin
 
 test "the page follows the votes that remain once a curator is disabled" with scenarios {
   play(() => {
-    edie = swayed_by_mal().edie
+    edie = swayed_by_mal()
     expect tally(edie) == with_mal
     as_it_was = Seen.of(edie.send(Server.publishing.preview(today)))
     disable(edie, "Mal")
@@ -68,9 +66,9 @@ test "the page follows the votes that remain once a curator is disabled" with sc
 
 test "a story that loses its last vote stays locked, but can be removed" with scenarios {
   play(() => {
-    edie = swayed_by_mal().edie
+    edie = swayed_by_mal()
     disable(edie, "Mal")
-    (cup, gold) = (id_of(edie, "Cup final"), id_of(edie, "Buy gold now"))
+    (cup, gold) = (story_id(edie, "Cup final"), story_id(edie, "Buy gold now"))
     expect reword(edie, cup, details => { details.topic = "Culture" }) fails e
       and e.message.contains("its topic and source are locked")
     edie.send(Server.stories.remove(seen_story(edie, cup)))
@@ -81,11 +79,11 @@ test "a story that loses its last vote stays locked, but can be removed" with sc
 
 test "enabling someone brings no vote back, but they may vote again" with scenarios {
   play(() => {
-    edie = swayed_by_mal().edie
+    edie = swayed_by_mal()
     disable(edie, "Mal")
     mal = enable(edie, "Mal")
     expect tally(edie) == without_mal
-    vote(mal, id_of(mal, "Buy gold now"))
+    vote(mal, story_id(mal, "Buy gold now"))
     expect tally(edie) == ["Buy gold now: Bo, Mal", "Rates rise: Ann", "Cup final: "]
     expect notices(edie) == ["Mal"]
     kill()
@@ -97,7 +95,7 @@ test "enabling someone brings no vote back, but they may vote again" with scenar
 test "curators are told of each withdrawal, even once it's published, and visitors aren't"
     with scenarios, test_tabs {
   play(() => {
-    Team { edie, ann, .. } = swayed_by_mal()
+    (edie, ann) = (swayed_by_mal(), signed_in("ann"))
     tab = ann.open_tab(todays_board)
     expect tab.count(css(".withdrawals")) == 0
     disable(edie, "Mal")
@@ -107,7 +105,7 @@ test "curators are told of each withdrawal, even once it's published, and visito
     wait(1m)
     disable(edie, "Bo")
     mal = enable(edie, "Mal")
-    vote(mal, id_of(mal, "Cup final"))
+    vote(mal, story_id(mal, "Cup final"))
     wait(1m)
     disable(edie, "Mal")
     publish(edie)
@@ -126,7 +124,7 @@ test "curators are told of each withdrawal, even once it's published, and visito
 test "an editor is asked before disabling someone, and told that their votes will go"
     with scenarios, test_tabs {
   play(() => {
-    edie = swayed_by_mal().edie
+    edie = swayed_by_mal()
     tab = edie.open_tab("/people")
     for (answer, expected) in [("Cancel", with_mal), ("Disable account", without_mal)] {
       tab.click("Change mal@example.com")
@@ -146,7 +144,7 @@ test "an editor is asked before disabling someone, and told that their votes wil
 test "a published edition keeps a disabled curator's votes, and every other loses them"
     with scenarios {
   play(() => {
-    Team { edie, mal, .. } = swayed_by_mal()
+    (edie, mal) = (swayed_by_mal(), signed_in("mal"))
     publish(edie)
     for day in [march(2), march(3)] {
       edie.send(Server.editions.start(day, usual_limits))
@@ -156,8 +154,7 @@ test "a published edition keeps a disabled curator's votes, and every other lose
 
     disable(edie, "Mal")
     expect tally(edie) == with_mal and notices(edie).is_empty()
-    page = anonymous().send(Server.paper.on_day(today)).page
-    expect page.stories().map(it => Text(it.headline)) == ["Buy gold now", "Cup final"]
+    expect published_headlines() == ["Buy gold now", "Cup final"]
     for day in [march(2), march(3)] {
       expect edie.send(Server.board.show(day)).stories.map(it => it.voters.size) == [0]
       expect notices(edie, day: day) == ["Mal"]
@@ -168,7 +165,7 @@ test "a published edition keeps a disabled curator's votes, and every other lose
 test "every vote stays if a curator tries to disable a voter, or someone else is disabled"
     with scenarios {
   play(() => {
-    (Team { edie, ann, .. }, _) = (swayed_by_mal(), curator("Cy"))
+    (edie, ann, _) = (swayed_by_mal(), signed_in("ann"), curator("Cy"))
     expect disable(ann, "Mal") fails e and e.kind is :forbidden
     disable(edie, "Cy")
     _ = enable(edie, "Mal")
@@ -184,7 +181,7 @@ fn disable_as_before(id: Str) {
 test "someone whom an earlier release disabled keeps their votes, until they're disabled again"
     with scenarios {
   play(() => {
-    (Team { edie, mal, .. }, _) = (swayed_by_mal(), curator("Cy"))
+    (edie, mal, _) = (swayed_by_mal(), signed_in("mal"), curator("Cy"))
     disable_as_before(account_id("Mal"))
     expect board_for(mal) fails e and e.kind is :signed_out
     disable(edie, "Cy")
@@ -197,8 +194,8 @@ test "someone whom an earlier release disabled keeps their votes, until they're 
 
 test "a vote that races its voter's being disabled doesn't stay" with scenarios {
   play(() => {
-    Team { edie, mal, .. } = swayed_by_mal()
-    voting = Server.votes.cast(seen_story(mal, id_of(mal, "Rates rise")))
+    (edie, mal) = (swayed_by_mal(), signed_in("mal"))
+    voting = Server.votes.cast(seen_story(mal, story_id(mal, "Rates rise")))
     disabling = Server.people.set_disabled(account_id("Mal"), true)
     simulate(only: [], () => {
       _ = tasks.map_index(2, i => {
@@ -214,7 +211,7 @@ test "someone is disabled and loses their votes, or neither, if the server or it
     with scenarios {
   set_time_limit(3m)
   play(() => {
-    edie = swayed_by_mal().edie
+    edie = swayed_by_mal()
     mal_id = account_id("Mal")
     _ = simulate(() => edie.post_call(Server.people.set_disabled(mal_id, true)))
     is_disabled = edie.send(Server.people.list()).any(it => it.id == mal_id and it.is_disabled)
@@ -237,7 +234,7 @@ test "one person can't use up an edition's stories for good" with scenarios {
     for number in 0..200 { enter_and_back(mal, today, "Buy gold {number}") }
     disable(edie, "Mal")
     expect enter(edie, "Rates rise", "Economy", "AP") fails e and e.kind is :invalid
-    edie.send(Server.stories.remove(seen_story(edie, id_of(edie, "Buy gold 199"))))
+    edie.send(Server.stories.remove(seen_story(edie, story_id(edie, "Buy gold 199"))))
     _ = enter(edie, "Rates rise", "Economy", "AP")
     expect board_for(edie).voter_count == 0
   })

@@ -4,10 +4,10 @@ import server/scenarios { anonymous, becomes_true, kill, start, wait }
 import ./board { Explanation, Reason }
 import ./main { play }
 import ./newsroom {
-  Team, board_for, dispute, enter, id_of, lift_dispute, mayor_day, on_board, publish, remedies_of,
-  reword, second_editor, seen_story, start_today, today, todays_board, version_of, vote,
+  Team, board_for, dispute, enter, lift_dispute, mayor_day, on_board, publish, remedies_of, reword,
+  second_editor, seen_story, start_today, story_id, today, todays_board, todays_page, version_of,
+  vote,
 }
-import ./paper
 import ./records { Grounds }
 import ./remedies
 import ./stories
@@ -45,13 +45,13 @@ test "a dispute changes no slot and survives an edit, and the votes still fill t
     expect on_board(ann, "Budget passes").standing
       == :skipped(Explanation { reasons: [Reason { limit: :topic, slots: [1] }], votes_short: 2 })
 
-    mayor = id_of(ann, "Mayor arrested")
+    mayor = story_id(ann, "Mayor arrested")
     reword(ann, mayor, details => { details.summary = "So a neighbor says." })
     expect on_board(ann, "Mayor arrested").history.status == :disputed
 
     for voter in [bo, cy] { voter.send(Server.votes.take_back(today, mayor)) }
     publish(edie)
-    page = anonymous().send(Server.paper.on_day(today)).page
+    page = todays_page()
     expect page.stories().map(it => Text(it.headline))
       == ["Budget passes", "Rates rise", "Cup final"]
     expect page.withheld == 0 and on_board(ann, "Mayor arrested").history.status == :disputed
@@ -81,7 +81,7 @@ test "any editor lifts a dispute, and the board keeps each step, even after a cr
 test "a disputed story is locked only by a vote, and can be removed while it has none" {
   play(() => {
     Team { edie, ann, bo, .. } = mayor_day()
-    comet = id_of(ann, "Comet sighted")
+    comet = story_id(ann, "Comet sighted")
     (voting, removing) = (seen_story(bo, comet), seen_story(ann, comet))
     dispute(edie, "Comet sighted", "It was a plane")
     expect on_board(ann, "Comet sighted").as_first_voted is none
@@ -173,7 +173,7 @@ test "a dispute is refused from a form that was opened before the story was edit
     tab = edie.open_tab(todays_board)
     tab.click("Dispute Cup final")
     tab.type("Reason", "It was postponed")
-    reword(ann, id_of(ann, "Cup final"), details => { details.summary = "It's postponed." })
+    reword(ann, story_id(ann, "Cup final"), details => { details.summary = "It's postponed." })
     wait(2s)
     tab.click("Dispute story")
     expect tab.has_text(css("dialog"), "have changed since you saw them")

@@ -132,7 +132,7 @@ test "an edition that was started by mistake can be deleted" with scenarios, tes
 test "a published edition moves to the desk's table, and the next one starts from its limits"
     with scenarios, test_tabs {
   play(() => {
-    editor = busy_day().editor
+    editor = busy_day().edie
     tab = editor.open_tab("/desk")
     expect tab.texts(css(".edition-card strong")) == ["8 stories"]
     publish(editor)

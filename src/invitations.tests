@@ -7,7 +7,7 @@ import server/password_reset
 import server/scenarios { TestClient, anonymous, checkpoint, consistently, kill, start, wait }
 import ./account { mailed_code, signed_in }
 import ./main { change_data, play }
-import ./people { account_id, disable, enable, invited }
+import ./people { account_id, all_names, disable, enable, invited }
 import ./reset
 import ./roles { Role }
 import ./state { database }
@@ -33,10 +33,6 @@ fn accept(code: Str) -> Bool {
 
 fn set_role(staff: TestClient, name: Str, role: Role) {
   staff.send(Server.people.set_role(account_id(name), role))
-}
-
-fn all_names() -> List<Text> {
-  signed_in("admin").send(Server.people.list()).map(person => person.name).sorted()
 }
 
 test "disabling someone withdraws the invitations that they were the last to send, for good" {

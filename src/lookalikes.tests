@@ -6,10 +6,10 @@ import ../share/story_text { Details }
 import ./account
 import ./main { play }
 import ./newsroom {
-  board_for, correct, correct_source, curator, dispute, enter, enter_as_before, id_of, open_voting,
-  publish, retract, reword, start_today, story, today, todays_board,
+  board_for, correct, correct_source, curator, dispute, enter, enter_as_before, open_voting,
+  publish, published_headlines, retract, reword, start_today, story, story_id, today, todays_board,
+  todays_page,
 }
-import ./paper
 import ./records { Limits }
 
 with scenarios, test_tabs
@@ -75,7 +75,7 @@ fn saved_headlines(way: Way, typed: [Text]) -> List<Text> {
   for i, headline in typed {
     match way {
       :entered => { _ = enter(edie, headline, "World", "Wire") }
-      :edited => reword(edie, id_of(edie, drafts[i]), details => { details.headline = headline })
+      :edited => reword(edie, story_id(edie, drafts[i]), details => { details.headline = headline })
       :corrected => correct(edie, drafts[i], headline, "A slip")
     } catch e {
       expect e.message == if way is :corrected { on_page_twice } else { entered_twice }
@@ -83,7 +83,7 @@ fn saved_headlines(way: Way, typed: [Text]) -> List<Text> {
   }
 
   if way is not :corrected { publish(edie) }
-  saved = anonymous().send(Server.paper.on_day(today)).page.stories().map(it => Text(it.headline))
+  saved = published_headlines()
   expect open_tab("/", browser: "visitor").texts(css("article h2")) == saved
   saved.filter(headline => not drafts.has(headline))
 }
@@ -180,7 +180,7 @@ test "an edit leaves alone the words and slots that would now be refused, or cou
     _ = enter(edie, "Rates rise", "Economy", "Wire\u{fffc}\u{fffc}")
     open_voting(edie)
     publish(edie)
-    expect anonymous().send(Server.paper.on_day(today)).page.stories()
+    expect todays_page().stories()
       == saved.map(details => Details { ..details, summary: "More soon." })
   })
 }

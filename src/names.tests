@@ -6,7 +6,7 @@ import server/scenarios { TestClient, anonymous, checkpoint, consistently, start
 import ./account { mailed_code, signed_in }
 import ./main { play }
 import ./newsroom { curator }
-import ./people { account_id, disable, invited }
+import ./people { account_id, all_names, disable, invited }
 import ./reset
 import ./state
 
@@ -14,10 +14,6 @@ const taken = "That name is taken."
 
 fn rename(person: TestClient, name: Str) {
   _ = person.send(Server.account.rename(Edit.of(person.send(Server.account.my_name()), name)))
-}
-
-fn all_names() -> List<Text> {
-  signed_in("admin").send(Server.people.list()).map(person => person.name).sorted()
 }
 
 test "a curator can't take someone else's name, until they've given it up" with scenarios {

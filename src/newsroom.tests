@@ -7,7 +7,7 @@ import ./board { Board, BoardStory }
 import ./editions { Plan }
 import ./history
 import ./main { change_data }
-import ./paper
+import ./paper { Page }
 import ./people { account_id, invited }
 import ./publishing
 import ./records { Grounds, Limits, Story }
@@ -21,6 +21,7 @@ pub const today = march(1)
 pub const usual_limits = Limits { slots: 4, per_topic: 2, per_source: 2 }
 
 pub fn curator(name: Str) -> TestClient { invited(name).0 }
+pub fn second_editor() -> TestClient { invited("Ed", :editor).0 }
 
 // Returns the editor who started today's edition.
 pub fn start_today(limits: Limits = usual_limits) -> TestClient {
@@ -63,16 +64,59 @@ pub fn reword(person: TestClient, id: Str, change: fn(edit Details)) {
 
 pub fn vote(voter: TestClient, id: Str) { voter.send(Server.votes.cast(seen_story(voter, id))) }
 
-pub fn id_of(person: TestClient, headline: Str) -> Text {
-  board = board_for(person)
-  board.stories.first_where(it => it.details.headline == headline)?.id else panic("no such story")
+pub fn on_board(person: TestClient, headline: Str, day: Date = today) -> BoardStory {
+  board = person.send(Server.board.show(day))
+  board.stories.first_where(it => it.details.headline == headline) else panic("no such story")
 }
+
+pub fn story_id(person: TestClient, headline: Str) -> Text { on_board(person, headline).id }
 
 pub fn publish(editor: TestClient, day: Date = today) {
   editor.send(Server.publishing.publish(Seen.of(editor.send(Server.publishing.preview(day)))))
 }
 
-pub type Newsroom { pub editor: TestClient, pub curators: List<TestClient> }
+// ## What visitors read
+
+pub fn todays_page() -> Page { anonymous().send(Server.paper.on_day(today)).page }
+
+pub fn published_headlines() -> List<Text> {
+  todays_page().stories().map(story => Text(story.headline))
+}
+
+// Returns those of the words that are in any reply to a visitor.
+pub fn sent_to_visitors(words: [Str]) -> List<Text> {
+  replies = [
+    anonymous().post_call(Server.paper.latest()),
+    anonymous().post_call(Server.paper.on_day(today)),
+    anonymous().post_call(Server.paper.archive(none)),
+    anonymous().post_call(Server.paper.corrections(none)),
+  ]
+
+  expect replies.all(reply => reply.status() == 200)
+  words.filter(word => replies.any(reply => reply.contains(word))).map(word => Text(word))
+}
+
+// ## Ready-made days
+
+// Its headline is "News of March 2", if that's the day, and voting is open.
+pub fn prepare_one_story(editor: TestClient, day: Date) {
+  editor.send(Server.editions.start(day, usual_limits))
+  details = Details {
+    ..story("News of March {day.day}", "World", "Wire"),
+    link: "https://example.com/{day.day}",
+  }
+
+  _ = editor.send(Server.stories.add(day, details))
+  open_voting(editor, day: day)
+}
+
+pub fn publish_one_story(editor: TestClient, day: Date) {
+  prepare_one_story(editor, day)
+  publish(editor, day: day)
+}
+
+// Edie is an editor, and the others are curators.
+pub data Team { edie: TestClient, ann: TestClient, bo: TestClient, cy: TestClient }
 
 // Eight stories, in the order that they're entered, with how many of the four people vote for each.
 // With the usual limits the page is Budget, Mayor, Comet and Museum, and each kind of limit keeps
@@ -88,22 +132,19 @@ const busy_stories: [(Str, Str, Str, Int)] = [
   ("Cup final tonight", "Sport", "Wire", 2),
 ]
 
-// Ann enters the stories, and the voters are Ann, Bo, Cy and then the editor.
-pub fn busy_day() -> Newsroom {
-  (editor, curators) = (start_today(), ["Ann", "Bo", "Cy"].map(name => curator(name)))
-  open_voting(editor)
-  voters = curators + [copy editor]
+// Ann enters the stories, and the voters are Ann, Bo, Cy and then Edie.
+pub fn busy_day() -> Team {
+  edie = start_today()
+  (ann, bo, cy) = (curator("Ann"), curator("Bo"), curator("Cy"))
+  open_voting(edie)
+  voters = [copy ann, copy bo, copy cy, copy edie]
   for (headline, topic, source, votes) in busy_stories {
-    id = enter(curators[0], headline, topic, source)
+    id = enter(ann, headline, topic, source)
     for voter in voters[..votes] { vote(voter, id) }
   }
 
-  Newsroom { editor, curators }
+  Team { edie, ann, bo, cy }
 }
-
-// ## Remedies
-
-pub data Team { edie: TestClient, ann: TestClient, bo: TestClient, cy: TestClient }
 
 // Voting is open, and the page is "Mayor arrested", "Rates rise" and "Cup final".
 pub fn mayor_day() -> Team {
@@ -127,14 +168,8 @@ pub fn published_mayor_day() -> Team {
   team
 }
 
-pub fn second_editor() -> TestClient { invited("Ed", :editor).0 }
-
+// ## Remedies
 // These find a story by the headline that the board has for it.
-
-pub fn on_board(person: TestClient, headline: Str, day: Date = today) -> BoardStory {
-  board = person.send(Server.board.show(day))
-  board.stories.first_where(it => it.details.headline == headline) else panic("no such story")
-}
 
 pub fn version_of(person: TestClient, headline: Str, day: Date = today) -> Seen<Version> {
   BoardStory { id, details, history, .. } = on_board(person, headline, day: day)
@@ -182,19 +217,6 @@ pub fn desk_lead(person: TestClient) -> Text { copy person.send(Server.editions.
 // Each remedy that the board shows, with its editor's name.
 pub fn remedies_of(person: TestClient, headline: Str) -> List<(Text, history.Action)> {
   on_board(person, headline).history.remedies.map(it => (it.editor, it.action))
-}
-
-// Returns those of the words that are in any reply to a visitor.
-pub fn sent_to_visitors(words: [Str]) -> List<Text> {
-  replies = [
-    anonymous().post_call(Server.paper.latest()),
-    anonymous().post_call(Server.paper.on_day(today)),
-    anonymous().post_call(Server.paper.archive(none)),
-    anonymous().post_call(Server.paper.corrections(none)),
-  ]
-
-  expect replies.all(reply => reply.status() == 200)
-  words.filter(word => replies.any(reply => reply.contains(word))).map(word => Text(word))
 }
 
 // ## Earlier releases

@@ -7,11 +7,10 @@ import ./account { signed_in }
 import ./editions
 import ./main { play }
 import ./newsroom {
-  busy_day, correct, enter, id_of, march, open_voting, publish, retract, start_today, story,
-  todays_board, usual_limits, vote,
+  busy_day, correct, enter, march, open_voting, prepare_one_story, publish, publish_one_story,
+  retract, start_today, story, story_id, todays_board, usual_limits, vote,
 }
 import ./publishing
-import ./stories
 
 with scenarios, test_tabs
 
@@ -19,11 +18,11 @@ test "an editor previews the page and publishes it, and a visitor reads it" {
   play(() => {
     (team, visitor) = (busy_day(), open_tab("/", browser: "visitor"))
     expect visitor.has_text(css("main"), "at work on the first edition")
-    ann = team.curators[0].open_tab(todays_board)
+    ann = team.ann.open_tab(todays_board)
     ann.click("Preview")
     expect ann.count(css("article")) == 4 and not ann.is_visible("Publish this page")
 
-    editor = team.editor.open_tab(todays_board)
+    editor = team.edie.open_tab(todays_board)
     editor.click("Preview and publish")
     editor.click("Publish this page")
     expect editor.is_visible(
@@ -56,9 +55,9 @@ test "an editor previews the page and publishes it, and a visitor reads it" {
 test "if a vote changes the page while the editor is confirming, they have to look again" {
   play(() => {
     team = busy_day()
-    editor = team.editor.open_tab("{todays_board}/preview")
+    editor = team.edie.open_tab("{todays_board}/preview")
     editor.click("Publish this page")
-    vote(team.curators[2], id_of(team.editor, "Cup final tonight"))
+    vote(team.cy, story_id(team.edie, "Cup final tonight"))
     wait(2s)
     editor.click("Publish")
     expect editor.has_text(css("body"), "has changed since")
@@ -85,26 +84,10 @@ test "an editor is warned of empty slots, and that nobody has voted" {
   })
 }
 
-fn publish_one_story(editor: TestClient, day: Int) {
-  prepare_one_story(editor, day)
-  publish(editor, day: march(day))
-}
-
-fn prepare_one_story(editor: TestClient, day: Int) {
-  editor.send(Server.editions.start(march(day), usual_limits))
-  details = Details {
-    ..story("News of March {day}", "World", "Wire"),
-    link: "https://example.com/{day}",
-  }
-
-  _ = editor.send(Server.stories.add(march(day), details))
-  open_voting(editor, day: march(day))
-}
-
 test "a visitor gets the latest date first, and turns past the days with no published page" {
   play(() => {
     editor = signed_in("admin")
-    for day in [4, 1, 2] { publish_one_story(editor, day) }
+    for day in [4, 1, 2] { publish_one_story(editor, march(day)) }
     for day in [3, 5] { editor.send(Server.editions.start(march(day), usual_limits)) }
     wait_until("2027-03-05T09:00:00Z")
 
@@ -130,9 +113,9 @@ fn wait_until(text: Str) {
 test "an edition that's published early waits for its day, and then takes over" {
   play(() => {
     editor = signed_in("admin")
-    for day in [6, 4] { publish_one_story(editor, day) }
+    for day in [6, 4] { publish_one_story(editor, march(day)) }
     expect home_day() == march(4)
-    publish_one_story(editor, 1)
+    publish_one_story(editor, march(1))
     expect home_day() == march(1)
 
     tab = open_tab("/archive", browser: "visitor")
@@ -143,7 +126,7 @@ test "an edition that's published early waits for its day, and then takes over" 
     }
 
     wait_until("2027-03-01T20:00:00Z")
-    publish_one_story(editor, 2)
+    publish_one_story(editor, march(2))
     expect home_day() == march(2)
     wait_until("2027-03-03T09:59:00Z")
     tab.visit("/")
@@ -157,8 +140,8 @@ test "an edition that's published early waits for its day, and then takes over" 
 test "an editor is told if the edition that they're publishing will wait" {
   play(() => {
     editor = signed_in("admin")
-    publish_one_story(editor, 1)
-    prepare_one_story(editor, 2)
+    publish_one_story(editor, march(1))
+    prepare_one_story(editor, march(2))
     wait_until("2027-03-01T09:59:00Z")
     tab = editor.open_tab("/desk/2027-03-02/preview")
     tab.click("Publish this page")
@@ -184,7 +167,7 @@ test "an early edition is said to wait exactly if it isn't the home page at once
       day = 3 + Int(pick) % 6
       if days.has(day) { continue }
       days.add(day)
-      prepare_one_story(editor, day)
+      prepare_one_story(editor, march(day))
       move_clock(1h * (Int(hours) % 13))
       said = editor.send(Server.publishing.waits_until(march(day)))
       publish(editor, day: march(day))
@@ -198,7 +181,7 @@ test "an early edition is said to wait exactly if it isn't the home page at once
 test "the archive's second page starts where the first one ends" {
   play(() => {
     for day in 1..=15 {
-      publish_one_story(signed_in("admin"), day)
+      publish_one_story(signed_in("admin"), march(day))
       if day == 8 { wait(24h * 7) }
     }
 
@@ -213,7 +196,7 @@ test "the archive's second page starts where the first one ends" {
 test "the Corrections page has the latest written first, 20 at a time, whatever the clock said" {
   play(() => {
     editor = signed_in("admin")
-    for day in [1, 2] { publish_one_story(editor, day) }
+    for day in [1, 2] { publish_one_story(editor, march(day)) }
     wait(24h)
     for number in 1..=20 {
       correct(editor, "News of March 2", "News {number}", "Slip {number}", day: march(2))
@@ -247,7 +230,7 @@ test "the Corrections page has the latest written first, 20 at a time, whatever 
 test "the Corrections page takes any cursor" {
   play(() => {
     editor = signed_in("admin")
-    publish_one_story(editor, 1)
+    publish_one_story(editor, march(1))
     retract(editor, "News of March 1", "Untrue")
     for (cursor, count) in [("", 0), ("\u{0}", 0), ("語", 1), ("z".repeat(10_000), 1)] {
       expect anonymous().send(Server.paper.corrections(cursor)).notes.size == count

@@ -11,10 +11,14 @@ pub fn invited(name: Str, role: Role = :curator) -> (TestClient, Text) {
   (admin, since) = (signed_in("admin"), checkpoint())
   admin.send(Server.people.invite(name, "{name.lower_ascii()}@example.com", role))
   anonymous().send(Server.reset.set_password(mailed_code(name, since), "a-password"))
-  (signed_in(name), id_of(admin, name))
+  (signed_in(name), listed_account_id(admin, name))
 }
 
-pub fn account_id(name: Str) -> Text { id_of(signed_in("admin"), name) }
+pub fn account_id(name: Str) -> Text { listed_account_id(signed_in("admin"), name) }
+
+pub fn all_names() -> List<Text> {
+  signed_in("admin").send(Server.people.list()).map(person => person.name).sorted()
+}
 
 pub fn disable(staff: TestClient, name: Str) {
   staff.send(Server.people.set_disabled(account_id(name), true))
@@ -26,7 +30,7 @@ pub fn enable(staff: TestClient, name: Str) -> TestClient {
   signed_in(name)
 }
 
-fn id_of(staff: TestClient, name: Str) -> Text {
+fn listed_account_id(staff: TestClient, name: Str) -> Text {
   address = "{name.lower_ascii()}@example.com"
   everyone = staff.send(Server.people.list())
   copy (everyone.first_where(it => it.email == address) else panic("not listed")).id
@@ -109,7 +113,7 @@ test "People offers to change just the accounts that the server lets someone cha
 test "an admin can disable another, even the first, but not themselves" with scenarios {
   play(() => {
     ((ann, ann_id), first) = (invited("ann", :admin), signed_in("admin"))
-    ann.send(Server.people.set_disabled(id_of(ann, "admin"), true))
+    ann.send(Server.people.set_disabled(listed_account_id(ann, "admin"), true))
     expect first.send(Server.people.list()) fails e and e.kind is :signed_out
     expect ann.send(Server.people.set_disabled(ann_id, true)) fails e and e.kind is :forbidden
   })

@@ -2,17 +2,13 @@ import tasks
 import server/scenarios { anonymous, kill, start, wait }
 import ./main { play }
 import ./newsroom {
-  board_for, busy_day, enter, id_of, open_voting, publish, reword, seen_story, start_today, today,
-  vote,
+  board_for, busy_day, enter, open_voting, publish, published_headlines, reword, seen_story,
+  start_today, story_id, today, vote,
 }
 import ./paper
 import ./votes
 import ./stories
 import ./editions
-
-fn published_headlines() -> List<Text> {
-  anonymous().send(Server.paper.on_day(today)).page.stories().map(story => Text(story.headline))
-}
 
 const busy_page: List<Text> = ["Budget passes", "Mayor resigns", "Comet sighted", "Museum reopens"]
 
@@ -21,8 +17,8 @@ test "visitors get the selected stories once they're published, even after a cra
     team = busy_day()
     expect anonymous().send(Server.paper.latest()) is none
     expect published_headlines() fails e and e.kind is :not_found
-    expect publish(team.curators[0]) fails e and e.message == "Only an editor can do that."
-    publish(team.editor)
+    expect publish(team.ann) fails e and e.message == "Only an editor can do that."
+    publish(team.edie)
     kill()
     start([])
     expect published_headlines() == busy_page
@@ -53,17 +49,18 @@ test "an edition that's running late can still be voted on and published" with s
 test "only a change to the page itself stops an editor who hasn't seen it" with scenarios {
   play(() => {
     team = busy_day()
-    (editor, ann) = (copy team.editor, copy team.curators[0])
+    (editor, ann) = (copy team.edie, copy team.ann)
     publishing = Server.publishing.publish(Seen.of(editor.send(Server.publishing.preview(today))))
     if each(true, false) {
-      vote(editor, id_of(editor, "Poll tightens"))
+      vote(editor, story_id(editor, "Poll tightens"))
       editor.send(publishing)
       return
     }
 
     match each("vote", "edit") {
-      "vote" => vote(editor, id_of(editor, "Recount ordered"))
-      else => reword(ann, id_of(ann, "Comet sighted"), details => { details.summary = "A hoax." })
+      "vote" => vote(editor, story_id(editor, "Recount ordered"))
+      else =>
+        reword(ann, story_id(ann, "Comet sighted"), details => { details.summary = "A hoax." })
     }
 
     expect editor.send(publishing) fails e and e.code == "changed_elsewhere"
@@ -72,7 +69,7 @@ test "only a change to the page itself stops an editor who hasn't seen it" with 
 
 test "an editor can't publish a page of their own choosing" with scenarios {
   play(() => {
-    editor = busy_day().editor
+    editor = busy_day().edie
     var forged = editor.send(Server.publishing.preview(today))
     forged.page.places.swap(0, 3)
     expect editor.send(Server.publishing.publish(Seen.of(forged))) fails e
@@ -82,9 +79,9 @@ test "an editor can't publish a page of their own choosing" with scenarios {
 
 test "nothing about a published edition can be changed" with scenarios {
   play(() => {
-    editor = busy_day().editor
+    editor = busy_day().edie
     publish(editor)
-    (lead, unloved) = (id_of(editor, "Budget passes"), id_of(editor, "Ferry fares rise"))
+    (lead, unloved) = (story_id(editor, "Budget passes"), story_id(editor, "Ferry fares rise"))
     voting_is_over = "This edition has been published, so voting is over."
     expect vote(editor, unloved) fails e and e.message == voting_is_over
     expect editor.send(Server.votes.take_back(today, lead)) fails e and e.message == voting_is_over
@@ -105,8 +102,8 @@ test "nothing about a published edition can be changed" with scenarios {
 test "if a deciding vote races the editor, exactly one of them is saved" with scenarios {
   play(() => {
     team = busy_day()
-    (editor, cy) = (copy team.editor, copy team.curators[2])
-    voting = Server.votes.cast(seen_story(cy, id_of(cy, "Cup final tonight")))
+    (editor, cy) = (copy team.edie, copy team.cy)
+    voting = Server.votes.cast(seen_story(cy, story_id(cy, "Cup final tonight")))
     publishing = Server.publishing.publish(Seen.of(editor.send(Server.publishing.preview(today))))
     simulate(only: [], () => {
       replies = tasks.map_index(2, i => {

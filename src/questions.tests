@@ -6,8 +6,8 @@ import ./account { sign_in_by_form, signed_in }
 import ./main { play }
 import ./editions
 import ./newsroom {
-  board_for, dispute, enter, id_of, lift_dispute, mayor_day, reword, second_editor, start_today,
-  today, todays_board, usual_limits, vote,
+  board_for, dispute, enter, lift_dispute, mayor_day, published_headlines, reword, second_editor,
+  start_today, story_id, today, todays_board, usual_limits, vote,
 }
 import ./paper
 import ./publishing
@@ -33,10 +33,6 @@ fn sign_in_again(tab: BrowserTab, password: Str) {
   expect becomes_true(2m, () => tab.is_visible("Your session has ended."))
   sign_in_by_form(tab, "edie", password)
   wait(2s)
-}
-
-fn published_headlines() -> List<Text> {
-  anonymous().send(Server.paper.on_day(today)).page.stories().map(story => Text(story.headline))
 }
 
 fn ask_to_publish(edie: TestClient) -> BrowserTab {
@@ -67,7 +63,7 @@ test "a question from before the editor was signed out doesn't publish new votes
     tab = ask_to_publish(mayor_day().edie)
     password = sign_out_edie(each(:new_password, :ran_out))
     for voter in ["ann", "bo", "cy"].map(name => signed_in(name)) {
-      vote(voter, id_of(voter, "Comet sighted"))
+      vote(voter, story_id(voter, "Comet sighted"))
     }
 
     sign_in_again(tab, password)

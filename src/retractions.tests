@@ -4,16 +4,13 @@ import test_tabs { css, open_tab }
 import server/scenarios { anonymous, wait }
 import ./main { play }
 import ./newsroom {
-  Team, correct, correct_source, desk_lead, dispute, id_of, reword, mayor_day, on_board, publish,
-  published_mayor_day, remedies_of, retract, second_editor, sent_to_visitors, today, todays_board,
-  version_of,
+  Team, correct, correct_source, desk_lead, dispute, mayor_day, on_board, publish,
+  published_mayor_day, remedies_of, retract, reword, second_editor, sent_to_visitors, story_id,
+  today, todays_board, todays_page, version_of,
 }
-import ./paper { Page }
 import ./remedies
 
 with scenarios, test_tabs
-
-fn todays_page() -> Page { anonymous().send(Server.paper.on_day(today)).page }
 
 test "a retracted story's place has only its notice, and the board has everything" {
   play(() => {
@@ -170,7 +167,7 @@ test "the longest remedies fit a phone, on every screen" {
   play(() => {
     edie = mayor_day().edie
     (long, reason) = ("W".repeat(160), "M".repeat(300))
-    reword(edie, id_of(edie, "Cup final"), details => { details.headline = long })
+    reword(edie, story_id(edie, "Cup final"), details => { details.headline = long })
     dispute(edie, long, reason)
     tab = edie.open_tab("{todays_board}/preview")
     tab.resize(360, 800)

@@ -1,5 +1,6 @@
+import ./newsroom { march }
+
 fn at(text: Str) -> Moment { time.parse(text) else panic("not a time") }
-fn march(day: Int) -> time.Date { time.Date.of(2027, 3, day) else panic("not a date") }
 
 expect beginning(march(1)) == at("2027-02-28T10:00:00Z")
 expect not has_ended(march(1), at("2027-03-02T11:59:59Z"))

@@ -5,8 +5,8 @@ import test_tabs { css, open_tab }
 import server/scenarios { anonymous, becomes_true }
 import ./main { play }
 import ./newsroom {
-  Team, dispute, id_of, lift_dispute, mayor_day, on_board, publish, remedies_of, second_editor,
-  sent_to_visitors, today, todays_board, version_of,
+  Team, dispute, lift_dispute, mayor_day, on_board, publish, remedies_of, second_editor,
+  sent_to_visitors, story_id, today, todays_board, version_of,
 }
 import ./paper
 import ./publishing
@@ -99,7 +99,7 @@ test "an editor doesn't withhold another story than the one that they were asked
     for headline in ["Mayor arrested", "Budget passes"] { dispute(edie, headline, "Untrue") }
     seen = edie.send(Server.publishing.preview(today))
     for voter in [ann, cy] {
-      voter.send(Server.votes.take_back(today, id_of(edie, "Mayor arrested")))
+      voter.send(Server.votes.take_back(today, story_id(edie, "Mayor arrested")))
     }
 
     expect edie.send(Server.publishing.preview(today)).page == seen.page
