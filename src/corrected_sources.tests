@@ -1,15 +1,16 @@
 // Correcting the source of a story that ran.
 import tasks
 import test_tabs { css, open_tab }
-import server/scenarios { TestClient, anonymous, kill, start, wait }
+import server/scenarios { TestClient, kill, start, wait }
 import ../share/story_text { Words }
 import ./board { Board }
+import ./earlier_releases { enter_as_before }
 import ./history { History }
 import ./main { play }
 import ./newsroom {
-  Team, board_for, correct, correct_source, enter_as_before, on_board, open_voting, publish,
-  published_mayor_day, remedies_of, retract, second_editor, sent_to_visitors, start_today, story,
-  today, todays_board, todays_page, version_of,
+  Team, board_for, correct, correct_source, on_board, open_voting, publish, published_mayor_day,
+  remedies_of, retract, second_editor, sent_to_visitors, start_today, story, todays_board,
+  todays_page, version_of,
 }
 import ./records { Limits, SlotCount }
 import ./remedies

@@ -6,7 +6,7 @@ import ./main { play }
 import ./newsroom {
   Team, correct, desk_lead, dispute, lift_dispute, mayor_day, on_board, publish,
   published_headlines, published_mayor_day, remedies_of, retract, second_editor, sent_to_visitors,
-  story, today, todays_board, todays_page, version_of,
+  story, todays_board, todays_page, version_of,
 }
 import ./remedies
 

@@ -2,12 +2,13 @@
 import test_tabs { BrowserTab, css }
 import server/scenarios { wait }
 import ../share/story_text { Details, Words }
-import ./main { change_data, play }
+import ./earlier_releases { enter_as_before, rename_as_before }
+import ./main { play }
 import ./newsroom {
-  board_for, curator, dispute, enter, enter_as_before, on_board, open_voting, publish, retract,
-  reword, start_today, story, todays_board, version_of, vote,
+  board_for, curator, dispute, enter, on_board, open_voting, publish, retract, reword, start_today,
+  story, todays_board, version_of, vote,
 }
-import ./people { account_id, disable }
+import ./people { disable }
 import ./records { Limits }
 import ./remedies
 
@@ -76,11 +77,7 @@ test "a mark is only ever drawn where none of the app's words follow it" {
   play(() => {
     edie = start_today(Limits { slots: 3, per_topic: 1, per_source: 1 })
     (ann, mal) = (curator("Ann"), curator("Mal"))
-    for name in ["Edie", "Ann", "Mal"] {
-      id = account_id(name)
-      change_data(user_id: id, (db, _) => db.names.put(id, "{name}{mark}"))
-    }
-
+    for name in ["Edie", "Ann", "Mal"] { rename_as_before(name, "{name}{mark}") }
     enter_as_before("Ann", [("A", 1), ("B", 2), ("C", 3), ("D", 1)].map(((headline, label)) => {
       Details {
         ..story("{headline}{mark}", "Topic {label}{mark}", "Source {label}{mark}"),

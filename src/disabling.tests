@@ -3,12 +3,12 @@ import calls { Seen }
 import tasks
 import test_tabs { css, open_tab }
 import time { Date }
-import server/members
-import server/scenarios { TestClient, anonymous, becomes_true, kill, start, wait }
+import server/scenarios { TestClient, becomes_true, kill, start, wait }
 import ./account { signed_in }
 import ./board { Explanation, Reason }
+import ./earlier_releases { disable_as_before }
 import ./editions
-import ./main { change_data, play }
+import ./main { play }
 import ./newsroom {
   board_for, curator, enter, march, open_voting, publish, published_headlines, reword, seen_story,
   start_today, story, story_id, today, todays_board, usual_limits, vote,
@@ -16,7 +16,6 @@ import ./newsroom {
 import ./people { account_id, disable, enable }
 import ./publishing
 import ./records { Limits }
-import ./state { database }
 import ./stories { SeenStory }
 import ./votes
 
@@ -173,16 +172,11 @@ test "every vote stays if a curator tries to disable a voter, or someone else is
   })
 }
 
-// An earlier release disabled the account, and did nothing else.
-fn disable_as_before(id: Str) {
-  change_data((_, tx) => members.disable(edit tx, id, members.allowed_by_app(), database))
-}
-
 test "someone whom an earlier release disabled keeps their votes, until they're disabled again"
     with scenarios {
   play(() => {
     (edie, mal, _) = (swayed_by_mal(), signed_in("mal"), curator("Cy"))
-    disable_as_before(account_id("Mal"))
+    disable_as_before("Mal")
     expect board_for(mal) fails e and e.kind is :signed_out
     disable(edie, "Cy")
     if each(true, false) { _ = enable(edie, "Mal") }

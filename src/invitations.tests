@@ -2,15 +2,13 @@
 import calls { CallError }
 import tasks
 import test_tabs { css }
-import server/members
-import server/password_reset
 import server/scenarios { TestClient, anonymous, checkpoint, consistently, kill, start, wait }
 import ./account { mailed_code, signed_in }
-import ./main { change_data, play }
+import ./earlier_releases { invite_as_before }
+import ./main { play }
 import ./people { account_id, all_names, disable, enable, invited }
 import ./reset
 import ./roles { Role }
-import ./state { database }
 
 with scenarios, test_tabs
 
@@ -134,16 +132,6 @@ test "someone is disabled and loses their invitations, or neither, if the server
     _ = simulate(() => admin.post_call(Server.people.set_disabled(al_id, true)))
     expect accept(link) == admin.send(Server.people.list()).all(it => not it.is_disabled)
   })
-}
-
-// An earlier release invited someone, and recorded nothing of who had.
-fn invite_as_before(name: Str) -> Text {
-  since = checkpoint()
-  change_data((_, tx) => {
-    _ = password_reset.invite(edit tx, "{name}@example.com", members.allowed_by_app(), database)
-  })
-
-  mailed_code(name, since)
 }
 
 test "an earlier release's invitation stays whoever is disabled, unless they've sent it again" {

@@ -1,14 +1,14 @@
 // Words that read the same count as the same, and those that don't, don't.
 import calls { Edit }
 import test_tabs { css, open_tab }
-import server/scenarios { TestClient, anonymous }
+import server/scenarios
 import ../share/story_text { Details }
 import ./account
+import ./earlier_releases { enter_as_before }
 import ./main { play }
 import ./newsroom {
-  board_for, correct, correct_source, curator, dispute, enter, enter_as_before, open_voting,
-  publish, published_headlines, retract, reword, start_today, story, story_id, today, todays_board,
-  todays_page,
+  board_for, correct, correct_source, curator, dispute, enter, open_voting, publish,
+  published_headlines, retract, reword, start_today, story, story_id, todays_board, todays_page,
 }
 import ./records { Limits }
 

@@ -6,11 +6,10 @@ import ../share/story_text { Details, Headline, Label, Words }
 import ./board { Board, BoardStory }
 import ./editions { Plan }
 import ./history
-import ./main { change_data }
 import ./paper { Page }
-import ./people { account_id, invited }
+import ./people { invited }
 import ./publishing
-import ./records { Grounds, Limits, Story }
+import ./records { Grounds, Limits }
 import ./remedies { Version }
 import ./stories { SeenStory }
 import ./votes
@@ -217,16 +216,4 @@ pub fn desk_lead(person: TestClient) -> Text { copy person.send(Server.editions.
 // Each remedy that the board shows, with its editor's name.
 pub fn remedies_of(person: TestClient, headline: Str) -> List<(Text, history.Action)> {
   on_board(person, headline).history.remedies.map(it => (it.editor, it.action))
-}
-
-// ## Earlier releases
-
-// Adds stories to today's edition just as they're given, and restarts the server.
-pub fn enter_as_before(author: Str, stories: [Details]) {
-  author_id = account_id(author)
-  change_data(user_id: author_id, (db, tx) => {
-    for details in stories {
-      db.add_story(today, tx.new_id(), Story { details, author_id, entered_at: tx.now })
-    }
-  })
 }

@@ -2,7 +2,7 @@
 import calls
 import time { Date }
 import server/backend { Now, User }
-import ../share/story_text { Details, Words }
+import ../share/story_text { Details }
 import ./records { FrontPage, Limits, Note, retraction_among }
 import ./schedule
 import ./spelling

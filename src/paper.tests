@@ -1,8 +1,6 @@
 import test_tabs { css, open_tab }
 import time
-import server/scenarios {
-  TestClient, anonymous, becomes_true, checkpoint, kill, move_clock, start, wait,
-}
+import server/scenarios { anonymous, checkpoint, kill, move_clock, start, wait }
 import ./account { signed_in }
 import ./editions
 import ./main { play }

@@ -6,7 +6,7 @@ import ./main { play }
 import ./newsroom {
   Team, correct, correct_source, desk_lead, dispute, mayor_day, on_board, publish,
   published_mayor_day, remedies_of, retract, reword, second_editor, sent_to_visitors, story_id,
-  today, todays_board, todays_page, version_of,
+  todays_board, todays_page, version_of,
 }
 import ./remedies
 
