@@ -79,7 +79,7 @@ Also only tested:
 - Text that can't be seen is refused, and so are a repeated headline, and an edit or a removal from an out-of-date screen.
 - Which days can be chosen, and accounts and their roles.
 
-src/whole_day.tests plays generated days on the server and on a plain model, and compares every refusal, board and page. src/invitations.tests does the like for invitations. The tests include races, lost replies, crashes and a failing disk. `stet test --scripts` also runs a 200-story edition with 600 corrections through the built server, and corrects editions that three earlier releases saved, in test/earlier_data, test/corrected_data and test/lookalike_data.
+src/whole_day.tests plays generated days on the server and on a plain model, and compares every refusal, board and page. src/invitations.tests does the like for invitations. The tests include races, lost replies, crashes and a failing disk. `stet test --scripts` also runs a 200-story edition with 600 corrections through the built server, and corrects editions that three earlier releases saved, in the test/before_*_data folders.
 
 ## Finding your way
 - src/ is the server. Start with lineup.stet, which fills a page. records.stet and state.stet have what's saved, tally.stet counts the votes, withdrawal.stet takes out a disabled person's, remedies.stet disputes, corrects and retracts, history.stet shows that to curators, paper.stet works out what visitors read, rules.stet has the rules, and access.stet says who may see and do what. privacy.stet and the _lemmas files are only proofs. Most of the other files export what the screens call.

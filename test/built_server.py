@@ -3,6 +3,7 @@ import contextlib
 import http.cookiejar
 import json
 import os
+import shutil
 import subprocess
 import time
 import urllib.request
@@ -24,6 +25,11 @@ def call(client, name, /, **arguments):
     request = urllib.request.Request(f"{URL}/_calls/{name}", json.dumps(arguments).encode(), headers)
     with client.open(request, timeout=30) as reply:
         return json.loads(reply.read() or "null")
+
+
+def copy_data_of(script):
+    """Has the server open a copy of NAME_data/, which an earlier release saved for NAME.py."""
+    shutil.copytree(os.path.splitext(script)[0] + "_data", "data")
 
 
 def wait_for_server():

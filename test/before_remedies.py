@@ -1,13 +1,10 @@
 #!/usr/bin/env python3
 """Corrects and retracts stories in editions that were published before there were any remedies.
 
-earlier_data/ is what that release saved for two editions, of 2 slots with 1 for a topic. The admin
-entered their stories in the order below, and voted for the last of each.
+before_remedies_data/ has two such editions, of 2 slots with 1 for a topic. The admin entered their
+stories in the order below, and voted for the last of each.
 """
-import os
-import shutil
-
-from built_server import ADMIN, call, server_that_adds, signed_in, stories_on, version, visitor
+from built_server import ADMIN, call, copy_data_of, server_that_adds, signed_in, stories_on, version, visitor
 
 YESTERDAY = "2027-01-08"  # Comet sighted, Budget passes, Mayor arrested
 TODAY = "2027-01-09"  # Cup final, Rates rise
@@ -33,7 +30,7 @@ def correct(editor, day, headline, to, reason):
     call(editor, "remedies/correct", seen=story, words=words, reason=reason)
 
 
-shutil.copytree(os.path.join(os.path.dirname(__file__), "earlier_data"), "data")
+copy_data_of(__file__)
 with server_that_adds(ADMIN):
     assert headlines(YESTERDAY) == ["Mayor arrested", "Comet sighted"]
     assert headlines(TODAY) == ["Rates rise", "Cup final"]

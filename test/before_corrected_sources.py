@@ -1,13 +1,10 @@
 #!/usr/bin/env python3
 """Corrects the source of a story that was corrected before a correction had a source.
 
-corrected_data/ is what that release saved for the edition of `mayor_day` in src/newsroom.tests,
-once it was published and "Rates rise" was corrected to "Rates hold".
+before_corrected_sources_data/ has the edition of `mayor_day` in src/newsroom.tests, once it was
+published and "Rates rise" was corrected to "Rates hold".
 """
-import os
-import shutil
-
-from built_server import ADMIN, call, server_that_adds, signed_in, version, visitor
+from built_server import ADMIN, call, copy_data_of, server_that_adds, signed_in, version, visitor
 
 DAY = "2027-01-08"
 MISREAD, WRONG_OUTLET = "We misread the decision", "We credited the wrong outlet"
@@ -27,7 +24,7 @@ def rewordings(story):
     return [remedy["action"]["corrected"][1] for remedy in story["history"]["remedies"]]
 
 
-shutil.copytree(os.path.join(os.path.dirname(__file__), "corrected_data"), "data")
+copy_data_of(__file__)
 with server_that_adds(ADMIN):
     assert as_read() == ("Rates hold", "Wire", [MISREAD])
     admin = signed_in(ADMIN)

@@ -1,14 +1,12 @@
 #!/usr/bin/env python3
 """Opens data whose words would now be refused, or count as one.
 
-lookalike_data/ is what the release before that change saved. It has two editions with 1 slot for a
-source, two accounts that read as "Edie", and Al's invitation to Zed. That link has expired by now,
-so src/invitations.tests is what follows one.
+before_lookalike_checks_data/ was saved before U+FFFC counted as invisible, headlines were tidied and
+an invitation's sender was recorded. It has two editions with 1 slot for a source, two accounts that
+read as "Edie", and Al's invitation to Zed. That link has expired by now, so src/invitations.tests is
+what follows one.
 """
-import os
-import shutil
-
-from built_server import ADMIN, call, server_that_adds, signed_in, stories_on, version, visitor
+from built_server import ADMIN, call, copy_data_of, server_that_adds, signed_in, stories_on, version, visitor
 
 PUBLISHED, VOTING = "2027-01-09", "2027-01-10"
 
@@ -21,7 +19,7 @@ def as_read(day):
     return [(it["headline"], it["source"]) for it in stories_on(call(visitor, "paper/on_day", day=day))]
 
 
-shutil.copytree(os.path.join(os.path.dirname(__file__), "lookalike_data"), "data")
+copy_data_of(__file__)
 with server_that_adds(ADMIN):
     admin, edie = signed_in(ADMIN), account("edie")
     assert [call(it, "account/my_name") for it in [edie, account("bo")]] == ["Edie", "Edie\ufffc"]
