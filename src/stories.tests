@@ -147,7 +147,7 @@ test "the latest topics and sources are suggested first, and then the usual topi
 
 // ## Through the page
 
-fn fill_in(tab: BrowserTab, headline: Str, topic: Str, source: Str) {
+pub fn fill_in(tab: BrowserTab, headline: Str, topic: Str, source: Str) {
   tab.click("Add a story")
   tab.type("Headline", headline)
   tab.type("Topic", topic)
